@@ -10,10 +10,14 @@ import server/http
 import server/members
 import server/saved_state
 import ./accounts
+import ./pier_routes
+import ./pile_routes
 import ./state { admin_role, database }
 
 fn add_routes(edit router: http.Router<Text>) {
   accounts.add_routes(edit router)
+  pier_routes.add_routes(edit router)
+  pile_routes.add_routes(edit router)
   router.health("/healthz", () => true)
 }
 
@@ -28,9 +32,9 @@ fn main() {
   port = settings.port("PORT") else 8080
 
   http_config = http.Config {
-    max_body: 65_536,
+    max_body: 262_144,
     staff_role: admin_role,
-    logged_params: ["id"],  // The log shows each write's :id, so it mustn't be a secret.
+    logged_params: ["pier", "pile"],
   }
 
   // Check the settings first, since opening the data may upgrade it, and that can't be undone.

@@ -55,3 +55,76 @@ test "an invitation that has expired can be made again" with scenarios {
     _ = hire(log_in("admin"), "rahim", "engineer")
   })
 }
+
+data Crew {
+  admin: TestClient,
+  engineer: TestClient,
+  inspector: TestClient,
+  tester: TestClient,
+  designer: TestClient,
+}
+
+fn hire_crew(prefix: Str = "") -> Crew {
+  admin = log_in("admin")
+  Crew {
+    admin,
+    engineer: hire(admin, "{prefix}rahim", "engineer"),
+    inspector: hire(admin, "{prefix}nasrin", "inspector"),
+    tester: hire(admin, "{prefix}karim", "tester"),
+    designer: hire(admin, "{prefix}farida", "designer"),
+  }
+}
+
+// A pile that's 1 m wide, so each metre of it needs 785.4 litres.
+fn plan(name: Str) -> Text {
+  `{"name":"` + name + `","design":{"diameter_mm":1000,"cutoff_mm":2000,"toe_mm":20000}}`
+}
+
+fn Crew.add_pier(self, name: Str, piles: [Str]) -> Reply {
+  @designer.post(
+    "/piers",
+    `{"name":"` + name + `","piles":[` + piles.map(pile => plan(pile)).join(",") + "]}",
+  )
+}
+
+// Runs a scene in which pier P1 has the piles A and B.
+fn with_pier(scene: fn(Crew)) {
+  with_server(() => {
+    crew = hire_crew()
+    expect crew.add_pier("P1", ["A", "B"]).status() == 201
+    scene(crew)
+  })
+}
+
+const pile_a = "/piers/P1/piles/A"
+
+fn refusal(reply: Reply) -> Text { "{reply.status()} {reply.text_at("error")}" }
+
+test "a designer lays out a pier, and it survives a crash" with scenarios {
+  with_pier(crew => {
+    expect crew.designer.post("/piers/P1/piles", plan("C")).status() == 201
+    kill()
+    start([])
+
+    expect crew.tester.get("/piers").text_at("items.0.name") == "P1"
+    expect crew.tester.get("/piers/P1").int_at("piles.size") == 3
+    expect crew.tester.get(pile_a).int_at("design.cleaning_valid_minutes") == 240
+    expect crew.tester.get("{pile_a}/history").text_at("items.0.signed.name") == "farida"
+    expect anonymous().get(pile_a).status() == 401
+  })
+}
+
+test "a pier needs piles with names of their own and a sensible design" with scenarios {
+  with_pier(crew => {
+    expect refusal(crew.add_pier("P1", ["C"])) == "409 name_taken"
+    expect refusal(crew.add_pier("P2", ["A", "A"])) == "409 name_taken"
+    expect crew.add_pier("P2", []).status() == 400
+    expect crew.add_pier("P/2", ["A"]).status() == 400
+    expect crew.designer.get("/piers/P2").status() == 404
+
+    expect crew.designer.post("/piers/P2/piles", plan("C")).status() == 404
+    expect crew.designer.post("/piers/P1/piles", plan("C").replace("20000", "2000")).status() == 400
+    expect refusal(crew.engineer.post("/piers/P1/piles", plan("C"))) == "403 wrong_role"
+    expect refusal(crew.admin.post("/piers/P1/piles", plan("C"))) == "403 wrong_role"
+  })
+}

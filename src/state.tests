@@ -1,5 +1,7 @@
 // These tests break each rule in `State.rules` on purpose. The routes never do, so nothing else
 // would notice if a rule were weakened or removed.
+import ./crew { Role }
+import ./design { Design }
 
 // Returns the name of the rule that stops `user_id` from making this edit, if one does.
 fn broken_rule(before: State, user_id: Str, make_edit: fn(edit State)) -> Text? {
@@ -13,4 +15,58 @@ test "nobody gives themselves a role" {
   person = Person { name: "rahim", role: :designer }
   expect broken_rule(State {}, "rahim", state => state.people.put("rahim", person))
     == "only an admin gives out roles"
+}
+
+const sample = Design { diameter_mm: 1_000, cutoff_mm: 2_000, toe_mm: 20_000 }
+
+// Each role has one person, whose id is the role's name.
+fn tx_for(role: Role) -> Tx { saved_state.fake_tx(role.name, Moment.epoch()) }
+
+// Pier P1, with the one pile A.
+fn site() -> State {
+  var state = State {}
+  for role in Role.all {
+    state.people.put(role.name, Person { name: role.name, role })
+  }
+
+  state.add_pier(tx_for(:designer), "P1", [Plan { name: "A", design: sample }])
+  state
+}
+
+test "the history is never changed" {
+  expect broken_rule(site(), "designer", state => state.history.remove(("P1", "A", 0)))
+    == "the history is never changed"
+}
+
+test "nobody signs for someone else, or for another role's work" {
+  for (caller, signer) in [
+    ("engineer", "designer"),
+    ("designer", "engineer"),
+    ("engineer", "engineer"),
+  ] {
+    signed = Signature { id: signer, name: signer, role: :designer, at: Moment.epoch() }
+    entry = Entry { event: :designed(sample), signed }
+    expect broken_rule(site(), caller, state => state.history.insert(("P1", "A", 1), entry))
+      == "an event is signed by the caller, whose job it is"
+  }
+}
+
+test "a pile doesn't change without a signature" {
+  expect broken_rule(site(), "designer", state => state.piles.insert(("P1", "B"), Pile(sample)))
+    == "each change to a pile is in its history"
+}
+
+test "a pile is never removed or redesigned" {
+  narrower = Design { ..sample, diameter_mm: 900 }
+  is_removed = each(true, false)
+  broken = broken_rule(site(), "designer", state => {
+    _ = state.sign(tx_for(:designer), "P1", "A", :designed(narrower))
+    if is_removed {
+      state.piles.remove(("P1", "A"))
+    } else {
+      state.piles.put(("P1", "A"), Pile(narrower))
+    }
+  })
+
+  expect broken == "a pile is never removed or redesigned"
 }

@@ -1,0 +1,43 @@
+// The routes for piers.
+import json { Json }
+import server/http { Created, Reply, Request, Response, SignedIn }
+import server/verbs { Verbs }
+import ./design { Name, Plan, Plans }
+import ./state { database }
+import ./views { Page, Paging, PierView }
+
+pub fn add_routes(edit router: http.Router<Text>) {
+  router.read("GET /piers", list)
+  router.write("POST /piers", create)
+  router.read("GET /piers/:pier", show)
+  router.write("POST /piers/:pier/piles", add_pile)
+}
+
+data PierSummary is Json { name: Text }
+
+fn list(_: SignedIn<Text>, request: Request, paging: Paging) -> Page<PierSummary> {
+  database.read(request, state => {
+    page = state.piers.all().page(paging.from, paging.limit, (name, _) => PierSummary { name })
+    Page { items: page.items, next: page.next }
+  })
+}
+
+data NewPier is Json { name: Name, piles: Plans }
+
+fn create(caller: SignedIn<Text>, request: Request, new: NewPier) -> Response {
+  database.write(request, caller, (state, tx) => {
+    state.add_pier(tx, new.name, new.piles)
+    Created(views.pier_view(state, new.name)).respond()
+  })
+}
+
+fn show(_: SignedIn<Text>, request: Request, pier: Name) -> PierView {
+  database.read(request, state => views.pier_view(state, pier))
+}
+
+fn add_pile(caller: SignedIn<Text>, request: Request, pier: Name, plan: Plan) -> Response {
+  database.write(request, caller, (state, tx) => {
+    state.add_pile(tx, pier, plan)
+    Created(views.pile_view(state, pier, plan.name)).respond()
+  })
+}
