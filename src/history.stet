@@ -2,11 +2,23 @@
 import json { Json }
 import ./crew { Role, Signature }
 import ./design { Design }
+import ./hole { Inspection }
 
-pub type Event = designed(Design)
+pub type Event = designed(Design) | inspected(Inspection) | authorized
+
 pub Event is Json { tag = :member("type") }
 
 // Who may sign for each event.
-pub table signer_of(event: Event) -> Role { :designed(_) => :designer }
+pub table signer_of(event: Event) -> Role {
+  :designed(_)  => :designer
+  :inspected(_) => :inspector
+  :authorized   => :engineer
+}
 
-pub data Entry is Json { event: Event, signed: Signature }
+// Remarks, such as a reason, or the number of a truck's ticket or a laboratory's report.
+pub type Note = Text where it.size <= 4_000
+
+pub data Entry is Json { event: Event, note: Note? = none, signed: Signature }
+
+// The body of a request that has nothing else to say.
+pub data Remark is Json { note: Note? = none }

@@ -128,3 +128,54 @@ test "a pier needs piles with names of their own and a sensible design" with sce
     expect refusal(crew.admin.post("/piers/P1/piles", plan("C"))) == "403 wrong_role"
   })
 }
+
+fn Crew.pass(self, pile: Str, stop: Str) -> Reply {
+  body = json.object().put("stop", stop).put("passed", true)
+  @inspector.post(
+    "{pile}/inspections",
+    (if stop == "drilling" { body.put("depth_mm", 20_000) } else { body }).finish(),
+  )
+}
+
+fn Crew.authorize(self, pile: Str) -> Reply { @engineer.post("{pile}/authorization", `{}`) }
+
+fn Crew.prepare(self, pile: Str) {
+  for stop in ["drilling", "cleaning", "cage"] { expect @pass(pile, stop).status() == 201 }
+  expect @authorize(pile).text_at("status") == "authorized"
+}
+
+test "pouring can't be authorized on an expired cleaning inspection" with scenarios {
+  with_pier(crew => {
+    expect crew.pass(pile_a, "drilling").text_at("status") == "awaiting_cleaning"
+    expect crew.pass(pile_a, "cleaning").text_at("status") == "awaiting_cage"
+    expect refusal(crew.authorize(pile_a)) == "409 cage_unsigned"
+
+    wait(4h)
+    expect crew.pass(pile_a, "cage").text_at("status") == "cleaning_expired"
+    expect refusal(crew.authorize(pile_a)) == "409 cleaning_expired"
+
+    expect crew.pass(pile_a, "cleaning").text_at("status") == "awaiting_authorization"
+    expect crew.authorize(pile_a).is_time_near("hole.cleaning_expires_at", 4h)
+    expect crew.tester.get("{pile_a}/history").int_at("items.size") == 6
+  })
+}
+
+test "only an inspector signs a stop, and a failed one is kept with its reason" with scenarios {
+  with_pier(crew => {
+    crew.prepare(pile_a)
+    failed = `{"stop":"cage","passed":false,"note":"spacers missing"}`
+    expect refusal(crew.engineer.post("{pile_a}/inspections", failed)) == "403 wrong_role"
+    expect crew.inspector.post("{pile_a}/inspections", failed).text_at("status") == "awaiting_cage"
+    expect crew.tester.get("{pile_a}/history").text_at("items.5.note") == "spacers missing"
+
+    for unclear in [
+      `{"stop":"cage"}`,
+      `{"stop":"drilling","passed":true}`,
+      `{"stop":"cage","passed":true,"x":1}`,
+    ] {
+      expect crew.inspector.post("{pile_a}/inspections", unclear).status() == 400
+    }
+
+    expect crew.pass("/piers/P1/piles/Z", "drilling").status() == 404
+  })
+}

@@ -27,17 +27,18 @@ data NewPier is Json { name: Name, piles: Plans }
 fn create(caller: SignedIn<Text>, request: Request, new: NewPier) -> Response {
   database.write(request, caller, (state, tx) => {
     state.add_pier(tx, new.name, new.piles)
-    Created(views.pier_view(state, new.name)).respond()
+    Created(views.pier_view(state, new.name, tx.now)).respond()
   })
 }
 
 fn show(_: SignedIn<Text>, request: Request, pier: Name) -> PierView {
-  database.read(request, state => views.pier_view(state, pier))
+  now = Clock.now()
+  database.read(request, state => views.pier_view(state, pier, now))
 }
 
 fn add_pile(caller: SignedIn<Text>, request: Request, pier: Name, plan: Plan) -> Response {
   database.write(request, caller, (state, tx) => {
     state.add_pile(tx, pier, plan)
-    Created(views.pile_view(state, pier, plan.name)).respond()
+    Created(views.pile_view(state, pier, plan.name, tx.now)).respond()
   })
 }

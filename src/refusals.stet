@@ -1,9 +1,15 @@
 // Why a step can't be taken. The case's name is the error's code in the API.
 import error
 
-pub table Refusal | status: u16 | message: Literal {
-  name_taken      | 409         | "that name is already in use"
-  too_many_piles  | 409         | "a pier can't have any more piles"
+pub table Refusal   | status: u16 | message: Literal {
+  name_taken        | 409         | "that name is already in use"
+  too_many_piles    | 409         | "a pier can't have any more piles"
+  wrong_stage       | 409         | "that can't be done at this stage of the pile"
+  too_shallow       | 409         | "the hole doesn't reach the designed toe"
+  drilling_unsigned | 409         | "the drilling hasn't passed inspection"
+  cleaning_unsigned | 409         | "the cleaning hasn't passed inspection"
+  cage_unsigned     | 409         | "the cage hasn't passed inspection"
+  cleaning_expired  | 409         | "the cleaning inspection has expired"
 }
 
 pub fn Refusal.to_error(self) -> error.Error { error.new(@status, "{@message}", code: "{self}") }

@@ -4,7 +4,7 @@ import server/saved_state { Tx }
 import server/store
 import ./crew { Person, Signature }
 import ./design { Plan }
-import ./history { Entry, Event, signer_of }
+import ./history { Entry, Event, Note, signer_of }
 import ./pile { Pile }
 import ./refusals { Refusal }
 
@@ -36,7 +36,7 @@ pub fn State.add_pier(edit self, tx: Tx, pier: Str, plans: [Plan]) {
 }
 
 pub fn State.add_pile(edit self, tx: Tx, pier: Str, plan: Plan) {
-  _ = @sign(tx, pier, plan.name, :designed(plan.design))
+  _ = @sign(tx, pier, plan.name, :designed(plan.design), none)
   if not @piers.has(pier) { fail error.not_found() }
   if @piles.has((pier, plan.name)) { fail Refusal.name_taken.to_error() }
   if @piles.count_under(pier) >= max_piles { fail Refusal.too_many_piles.to_error() }
@@ -44,12 +44,19 @@ pub fn State.add_pile(edit self, tx: Tx, pier: Str, plan: Plan) {
   @piles.insert((pier, plan.name), Pile(plan.design))
 }
 
+pub fn State.record(edit self, tx: Tx, pier: Str, name: Str, event: Event, note: Note?) {
+  _ = @sign(tx, pier, name, event, note)
+  var pile = error.found(@piles.get((pier, name)))
+  pile.apply(event, tx.now) catch refusal { fail refusal.to_error() }
+  @piles.put((pier, name), pile)
+}
+
 // Adds an event to the history, or fails with 403 if it isn't the caller's to sign for.
-fn State.sign(edit self, tx: Tx, pier: Str, pile: Str, take event: Event) -> Signature {
+fn State.sign(edit self, tx: Tx, pier: Str, pile: Str, event: Event, note: Note?) -> Signature {
   role = signer_of(event)
   if @people.get(tx.user_id) is some(person) and person.role == role {
     signed = Signature { id: tx.user_id, name: person.name, role, at: tx.now }
-    @history.insert((pier, pile, @history.count_under((pier, pile))), Entry { event, signed })
+    @history.insert((pier, pile, @history.count_under((pier, pile))), Entry { event, note, signed })
     return signed
   }
 

@@ -60,7 +60,7 @@ test "a pile is never removed or redesigned" {
   narrower = Design { ..sample, diameter_mm: 900 }
   is_removed = each(true, false)
   broken = broken_rule(site(), "designer", state => {
-    _ = state.sign(tx_for(:designer), "P1", "A", :designed(narrower))
+    _ = state.sign(tx_for(:designer), "P1", "A", :designed(narrower), none)
     if is_removed {
       state.piles.remove(("P1", "A"))
     } else {

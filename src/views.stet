@@ -2,8 +2,10 @@
 import error
 import json { Json }
 import server/http
+import ./depths { Depth }
 import ./design { Design }
 import ./history { Entry }
+import ./pile { Pile }
 import ./state { State }
 
 type PageSize = Int where 1 <= it <= 200
@@ -12,20 +14,61 @@ pub data Paging is http.Query { from: Text = "", limit: PageSize = 50 }
 pub data Page<T> { items: List<T>, next: Text? }
 pub Page<T: Json> is Json { writes_null = true }
 
-data PileSummary is Json { name: Text }
+// What a pile is waiting for.
+type Status =
+  | awaiting_drilling
+  | awaiting_cleaning
+  | awaiting_cage
+  | cleaning_expired
+  | awaiting_authorization
+  | authorized
+
+fn status_of(pile: Pile, now: Moment) -> Status {
+  match pile.stage {
+    :preparing(hole) => match hole.obstacle(pile.design, now) {
+      some(:drilling_unsigned) => :awaiting_drilling
+      some(:cleaning_unsigned) => :awaiting_cleaning
+      some(:cage_unsigned) => :awaiting_cage
+      some(_) => :cleaning_expired
+      none => if hole.is_authorized { :authorized } else { :awaiting_authorization }
+    }
+  }
+}
+
+data PileSummary is Json { name: Text, status: Status }
 pub data PierView is Json { name: Text, piles: List<PileSummary> }
 
-pub fn pier_view(state: State, pier: Str) -> PierView {
+pub fn pier_view(state: State, pier: Str, now: Moment) -> PierView {
   _ = error.found(state.piers.get(pier))
-  piles = state.piles.all().under(pier).to_list().map((((_, name), _)) => PileSummary { name })
+  var piles = List<PileSummary>()
+  for row in state.piles.all().under(pier) {
+    piles.push(PileSummary { name: row.key().1, status: status_of(row.value(), now) })
+  }
+
   PierView { name: pier, piles }
 }
 
-pub data PileView is Json { pier: Text, name: Text, design: Design }
+data HoleView is Json { depth_mm: Depth?, cleaning_expires_at: Moment? }
 
-pub fn pile_view(state: State, pier: Str, name: Str) -> PileView {
+pub data PileView is Json {
+  pier: Text,
+  name: Text,
+  status: Status,
+  design: Design,
+  hole: HoleView? = none,
+}
+
+pub fn pile_view(state: State, pier: Str, name: Str, now: Moment) -> PileView {
   pile = error.found(state.piles.get((pier, name)))
-  PileView { pier, name, design: pile.design }
+  var view = PileView { pier, name, status: status_of(pile, now), design: pile.design }
+  match pile.stage {
+    :preparing(hole) => view.hole = HoleView {
+      depth_mm: hole.drilled_mm,
+      cleaning_expires_at: hole.cleaning_expiry(pile.design),
+    }
+  }
+
+  view
 }
 
 pub fn history_page(state: State, pier: Str, pile: Str, paging: Paging) -> Page<Entry> {
