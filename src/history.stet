@@ -3,8 +3,9 @@ import json { Json }
 import ./crew { Role, Signature }
 import ./design { Design }
 import ./hole { Inspection }
+import ./pour { Reading }
 
-pub type Event = designed(Design) | inspected(Inspection) | authorized
+pub type Event = designed(Design) | inspected(Inspection) | authorized | poured(Reading)
 
 pub Event is Json { tag = :member("type") }
 
@@ -13,6 +14,7 @@ pub table signer_of(event: Event) -> Role {
   :designed(_)  => :designer
   :inspected(_) => :inspector
   :authorized   => :engineer
+  :poured(_)    => :engineer
 }
 
 // Remarks, such as a reason, or the number of a truck's ticket or a laboratory's report.

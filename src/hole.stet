@@ -105,7 +105,12 @@ pub fn Hole.authorize(edit self, design: Design, now: Moment) {
   @is_authorized = true
 }
 
-// An authorization lapses with the cleaning inspection that it was given on.
-pub fn Hole.may_pour(self, design: Design, now: Moment) -> Bool {
-  @is_authorized and @obstacle(design, now) is none
+// Returns the depth of the hole if the first truck may go in now. An authorization lapses with the
+// cleaning inspection that it was given on.
+pub fn Hole.start_pour(self, design: Design, now: Moment) -> Depth {
+  claim succeeds == (@is_authorized and is_fit_to_pour(self, design, now))
+
+  if @obstacle(design, now) is some(refusal) { fail refusal }
+  if not @is_authorized { fail Refusal.not_authorized }
+  @drilled_mm else panic("an authorized hole has been drilled")
 }

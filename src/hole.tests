@@ -25,9 +25,9 @@ test "the stops are passed in order" {
   hole.mark(:cleaning)
   expect hole.authorize(sample, dawn) fails :cage_unsigned
   hole.mark(:cage)
-  expect not hole.may_pour(sample, dawn)
+  expect hole.start_pour(sample, dawn) fails :not_authorized
   hole.authorize(sample, dawn)
-  expect hole.may_pour(sample, dawn)
+  expect hole.start_pour(sample, dawn) == 20_000
 }
 
 test "a hole that stops short of the toe can't pass" {
@@ -47,7 +47,7 @@ test "a cleaning expires on the dot, and takes its authorization with it" {
   expect hole.cleaning_expiry(sample) == dawn + 4h
 
   late = dawn + each(4h, 24h * 36_500, -1ms)
-  expect not hole.may_pour(sample, late)
+  expect hole.start_pour(sample, late) fails :cleaning_expired
   expect hole.authorize(sample, late) fails :cleaning_expired
 }
 
@@ -55,7 +55,7 @@ test "cleaning again keeps the cage's signature, but needs a new authorization" 
   var hole = signed_hole()
   hole.authorize(sample, dawn)
   hole.mark(:cleaning, now: dawn + 5h)
-  expect not hole.may_pour(sample, dawn + 5h)
+  expect hole.start_pour(sample, dawn + 5h) fails :not_authorized
   hole.authorize(sample, dawn + 5h)
 }
 
@@ -63,6 +63,6 @@ test "a failed inspection stops the pour" {
   var hole = signed_hole()
   hole.authorize(sample, dawn)
   hole.mark(each(Stop.all), passed: false)
-  expect not hole.may_pour(sample, dawn)
+  expect hole.start_pour(sample, dawn) fails _
   expect hole.authorize(sample, dawn) fails _
 }

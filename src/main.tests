@@ -1,5 +1,6 @@
 // These tests run the real server on a simulated network, disk and clock.
 import json
+import tasks
 import server/scenarios { Reply, TestClient, anonymous, as_user, kill, start, wait }
 
 fn with_server(scene: fn()) {
@@ -177,5 +178,53 @@ test "only an inspector signs a stop, and a failed one is kept with its reason" 
     }
 
     expect crew.pass("/piers/P1/piles/Z", "drilling").status() == 404
+  })
+}
+
+// Logs a truck that raises the level by 4 m, with the pipe well buried. 3,142 litres are enough.
+fn Crew.pour(self, pile: Str, number: Int, litres: Int = 3_500) -> Reply {
+  level = 20_000 - 4_000 * number
+  reading = json.object().put("number", number).put("volume_litres", litres).put("level_mm", level)
+  @engineer.post("{pile}/trucks", reading.put("pipe_mm", min(level + 7_000, 19_700)).finish())
+}
+
+test "the first truck needs an authorization that hasn't lapsed" with scenarios {
+  with_pier(crew => {
+    expect refusal(crew.pour(pile_a, 1)) == "409 drilling_unsigned"
+    crew.prepare(pile_a)
+    wait(4h)
+    expect refusal(crew.pour(pile_a, 1)) == "409 cleaning_expired"
+    _ = crew.pass(pile_a, "cleaning")
+    expect refusal(crew.pour(pile_a, 1)) == "409 not_authorized"
+    _ = crew.authorize(pile_a)
+    expect crew.pour(pile_a, 1).text_at("status") == "pouring"
+
+    // Once there's concrete on the bottom, the cleaning has done its job.
+    wait(5h)
+    expect crew.pour(pile_a, 2).int_at("pour.level_mm") == 12_000
+    expect refusal(crew.pass(pile_a, "cleaning")) == "409 wrong_stage"
+  })
+}
+
+test "the log gives the pile's width at each depth" with scenarios {
+  with_pier(crew => {
+    crew.prepare(pile_a)
+    _ = crew.pour(pile_a, 1)
+    expect crew.pour(pile_a, 2, 2_000).int_at("pour.volume_litres") == 5_500
+
+    log = crew.designer.get("{pile_a}/trucks")
+    expect log.int_at("trucks.0.width_mm") == 1_055
+    expect log.json_at("trucks.1.filled") == `{"from_mm":12000,"to_mm":16000}`
+    expect crew.designer.get("{pile_a}/width?depth_mm=14000").body == `{"width_mm":797}`
+    expect crew.designer.get("{pile_a}/width?depth_mm=5000").body == `{"width_mm":null}`
+  })
+}
+
+test "a truck that's sent twice at once is logged once" with scenarios {
+  with_pier(crew => {
+    crew.prepare(pile_a)
+    statuses = simulate(only: [], () => tasks.map_index(2, _ => crew.pour(pile_a, 1).status()))
+    expect statuses.sorted() == [201, 409]
+    expect crew.tester.get(pile_a).int_at("pour.trucks") == 1
   })
 }

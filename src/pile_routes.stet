@@ -3,17 +3,22 @@ import format { Flat }
 import json { Json }
 import server/http { Created, Reply, Request, Response, SignedIn }
 import server/verbs { Verbs }
+import ./depths { Depth }
 import ./design { Name }
 import ./history { Entry, Event, Note, Remark }
 import ./hole { Inspection }
+import ./pour { Reading }
 import ./state { database }
-import ./views { Page, Paging, PileView }
+import ./views { LogView, Page, Paging, PileView }
 
 pub fn add_routes(edit router: http.Router<Text>) {
   router.read("GET /piers/:pier/piles/:pile", show)
   router.read("GET /piers/:pier/piles/:pile/history", show_history)
+  router.read("GET /piers/:pier/piles/:pile/trucks", show_log)
+  router.read("GET /piers/:pier/piles/:pile/width", show_width)
   router.write("POST /piers/:pier/piles/:pile/inspections", inspect)
   router.write("POST /piers/:pier/piles/:pile/authorization", authorize)
+  router.write("POST /piers/:pier/piles/:pile/trucks", log_truck)
 }
 
 fn show(_: SignedIn<Text>, request: Request, pier: Name, pile: Name) -> PileView {
@@ -29,6 +34,21 @@ fn show_history(
   paging: Paging,
 ) -> Page<Entry> {
   database.read(request, state => views.history_page(state, pier, pile, paging))
+}
+
+fn show_log(_: SignedIn<Text>, request: Request, pier: Name, pile: Name) -> LogView {
+  database.read(request, state => views.log_view(state.pile(pier, pile)))
+}
+
+data AtDepth is http.Query { depth_mm: Depth }
+data Width { width_mm: Int? }
+Width is Json { writes_null = true }
+
+fn show_width(_: SignedIn<Text>, request: Request, pier: Name, pile: Name, at: AtDepth) -> Width {
+  database.read(request, state => {
+    found = state.pile(pier, pile)
+    Width { width_mm: found.pour()?.width_at(at.depth_mm) }
+  })
 }
 
 // A body that has T's fields, and may have a note beside them.
@@ -67,4 +87,14 @@ fn authorize(
   body: Remark,
 ) -> Response {
   record(caller, request, pier, pile, :authorized, body.note)
+}
+
+fn log_truck(
+  caller: SignedIn<Text>,
+  request: Request,
+  pier: Name,
+  pile: Name,
+  body: Noted<Reading>,
+) -> Response {
+  record(caller, request, pier, pile, :poured(body.fields.value), body.note)
 }

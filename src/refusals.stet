@@ -10,6 +10,10 @@ pub table Refusal   | status: u16 | message: Literal {
   cleaning_unsigned | 409         | "the cleaning hasn't passed inspection"
   cage_unsigned     | 409         | "the cage hasn't passed inspection"
   cleaning_expired  | 409         | "the cleaning inspection has expired"
+  not_authorized    | 409         | "pouring hasn't been authorized since the last inspection"
+  out_of_sequence   | 409         | "that isn't the next truck's number"
+  below_bottom      | 409         | "that depth is below the bottom of the hole"
+  too_many_trucks   | 409         | "the log can't take any more trucks"
 }
 
 pub fn Refusal.to_error(self) -> error.Error { error.new(@status, "{@message}", code: "{self}") }

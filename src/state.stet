@@ -28,6 +28,8 @@ pub State is store.Tables
 
 pub const database = saved_state.Database<State>.new()
 
+pub fn State.pile(self, pier: Str, name: Str) -> Pile { error.found(@piles.get((pier, name))) }
+
 pub fn State.add_pier(edit self, tx: Tx, pier: Str, plans: [Plan]) {
   if @piers.has(pier) { fail Refusal.name_taken.to_error() }
 
@@ -46,7 +48,7 @@ pub fn State.add_pile(edit self, tx: Tx, pier: Str, plan: Plan) {
 
 pub fn State.record(edit self, tx: Tx, pier: Str, name: Str, event: Event, note: Note?) {
   _ = @sign(tx, pier, name, event, note)
-  var pile = error.found(@piles.get((pier, name)))
+  var pile = @pile(pier, name)
   pile.apply(event, tx.now) catch refusal { fail refusal.to_error() }
   @piles.put((pier, name), pile)
 }

@@ -1,11 +1,13 @@
 // What the API shows of piers and piles.
 import error
+import format { Flat }
 import json { Json }
 import server/http
-import ./depths { Depth }
+import ./depths { Depth, Span }
 import ./design { Design }
 import ./history { Entry }
 import ./pile { Pile }
+import ./pour { Pour, Reading }
 import ./state { State }
 
 type PageSize = Int where 1 <= it <= 200
@@ -22,6 +24,7 @@ type Status =
   | cleaning_expired
   | awaiting_authorization
   | authorized
+  | pouring
 
 fn status_of(pile: Pile, now: Moment) -> Status {
   match pile.stage {
@@ -32,6 +35,7 @@ fn status_of(pile: Pile, now: Moment) -> Status {
       some(_) => :cleaning_expired
       none => if hole.is_authorized { :authorized } else { :awaiting_authorization }
     }
+    :pouring(_) => :pouring
   }
 }
 
@@ -50,25 +54,57 @@ pub fn pier_view(state: State, pier: Str, now: Moment) -> PierView {
 
 data HoleView is Json { depth_mm: Depth?, cleaning_expires_at: Moment? }
 
+data PourView is Json { bottom_mm: Depth, level_mm: Depth, trucks: Int, volume_litres: Int }
+
 pub data PileView is Json {
   pier: Text,
   name: Text,
   status: Status,
   design: Design,
   hole: HoleView? = none,
+  pour: PourView? = none,
 }
 
 pub fn pile_view(state: State, pier: Str, name: Str, now: Moment) -> PileView {
-  pile = error.found(state.piles.get((pier, name)))
+  pile = state.pile(pier, name)
   var view = PileView { pier, name, status: status_of(pile, now), design: pile.design }
   match pile.stage {
     :preparing(hole) => view.hole = HoleView {
       depth_mm: hole.drilled_mm,
       cleaning_expires_at: hole.cleaning_expiry(pile.design),
     }
+    :pouring(pour) => view.pour = pour_view(pour)
   }
 
   view
+}
+
+fn pour_view(pour: Pour) -> PourView {
+  PourView {
+    bottom_mm: pour.bottom_mm,
+    level_mm: pour.level(),
+    trucks: pour.trucks.size,
+    volume_litres: pour.trucks.sum(truck => truck.reading.volume_litres),
+  }
+}
+
+data TruckView is Json { reading: Flat<Reading>, at: Moment, filled: Span?, width_mm: Int? }
+pub data LogView is Json { trucks: List<TruckView> }
+
+pub fn log_view(pile: Pile) -> LogView {
+  pour = pile.pour() else return LogView { trucks: [] }
+  var trucks = List<TruckView>()
+  for index, truck in pour.trucks {
+    band = pour.band(index)
+    trucks.push(TruckView {
+      reading: Flat(truck.reading),
+      at: truck.at,
+      filled: band?.span,
+      width_mm: band?.width_mm,
+    })
+  }
+
+  LogView { trucks }
 }
 
 pub fn history_page(state: State, pier: Str, pile: Str, paging: Paging) -> Page<Entry> {

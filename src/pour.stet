@@ -1,0 +1,81 @@
+// A pile's pouring log, and the widths that it implies.
+import json { Json }
+import server/store
+import ./depths { Depth, Span }
+import ./refusals { Refusal }
+
+// A pile that's 3 m wide and 130 m deep takes about 150.
+pub const max_trucks = 1_000
+
+// The top is more than any mixer carries, so that a stray digit is likely to be refused. Zero is a
+// sounding with no truck, as after the casing is pulled.
+pub type Litres = Int where 0 <= it <= 20_000
+
+// What's measured once a truck has been emptied.
+pub data Reading is Json {
+  number: Int,  // from 1, so that a reading can't be logged twice or out of order
+  volume_litres: Litres,
+  level_mm: Depth,  // the concrete's surface
+  pipe_mm: Depth,   // the pipe's tip, at its highest since the previous reading
+}
+
+pub data Truck { reading: Reading, at: Moment }
+
+pub type Pour { pub readonly bottom_mm: Depth, pub readonly trucks: List<Truck> }
+pub Pour is store.Row
+
+pub fn Pour.new(bottom_mm: Depth) -> Pour { Pour { bottom_mm, trucks: [] } }
+
+// A reading is refused only if it can't be true. One that looks bad is what the log is for.
+pub fn Pour.add(edit self, reading: Reading, now: Moment) {
+  claim if succeeds { @trucks == old @trucks + [Truck { reading, at: now }] }
+
+  if reading.number != @trucks.size + 1 { fail Refusal.out_of_sequence }
+  if max(reading.level_mm, reading.pipe_mm) > @bottom_mm { fail Refusal.below_bottom }
+  if @trucks.size >= max_trucks { fail Refusal.too_many_trucks }
+
+  @trucks.push(Truck { reading, at: now })
+}
+
+// The depth of the concrete's surface after the first `count` trucks.
+pub fn Pour.level_after(self, count: Int) -> Depth {
+  if count == 0 { @bottom_mm } else { @trucks[count - 1].reading.level_mm }
+}
+
+pub fn Pour.level(self) -> Depth { @level_after(@trucks.size) }
+
+// The depths that one truck filled, and the pile's average width over them.
+pub data Band { span: Span, width_mm: Int }
+
+// Returns none if the truck at this index didn't raise the level.
+pub fn Pour.band(self, index: Int) -> Band? {
+  reading = @trucks[index].reading
+  before = @level_after(index)
+  if reading.level_mm >= before { return none }
+
+  Band {
+    span: Span { from_mm: reading.level_mm, to_mm: before },
+    width_mm: cylinder_width(reading.volume_litres, before - reading.level_mm),
+  }
+}
+
+// The diameter of a cylinder, rounded down. 355/113 is a little over pi, so that errs low too.
+fn cylinder_width(volume: Litres, height_mm: Depth) -> Int {
+  require height_mm > 0
+
+  cubic_mm = volume * 1_000_000
+  (4 * cubic_mm * 113 / (355 * height_mm)).isqrt()
+}
+
+// Returns none where no concrete has reached. If the level fell and several trucks filled this
+// depth, it's the narrowest of their widths.
+pub fn Pour.width_at(self, depth: Depth) -> Int? {
+  var narrowest: Int? = none
+  for index in 0..@trucks.size {
+    if @band(index) is some(band) and band.span.has(depth) {
+      narrowest = min(band.width_mm, narrowest else band.width_mm)
+    }
+  }
+
+  narrowest
+}

@@ -1,0 +1,57 @@
+import math { pi }
+
+// A pour into a 20 m hole, from each truck's volume and level.
+fn pour_of(trucks: [(Litres, Depth)]) -> Pour {
+  var pour = Pour(20_000)
+  for index, (volume_litres, level_mm) in trucks {
+    pour.add(
+      Reading { number: index + 1, volume_litres, level_mm, pipe_mm: 19_700 },
+      Moment.epoch(),
+    )
+  }
+
+  pour
+}
+
+// A cylinder that's 1 m wide and 1 m high holds 785.4 litres.
+expect cylinder_width(786, 1_000) == 1_000
+expect cylinder_width(785, 1_000) == 999
+expect cylinder_width(0, 1_000) == 0
+
+test "a width is the cylinder's, to within a millimetre below" (volume: Litres, height: Depth) {
+  if height == 0 { return }
+
+  exact = 2.0 * (F64(volume) * 1e6 / (pi * F64(height))).sqrt()
+  expect exact - 1.01 <= F64(cylinder_width(volume, height)) <= exact
+}
+
+test "each depth has the width of the truck that filled it" {
+  pour = pour_of([(4_000, 16_000), (2_000, 12_000)])
+  expect pour.width_at(20_000) == 1_128
+  expect pour.width_at(16_001) == 1_128
+  expect pour.width_at(16_000) == 797
+  expect pour.width_at(12_000) == 797
+  expect pour.width_at(11_999) is none
+  expect pour.width_at(20_001) is none
+}
+
+test "concrete that didn't raise the level doesn't count toward any width" {
+  pour = pour_of([(4_000, 16_000), (4_000, 16_000), (4_000, 17_000), (2_000, 13_000)])
+  expect pour.band(1) is none and pour.band(2) is none
+  expect pour.width_at(16_500) == 797
+}
+
+type InHole = Int where 0 <= it <= 20_000
+
+test "every depth under the concrete has a width" (trucks: List<(Litres, InHole)>, depth: InHole) {
+  pour = pour_of(trucks.first_items(max_trucks).map(((volume, level)) => (volume, Depth(level))))
+  if pour.level() < 20_000 and depth >= pour.level() { expect pour.width_at(depth) is not none }
+}
+
+test "a reading that can't be true is refused" {
+  var pour = pour_of([(4_000, 16_000)])
+  next = Reading { number: 2, volume_litres: 4_000, level_mm: 12_000, pipe_mm: 19_000 }
+  expect pour.add(Reading { ..next, number: each(0, 1, 3) }, Moment.epoch()) fails :out_of_sequence
+  expect pour.add(Reading { ..next, level_mm: 20_001 }, Moment.epoch()) fails :below_bottom
+  expect pour.add(Reading { ..next, pipe_mm: 20_001 }, Moment.epoch()) fails :below_bottom
+}
