@@ -9,3 +9,39 @@ pub data Span is Json { from_mm: Depth, to_mm: Depth }
   where from_mm <= to_mm, "from_mm can't be deeper than to_mm"
 
 pub fn Span.has(self, depth: Depth) -> Bool { @from_mm <= depth <= @to_mm }
+
+pub fn Span.covers(self, other: Span) -> Bool {
+  claim result == (@has(other.from_mm) and @has(other.to_mm))
+
+  @from_mm <= other.from_mm and other.to_mm <= @to_mm
+}
+
+// Joins the spans that touch or overlap, and returns them from the top down.
+pub fn merge(spans: [Span]) -> List<Span> {
+  claim every span in spans {
+    any whole in result { whole.covers(span) }
+  }
+
+  claim every i in 1..result.size { result[i - 1].to_mm < result[i].from_mm }
+
+  sorted = spans.sorted_by(span => span.from_mm)
+  var merged = List<Span>()
+  for at, span in sorted {
+    invariant every i in 0..at {
+      any whole in merged { whole.covers(sorted[i]) }
+    }
+
+    invariant every i in 1..merged.size { merged[i - 1].to_mm < merged[i].from_mm }
+    invariant if merged.last() is some(last) {
+      every i in at..sorted.size { last.from_mm <= sorted[i].from_mm }
+    }
+
+    if merged.last() is some(last) and span.from_mm <= last.to_mm {
+      merged[merged.size - 1] = Span { from_mm: last.from_mm, to_mm: max(last.to_mm, span.to_mm) }
+    } else {
+      merged.push(span)
+    }
+  }
+
+  merged
+}

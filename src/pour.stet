@@ -62,6 +62,7 @@ pub fn Pour.band(self, index: Int) -> Band? {
 // The diameter of a cylinder, rounded down. 355/113 is a little over pi, so that errs low too.
 fn cylinder_width(volume: Litres, height_mm: Depth) -> Int {
   require height_mm > 0
+  claim result >= 0 and 355 * result * result * height_mm <= 113 * 4_000_000 * volume
 
   cubic_mm = volume * 1_000_000
   (4 * cubic_mm * 113 / (355 * height_mm)).isqrt()

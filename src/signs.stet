@@ -1,0 +1,158 @@
+// Reads a pouring log for signs of narrowing or interrupted concrete.
+import json { Json }
+import ./depths { Depth, Span }
+import ./design { Design }
+import ./pour { Pour }
+
+// A pour starts with the pipe just clear of the bottom. Within this gap, it hasn't been lifted yet.
+const starting_gap_mm = 500
+
+pub type Sign =
+  | too_little_concrete
+  | unburied_pipe
+  | long_pause    // The concrete may have stiffened before the next truck.
+  | level_fell    // Concrete went somewhere, as into a cavity.
+  | below_cutoff  // The pour ended before it reached the top of the pile.
+
+pub Sign is Json
+
+pub data Finding is Json { sign: Sign, span: Span }
+
+// The claims use the next few definitions, which share nothing with the code below them.
+
+// The concrete's surface before truck `i`, counting from 0.
+spec fn surface_before(pour: Pour, i: Int) -> Int {
+  if 0 < i <= pour.trucks.size { pour.trucks[i - 1].reading.level_mm } else { pour.bottom_mm }
+}
+
+// Truck `i` held less than a cylinder of the designed diameter needs for the height that it filled.
+spec fn is_starved(pour: Pour, design: Design, i: Int) -> Bool {
+  0 <= i < pour.trucks.size and {
+    rise = surface_before(pour, i) - surface_before(pour, i + 1)
+    cubic_mm = pour.trucks[i].reading.volume_litres * 1_000_000
+    4 * cubic_mm * 100_000_000 < 314_159_266 * design.diameter_mm * design.diameter_mm * rise
+  }
+}
+
+// During truck `i` the pipe was out of the concrete, or had been lifted to less than the least
+// burial.
+spec fn is_unburied(pour: Pour, design: Design, i: Int) -> Bool {
+  0 <= i < pour.trucks.size and {
+    tip = pour.trucks[i].reading.pipe_mm
+    least = if pour.bottom_mm - tip > 500 { design.min_burial_mm } else { 1 }
+    tip - surface_before(pour, i + 1) < least or (i > 0 and tip - surface_before(pour, i) < least)
+  }
+}
+
+pub spec fn is_suspect(pour: Pour, design: Design, i: Int) -> Bool {
+  is_starved(pour, design, i) or is_unburied(pour, design, i)
+}
+
+// The span takes in every depth that the surface passed through during truck `i`.
+pub spec fn spans_truck(span: Span, pour: Pour, i: Int) -> Bool {
+  span.from_mm <= surface_before(pour, i) <= span.to_mm
+    and span.from_mm <= surface_before(pour, i + 1) <= span.to_mm
+}
+
+// The signs in the trucks so far, in the order of the log.
+pub fn in_log(pour: Pour, design: Design) -> List<Finding> {
+  claim every i in 0..pour.trucks.size {
+    if is_suspect(pour, design, i) {
+      any found in result { spans_truck(found.span, pour, i) }
+    }
+  }
+
+  var findings = List<Finding>()
+  for index in 0..pour.trucks.size {
+    invariant every i in 0..index {
+      if is_suspect(pour, design, i) {
+        any found in findings { spans_truck(found.span, pour, i) }
+      }
+    }
+
+    findings.extend(in_truck(pour, design, index))
+  }
+
+  findings
+}
+
+// The same for a pour that's over, which also has to have reached the cutoff.
+pub fn in_finished_log(pour: Pour, design: Design) -> List<Finding> {
+  var findings = in_log(pour, design)
+  if pour.level() > design.cutoff_mm {
+    findings.push(Finding {
+      sign: :below_cutoff,
+      span: Span { from_mm: design.cutoff_mm, to_mm: pour.level() },
+    })
+  }
+
+  findings
+}
+
+fn in_truck(pour: Pour, design: Design, index: Int) -> List<Finding> {
+  require 0 <= index < pour.trucks.size
+  claim if is_suspect(pour, design, index) {
+    any found in result { spans_truck(found.span, pour, index) }
+  }
+
+  truck = pour.trucks[index]
+  before = pour.level_after(index)
+  after = truck.reading.level_mm
+
+  // Slurry or stiff concrete can be trapped anywhere from the pipe's tip up to the surface.
+  disturbed = Span {
+    from_mm: min(before, after),
+    to_mm: max(max(before, after), truck.reading.pipe_mm),
+  }
+
+  var findings = List<Finding>()
+  if narrowing(pour, design, index) is some(span) {
+    findings.push(Finding { sign: :too_little_concrete, span })
+  }
+
+  if not stayed_buried(pour, design, index) {
+    findings.push(Finding { sign: :unburied_pipe, span: disturbed })
+  }
+
+  if index > 0 and truck.at - pour.trucks[index - 1].at > 1m * design.max_pause_minutes {
+    findings.push(Finding { sign: :long_pause, span: disturbed })
+  }
+
+  if after > before {
+    findings.push(Finding { sign: :level_fell, span: Span { from_mm: before, to_mm: after } })
+  }
+
+  findings
+}
+
+fn narrowing(pour: Pour, design: Design, index: Int) -> Span? {
+  require 0 <= index < pour.trucks.size
+  claim if is_starved(pour, design, index) {
+    result is some(span) and spans_truck(span, pour, index)
+  }
+
+  band = try pour.band(index)
+  if band.width_mm < design.diameter_mm { band.span } else { none }
+}
+
+fn stayed_buried(pour: Pour, design: Design, index: Int) -> Bool {
+  require 0 <= index < pour.trucks.size
+  claim result == not is_unburied(pour, design, index)
+
+  reading = pour.trucks[index].reading
+
+  // The pipe is lifted between trucks, so it's judged against the surface at its lowest. Fresh
+  // concrete could otherwise hide that it had been pulled out. Before the first there is no
+  // surface.
+  surface = if index == 0 {
+    reading.level_mm
+  } else {
+    max(pour.level_after(index), reading.level_mm)
+  }
+
+  burial = reading.pipe_mm - surface
+
+  // A wide pile takes several trucks to bury the pipe in full, and it can't go any lower meanwhile.
+  is_lifted = reading.pipe_mm < pour.bottom_mm - starting_gap_mm
+  if is_lifted { burial >= design.min_burial_mm } else { burial > 0 }
+}

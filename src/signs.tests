@@ -1,0 +1,67 @@
+import ./pour { Litres, Reading }
+
+const sample = Design { diameter_mm: 1_000, cutoff_mm: 2_000, toe_mm: 20_000 }
+
+// A pour into a 20 m hole, from each truck's volume, level and pipe.
+fn pour_of(trucks: [(Litres, Depth, Depth)], pause: Duration = 10m) -> Pour {
+  var pour = Pour(20_000)
+  for index, (volume_litres, level_mm, pipe_mm) in trucks {
+    pour.add(
+      Reading { number: index + 1, volume_litres, level_mm, pipe_mm },
+      Moment.epoch() + pause * index,
+    )
+  }
+
+  pour
+}
+
+fn summary(findings: [Finding]) -> Text {
+  findings.map(found => "{found.sign.name} {found.span.from_mm}-{found.span.to_mm}").join(", ")
+}
+
+fn signs_in(trucks: [(Litres, Depth, Depth)], pause: Duration = 10m) -> Text {
+  summary(in_log(pour_of(trucks, pause), sample))
+}
+
+test "4 m of this pile needs 3,141.6 litres" {
+  expect signs_in([(3_142, 16_000, 19_700)]) == ""
+  expect signs_in([(3_141, 16_000, 19_700)]) == "too_little_concrete 16000-20000"
+}
+
+test "a bulge doesn't make up for a neck" {
+  expect signs_in([(9_000, 16_000, 19_700), (3_000, 12_000, 19_000)])
+    == "too_little_concrete 12000-16000"
+}
+
+test "a lifted pipe has to stay 2 m under the previous surface" {
+  expect signs_in([(3_500, 16_000, 19_700), (3_500, 12_000, 18_000)]) == ""
+  expect signs_in([(3_500, 16_000, 19_700), (3_500, 12_000, 17_999)]) == "unburied_pipe 12000-17999"
+}
+
+test "a pipe that was pulled out is caught though the truck buried it again" {
+  expect signs_in([(3_500, 16_000, 19_700), (3_500, 12_000, 15_000)]) == "unburied_pipe 12000-16000"
+}
+
+test "until the pipe is lifted it only has to be in the concrete" {
+  expect signs_in([(900, 19_000, 19_500), (900, 18_000, 19_500)]) == ""
+  expect signs_in([(900, 19_000, 19_499)]) == "unburied_pipe 19000-20000"
+  expect signs_in([(300, 19_700, 19_700), (900, 18_700, 19_700)])
+    == "unburied_pipe 19700-20000, unburied_pipe 18700-19700"
+}
+
+test "trucks may be an hour apart" {
+  trucks: List<(Litres, Depth, Depth)> = [(3_500, 16_000, 19_700), (3_500, 12_000, 19_000)]
+  expect signs_in(trucks, 1h) == ""
+  expect signs_in(trucks, 1h + 1ms) == "long_pause 12000-19000"
+}
+
+test "a level that falls is suspect, and one that overflows isn't" {
+  expect signs_in([(3_500, 16_000, 19_700), (0, 16_500, 19_000)]) == "level_fell 16000-16500"
+  expect signs_in([(17_000, 0, 19_700), (2_000, 0, 4_000)]) == ""
+}
+
+test "a finished pour has to reach the cutoff" {
+  expect in_finished_log(pour_of([(17_000, 2_000, 19_700)]), sample).is_empty()
+  expect summary(in_finished_log(pour_of([(17_000, 2_001, 19_700)]), sample))
+    == "below_cutoff 2000-2001"
+}
