@@ -4,17 +4,28 @@ import ./crew { Role, Signature }
 import ./design { Design }
 import ./hole { Inspection }
 import ./pour { Reading }
+import ./review { Test }
 
-pub type Event = designed(Design) | inspected(Inspection) | authorized | poured(Reading)
+pub type Event =
+  | designed(Design)
+  | inspected(Inspection)
+  | authorized
+  | poured(Reading)
+  | pour_finished
+  | tested(Test)
+  | accepted
 
 pub Event is Json { tag = :member("type") }
 
 // Who may sign for each event.
 pub table signer_of(event: Event) -> Role {
-  :designed(_)  => :designer
-  :inspected(_) => :inspector
-  :authorized   => :engineer
-  :poured(_)    => :engineer
+  :designed(_)   => :designer
+  :inspected(_)  => :inspector
+  :authorized    => :engineer
+  :poured(_)     => :engineer
+  :pour_finished => :engineer
+  :tested(_)     => :tester
+  :accepted      => :designer
 }
 
 // Remarks, such as a reason, or the number of a truck's ticket or a laboratory's report.

@@ -228,3 +228,78 @@ test "a truck that's sent twice at once is logged once" with scenarios {
     expect crew.tester.get(pile_a).int_at("pour.trucks") == 1
   })
 }
+
+// Takes a pile to the end of its pour. The trucks that `short` numbers have too little concrete.
+fn Crew.cast(self, pile: Str, short: [Int] = []) -> Reply {
+  @prepare(pile)
+  for number in 1..=5 {
+    expect @pour(pile, number, if short.has(number) { 3_000 } else { 3_500 }).status() == 201
+  }
+
+  @engineer.post("{pile}/finish", `{}`)
+}
+
+fn span(from_mm: Int, to_mm: Int) -> json.Writer {
+  json.object().put("from_mm", from_mm).put("to_mm", to_mm)
+}
+
+fn Crew.report(self, pile: Str, outcome: Str, from_mm: Int, to_mm: Int) -> Reply {
+  body = json.object().put("method", "sonic logging").put("outcome", outcome)
+  @tester.post("{pile}/tests", body.object("span", span(from_mm, to_mm)).finish())
+}
+
+fn Crew.accept(self, pile: Str) -> Reply { @designer.post("{pile}/acceptance", `{}`) }
+
+test "a pile with a clean log needs only the designer's word" with scenarios {
+  with_pier(crew => {
+    expect refusal(crew.accept(pile_a)) == "409 wrong_stage"
+    expect refusal(crew.report(pile_a, "sound", 0, 20_000)) == "409 wrong_stage"
+    expect crew.cast(pile_a).text_at("status") == "awaiting_decision"
+    expect refusal(crew.pour(pile_a, 5)) == "409 wrong_stage"
+    expect crew.accept(pile_a).text_at("status") == "accepted"
+    expect refusal(crew.accept(pile_a)) == "409 already_accepted"
+  })
+}
+
+test "two short trucks in a row make one range, which one test has to cover" with scenarios {
+  with_pier(crew => {
+    finished = crew.cast(pile_a, [2, 3])
+    expect finished.text_at("findings.1.sign") == "too_little_concrete"
+    expect finished.json_at("doubts")
+      == `[{"need":"test_of_suspect","span":{"from_mm":8000,"to_mm":16000}}]`
+
+    _ = crew.report(pile_a, "sound", 8_000, 12_000)
+    expect crew.report(pile_a, "sound", 12_000, 16_000).text_at("status") == "in_doubt"
+    expect refusal(crew.report(pile_a, "sound", 8_000, 20_001)) == "409 below_bottom"
+    expect crew.report(pile_a, "sound", 16_000, 8_000).status() == 400
+    expect refusal(crew.accept(pile_a)) == "409 doubts_remain"
+
+    _ = crew.report(pile_a, "sound", 8_000, 16_000)
+    expect crew.accept(pile_a).status() == 201
+    kill()
+    start([])
+    expect crew.tester.get(pile_a).text_at("status") == "accepted"
+  })
+}
+
+test "a pulled pipe is reported at once, and a pour that stops short is in doubt" with scenarios {
+  with_pier(crew => {
+    crew.prepare(pile_a)
+    _ = crew.pour(pile_a, 1)
+    pulled = `{"number":2,"volume_litres":3500,"level_mm":12000,"pipe_mm":15000}`
+    expect crew.engineer.post("{pile_a}/trucks", pulled).text_at("findings.0.sign")
+      == "unburied_pipe"
+    expect crew.engineer.post("{pile_a}/finish", `{}`).json_at("doubts.0.span")
+      == span(2_000, 16_000).finish()
+  })
+}
+
+test "a defect reopens an accepted pile, and a sound test doesn't" with scenarios {
+  with_pier(crew => {
+    _ = crew.cast(pile_a)
+    _ = crew.accept(pile_a)
+    expect crew.report(pile_a, "sound", 0, 20_000).text_at("status") == "accepted"
+    expect crew.report(pile_a, "defect", 5_000, 6_000).text_at("status") == "in_doubt"
+    expect crew.report(pile_a, "sound", 5_000, 6_000).text_at("status") == "awaiting_decision"
+  })
+}

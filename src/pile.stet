@@ -1,15 +1,43 @@
 // One pile, from its design to the designer's decision.
 import server/store
+import ./depths
 import ./design { Design }
 import ./history { Event }
 import ./hole { Hole, is_fit_to_pour }
-import ./pour { Pour }
+import ./pour { Pour, Reading }
 import ./refusals { Refusal }
+import ./review { Review, Test, is_clear }
+import ./signs { is_suspect, spans_truck }
 
-pub type Stage = preparing(Hole) | pouring(Pour)
+pub type Stage = preparing(Hole) | pouring(Pour) | poured(Pour, Review)
+pub type Verdict = undecided | accepted
 
-pub type Pile { pub readonly design: Design, pub readonly stage: Stage }
+pub type Pile {
+  pub readonly design: Design,
+  pub readonly stage: Stage,
+  pub readonly verdict: Verdict = :undecided,
+}
+  // Nothing that the log shows is left off the list for testing.
+  claim if @stage is :poured(pour, review) {
+    every i in 0..pour.trucks.size {
+      if is_suspect(pour, @design, i) {
+        any span in review.suspects { spans_truck(span, pour, i) }
+      }
+    }
+  }
+  claim if @verdict is :accepted { @stage is :poured(_, review) and is_clear(review) }
+
 pub Pile is store.Row
+
+// The harm that all this prevents: a bridge standing on concrete that looked bad and was never
+// found sound.
+pub proof fn accepted_piles_were_tested(pile: Pile, i: Int) {
+  require pile.verdict is :accepted
+  claim pile.stage is :poured(pour, review)
+    and if is_suspect(pour, pile.design, i) {
+      any test in review.tests { test.outcome is :sound and spans_truck(test.span, pour, i) }
+    }
+}
 
 pub fn Pile.new(design: Design) -> Pile { Pile { design, stage: :preparing(Hole()) } }
 
@@ -24,27 +52,79 @@ pub fn Pile.apply(edit self, event: Event, now: Moment) {
     hole.is_authorized and is_fit_to_pour(hole, @design, now)
   }
 
-  match edit @stage {
-    :preparing(hole) => match event {
-      :inspected(inspection) => hole.inspect(@design, inspection, now)
-      :authorized => hole.authorize(@design, now)
-      :poured(reading) => {
-        var pour = Pour(hole.start_pour(@design, now))
-        pour.add(reading, now)
-        @stage = :pouring(pour)
-      }
-      else => fail Refusal.wrong_stage
-    }
-    :pouring(pour) => match event {
-      :poured(reading) => pour.add(reading, now)
-      else => fail Refusal.wrong_stage
-    }
+  // A pile is accepted only by that decision, which is never refused once nothing is in doubt.
+  claim if @verdict is :accepted and old @verdict is not :accepted { event is :accepted }
+  claim if event is :accepted
+      and old @verdict is :undecided
+      and old @stage is :poured(_, review)
+      and is_clear(review) {
+    succeeds and @verdict is :accepted
   }
+
+  match event {
+    :designed(_) => fail Refusal.wrong_stage
+    :inspected(inspection) => {
+      var hole = @hole()
+      hole.inspect(@design, inspection, now)
+      @stage = :preparing(hole)
+    }
+    :authorized => {
+      var hole = @hole()
+      hole.authorize(@design, now)
+      @stage = :preparing(hole)
+    }
+    :poured(reading) => @log_truck(reading, now)
+    :pour_finished => @finish_pour()
+    :tested(test) => @add_test(test)
+    :accepted => @accept()
+  }
+}
+
+fn Pile.hole(self) -> Hole {
+  :preparing(hole) = @stage else fail Refusal.wrong_stage
+  hole
+}
+
+fn Pile.log_truck(edit self, reading: Reading, now: Moment) {
+  var pour = match @stage {
+    :preparing(hole) => Pour(hole.start_pour(@design, now))
+    :pouring(so_far) => so_far
+    :poured(_, _) => fail Refusal.wrong_stage
+  }
+
+  pour.add(reading, now)
+  @stage = :pouring(pour)
+}
+
+fn Pile.finish_pour(edit self) {
+  :pouring(pour) = @stage else fail Refusal.wrong_stage
+  suspects = depths.merge(signs.in_finished_log(pour, @design).map(found => found.span))
+  @stage = :poured(pour, Review(suspects))
+}
+
+fn Pile.add_test(edit self, test: Test) {
+  :poured(pour, review) = @stage else fail Refusal.wrong_stage
+  if test.span.to_mm > pour.bottom_mm { fail Refusal.below_bottom }
+
+  var updated = review
+  updated.add_test(test)
+
+  // A defect reopens a pile that was accepted.
+  verdict: Verdict = if updated.doubts().is_empty() { @verdict } else { :undecided }
+  self = Pile { design: @design, stage: :poured(pour, updated), verdict }
+}
+
+fn Pile.accept(edit self) {
+  :poured(_, review) = @stage else fail Refusal.wrong_stage
+  if @verdict is :accepted { fail Refusal.already_accepted }
+  if not review.doubts().is_empty() { fail Refusal.doubts_remain }
+
+  @verdict = :accepted
 }
 
 pub fn Pile.pour(self) -> read Pour? {
   match @stage {
     :preparing(_) => none
-    :pouring(pour) => pour
+    :pouring(pour) | :poured(pour, _) => pour
   }
 }

@@ -8,6 +8,7 @@ import ./design { Name }
 import ./history { Entry, Event, Note, Remark }
 import ./hole { Inspection }
 import ./pour { Reading }
+import ./review { Test }
 import ./state { database }
 import ./views { LogView, Page, Paging, PileView }
 
@@ -19,6 +20,9 @@ pub fn add_routes(edit router: http.Router<Text>) {
   router.write("POST /piers/:pier/piles/:pile/inspections", inspect)
   router.write("POST /piers/:pier/piles/:pile/authorization", authorize)
   router.write("POST /piers/:pier/piles/:pile/trucks", log_truck)
+  router.write("POST /piers/:pier/piles/:pile/finish", finish_pour)
+  router.write("POST /piers/:pier/piles/:pile/tests", report_test)
+  router.write("POST /piers/:pier/piles/:pile/acceptance", accept)
 }
 
 fn show(_: SignedIn<Text>, request: Request, pier: Name, pile: Name) -> PileView {
@@ -97,4 +101,34 @@ fn log_truck(
   body: Noted<Reading>,
 ) -> Response {
   record(caller, request, pier, pile, :poured(body.fields.value), body.note)
+}
+
+fn finish_pour(
+  caller: SignedIn<Text>,
+  request: Request,
+  pier: Name,
+  pile: Name,
+  body: Remark,
+) -> Response {
+  record(caller, request, pier, pile, :pour_finished, body.note)
+}
+
+fn report_test(
+  caller: SignedIn<Text>,
+  request: Request,
+  pier: Name,
+  pile: Name,
+  body: Noted<Test>,
+) -> Response {
+  record(caller, request, pier, pile, :tested(body.fields.value), body.note)
+}
+
+fn accept(
+  caller: SignedIn<Text>,
+  request: Request,
+  pier: Name,
+  pile: Name,
+  body: Remark,
+) -> Response {
+  record(caller, request, pier, pile, :accepted, body.note)
 }

@@ -14,6 +14,9 @@ pub table Refusal   | status: u16 | message: Literal {
   out_of_sequence   | 409         | "that isn't the next truck's number"
   below_bottom      | 409         | "that depth is below the bottom of the hole"
   too_many_trucks   | 409         | "the log can't take any more trucks"
+  too_many_tests    | 409         | "the pile can't have any more tests"
+  doubts_remain     | 409         | "the pile has depths that no test has shown to be sound"
+  already_accepted  | 409         | "the pile is already accepted"
 }
 
 pub fn Refusal.to_error(self) -> error.Error { error.new(@status, "{@message}", code: "{self}") }

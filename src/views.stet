@@ -8,6 +8,8 @@ import ./design { Design }
 import ./history { Entry }
 import ./pile { Pile }
 import ./pour { Pour, Reading }
+import ./review { Doubt, Test }
+import ./signs { Finding }
 import ./state { State }
 
 type PageSize = Int where 1 <= it <= 200
@@ -25,8 +27,13 @@ type Status =
   | awaiting_authorization
   | authorized
   | pouring
+  | in_doubt
+  | awaiting_decision
+  | accepted
 
 fn status_of(pile: Pile, now: Moment) -> Status {
+  if pile.verdict is :accepted { return :accepted }
+
   match pile.stage {
     :preparing(hole) => match hole.obstacle(pile.design, now) {
       some(:drilling_unsigned) => :awaiting_drilling
@@ -36,6 +43,7 @@ fn status_of(pile: Pile, now: Moment) -> Status {
       none => if hole.is_authorized { :authorized } else { :awaiting_authorization }
     }
     :pouring(_) => :pouring
+    :poured(_, review) => if review.doubts().is_empty() { :awaiting_decision } else { :in_doubt }
   }
 }
 
@@ -63,6 +71,9 @@ pub data PileView is Json {
   design: Design,
   hole: HoleView? = none,
   pour: PourView? = none,
+  findings: List<Finding> = [],
+  tests: List<Test> = [],
+  doubts: List<Doubt> = [],
 }
 
 pub fn pile_view(state: State, pier: Str, name: Str, now: Moment) -> PileView {
@@ -73,7 +84,16 @@ pub fn pile_view(state: State, pier: Str, name: Str, now: Moment) -> PileView {
       depth_mm: hole.drilled_mm,
       cleaning_expires_at: hole.cleaning_expiry(pile.design),
     }
-    :pouring(pour) => view.pour = pour_view(pour)
+    :pouring(pour) => {
+      view.pour = pour_view(pour)
+      view.findings = signs.in_log(pour, pile.design)
+    }
+    :poured(pour, review) => {
+      view.pour = pour_view(pour)
+      view.findings = signs.in_finished_log(pour, pile.design)
+      view.tests = review.tests
+      view.doubts = review.doubts()
+    }
   }
 
   view
