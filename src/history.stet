@@ -1,10 +1,14 @@
 // The signed record of everything that's done.
 import json { Json }
 import ./crew { Role, Signature }
+import ./depths { Span }
 import ./design { Design }
 import ./hole { Inspection }
 import ./pour { Reading }
 import ./review { Test }
+
+pub data RepairOrder is Json { span: Span }
+pub data RepairDone is Json { repair: Int }
 
 pub type Event =
   | designed(Design)
@@ -13,19 +17,23 @@ pub type Event =
   | poured(Reading)
   | pour_finished
   | tested(Test)
+  | repair_ordered(RepairOrder)
+  | repaired(RepairDone)
   | accepted
 
 pub Event is Json { tag = :member("type") }
 
 // Who may sign for each event.
 pub table signer_of(event: Event) -> Role {
-  :designed(_)   => :designer
-  :inspected(_)  => :inspector
-  :authorized    => :engineer
-  :poured(_)     => :engineer
-  :pour_finished => :engineer
-  :tested(_)     => :tester
-  :accepted      => :designer
+  :designed(_)       => :designer
+  :inspected(_)      => :inspector
+  :authorized        => :engineer
+  :poured(_)         => :engineer
+  :pour_finished     => :engineer
+  :tested(_)         => :tester
+  :repair_ordered(_) => :designer
+  :repaired(_)       => :engineer
+  :accepted          => :designer
 }
 
 // Remarks, such as a reason, or the number of a truck's ticket or a laboratory's report.

@@ -303,3 +303,28 @@ test "a defect reopens an accepted pile, and a sound test doesn't" with scenario
     expect crew.report(pile_a, "sound", 5_000, 6_000).text_at("status") == "awaiting_decision"
   })
 }
+
+fn Crew.order_repair(self, pile: Str, from_mm: Int, to_mm: Int) -> Reply {
+  @designer.post(
+    "{pile}/repair-orders",
+    json.object().object("span", span(from_mm, to_mm)).finish(),
+  )
+}
+
+test "a neck is found, repaired, tested again and accepted" with scenarios {
+  with_pier(crew => {
+    _ = crew.cast(pile_a, [2])
+    _ = crew.report(pile_a, "defect", 13_000, 14_000)
+    expect refusal(crew.order_repair(pile_a, 12_500, 20_001)) == "409 below_bottom"
+    expect crew.order_repair(pile_a, 12_500, 14_500).int_at("doubts.2.repair") == 1
+    expect refusal(crew.accept(pile_a)) == "409 doubts_remain"
+
+    repaired = crew.engineer.post("{pile_a}/repairs", `{"repair":1,"note":"pressure grouted"}`)
+    expect repaired.text_at("doubts.2.need") == "retest_of_repair"
+    expect refusal(crew.accept(pile_a)) == "409 doubts_remain"
+
+    _ = crew.report(pile_a, "sound", 12_000, 16_000)
+    expect crew.accept(pile_a).text_at("status") == "accepted"
+    expect crew.order_repair(pile_a, 2_000, 3_000).text_at("status") == "in_doubt"
+  })
+}

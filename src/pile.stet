@@ -6,7 +6,7 @@ import ./history { Event }
 import ./hole { Hole, is_fit_to_pour }
 import ./pour { Pour, Reading }
 import ./refusals { Refusal }
-import ./review { Review, Test, is_clear }
+import ./review { Review, is_clear }
 import ./signs { is_suspect, spans_truck }
 
 pub type Stage = preparing(Hole) | pouring(Pour) | poured(Pour, Review)
@@ -75,7 +75,7 @@ pub fn Pile.apply(edit self, event: Event, now: Moment) {
     }
     :poured(reading) => @log_truck(reading, now)
     :pour_finished => @finish_pour()
-    :tested(test) => @add_test(test)
+    :tested(_) | :repair_ordered(_) | :repaired(_) => @follow_up(event)
     :accepted => @accept()
   }
 }
@@ -102,16 +102,26 @@ fn Pile.finish_pour(edit self) {
   @stage = :poured(pour, Review(suspects))
 }
 
-fn Pile.add_test(edit self, test: Test) {
-  :poured(pour, review) = @stage else fail Refusal.wrong_stage
-  if test.span.to_mm > pour.bottom_mm { fail Refusal.below_bottom }
+// Takes a test, or a repair's order or completion.
+fn Pile.follow_up(edit self, event: Event) {
+  :poured(pour, so_far) = @stage else fail Refusal.wrong_stage
+  var review = so_far
+  match event {
+    :tested(test) => {
+      pour.check_within(test.span)
+      review.add_test(test)
+    }
+    :repair_ordered(order) => {
+      pour.check_within(order.span)
+      review.order_repair(order.span)
+    }
+    :repaired(done) => review.finish_repair(done.repair)
+    else => panic("that isn't a test or a repair")
+  }
 
-  var updated = review
-  updated.add_test(test)
-
-  // A defect reopens a pile that was accepted.
-  verdict: Verdict = if updated.doubts().is_empty() { @verdict } else { :undecided }
-  self = Pile { design: @design, stage: :poured(pour, updated), verdict }
+  // A defect or an order to repair reopens a pile that was accepted.
+  verdict: Verdict = if review.doubts().is_empty() { @verdict } else { :undecided }
+  self = Pile { design: @design, stage: :poured(pour, review), verdict }
 }
 
 fn Pile.accept(edit self) {

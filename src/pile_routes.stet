@@ -5,7 +5,7 @@ import server/http { Created, Reply, Request, Response, SignedIn }
 import server/verbs { Verbs }
 import ./depths { Depth }
 import ./design { Name }
-import ./history { Entry, Event, Note, Remark }
+import ./history { Entry, Event, Note, Remark, RepairDone, RepairOrder }
 import ./hole { Inspection }
 import ./pour { Reading }
 import ./review { Test }
@@ -22,6 +22,8 @@ pub fn add_routes(edit router: http.Router<Text>) {
   router.write("POST /piers/:pier/piles/:pile/trucks", log_truck)
   router.write("POST /piers/:pier/piles/:pile/finish", finish_pour)
   router.write("POST /piers/:pier/piles/:pile/tests", report_test)
+  router.write("POST /piers/:pier/piles/:pile/repair-orders", order_repair)
+  router.write("POST /piers/:pier/piles/:pile/repairs", finish_repair)
   router.write("POST /piers/:pier/piles/:pile/acceptance", accept)
 }
 
@@ -121,6 +123,26 @@ fn report_test(
   body: Noted<Test>,
 ) -> Response {
   record(caller, request, pier, pile, :tested(body.fields.value), body.note)
+}
+
+fn order_repair(
+  caller: SignedIn<Text>,
+  request: Request,
+  pier: Name,
+  pile: Name,
+  body: Noted<RepairOrder>,
+) -> Response {
+  record(caller, request, pier, pile, :repair_ordered(body.fields.value), body.note)
+}
+
+fn finish_repair(
+  caller: SignedIn<Text>,
+  request: Request,
+  pier: Name,
+  pile: Name,
+  body: Noted<RepairDone>,
+) -> Response {
+  record(caller, request, pier, pile, :repaired(body.fields.value), body.note)
 }
 
 fn accept(

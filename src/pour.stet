@@ -44,6 +44,10 @@ pub fn Pour.level_after(self, count: Int) -> Depth {
 
 pub fn Pour.level(self) -> Depth { @level_after(@trucks.size) }
 
+pub fn Pour.check_within(self, span: Span) {
+  if span.to_mm > @bottom_mm { fail Refusal.below_bottom }
+}
+
 // The depths that one truck filled, and the pile's average width over them.
 pub data Band { span: Span, width_mm: Int }
 

@@ -15,8 +15,11 @@ pub table Refusal   | status: u16 | message: Literal {
   below_bottom      | 409         | "that depth is below the bottom of the hole"
   too_many_trucks   | 409         | "the log can't take any more trucks"
   too_many_tests    | 409         | "the pile can't have any more tests"
-  doubts_remain     | 409         | "the pile has depths that no test has shown to be sound"
+  doubts_remain     | 409         | "the pile is still waiting for a test or a repair"
   already_accepted  | 409         | "the pile is already accepted"
+  too_many_repairs  | 409         | "the pile can't have any more repairs"
+  no_such_repair    | 404         | "no repair has that number"
+  already_repaired  | 409         | "that repair is already done"
 }
 
 pub fn Refusal.to_error(self) -> error.Error { error.new(@status, "{@message}", code: "{self}") }

@@ -6,15 +6,20 @@ import ./refusals { Refusal }
 
 // Far more than any pile has.
 pub const max_tests = 1_000
+pub const max_repairs = 100
 
 pub type Method = Text where not it.is_blank() and it.size <= 100
 pub type Outcome = sound | defect
 
 pub data Test is Json { method: Method, span: Span, outcome: Outcome }
 
+// Once it's done, `tests_before` is how many tests the pile had then. Those don't vouch for it.
+pub data Repair { span: Span, tests_before: Size? = none }
+
 pub type Review {
-  pub readonly suspects: List<Span>,    // from the pouring log
-  pub readonly tests: List<Test> = [],  // in the order that they were reported
+  pub readonly suspects: List<Span>,        // from the pouring log
+  pub readonly tests: List<Test> = [],      // in the order that they were reported
+  pub readonly repairs: List<Repair> = [],  // numbered from 1
 }
 
 pub Review is store.Row
@@ -26,6 +31,21 @@ pub fn Review.add_test(edit self, test: Test) {
 
   if @tests.size >= max_tests { fail Refusal.too_many_tests }
   @tests.push(test)
+}
+
+pub fn Review.order_repair(edit self, span: Span) {
+  claim if succeeds { @repairs == old @repairs + [Repair { span }] }
+
+  if @repairs.size >= max_repairs { fail Refusal.too_many_repairs }
+  @repairs.push(Repair { span })
+}
+
+pub fn Review.finish_repair(edit self, number: Int) {
+  claim if succeeds { @repairs[number - 1].tests_before == @tests.size }
+
+  if number < 1 or number > @repairs.size { fail Refusal.no_such_repair }
+  if @repairs[number - 1].tests_before is not none { fail Refusal.already_repaired }
+  @repairs[number - 1].tests_before = @tests.size
 }
 
 // One test, from position `first` on, found the whole span sound.
@@ -43,12 +63,15 @@ pub spec fn is_clear(review: Review) -> Bool {
     and (every i in 0..review.tests.size {
       if review.tests[i].outcome is :defect { is_shown_sound(review, review.tests[i].span, i + 1) }
     })
+    and (every repair in review.repairs {
+      repair.tests_before is some(first) and is_shown_sound(review, repair.span, first)
+    })
 }
 
-pub type Need = test_of_suspect | retest_of_defect
+pub type Need = test_of_suspect | retest_of_defect | repair | retest_of_repair
 
 // Something that stands in the way of acceptance.
-pub data Doubt is Json { need: Need, span: Span }
+pub data Doubt is Json { need: Need, span: Span, repair: Int? = none }
 
 pub fn Review.doubts(self) -> List<Doubt> {
   claim result.is_empty() == is_clear(self)
@@ -62,6 +85,15 @@ pub fn Review.doubts(self) -> List<Doubt> {
     if test.outcome is :defect and not @has_sound_test(test.span, index + 1) {
       doubts.push(Doubt { need: :retest_of_defect, span: test.span })
     }
+  }
+
+  for index, repair in @repairs {
+    need: Need = match repair.tests_before {
+      none => :repair
+      some(first) => if @has_sound_test(repair.span, first) { continue } else { :retest_of_repair }
+    }
+
+    doubts.push(Doubt { need, span: repair.span, repair: index + 1 })
   }
 
   doubts

@@ -31,3 +31,24 @@ test "a defect needs a sound test that comes after it" {
   review.report(:sound, 50, 60)
   expect review.needs().is_empty()
 }
+
+test "a repair needs a sound test of all of it, made after it was done" {
+  var review = Review([])
+  review.order_repair(span(100, 200))
+  review.report(:sound, 0, 300)
+  expect review.needs() == [:repair]
+  review.finish_repair(1)
+  expect review.needs() == [:retest_of_repair]
+  review.report(:sound, 100, 199)
+  expect review.needs() == [:retest_of_repair]
+  review.report(:sound, 100, 200)
+  expect review.needs().is_empty()
+}
+
+test "only a repair that was ordered can be done, and only once" {
+  var review = Review([])
+  review.order_repair(span(100, 200))
+  expect review.finish_repair(each(Int.min_value(), 0, 2)) fails :no_such_repair
+  review.finish_repair(1)
+  expect review.finish_repair(1) fails :already_repaired
+}
