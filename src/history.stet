@@ -2,13 +2,16 @@
 import json { Json }
 import ./crew { Role, Signature }
 import ./depths { Span }
-import ./design { Design }
+import ./design { Design, Plans }
 import ./hole { Inspection }
 import ./pour { Reading }
 import ./review { Test }
 
 pub data RepairOrder is Json { span: Span }
 pub data RepairDone is Json { repair: Int }
+
+// A rejection names its replacements, so that it can never leave a pier with less to wait for.
+pub data Rejection is Json { replacements: Plans }
 
 pub type Event =
   | designed(Design)
@@ -20,6 +23,7 @@ pub type Event =
   | repair_ordered(RepairOrder)
   | repaired(RepairDone)
   | accepted
+  | rejected(Rejection)
 
 pub Event is Json { tag = :member("type") }
 
@@ -33,6 +37,7 @@ pub table signer_of(event: Event) -> Role {
   :tested(_)         => :tester
   :repair_ordered(_) => :designer
   :repaired(_)       => :engineer
+  :rejected(_)       => :designer
   :accepted          => :designer
 }
 

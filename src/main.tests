@@ -328,3 +328,31 @@ test "a neck is found, repaired, tested again and accepted" with scenarios {
     expect crew.order_repair(pile_a, 2_000, 3_000).text_at("status") == "in_doubt"
   })
 }
+
+fn Crew.reject(self, pile: Str, replacements: [Str]) -> Reply {
+  @designer.post(
+    "{pile}/rejection",
+    `{"replacements":[` + replacements.map(name => plan(name)).join(",") + "]}",
+  )
+}
+
+test "a rejected pile is closed, and its replacements start from the beginning" with scenarios {
+  with_pier(crew => {
+    _ = crew.cast(pile_a, [2])
+    expect crew.reject(pile_a, ["A1", "A2"]).json_at("replaced_by") == `["A1","A2"]`
+    expect crew.tester.get("/piers/P1/piles/A2").text_at("status") == "awaiting_drilling"
+    expect refusal(crew.report(pile_a, "sound", 0, 20_000)) == "409 pile_rejected"
+    expect refusal(crew.accept(pile_a)) == "409 pile_rejected"
+    expect refusal(crew.reject(pile_a, ["A3"])) == "409 pile_rejected"
+  })
+}
+
+test "a rejection without a new pile changes nothing" with scenarios {
+  with_pier(crew => {
+    expect crew.reject(pile_a, []).status() == 400
+    expect refusal(crew.reject(pile_a, ["A1", "B"])) == "409 name_taken"
+    expect crew.tester.get(pile_a).text_at("status") == "awaiting_drilling"
+    expect crew.tester.get("/piers/P1").int_at("piles.size") == 2
+    expect crew.tester.get("{pile_a}/history").int_at("items.size") == 1
+  })
+}

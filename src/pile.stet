@@ -1,7 +1,7 @@
 // One pile, from its design to the designer's decision.
 import server/store
 import ./depths
-import ./design { Design }
+import ./design { Design, Name }
 import ./history { Event }
 import ./hole { Hole, is_fit_to_pour }
 import ./pour { Pour, Reading }
@@ -10,7 +10,7 @@ import ./review { Review, is_clear }
 import ./signs { is_suspect, spans_truck }
 
 pub type Stage = preparing(Hole) | pouring(Pour) | poured(Pour, Review)
-pub type Verdict = undecided | accepted
+pub type Verdict = undecided | accepted | rejected(replaced_by: List<Name>)
 
 pub type Pile {
   pub readonly design: Design,
@@ -26,6 +26,7 @@ pub type Pile {
     }
   }
   claim if @verdict is :accepted { @stage is :poured(_, review) and is_clear(review) }
+  claim if @verdict is :rejected(replaced_by) { replaced_by.size >= 1 }
 
 pub Pile is store.Row
 
@@ -61,6 +62,15 @@ pub fn Pile.apply(edit self, event: Event, now: Moment) {
     succeeds and @verdict is :accepted
   }
 
+  // A pile can be rejected at any stage, and that's final.
+  claim if event is :rejected(_) and old @verdict is not :rejected(_) {
+    succeeds and @verdict is :rejected(_)
+  }
+
+  claim if old @verdict is :rejected(_) { fails }
+
+  if @verdict is :rejected(_) { fail Refusal.pile_rejected }
+
   match event {
     :designed(_) => fail Refusal.wrong_stage
     :inspected(inspection) => {
@@ -77,6 +87,7 @@ pub fn Pile.apply(edit self, event: Event, now: Moment) {
     :pour_finished => @finish_pour()
     :tested(_) | :repair_ordered(_) | :repaired(_) => @follow_up(event)
     :accepted => @accept()
+    :rejected(rejection) => @verdict = :rejected(rejection.replacements.map(plan => plan.name))
   }
 }
 

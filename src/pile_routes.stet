@@ -5,7 +5,7 @@ import server/http { Created, Reply, Request, Response, SignedIn }
 import server/verbs { Verbs }
 import ./depths { Depth }
 import ./design { Name }
-import ./history { Entry, Event, Note, Remark, RepairDone, RepairOrder }
+import ./history { Entry, Event, Note, Rejection, Remark, RepairDone, RepairOrder }
 import ./hole { Inspection }
 import ./pour { Reading }
 import ./review { Test }
@@ -25,6 +25,7 @@ pub fn add_routes(edit router: http.Router<Text>) {
   router.write("POST /piers/:pier/piles/:pile/repair-orders", order_repair)
   router.write("POST /piers/:pier/piles/:pile/repairs", finish_repair)
   router.write("POST /piers/:pier/piles/:pile/acceptance", accept)
+  router.write("POST /piers/:pier/piles/:pile/rejection", reject)
 }
 
 fn show(_: SignedIn<Text>, request: Request, pier: Name, pile: Name) -> PileView {
@@ -153,4 +154,14 @@ fn accept(
   body: Remark,
 ) -> Response {
   record(caller, request, pier, pile, :accepted, body.note)
+}
+
+fn reject(
+  caller: SignedIn<Text>,
+  request: Request,
+  pier: Name,
+  pile: Name,
+  body: Noted<Rejection>,
+) -> Response {
+  record(caller, request, pier, pile, :rejected(body.fields.value), body.note)
 }

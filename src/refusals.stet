@@ -20,6 +20,7 @@ pub table Refusal   | status: u16 | message: Literal {
   too_many_repairs  | 409         | "the pile can't have any more repairs"
   no_such_repair    | 404         | "no repair has that number"
   already_repaired  | 409         | "that repair is already done"
+  pile_rejected     | 409         | "the pile has been rejected"
 }
 
 pub fn Refusal.to_error(self) -> error.Error { error.new(@status, "{@message}", code: "{self}") }

@@ -51,6 +51,10 @@ pub fn State.record(edit self, tx: Tx, pier: Str, name: Str, event: Event, note:
   var pile = @pile(pier, name)
   pile.apply(event, tx.now) catch refusal { fail refusal.to_error() }
   @piles.put((pier, name), pile)
+
+  if event is :rejected(rejection) {
+    for plan in rejection.replacements { @add_pile(tx, pier, plan) }
+  }
 }
 
 // Adds an event to the history, or fails with 403 if it isn't the caller's to sign for.
@@ -96,5 +100,12 @@ pub State is saved_state.Stored {
     keeps_design =
       piles.all_changes(before.piles, (_, was, now) => was is none or was?.design == now?.design)
     tx.guard_rule("a pile is never removed or redesigned", keeps_design)
+
+    is_replaced = piles.all_changes(before.piles, ((pier, _), _, now) => {
+      some(:rejected(replaced_by)) = now?.verdict else return true
+      replaced_by.all(name => piles.has((pier, name)) and not before.piles.has((pier, name)))
+    })
+
+    tx.guard_rule("a rejected pile is replaced by new ones", is_replaced)
   }
 }

@@ -2,6 +2,7 @@
 // would notice if a rule were weakened or removed.
 import ./crew { Role }
 import ./design { Design }
+import ./history { Rejection }
 
 // Returns the name of the rule that stops `user_id` from making this edit, if one does.
 fn broken_rule(before: State, user_id: Str, make_edit: fn(edit State)) -> Text? {
@@ -69,4 +70,15 @@ test "a pile is never removed or redesigned" {
   })
 
   expect broken == "a pile is never removed or redesigned"
+}
+
+test "a pile isn't replaced by one that's missing, or by itself" {
+  rejected =
+    Event.rejected(Rejection { replacements: [Plan { name: each("A", "B"), design: sample }] })
+  broken = broken_rule(site(), "designer", state => {
+    _ = state.sign(tx_for(:designer), "P1", "A", rejected, none)
+    _ = state.piles.update(("P1", "A"), pile => pile.apply(rejected, Moment.epoch()))
+  })
+
+  expect broken == "a rejected pile is replaced by new ones"
 }

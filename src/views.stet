@@ -4,7 +4,7 @@ import format { Flat }
 import json { Json }
 import server/http
 import ./depths { Depth, Span }
-import ./design { Design }
+import ./design { Design, Name }
 import ./history { Entry }
 import ./pile { Pile }
 import ./pour { Pour, Reading }
@@ -30,9 +30,11 @@ type Status =
   | in_doubt
   | awaiting_decision
   | accepted
+  | rejected
 
 fn status_of(pile: Pile, now: Moment) -> Status {
   if pile.verdict is :accepted { return :accepted }
+  if pile.verdict is :rejected(_) { return :rejected }
 
   match pile.stage {
     :preparing(hole) => match hole.obstacle(pile.design, now) {
@@ -68,6 +70,7 @@ pub data PileView is Json {
   pier: Text,
   name: Text,
   status: Status,
+  replaced_by: List<Name>? = none,
   design: Design,
   hole: HoleView? = none,
   pour: PourView? = none,
@@ -79,6 +82,8 @@ pub data PileView is Json {
 pub fn pile_view(state: State, pier: Str, name: Str, now: Moment) -> PileView {
   pile = state.pile(pier, name)
   var view = PileView { pier, name, status: status_of(pile, now), design: pile.design }
+  if pile.verdict is :rejected(names) { view.replaced_by = names }
+
   match pile.stage {
     :preparing(hole) => view.hole = HoleView {
       depth_mm: hole.drilled_mm,
