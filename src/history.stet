@@ -24,6 +24,7 @@ pub type Event =
   | repaired(RepairDone)
   | accepted
   | rejected(Rejection)
+  | released  // of a pier. The rest are of a pile.
 
 pub Event is Json { tag = :member("type") }
 
@@ -38,6 +39,7 @@ pub table signer_of(event: Event) -> Role {
   :repair_ordered(_) => :designer
   :repaired(_)       => :engineer
   :rejected(_)       => :designer
+  :released          => :engineer
   :accepted          => :designer
 }
 

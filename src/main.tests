@@ -356,3 +356,71 @@ test "a rejection without a new pile changes nothing" with scenarios {
     expect crew.tester.get("{pile_a}/history").int_at("items.size") == 1
   })
 }
+
+const pile_b = "/piers/P1/piles/B"
+
+fn Crew.release(self) -> Reply { @engineer.post("/piers/P1/release", `{}`) }
+fn Crew.may_proceed(self) -> Bool { @engineer.get("/piers/P1").json_at("may_proceed") == "true" }
+
+fn Crew.cast_and_accept(self, pile: Str) {
+  _ = @cast(pile)
+  expect @accept(pile).status() == 201
+}
+
+test "a pier waits for every pile, and for the replacement of one that's rejected" with scenarios {
+  with_pier(crew => {
+    expect crew.add_pier("P10", ["A"]).status() == 201  // Another pier's piles don't count.
+    crew.cast_and_accept(pile_a)
+    expect refusal(crew.release()) == "409 piles_not_accepted"
+
+    _ = crew.reject(pile_b, ["B1"])
+    _ = crew.reject("/piers/P1/piles/B1", ["B2"])
+    expect refusal(crew.release()) == "409 piles_not_accepted"
+    expect crew.engineer.get("/piers/P1").json_at("waiting_for") == `["B2"]`
+
+    crew.cast_and_accept("/piers/P1/piles/B2")
+    expect not crew.may_proceed()
+    expect crew.release().text_at("release.name") == "rahim"
+    expect crew.may_proceed()
+    expect refusal(crew.release()) == "409 already_released"
+    expect crew.engineer.get("/piers").json_at("items")
+      == `[{"name":"P1","may_proceed":true},{"name":"P10","may_proceed":false}]`
+  })
+}
+
+test "a release is withdrawn as soon as the pier has a pile that isn't accepted" with scenarios {
+  setback = each("defect", "repair", "rejection", "extra pile")
+  with_pier(crew => {
+    for pile in [pile_a, pile_b] { crew.cast_and_accept(pile) }
+    _ = crew.release()
+    _ = crew.report(pile_a, "sound", 0, 20_000)
+    expect crew.may_proceed()
+
+    reply = match setback {
+      "defect" => crew.report(pile_a, "defect", 5_000, 6_000)
+      "repair" => crew.order_repair(pile_a, 5_000, 6_000)
+      "rejection" => crew.reject(pile_a, ["A1"])
+      else => crew.designer.post("/piers/P1/piles", plan("C"))
+    }
+
+    expect reply.status() == 201 and not crew.may_proceed()
+    expect refusal(crew.release()) == "409 piles_not_accepted"
+    expect crew.engineer.get("/piers/P1/history").json_at("items.0.event") == `{"type":"released"}`
+  })
+}
+
+test "a defect that races with the acceptance and the release always stops the pier"
+    with scenarios {
+  with_pier(crew => {
+    crew.cast_and_accept(pile_a)
+    _ = crew.cast(pile_b)
+    statuses = simulate(only: [], () => tasks.map_index(3, i => match i {
+      0 => crew.report(pile_b, "defect", 5_000, 6_000).status()
+      1 => crew.accept(pile_b).status()
+      else => crew.release().status()
+    }))
+
+    expect statuses[0] == 201 and not crew.may_proceed()
+    expect crew.tester.get(pile_b).text_at("status") == "in_doubt"
+  })
+}

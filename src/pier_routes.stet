@@ -1,9 +1,11 @@
 // The routes for piers.
+import error
 import json { Json }
 import server/http { Created, Reply, Request, Response, SignedIn }
 import server/verbs { Verbs }
 import ./design { Name, Plan, Plans }
-import ./state { database }
+import ./history { Entry, Remark }
+import ./state { database, whole_pier }
 import ./views { Page, Paging, PierView }
 
 pub fn add_routes(edit router: http.Router<Text>) {
@@ -11,13 +13,18 @@ pub fn add_routes(edit router: http.Router<Text>) {
   router.write("POST /piers", create)
   router.read("GET /piers/:pier", show)
   router.write("POST /piers/:pier/piles", add_pile)
+  router.write("POST /piers/:pier/release", release)
+  router.read("GET /piers/:pier/history", show_history)
 }
 
-data PierSummary is Json { name: Text }
+data PierSummary is Json { name: Text, may_proceed: Bool }
 
 fn list(_: SignedIn<Text>, request: Request, paging: Paging) -> Page<PierSummary> {
   database.read(request, state => {
-    page = state.piers.all().page(paging.from, paging.limit, (name, _) => PierSummary { name })
+    page = state.piers.all().page(paging.from, paging.limit, (name, pier) => {
+      PierSummary { name, may_proceed: pier.release is not none }
+    })
+
     Page { items: page.items, next: page.next }
   })
 }
@@ -40,5 +47,19 @@ fn add_pile(caller: SignedIn<Text>, request: Request, pier: Name, plan: Plan) ->
   database.write(request, caller, (state, tx) => {
     state.add_pile(tx, pier, plan)
     Created(views.pile_view(state, pier, plan.name, tx.now)).respond()
+  })
+}
+
+fn release(caller: SignedIn<Text>, request: Request, pier: Name, body: Remark) -> Response {
+  database.write(request, caller, (state, tx) => {
+    state.release(tx, pier, body.note)
+    Created(views.pier_view(state, pier, tx.now)).respond()
+  })
+}
+
+fn show_history(_: SignedIn<Text>, request: Request, pier: Name, paging: Paging) -> Page<Entry> {
+  database.read(request, state => {
+    if not state.piers.has(pier) { fail error.not_found() }
+    views.history_page(state, pier, whole_pier, paging)
   })
 }

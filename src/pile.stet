@@ -72,7 +72,7 @@ pub fn Pile.apply(edit self, event: Event, now: Moment) {
   if @verdict is :rejected(_) { fail Refusal.pile_rejected }
 
   match event {
-    :designed(_) => fail Refusal.wrong_stage
+    :designed(_) | :released => fail Refusal.wrong_stage
     :inspected(inspection) => {
       var hole = @hole()
       hole.inspect(@design, inspection, now)
@@ -142,6 +142,9 @@ fn Pile.accept(edit self) {
 
   @verdict = :accepted
 }
+
+// A rejected pile doesn't, since its replacements do that in its place.
+pub fn Pile.holds_up_pier(self) -> Bool { @verdict is :undecided }
 
 pub fn Pile.pour(self) -> read Pour? {
   match @stage {

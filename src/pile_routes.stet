@@ -40,7 +40,10 @@ fn show_history(
   pile: Name,
   paging: Paging,
 ) -> Page<Entry> {
-  database.read(request, state => views.history_page(state, pier, pile, paging))
+  database.read(request, state => {
+    _ = state.pile(pier, pile)
+    views.history_page(state, pier, pile, paging)
+  })
 }
 
 fn show_log(_: SignedIn<Text>, request: Request, pier: Name, pile: Name) -> LogView {

@@ -14,7 +14,11 @@ pub const admin_role = 1
 // Far more than any pier has. It keeps a pier's reply, and the check before its release, small.
 pub const max_piles = 1_000
 
-pub data Pier {}
+// In the history, a pier's own events go under this in place of a pile's name.
+pub const whole_pier = ""
+
+// Work on the pier may proceed while it has a release.
+pub data Pier { release: Signature? = none }
 
 pub type State {
   pub people: store.Table<Text, Person> = store.Table(),                // by member id
@@ -44,17 +48,35 @@ pub fn State.add_pile(edit self, tx: Tx, pier: Str, plan: Plan) {
   if @piles.count_under(pier) >= max_piles { fail Refusal.too_many_piles.to_error() }
 
   @piles.insert((pier, plan.name), Pile(plan.design))
+  @withdraw_release(pier)
 }
 
 pub fn State.record(edit self, tx: Tx, pier: Str, name: Str, event: Event, note: Note?) {
   _ = @sign(tx, pier, name, event, note)
   var pile = @pile(pier, name)
   pile.apply(event, tx.now) catch refusal { fail refusal.to_error() }
+  if pile.holds_up_pier() { @withdraw_release(pier) }
   @piles.put((pier, name), pile)
 
   if event is :rejected(rejection) {
     for plan in rejection.replacements { @add_pile(tx, pier, plan) }
   }
+}
+
+pub fn State.release(edit self, tx: Tx, pier: Str, note: Note?) {
+  signed = @sign(tx, pier, whole_pier, :released, note)
+  if error.found(@piers.get(pier)).release is not none { fail Refusal.already_released.to_error() }
+  if not @is_ready(pier) { fail Refusal.piles_not_accepted.to_error() }
+
+  @piers.put(pier, Pier { release: signed })
+}
+
+fn State.is_ready(self, pier: Str) -> Bool {
+  @piles.all().under(pier).values().all(pile => not pile.holds_up_pier())
+}
+
+fn State.withdraw_release(edit self, pier: Str) {
+  _ = @piers.update(pier, row => { row.release = none })
 }
 
 // Adds an event to the history, or fails with 403 if it isn't the caller's to sign for.
@@ -69,12 +91,23 @@ fn State.sign(edit self, tx: Tx, pier: Str, pile: Str, event: Event, note: Note?
   fail error.forbidden("this is the {role}'s job", code: "wrong_role")
 }
 
+// Under a pier that may proceed, every pile has been accepted, or else rejected.
+spec fn State.stands_on_accepted_piles(self) -> Bool {
+  every pier: Text, name: Text {
+    if @piers.row(pier)?.release is not none and @piles.row((pier, name)) is some(pile) {
+      pile.verdict is :accepted | :rejected(_)
+    }
+  }
+}
+
+pub proof fn new_state_is_sound() { claim State {}.stands_on_accepted_piles() }
+
 pub State is saved_state.Stored {
   keeps_members = true
 
   fn rules(before: State, after: State, edit tx: Tx) {
     // A new table won't compile until it's listed here, so that it gets a rule.
-    State { people, piers: _, piles, history } = after
+    State { people, piers, piles, history } = after
 
     by_admin = people.all_changes(before.people, (_, _, _) => tx.role >= admin_role)
     tx.guard_rule("only an admin gives out roles", by_admin)
@@ -107,5 +140,24 @@ pub State is saved_state.Stored {
     })
 
     tx.guard_rule("a rejected pile is replaced by new ones", is_replaced)
+
+    // A release can go wrong from either side: the pier's row, or one of its piles'.
+    released_when_ready = piers.all_changes(
+      before.piers,
+      (name, _, now) => now?.release is none or after.is_ready(name),
+    )
+    still_ready = piles.all_changes(before.piles, ((pier, _), _, now) => {
+      pile = now else return true
+      not pile.holds_up_pier() or piers.get(pier)?.release is none
+    })
+
+    tx.guard_rule(
+      "a pier is released only while its piles are accepted",
+      released_when_ready and still_ready,
+    )
+
+    if not tx.skips_proof {
+      proved require if before.stands_on_accepted_piles() { after.stands_on_accepted_piles() }
+    }
   }
 }

@@ -82,3 +82,21 @@ test "a pile isn't replaced by one that's missing, or by itself" {
 
   expect broken == "a rejected pile is replaced by new ones"
 }
+
+test "a pier isn't released, or left released, over a pile that isn't accepted" {
+  rule = "a pier is released only while its piles are accepted"
+  released = Pier {
+    release: Signature { id: "engineer", name: "engineer", role: :engineer, at: Moment.epoch() },
+  }
+
+  expect broken_rule(site(), "engineer", state => state.piers.put("P1", released)) == rule
+
+  var before = site()
+  before.piers.put("P2", released)
+  broken = broken_rule(before, "designer", state => {
+    _ = state.sign(tx_for(:designer), "P2", "A", :designed(sample), none)
+    state.piles.insert(("P2", "A"), Pile(sample))
+  })
+
+  expect broken == rule
+}

@@ -3,6 +3,7 @@ import error
 import format { Flat }
 import json { Json }
 import server/http
+import ./crew { Signature }
 import ./depths { Depth, Span }
 import ./design { Design, Name }
 import ./history { Entry }
@@ -50,16 +51,25 @@ fn status_of(pile: Pile, now: Moment) -> Status {
 }
 
 data PileSummary is Json { name: Text, status: Status }
-pub data PierView is Json { name: Text, piles: List<PileSummary> }
+
+pub data PierView is Json {
+  name: Text,
+  may_proceed: Bool,
+  release: Signature?,
+  waiting_for: List<Text>,
+  piles: List<PileSummary>,
+}
 
 pub fn pier_view(state: State, pier: Str, now: Moment) -> PierView {
-  _ = error.found(state.piers.get(pier))
-  var piles = List<PileSummary>()
+  release = error.found(state.piers.get(pier)).release
+  var piles = List<PileSummary>(), waiting_for = List<Text>()
   for row in state.piles.all().under(pier) {
-    piles.push(PileSummary { name: row.key().1, status: status_of(row.value(), now) })
+    (name, pile) = (row.key().1, row.value())
+    piles.push(PileSummary { name, status: status_of(pile, now) })
+    if pile.holds_up_pier() { waiting_for.push(name) }
   }
 
-  PierView { name: pier, piles }
+  PierView { name: pier, may_proceed: release is not none, release, waiting_for, piles }
 }
 
 data HoleView is Json { depth_mm: Depth?, cleaning_expires_at: Moment? }
@@ -133,8 +143,6 @@ pub fn log_view(pile: Pile) -> LogView {
 }
 
 pub fn history_page(state: State, pier: Str, pile: Str, paging: Paging) -> Page<Entry> {
-  if not state.piles.has((pier, pile)) { fail error.not_found() }
-
   page =
     state.history.all().under((pier, pile)).page(paging.from, paging.limit, (_, entry) => entry)
   Page { items: page.items, next: page.next }
