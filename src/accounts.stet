@@ -1,4 +1,5 @@
 // Accounts. Only people whom an admin has invited have one, and they may all read every record.
+import error
 import json { Json }
 import server/account
 import server/auth
@@ -8,16 +9,36 @@ import server/password_reset
 import server/verbs { Verbs }
 import ./crew { Person, Role }
 import ./state { database }
+import ./views { Page, Paging }
 
 pub fn add_routes(edit router: http.Router<Text>) {
+  router.read("GET /people", list)
   router.write("POST /people", invite)
+  router.write("DELETE /people/:id", dismiss)
   router.write("POST /logout", log_out)
 
   // These hash a password, so they get a longer time limit.
   router.with(members.slow, group => {
     group.write("POST /join", join)
     group.write("POST /login", log_in)
+    group.write("POST /password", change_password)
   })
+}
+
+data PersonView is Json { id: Text, name: Text, role: Role, is_dismissed: Bool }
+
+fn list(_: Staff<Text>, paging: Paging) -> Page<PersonView> {
+  accounts = database.members()
+  page = database.state().people.all().page(paging.from, paging.limit, (id, person) => {
+    PersonView {
+      id,
+      name: person.name,
+      role: person.role,
+      is_dismissed: accounts.get(id)?.disabled == true,
+    }
+  })
+
+  Page { items: page.items, next: page.next }
 }
 
 data Invitee is Json { name: Text, role: Role }
@@ -30,6 +51,15 @@ fn invite(admin: Staff<Text>, request: Request, invitee: Invitee) -> Response {
       password_reset.invite_by_hand(edit tx, invitee.name, code, members.as_staff(admin), database)
     state.people.put(member.id, Person { name: member.name, role: invitee.role })
     Created(Invitation { id: member.id }).respond().with_token("code", code)
+  })
+}
+
+// The account is only shut, so that its name stays with what it signed.
+fn dismiss(admin: Staff<Text>, request: Request, id: Str) -> Response {
+  database.write(request, admin, (state, tx) => {
+    if not state.people.has(id) { fail error.not_found() }
+    members.disable(edit tx, id, members.as_staff(admin), database)
+    http.empty(204)
   })
 }
 
@@ -48,6 +78,19 @@ fn join(_: Anyone<NoLimit>, request: Request, joining: Joining) -> Response {
 
 fn log_in(_: Anyone<NoLimit>, request: Request) -> Response {
   members.log_in_by_name(request, database)
+}
+
+data NewPassword is Json { old_password: account.Password, new_password: account.Password }
+
+fn change_password(caller: SignedIn<Text>, request: Request, body: NewPassword) -> Response {
+  members.new_password(
+    request,
+    caller,
+    body.old_password,
+    body.new_password,
+    database,
+    (_, member) => member.to_response(),
+  )
 }
 
 fn log_out(caller: SignedIn<Text>, request: Request) -> Response {

@@ -34,7 +34,7 @@ fn main() {
   http_config = http.Config {
     max_body: 262_144,
     staff_role: admin_role,
-    logged_params: ["pier", "pile"],
+    logged_params: ["id", "pier", "pile"],
   }
 
   // Check the settings first, since opening the data may upgrade it, and that can't be undone.

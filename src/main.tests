@@ -424,3 +424,37 @@ test "a defect that races with the acceptance and the release always stops the p
     expect crew.tester.get(pile_b).text_at("status") == "in_doubt"
   })
 }
+
+test "someone who's dismissed is shut out, and their signatures stand" with scenarios {
+  with_pier(crew => {
+    crew.prepare(pile_a)
+    id = crew.admin.get("{pile_a}/history").text_at("items.1.signed.id")
+    expect crew.engineer.delete("/people/{id}").status() == 403
+    expect crew.admin.delete("/people/{id}").status() == 204
+
+    expect crew.pass(pile_b, "drilling").status() == 401
+    expect anonymous().post("/login", `{"name":"nasrin","password":"nasrin password"}`).status()
+      == 403
+    expect crew.admin.get("/people").json_at("items.1.is_dismissed") == "true"
+    expect crew.pour(pile_a, 1).status() == 201
+  })
+}
+
+test "dismissing someone ends an invitation that they haven't used" with scenarios {
+  with_server(() => {
+    admin = log_in("admin")
+    invitation = invite(admin, "rahim", "engineer")
+    expect admin.delete("/people/{invitation.text_at("id")}").status() == 204
+    expect join("rahim", invitation).status() == 403
+  })
+}
+
+test "a new password ends the old sessions" with scenarios {
+  with_server(() => {
+    rahim = hire(log_in("admin"), "rahim", "engineer")
+    changed =
+      rahim.post("/password", `{"old_password":"rahim password","new_password":"another password"}`)
+    expect rahim.get("/piers").status() == 401
+    expect as_user("rahim").with_login(changed).get("/piers").status() == 200
+  })
+}
