@@ -24,7 +24,11 @@ pub type Hole {
 
 pub Hole is store.Row
 
-pub fn Hole.new() -> Hole { Hole {} }
+pub fn Hole.new() -> Hole {
+  claim result.drilled_mm is none and result.cleaned_at is none and not result.has_cage
+
+  Hole {}
+}
 
 pub fn Hole.inspect(edit self, design: Design, inspection: Inspection, now: Moment) {
   // Only a passed inspection of a stop signs for it, and a failed one withdraws the signature.

@@ -4,9 +4,9 @@ import ./depths
 import ./design { Design, Name }
 import ./history { Event }
 import ./hole { Hole, is_fit_to_pour }
-import ./pour { Pour, Reading }
+import ./pour { Pour, Reading, Truck }
 import ./refusals { Refusal }
-import ./review { Review, is_clear }
+import ./review { Repair, Review, Test, is_clear }
 import ./signs { is_suspect, spans_truck }
 
 pub type Stage = preparing(Hole) | pouring(Pour) | poured(Pour, Review)
@@ -40,6 +40,18 @@ pub proof fn accepted_piles_were_tested(pile: Pile, i: Int) {
     }
 }
 
+spec fn trucks_of(pile: Pile) -> [Truck] {
+  if pile.stage is :pouring(pour) | :poured(pour, _) { pour.trucks } else { [] }
+}
+
+spec fn tests_of(pile: Pile) -> [Test] {
+  if pile.stage is :poured(_, review) { review.tests } else { [] }
+}
+
+spec fn repairs_of(pile: Pile) -> [Repair] {
+  if pile.stage is :poured(_, review) { review.repairs } else { [] }
+}
+
 pub fn Pile.new(design: Design) -> Pile { Pile { design, stage: :preparing(Hole()) } }
 
 // The only way that a pile changes. Fails with a Refusal if the event can't happen now.
@@ -63,11 +75,49 @@ pub fn Pile.apply(edit self, event: Event, now: Moment) {
   }
 
   // A pile can be rejected at any stage, and that's final.
-  claim if event is :rejected(_) and old @verdict is not :rejected(_) {
-    succeeds and @verdict is :rejected(_)
+  claim if event is :rejected(rejection) and old @verdict is not :rejected(_) {
+    succeeds
+      and @verdict is :rejected(names)
+      and names == rejection.replacements.map(plan => plan.name)
   }
 
-  claim if old @verdict is :rejected(_) { fails }
+  claim if old @verdict is :rejected(_) { fails and self == old self }
+
+  // The log and the tests are exactly what was reported, with nothing dropped or made up.
+  claim if succeeds {
+    if event is :poured(reading) {
+      trucks_of(self) == trucks_of(old self) + [Truck { reading, at: now }]
+    } else {
+      trucks_of(self) == trucks_of(old self)
+    }
+  }
+
+  claim if succeeds {
+    if event is :tested(test) {
+      tests_of(self) == tests_of(old self) + [test]
+    } else {
+      tests_of(self) == tests_of(old self)
+    }
+  }
+
+  // An order to repair is kept, and only word that it's done can change it.
+  claim if succeeds {
+    match event {
+      :repair_ordered(order) =>
+        repairs_of(self) == repairs_of(old self) + [Repair { span: order.span }]
+      :repaired(done) => repairs_of(self).size == repairs_of(old self).size
+        and every i in 0..repairs_of(self).size {
+          was = repairs_of(old self)[i]
+          repairs_of(self)[i].span == was.span
+            and if i + 1 == done.repair {
+              repairs_of(self)[i].tests_before == tests_of(self).size
+            } else {
+              repairs_of(self)[i] == was
+            }
+        }
+      else => repairs_of(self) == repairs_of(old self)
+    }
+  }
 
   if @verdict is :rejected(_) { fail Refusal.pile_rejected }
 

@@ -38,7 +38,31 @@ pub fn State.add_pier(edit self, tx: Tx, pier: Str, plans: [Plan]) {
   if @piers.has(pier) { fail Refusal.name_taken.to_error() }
 
   @piers.insert(pier, Pier {})
-  for plan in plans { @add_pile(tx, pier, plan) }
+  @add_piles(tx, pier, plans)
+}
+
+fn State.add_piles(edit self, tx: Tx, pier: Str, plans: [Plan]) {
+  claim if succeeds {
+    every plan in plans {
+      @piles.has((pier, plan.name)) and not (old @piles).has((pier, plan.name))
+    }
+  }
+
+  claim every key: (Text, Text) {
+    @piles.row(key) == (old @piles).row(key) or @piles.row(key)?.verdict == :undecided
+  }
+
+  for done, plan in plans {
+    invariant every key: (Text, Text) {
+      if (old @piles).has(key) { @piles.has(key) }
+    }
+
+    invariant every i in 0..done {
+      @piles.has((pier, plans[i].name)) and not (old @piles).has((pier, plans[i].name))
+    }
+
+    @add_pile(tx, pier, plan)
+  }
 }
 
 pub fn State.add_pile(edit self, tx: Tx, pier: Str, plan: Plan) {
@@ -59,7 +83,12 @@ pub fn State.record(edit self, tx: Tx, pier: Str, name: Str, event: Event, note:
   @piles.put((pier, name), pile)
 
   if event is :rejected(rejection) {
-    for plan in rejection.replacements { @add_pile(tx, pier, plan) }
+    @add_piles(tx, pier, rejection.replacements)
+    prove @piles.row((pier, name))?.verdict is some(:rejected(names)) and every i in 0..names.size {
+      names[i] == rejection.replacements[i].name
+        and @piles.has((pier, names[i]))
+        and not (old @piles).has((pier, names[i]))
+    }
   }
 }
 
@@ -91,6 +120,15 @@ fn State.sign(edit self, tx: Tx, pier: Str, pile: Str, event: Event, note: Note?
   fail error.forbidden("this is the {role}'s job", code: "wrong_role")
 }
 
+// The pile as this entry leaves it, or none if the entry isn't possible.
+fn replayed(was: Pile?, entry: Entry) -> Pile? {
+  if entry.event is :designed(design) { return Pile(design) }
+
+  var pile = try was
+  pile.apply(entry.event, entry.signed.at) catch _ { return none }
+  pile
+}
+
 // Under a pier that may proceed, every pile has been accepted, or else rejected.
 spec fn State.stands_on_accepted_piles(self) -> Bool {
   every pier: Text, name: Text {
@@ -113,7 +151,8 @@ pub State is saved_state.Stored {
     tx.guard_rule("only an admin gives out roles", by_admin)
 
     is_fixed = history.all_old_rows(before.history, _ => false)
-    tx.guard_rule("the history is never changed", is_fixed)
+    kept_fixed = tx.keeps_rule("the history is never changed", is_fixed)
+    proved require kept_fixed
 
     is_signed = history.all_changes(before.history, (_, _, added) => {
       entry = added else return true
@@ -122,7 +161,8 @@ pub State is saved_state.Stored {
         and before.people.get(tx.user_id)?.role == signer_of(entry.event)
     })
 
-    tx.guard_rule("an event is signed by the caller, whose job it is", is_signed)
+    kept_signed = tx.keeps_rule("an event is signed by the caller, whose job it is", is_signed)
+    proved require kept_signed
 
     is_recorded = piles.all_changes(before.piles, (key, _, _) => {
       history.count_under(key) > before.history.count_under(key)
@@ -132,14 +172,24 @@ pub State is saved_state.Stored {
 
     keeps_design =
       piles.all_changes(before.piles, (_, was, now) => was is none or was?.design == now?.design)
-    tx.guard_rule("a pile is never removed or redesigned", keeps_design)
+    kept_design = tx.keeps_rule("a pile is never removed or redesigned", keeps_design)
+    proved require kept_design
 
     is_replaced = piles.all_changes(before.piles, ((pier, _), _, now) => {
       some(:rejected(replaced_by)) = now?.verdict else return true
       replaced_by.all(name => piles.has((pier, name)) and not before.piles.has((pier, name)))
     })
 
-    tx.guard_rule("a rejected pile is replaced by new ones", is_replaced)
+    kept_replaced = tx.keeps_rule("a rejected pile is replaced by new ones", is_replaced)
+    proved require kept_replaced
+
+    // This ties the signer's role to what was really done.
+    is_as_signed = piles.all_changes(before.piles, ((pier, name), was, now) => {
+      entry = history.get((pier, name, before.history.count_under((pier, name)))) else return false
+      now == replayed(was, entry)
+    })
+
+    tx.guard_rule("a pile changes just as was signed for", is_as_signed)
 
     // A release can go wrong from either side: the pier's row, or one of its piles'.
     released_when_ready = piers.all_changes(

@@ -3,6 +3,7 @@
 import ./crew { Role }
 import ./design { Design }
 import ./history { Rejection }
+import ./hole { Inspection }
 
 // Returns the name of the rule that stops `user_id` from making this edit, if one does.
 fn broken_rule(before: State, user_id: Str, make_edit: fn(edit State)) -> Text? {
@@ -99,4 +100,14 @@ test "a pier isn't released, or left released, over a pile that isn't accepted" 
   })
 
   expect broken == rule
+}
+
+test "an engineer's signature can't carry an inspection" {
+  drilled = Event.inspected(Inspection { stop: :drilling, passed: true, depth_mm: 20_000 })
+  broken = broken_rule(site(), "engineer", state => {
+    _ = state.sign(tx_for(:engineer), "P1", "A", :authorized, none)
+    _ = state.piles.update(("P1", "A"), pile => pile.apply(drilled, Moment.epoch()))
+  })
+
+  expect broken == "a pile changes just as was signed for"
 }
