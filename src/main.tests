@@ -1,6 +1,8 @@
 // These tests run the real server on a simulated network, disk and clock.
 import json
 import tasks
+import server/access_test { Customer }
+import server/request_search
 import server/scenarios { Reply, TestClient, anonymous, as_user, kill, start, wait }
 
 fn with_server(scene: fn()) {
@@ -457,4 +459,105 @@ test "a new password ends the old sessions" with scenarios {
     expect rahim.get("/piers").status() == 401
     expect as_user("rahim").with_login(changed).get("/piers").status() == 200
   })
+}
+
+test "each step is refused to everyone but the role whose job it is" with scenarios {
+  steps: List<(Text, Text, Text)> = [
+    ("designer", "/piers", `{"name":"P2","piles":[` + plan("A") + "]}"),
+    ("inspector", "{pile_a}/inspections", `{"stop":"drilling","passed":true,"depth_mm":20000}`),
+    ("inspector", "{pile_a}/inspections", `{"stop":"cleaning","passed":true}`),
+    ("inspector", "{pile_a}/inspections", `{"stop":"cage","passed":true}`),
+    ("engineer", "{pile_a}/authorization", `{}`),
+    (
+      "engineer",
+      "{pile_a}/trucks",
+      `{"number":1,"volume_litres":17000,"level_mm":0,"pipe_mm":19700}`,
+    ),
+    ("engineer", "{pile_a}/finish", `{}`),
+    ("designer", "{pile_a}/repair-orders", `{"span":{"from_mm":0,"to_mm":9}}`),
+    ("engineer", "{pile_a}/repairs", `{"repair":1}`),
+    (
+      "tester",
+      "{pile_a}/tests",
+      `{"method":"core","outcome":"sound","span":{"from_mm":0,"to_mm":9}}`,
+    ),
+    ("designer", "{pile_a}/acceptance", `{}`),
+    ("engineer", "/piers/P1/release", `{}`),
+    ("designer", "/piers/P1/piles", plan("C")),
+    ("designer", "{pile_a}/rejection", `{"replacements":[` + plan("A1") + "]}"),
+  ]
+
+  with_pier(crew => {
+    crew.cast_and_accept(pile_b)
+    people = [
+      ("admin", crew.admin),
+      ("engineer", crew.engineer),
+      ("inspector", crew.inspector),
+      ("tester", crew.tester),
+      ("designer", crew.designer),
+    ]
+    for (job, path, body) in steps {
+      for (role, client) in people {
+        if role != job { expect refusal(client.post(path, body)) == "403 wrong_role" }
+      }
+
+      for (role, client) in people {
+        if role == job { expect client.post(path, body).status() == 201 }
+      }
+    }
+  })
+}
+
+// This runs many times, each with a different crash, power loss or disk fault inside `simulate`.
+test "whatever fails, an acknowledged truck is kept and a retry doesn't log it twice"
+    with scenarios {
+  with_pier(crew => {
+    crew.prepare(pile_a)
+    reply = simulate(() => crew.pour(pile_a, 1))
+
+    is_logged = crew.tester.get("{pile_a}/trucks").int_at("trucks.size") == 1
+    if reply.end is :status(201) { expect is_logged }
+    expect crew.pour(pile_a, 1).status() == if is_logged { 409 } else { 201 }
+    expect crew.tester.get("{pile_a}/history").int_at("items.size") == 6
+  })
+}
+
+// The crew shares everything, so the two "customers" differ only in their people and their pier.
+// This passes through every route, for the next two tests to copy.
+fn set_up_customer(name: Str) -> Customer {
+  crew = hire_crew("{name}_")
+  (pier, first, second) = ("/piers/{name}", "/piers/{name}/piles/A", "/piers/{name}/piles/A1")
+  _ = crew.add_pier(name, ["A"])
+  _ = crew.reject(first, ["A1"])
+  _ = crew.cast(second, [2])
+  _ = crew.order_repair(second, 13_000, 14_000)
+  _ = crew.engineer.post("{second}/repairs", `{"repair":1}`)
+  _ = crew.report(second, "sound", 12_000, 16_000)
+  _ = crew.accept(second)
+  expect crew.engineer.post("{pier}/release", `{}`).status() == 201
+  _ = crew.designer.post("{pier}/piles", plan("B"))
+
+  change = json.object()
+    .put("old_password", "{name}_spare password")
+    .put("new_password", "{name} changed it")
+  expect hire(crew.admin, "{name}_spare", "tester").post("/password", change.finish()).status()
+    == 200
+
+  Customer {
+    people: [crew.designer, crew.engineer, crew.inspector, crew.tester],
+    staff: [crew.admin],
+    staff_only: ["/people/*"],
+  }
+}
+
+test "a stranger can use no route, and only an admin manages people" with scenarios {
+  set_time_limit(5m)
+  access_test.run(with_server, set_up_customer, [:shared("/*")])
+}
+
+// This sends thousands of generated requests, and fails if one breaks a rule in state.stet, causes
+// a panic or gets a 500.
+test "no sequence of requests breaks a rule" (seed: request_search.Seed) with scenarios {
+  set_time_limit(5m)
+  request_search.run(with_server, seed, set_up_customer)
 }
