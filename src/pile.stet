@@ -3,7 +3,7 @@ import server/store
 import ./depths
 import ./design { Design, Name }
 import ./history { Event }
-import ./hole { Hole, is_fit_to_pour }
+import ./hole { Hole, Stop, is_fit_to_pour }
 import ./pour { Pour, Reading, Truck }
 import ./refusals { Refusal }
 import ./review { Repair, Review, Test, is_clear }
@@ -25,6 +25,10 @@ pub type Pile {
       }
     }
   }
+  // No two ranges on that list touch, so one stretch of bad concrete can't be tested in pieces.
+  claim if @stage is :poured(_, review) {
+    every i in 1..review.suspects.size { review.suspects[i - 1].to_mm < review.suspects[i].from_mm }
+  }
   claim if @verdict is :accepted { @stage is :poured(_, review) and is_clear(review) }
   claim if @verdict is :rejected(replaced_by) { replaced_by.size >= 1 }
 
@@ -38,6 +42,10 @@ pub proof fn accepted_piles_were_tested(pile: Pile, i: Int) {
     and if is_suspect(pour, pile.design, i) {
       any test in review.tests { test.outcome is :sound and spans_truck(test.span, pour, i) }
     }
+}
+
+spec fn passes(event: Event, stop: Stop) -> Bool {
+  event is :inspected(inspection) and inspection.stop == stop and inspection.passed
 }
 
 spec fn trucks_of(pile: Pile) -> [Truck] {
@@ -63,6 +71,24 @@ pub fn Pile.apply(edit self, event: Event, now: Moment) {
 
   claim if succeeds and old @stage is :preparing(hole) and @stage is not :preparing(_) {
     hole.is_authorized and is_fit_to_pour(hole, @design, now)
+  }
+
+  // Only a passed inspection of a stop signs for it, or renews the cleaning.
+  claim if succeeds and @stage is :preparing(hole) {
+    old @stage is :preparing(was)
+      and (hole.drilled_mm is none or hole.drilled_mm == was.drilled_mm or passes(event, :drilling))
+      and (hole.cleaned_at is none
+        or hole.cleaned_at == was.cleaned_at
+        or (passes(event, :cleaning) and hole.cleaned_at == now))
+      and (not hole.has_cage or was.has_cage or passes(event, :cage))
+  }
+
+  // The log is read from the depth that the inspector measured.
+  claim if succeeds and @stage is :pouring(pour) | :poured(pour, _) {
+    match old @stage {
+      :preparing(hole) => hole.drilled_mm == pour.bottom_mm
+      :pouring(was) | :poured(was, _) => was.bottom_mm == pour.bottom_mm
+    }
   }
 
   // A pile is accepted only by that decision, which is never refused once nothing is in doubt.
