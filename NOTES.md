@@ -28,3 +28,32 @@ SPEC.md is a brief, so these are our answers until the owner gives theirs.
    proceed without a replacement.
 5. Only an inspector signs a stop, only a tester reports a test, and only a designer decides.
 6. What has been signed is never changed or lost.
+
+## Other rules that a user would notice
+- The stops are passed in order, and drilling can't pass short of the designed toe. The pour starts
+  from the drilled depth.
+- A failed inspection withdraws that stop's signature. Any drilling inspection withdraws the other
+  two. Cleaning again keeps the cage's.
+- Any inspection withdraws the authorization. None is taken once the first truck is logged.
+- A truck's width is the average over the depths that it filled, rounded down, with nothing allowed
+  for the cage or the pipe. So a neck much shorter than one truck's rise can be missed.
+- A truck that doesn't raise the level gives no width. Where the level fell and a depth was filled
+  twice, the narrower width is shown.
+- The pipe is judged against the lower of the surfaces before and after a truck, or for the first,
+  the one after. While its tip is within 500 mm of the bottom, it only has to be in the concrete.
+- A long pause, a level that falls and a pour that ends below the cutoff are suspect too. The range
+  for an unburied pipe or a long pause reaches down to the pipe's tip.
+- Suspect depths above the cutoff still need a test.
+- A reading can't be corrected. If one hides a fault, the designer orders a repair or rejects the pile.
+- Tests and repairs are taken only after the pour is finished. Neither they nor a reading may go below
+  the bottom of the hole. An order to repair can't be canceled.
+- A pile can be rejected at any stage, which is also how a mistaken design is put right. It then takes
+  no more entries.
+- An order to repair, a rejection or an added pile withdraws a pier's release, as a defect does. It
+  has to be released again.
+- An account keeps one role, and an admin has none of the four. An invitation lasts a week. Someone
+  who forgets their password is dismissed and invited under a new name. Their signatures stand.
+- Names of piers and piles are case-sensitive, with up to 40 letters, digits, hyphens and underscores.
+- The most allowed: 300 m of depth, 10 m of diameter, 20,000 litres in a truck, 4,000 bytes in a note,
+  1,000 piles in a pier (rejected ones included), and for one pile 1,000 trucks, 1,000 tests and 100
+  repairs.

@@ -1,4 +1,106 @@
 # Bridge pile acceptance
 
 An HTTP service that takes each bored pile of a bridge through inspection, pouring, testing and
-acceptance. SPEC.md is the brief, and NOTES.md has the rules.
+acceptance. It reads the pouring log for signs of narrowing or interrupted concrete, and lets a pier
+proceed only while its piles are accepted. SPEC.md is the brief, and NOTES.md has the rules and the
+open questions.
+
+## Running it
+`stet build` writes the program to tmp/main.
+
+    ADMIN_NAME=admin ADMIN_PASSWORD='a long password' tmp/main
+
+It listens on `HOST` and `PORT` (127.0.0.1:8080), and keeps its data in the folder `DATA` (data/).
+Set `HOSTS` to its public names. In another shell, with curl and python3:
+
+```sh
+post() { curl -s "127.0.0.1:8080$2" -H "Authorization: Bearer $1" --json "${3:-"{}"}"; echo; }
+field() { python3 -c "import json, sys; print(json.load(sys.stdin)['$1'])"; }
+log_in() { post "" /login '{"name":"'$1'","password":"a long password"}' | field token; }
+hire() {
+  code=$(post $admin /people '{"name":"'$1'","role":"'$2'"}' | field code)
+  post "" /join '{"code":"'$code'","password":"a long password"}' > /dev/null
+  log_in $1
+}
+admin=$(log_in admin)
+engineer=$(hire rahim engineer) inspector=$(hire nasrin inspector)
+tester=$(hire karim tester) designer=$(hire farida designer)
+
+pile=/piers/P1/piles/A
+post $designer /piers '{"name":"P1","piles":[
+  {"name":"A","design":{"diameter_mm":1000,"cutoff_mm":2000,"toe_mm":20000}}]}'
+post $inspector $pile/inspections '{"stop":"drilling","passed":true,"depth_mm":20000}'
+post $inspector $pile/inspections '{"stop":"cleaning","passed":true}'
+post $inspector $pile/inspections '{"stop":"cage","passed":true}'
+post $engineer $pile/authorization
+post $engineer $pile/trucks '{"number":1,"volume_litres":6000,"level_mm":13000,"pipe_mm":19700}'
+post $engineer $pile/trucks '{"number":2,"volume_litres":4000,"level_mm":7000,"pipe_mm":16000}'
+post $engineer $pile/trucks '{"number":3,"volume_litres":5000,"level_mm":1000,"pipe_mm":10000}'
+post $engineer $pile/finish
+post $designer $pile/acceptance  # Refused: from 7 m to 13 m, the pile is only 921 mm wide.
+post $tester $pile/tests '{"method":"sonic logging","outcome":"sound","span":{"from_mm":7000,"to_mm":13000}}'
+post $designer $pile/acceptance
+post $engineer /piers/P1/release
+```
+
+## The API
+Depths are whole millimetres below the top of the casing, and a span is `{from_mm, to_mm}`. A POST
+takes a JSON object, and may have an `idempotency-key` header. An error is `{error, message}`. A list
+is `{items, next}`, and takes `?limit=` and `?from=` with the last page's `next`.
+
+Below, PILE is `/piers/:pier/piles/:pile`. A POST under it returns the pile. Those and a release may
+have a `note`, which goes in the history.
+
+| POST | Who | Body |
+|-|-|-|
+| `/piers` | designer | `name`, `piles`: a list of plans |
+| `/piers/:pier/piles` | designer | a plan: `name`, `design` |
+| `PILE/inspections` | inspector | `stop` (`drilling`, `cleaning`, `cage`), `passed`, and for drilling `depth_mm` |
+| `PILE/authorization` | engineer | |
+| `PILE/trucks` | engineer | `number` from 1, `volume_litres`, `level_mm` after the truck, and `pipe_mm`, the highest that the pipe's tip has been since the last reading |
+| `PILE/finish` | engineer | |
+| `PILE/tests` | tester | `method`, `span`, `outcome` (`sound`, `defect`) |
+| `PILE/repair-orders` | designer | `span` |
+| `PILE/repairs` | engineer | `repair`: the number of the one that's done, as `doubts` gives it |
+| `PILE/acceptance` | designer | |
+| `PILE/rejection` | designer | `replacements`: a list of plans |
+| `/piers/:pier/release` | engineer | |
+
+A design has `diameter_mm`, `cutoff_mm` and `toe_mm`. It may also set `cleaning_valid_minutes` (240),
+`min_burial_mm` (2000) and `max_pause_minutes` (60).
+
+| GET, for anyone who's signed in | Shows |
+|-|-|
+| `/piers`, `/piers/:pier` | `may_proceed`, and for one pier its piles and which it's `waiting_for` |
+| `PILE` | its `status`, the `findings` in its log, its `tests`, and the `doubts` that block acceptance |
+| `PILE/trucks` | each reading, the depths that it filled, and the width there |
+| `PILE/width?depth_mm=` | the estimated width at one depth |
+| `PILE/history`, `/piers/:pier/history` | who signed for what, and when |
+
+An admin has `POST /people` (`name`, `role`), which returns a code to hand over, `GET /people` and
+`DELETE /people/:id`. The rest are `POST /join` (`code`, `password`), `POST /login` (`name`,
+`password`), `POST /logout`, `POST /password` (`old_password`, `new_password`) and `GET /healthz`.
+
+## How sure it is
+**Proved**, taking the store and sign-in libraries on trust:
+- Pouring is authorized, and the first truck logged, only while all three stops are signed and the
+  cleaning inspection is in date.
+- On an accepted pile, each truck that had too little concrete or an unburied pipe has one sound
+  test of all the depths that it filled. Suspect ranges that touch are joined into one.
+- On an accepted pile, each defect has a later sound test of its whole range, and each repair is done
+  and has one too.
+- A pile's log, tests and repairs are just what was reported.
+- Under a released pier, every pile is accepted or rejected, and a rejection adds at least one new
+  pile to that pier.
+- The history is never edited, and each entry is signed by the caller, whose role it belongs to. No
+  pile is removed or redesigned.
+
+**Checked on every change**, which isn't saved otherwise: a pile changes only as its new history
+entry says, and only an admin gives out roles.
+
+**Only tested:** the widths that are shown; the findings for a long pause, a falling level and a pour
+that stops short; that an unburied pipe's range reaches down to its tip; that good concrete isn't
+flagged; that a pile or a pier which is ready isn't refused; reading requests and writing replies; accounts;
+and what survives crashes, races and the largest sizes.
+
+None of this can tell whether a measurement or a test report is true.
