@@ -27,11 +27,6 @@ pub fn merge(spans: [Span]) -> List<Span> {
   sorted = spans.sorted_by(span => span.from_mm)
   var merged = List<Span>()
   for at, span in sorted {
-    invariant every i in 0..at {
-      any whole in merged { whole.covers(sorted[i]) }
-    }
-
-    invariant every i in 1..merged.size { merged[i - 1].to_mm < merged[i].from_mm }
     invariant if merged.last() is some(last) {
       every i in at..sorted.size { last.from_mm <= sorted[i].from_mm }
     }

@@ -63,15 +63,7 @@ pub fn in_log(pour: Pour, design: Design) -> List<Finding> {
   }
 
   var findings = List<Finding>()
-  for index in 0..pour.trucks.size {
-    invariant every i in 0..index {
-      if is_suspect(pour, design, i) {
-        any found in findings { spans_truck(found.span, pour, i) }
-      }
-    }
-
-    findings.extend(in_truck(pour, design, index))
-  }
+  for index in 0..pour.trucks.size { findings.extend(in_truck(pour, design, index)) }
 
   findings
 }

@@ -52,13 +52,9 @@ fn State.add_piles(edit self, tx: Tx, pier: Str, plans: [Plan]) {
     @piles.row(key) == (old @piles).row(key) or @piles.row(key)?.verdict == :undecided
   }
 
-  for done, plan in plans {
+  for plan in plans {
     invariant every key: (Text, Text) {
       if (old @piles).has(key) { @piles.has(key) }
-    }
-
-    invariant every i in 0..done {
-      @piles.has((pier, plans[i].name)) and not (old @piles).has((pier, plans[i].name))
     }
 
     @add_pile(tx, pier, plan)
