@@ -1,11 +1,14 @@
 # Notes
 
 ## Open questions about the spec
-SPEC.md is a brief, so these are our answers until the owner gives theirs.
+None.
+
+## Settled questions
+SPEC.md is a brief, and the owner has confirmed these answers.
 
 1. **What are the limits?** The spec gives none, so the designer sets them for each pile. Unless
    they do, a cleaning inspection lasts 4 hours, the pipe has to be 2 m into the concrete, and trucks
-   may be an hour apart. Check these against the contract.
+   may be an hour apart.
 2. **How little is too little concrete?** Any amount under what the designed diameter needs, with no
    tolerance.
 3. **May two tests cover one range between them?** No. Suspect depths that touch or overlap are one
