@@ -208,6 +208,60 @@ test "the first truck needs an authorization that hasn't lapsed" with scenarios 
   })
 }
 
+// A reading's volume, level and pipe.
+type Measured = (Int, Int, Int)
+
+const truck_a: Measured = (6_000, 13_000, 19_700)
+const opening_sounding: Measured = (0, 20_000, 19_700)
+
+fn Crew.log(self, pile: Str, number: Int, measured: Measured) -> Reply {
+  (litres, level, pipe) = measured
+  reading = json.object().put("number", number).put("volume_litres", litres).put("level_mm", level)
+  @engineer.post("{pile}/trucks", reading.put("pipe_mm", pipe).finish())
+}
+
+test "a sounding before any concrete is refused, and changes nothing" with scenarios {
+  with_pier(crew => {
+    crew.prepare(pile_a)
+    history = crew.tester.get("{pile_a}/history").body
+    expect refusal(crew.log(pile_a, 1, opening_sounding)) == "409 no_concrete_yet"
+    expect crew.tester.get(pile_a).text_at("status") == "authorized"
+    expect crew.tester.get("{pile_a}/trucks").json_at("trucks") == "[]"
+    expect crew.tester.get("{pile_a}/history").body == history
+    expect crew.log(pile_a, 1, truck_a).json_at("findings") == "[]"
+  })
+}
+
+test "a sounding doesn't let concrete in on an expired cleaning" with scenarios {
+  with_pier(crew => {
+    crew.prepare(pile_a)
+    wait(10m)
+    _ = crew.log(pile_a, 1, opening_sounding)
+    wait(3h + 55m)
+    expect crew.log(pile_a, 2, truck_a).status() == 409
+    expect refusal(crew.log(pile_a, 1, truck_a)) == "409 cleaning_expired"
+
+    expect crew.pass(pile_a, "cleaning").status() == 201
+    expect crew.authorize(pile_a).status() == 201
+    expect crew.log(pile_a, 1, truck_a).status() == 201
+  })
+}
+
+test "an opening sounding that has another fault is refused for that" with scenarios {
+  with_pier(crew => {
+    expect refusal(crew.log(pile_a, 1, opening_sounding)) == "409 drilling_unsigned"
+    crew.prepare(pile_a)
+    expect refusal(crew.log(pile_a, 2, opening_sounding)) == "409 out_of_sequence"
+    expect refusal(crew.log(pile_a, 1, (0, 20_001, 19_700))) == "409 below_bottom"
+    wait(4h)
+    expect refusal(crew.log(pile_a, 1, opening_sounding)) == "409 cleaning_expired"
+    _ = crew.pass(pile_a, "cleaning")
+    expect refusal(crew.log(pile_a, 1, opening_sounding)) == "409 not_authorized"
+    _ = crew.reject(pile_a, ["A1"])
+    expect refusal(crew.log(pile_a, 1, opening_sounding)) == "409 pile_rejected"
+  })
+}
+
 test "the log gives the pile's width at each depth" with scenarios {
   with_pier(crew => {
     crew.prepare(pile_a)
