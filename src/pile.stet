@@ -52,6 +52,10 @@ spec fn trucks_of(pile: Pile) -> [Truck] {
   if pile.stage is :pouring(pour) | :poured(pour, _) { pour.trucks } else { [] }
 }
 
+spec fn holds_concrete(pile: Pile) -> Bool {
+  any truck in trucks_of(pile) { truck.reading.volume_litres > 0 }
+}
+
 spec fn tests_of(pile: Pile) -> [Test] {
   if pile.stage is :poured(_, review) { review.tests } else { [] }
 }
@@ -71,6 +75,12 @@ pub fn Pile.apply(edit self, event: Event, now: Moment) {
 
   claim if succeeds and old @stage is :preparing(hole) and @stage is not :preparing(_) {
     hole.is_authorized and is_fit_to_pour(hole, @design, now)
+  }
+
+  // The pour starts when concrete goes in, and no sooner. So whatever was sent before, it's the
+  // first concrete that needs those signatures.
+  claim if succeeds and old @stage is :preparing(_) {
+    (@stage is not :preparing(_)) == holds_concrete(self)
   }
 
   // Only a passed inspection of a stop signs for it, or renews the cleaning.
