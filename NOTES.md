@@ -22,8 +22,8 @@ SPEC.md is a brief, and the owner has confirmed these answers.
    its pier's release is withdrawn.
 
 ## Rules that must always hold
-1. No concrete goes into a hole until its drilling, cleaning and cage are signed for, and never on an
-   expired cleaning inspection.
+1. A pile's first concrete goes in only on an authorization, with its drilling, cleaning and cage
+   signed for and the cleaning in date, whatever was sent before it.
 2. No pile is accepted while a depth range with too little concrete or an unburied pipe lacks one
    sound test of that whole range.
 3. No pile is accepted with a defect or a repair that hasn't been tested again since.
@@ -38,6 +38,7 @@ SPEC.md is a brief, and the owner has confirmed these answers.
 - A failed inspection withdraws that stop's signature. Any drilling inspection withdraws the other
   two. Cleaning again keeps the cage's.
 - Any inspection withdraws the authorization. None is taken once the first truck is logged.
+- A sounding before the first concrete gets `no_concrete_yet` only if nothing else is wrong with it.
 - A truck's width is the average over the depths that it filled, rounded down, with nothing allowed
   for the cage or the pipe. So a neck much shorter than one truck's rise can be missed.
 - A truck that doesn't raise the level gives no width. Where the level fell and a depth was filled

@@ -69,6 +69,15 @@ have a `note`, which goes in the history.
 A design has `diameter_mm`, `cutoff_mm` and `toe_mm`. It may also set `cleaning_valid_minutes` (240),
 `min_burial_mm` (2000) and `max_pause_minutes` (60).
 
+To log a **sounding**, where the level is measured and nothing is poured, post a reading with
+`volume_litres` 0 and the next `number`:
+
+    post $engineer $pile/trucks '{"number":2,"volume_litres":0,"level_mm":13000,"pipe_mm":16000}'
+
+It goes in the log and the history, and in the count `pour.trucks`. Its level counts, and it's checked
+for a falling level, an unburied pipe and too little concrete. Before the first concrete it gets 409
+`no_concrete_yet` and uses up no number, since the pour starts from the drilled depth.
+
 | GET, for anyone who's signed in | Shows |
 |-|-|
 | `/piers`, `/piers/:pier` | `may_proceed`, and for one pier its piles and which it's `waiting_for` |
@@ -83,8 +92,8 @@ An admin has `POST /people` (`name`, `role`), which returns a code to hand over,
 
 ## How sure it is
 **Proved**, taking the store and sign-in libraries on trust:
-- Pouring is authorized, and the first truck logged, only while all three stops are signed and the
-  cleaning inspection is in date.
+- Pouring is authorized only while all three stops are signed and the cleaning inspection is in date.
+  A pour starts only with concrete, which needs all of that and the authorization.
 - On an accepted pile, each truck that had too little concrete or an unburied pipe has one sound
   test of all the depths that it filled. Suspect ranges that touch are joined into one.
 - On an accepted pile, each defect has a later sound test of its whole range, and each repair is done

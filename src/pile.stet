@@ -190,6 +190,7 @@ fn Pile.log_truck(edit self, reading: Reading, now: Moment) {
   }
 
   pour.add(reading, now)
+  if not pour.has_concrete() { fail Refusal.no_concrete_yet }
   @stage = :pouring(pour)
 }
 

@@ -19,6 +19,9 @@ pub data Reading is Json {
   pipe_mm: Depth,   // the pipe's tip, at its highest since the previous reading
 }
 
+pub fn Reading.is_sounding(self) -> Bool { @volume_litres == 0 }
+
+// An entry in the log, which may be a sounding.
 pub data Truck { reading: Reading, at: Moment }
 
 pub type Pour { pub readonly bottom_mm: Depth, pub readonly trucks: List<Truck> }
@@ -43,6 +46,8 @@ pub fn Pour.level_after(self, count: Int) -> Depth {
 }
 
 pub fn Pour.level(self) -> Depth { @level_after(@trucks.size) }
+
+pub fn Pour.has_concrete(self) -> Bool { @trucks.any(truck => not truck.reading.is_sounding()) }
 
 pub fn Pour.check_within(self, span: Span) {
   if span.to_mm > @bottom_mm { fail Refusal.below_bottom }

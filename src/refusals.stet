@@ -13,6 +13,7 @@ pub table Refusal    | status: u16 | message: Literal {
   not_authorized     | 409         | "pouring hasn't been authorized since the last inspection"
   out_of_sequence    | 409         | "that isn't the next truck's number"
   below_bottom       | 409         | "that depth is below the bottom of the hole"
+  no_concrete_yet    | 409         | "a sounding can't be logged before the first concrete"
   too_many_trucks    | 409         | "the log can't take any more trucks"
   too_many_tests     | 409         | "the pile can't have any more tests"
   doubts_remain      | 409         | "the pile is still waiting for a test or a repair"
