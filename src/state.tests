@@ -3,7 +3,9 @@
 import ./crew { Role }
 import ./design { Design }
 import ./history { Rejection }
-import ./hole { Inspection }
+import ./hole { Inspection, Stop }
+import ./pile { stored_pile }
+import ./pour { Pour, Reading }
 
 // Returns the name of the rule that stops `user_id` from making this edit, if one does.
 fn broken_rule(before: State, user_id: Str, make_edit: fn(edit State)) -> Text? {
@@ -22,7 +24,9 @@ test "nobody gives themselves a role" {
 const sample = Design { diameter_mm: 1_000, cutoff_mm: 2_000, toe_mm: 20_000 }
 
 // Each role has one person, whose id is the role's name.
-fn tx_for(role: Role) -> Tx { saved_state.fake_tx(role.name, Moment.epoch()) }
+fn tx_for(role: Role, after: Duration = 0s) -> Tx {
+  saved_state.fake_tx(role.name, Moment.epoch() + after)
+}
 
 // Pier P1, with the one pile A.
 fn site() -> State {
@@ -110,4 +114,51 @@ test "an engineer's signature can't carry an inspection" {
   })
 
   expect broken == "a pile changes just as was signed for"
+}
+
+const sounding = Reading { number: 1, volume_litres: 0, level_mm: 20_000, pipe_mm: 19_700 }
+const first_truck = Reading { number: 2, volume_litres: 6_000, level_mm: 13_000, pipe_mm: 19_700 }
+
+fn State.record_after(edit self, time: Duration, event: Event) {
+  @record(tx_for(signer_of(event), time), "P1", "A", event, none)
+}
+
+// Pile A as an earlier release stored it: cleaned at the epoch, and sounded 10 minutes later.
+fn site_opened_by_sounding() -> State {
+  var state = site()
+  for stop in Stop.all {
+    depth_mm = if stop is :drilling { some(sample.toe_mm) } else { none }
+    state.record_after(0s, :inspected(Inspection { stop, passed: true, depth_mm }))
+  }
+
+  state.record_after(0s, :authorized)
+
+  var pour = Pour(sample.toe_mm)
+  pour.add(sounding, Moment.epoch() + 10m)
+  _ = state.sign(tx_for(:engineer, 10m), "P1", "A", :poured(sounding), none)
+  state.piles.put(("P1", "A"), stored_pile(sample, :pouring(pour)))
+  state
+}
+
+test "a stored pour that has only a sounding takes no concrete on an expired cleaning" {
+  var state = site_opened_by_sounding()
+  expect state.record_after(each(4h, 24h * 36_500), :poured(first_truck)) fails error.Error {
+    code: "cleaning_expired",
+    ..,
+  }
+}
+
+test "a stored pour that has only a sounding goes on while its cleaning is in date" {
+  var state = site_opened_by_sounding()
+  state.record_after(4h - 1ms, :poured(first_truck))
+  state.record_after(5h, :poured(Reading { ..first_truck, number: 3 }))
+  expect state.pile("P1", "A").pour()?.trucks.size == 3
+}
+
+test "a stored pour that has only a sounding takes no second one" {
+  var state = site_opened_by_sounding()
+  expect state.record_after(
+    each(20m, 5h),
+    :poured(Reading { ..sounding, number: 2 }),
+  ) fails error.Error { code: "no_concrete_yet", .. }
 }
