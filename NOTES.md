@@ -39,6 +39,9 @@ SPEC.md is a brief, and the owner has confirmed these answers.
   two. Cleaning again keeps the cage's.
 - Any inspection withdraws the authorization. None is taken once the first truck is logged.
 - A sounding before the first concrete gets `no_concrete_yet` only if nothing else is wrong with it.
+- A stored pour that has only soundings keeps them, and takes its first concrete while its cleaning is
+  in date. It can't be inspected again, so after that the designer rejects it and enters the hole as
+  its replacement.
 - A truck's width is the average over the depths that it filled, rounded down, with nothing allowed
   for the cage or the pipe. So a neck much shorter than one truck's rise can be missed.
 - A truck that doesn't raise the level gives no width. Where the level fell and a depth was filled

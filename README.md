@@ -107,7 +107,8 @@ An admin has `POST /people` (`name`, `role`), which returns a code to hand over,
 **Checked on every change**, which isn't saved otherwise: a pile changes only as its new history
 entry says, and only an admin gives out roles.
 
-**Only tested:** the widths that are shown; the findings for a long pause, a falling level and a pour
+**Only tested:** that a stored pour which has only soundings needs its cleaning in date too;
+the widths that are shown; the findings for a long pause, a falling level and a pour
 that stops short; that an unburied pipe's range reaches down to its tip; that good concrete isn't
 flagged; that a pile or a pier which is ready isn't refused; reading requests and writing replies; accounts;
 and what survives crashes, races and the largest sizes.

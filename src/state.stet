@@ -3,8 +3,9 @@ import error
 import server/saved_state { Tx }
 import server/store
 import ./crew { Person, Signature }
-import ./design { Plan }
+import ./design { Design, Plan }
 import ./history { Entry, Event, Note, signer_of }
+import ./hole { Hole }
 import ./pile { Pile }
 import ./refusals { Refusal }
 
@@ -74,7 +75,12 @@ pub fn State.add_pile(edit self, tx: Tx, pier: Str, plan: Plan) {
 pub fn State.record(edit self, tx: Tx, pier: Str, name: Str, event: Event, note: Note?) {
   _ = @sign(tx, pier, name, event, note)
   var pile = @pile(pier, name)
+  has_only_soundings = pile.pour()?.has_concrete() == false
   pile.apply(event, tx.now) catch refusal { fail refusal.to_error() }
+  if has_only_soundings and event is :poured(_) {
+    @check_first_concrete(pier, name, pile.design, tx.now) catch refusal { fail refusal.to_error() }
+  }
+
   if pile.holds_up_pier() { @withdraw_release(pier) }
   @piles.put((pier, name), pile)
 
@@ -86,6 +92,21 @@ pub fn State.record(edit self, tx: Tx, pier: Str, name: Str, event: Event, note:
         and not (old @piles).has((pier, names[i]))
     }
   }
+}
+
+// A pour that an earlier release stored may have been started by a sounding. The hole's signatures
+// are then only in the history, and its first concrete needs them all the same.
+fn State.check_first_concrete(self, pier: Str, name: Str, design: Design, now: Moment) {
+  var hole = Hole()
+  for entry in @history.all().under((pier, name)).values() {
+    match entry.event {
+      :inspected(inspection) => hole.inspect(design, inspection, entry.signed.at)
+      :authorized => hole.authorize(design, entry.signed.at)
+      else => {}
+    }
+  }
+
+  _ = hole.start_pour(design, now)
 }
 
 pub fn State.release(edit self, tx: Tx, pier: Str, note: Note?) {
