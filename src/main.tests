@@ -212,6 +212,8 @@ test "the first truck needs an authorization that hasn't lapsed" with scenarios 
 type Measured = (Int, Int, Int)
 
 const truck_a: Measured = (6_000, 13_000, 19_700)
+const truck_b: Measured = (10_000, 1_000, 16_000)
+const sounding: Measured = (0, 13_000, 16_000)
 const opening_sounding: Measured = (0, 20_000, 19_700)
 
 fn Crew.log(self, pile: Str, number: Int, measured: Measured) -> Reply {
@@ -347,6 +349,62 @@ test "a pulled pipe is reported at once, and a pour that stops short is in doubt
       == "unburied_pipe"
     expect crew.engineer.post("{pile_a}/finish", `{}`).json_at("doubts.0.span")
       == span(2_000, 16_000).finish()
+  })
+}
+
+// Logs each reading on a fresh pile A, after its wait, and returns the findings after each.
+fn Crew.findings_after(self, readings: [(Duration, Measured)]) -> List<Text> {
+  @prepare(pile_a)
+  var findings = List<Text>()
+  for index, (delay, measured) in readings {
+    wait(delay)
+    findings.push(@log(pile_a, index + 1, measured).json_at("findings"))
+  }
+
+  findings
+}
+
+const paused = `[{"sign":"long_pause","span":{"from_mm":1000,"to_mm":16000}}]`
+
+test "a sounding doesn't hide a long pause" with scenarios {
+  with_pier(crew => {
+    expect crew.findings_after([(5m, truck_a), (50m, sounding), (50m, truck_b)])
+      == ["[]", "[]", paused]
+    expect crew.engineer.post("{pile_a}/finish", `{}`).text_at("status") == "in_doubt"
+    expect refusal(crew.accept(pile_a)) == "409 doubts_remain"
+    _ = crew.report(pile_a, "sound", 1_000, 15_999)
+    expect refusal(crew.accept(pile_a)) == "409 doubts_remain"
+    _ = crew.report(pile_a, "sound", 1_000, 16_000)
+    expect crew.accept(pile_a).status() == 201
+  })
+}
+
+test "a sounding after the last truck doesn't make up a long pause" with scenarios {
+  with_pier(crew => {
+    expect crew.findings_after([(5m, truck_a), (30m, truck_b), (85m, (0, 1_000, 16_000))])
+      == ["[]", "[]", "[]"]
+    _ = crew.engineer.post("{pile_a}/finish", `{}`)
+    expect crew.accept(pile_a).status() == 201
+  })
+}
+
+test "a long pause is reported once, by the truck that ends it and not by a sounding"
+    with scenarios {
+  with_pier(crew => {
+    expect crew.findings_after([(5m, truck_a), (70m, sounding), (5m, truck_b)])
+      == ["[]", "[]", paused]
+  })
+}
+
+test "a sounding is kept, and checked for the other signs" with scenarios {
+  with_pier(crew => {
+    unburied = `{"sign":"unburied_pipe","span":{"from_mm":13000,"to_mm":14000}}`
+    fell = `{"sign":"level_fell","span":{"from_mm":13000,"to_mm":13400}}`
+    expect crew.findings_after([(5m, truck_a), (20m, (0, 13_400, 14_000))])
+      == ["[]", "[{unburied},{fell}]"]
+    expect crew.tester.get(pile_a).int_at("pour.level_mm") == 13_400
+    expect crew.tester.get("{pile_a}/trucks").int_at("trucks.1.number") == 2
+    expect crew.tester.get("{pile_a}/history").int_at("items.6.event.volume_litres") == 0
   })
 }
 

@@ -55,6 +55,22 @@ test "trucks may be an hour apart" {
   expect signs_in(trucks, 1h + 1ms) == "long_pause 12000-19000"
 }
 
+test "trucks may be an hour apart with soundings between them" {
+  trucks: List<(Litres, Depth, Depth)> = [
+    (6_000, 13_000, 19_700),
+    (0, 13_000, 16_000),
+    (0, 13_000, 16_000),
+    (10_000, 1_000, 16_000),
+  ]
+  expect signs_in(trucks, 20m) == ""
+  expect signs_in(trucks, 20m + 1ms) == "long_pause 1000-16000"
+}
+
+test "a stored log that opens with a sounding has no pause before its first truck" {
+  expect signs_in([(0, 20_000, 19_700), (6_000, 13_000, 19_700)], 2h)
+    == "unburied_pipe 20000-20000, unburied_pipe 13000-20000"
+}
+
 test "a level that falls is suspect, and one that overflows isn't" {
   expect signs_in([(3_500, 16_000, 19_700), (0, 16_500, 19_000)]) == "level_fell 16000-16500"
   expect signs_in([(17_000, 0, 19_700), (2_000, 0, 4_000)]) == ""
