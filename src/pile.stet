@@ -7,7 +7,7 @@ import ./hole { Hole, Stop, is_fit_to_pour }
 import ./pour { Pour, Reading, Truck }
 import ./refusals { Refusal }
 import ./review { Repair, Review, Test, is_clear }
-import ./signs { is_suspect, spans_truck }
+import ./signs { ends_long_pause, is_suspect, spans_to_pipe, spans_truck }
 
 pub type Stage = preparing(Hole) | pouring(Pour) | poured(Pour, Review)
 pub type Verdict = undecided | accepted | rejected(replaced_by: List<Name>)
@@ -56,6 +56,16 @@ spec fn holds_concrete(pile: Pile) -> Bool {
   any truck in trucks_of(pile) { truck.reading.volume_litres > 0 }
 }
 
+// Each long pause is on the list for testing. This can't be a claim on Pile, which would then refuse
+// to read a pile whose pour was finished by an earlier release.
+spec fn lists_pauses(pile: Pile) -> Bool {
+  pile.stage is :poured(pour, review) and every i in 0..pour.trucks.size {
+    if ends_long_pause(pour, pile.design, i) {
+      any span in review.suspects { spans_to_pipe(span, pour, i) }
+    }
+  }
+}
+
 spec fn tests_of(pile: Pile) -> [Test] {
   if pile.stage is :poured(_, review) { review.tests } else { [] }
 }
@@ -100,6 +110,9 @@ pub fn Pile.apply(edit self, event: Event, now: Moment) {
       :pouring(was) | :poured(was, _) => was.bottom_mm == pour.bottom_mm
     }
   }
+
+  // Finishing a pour lists its long pauses, and nothing takes one off the list.
+  claim if succeeds and (event is :pour_finished or lists_pauses(old self)) { lists_pauses(self) }
 
   // A pile is accepted only by that decision, which is never refused once nothing is in doubt.
   claim if @verdict is :accepted and old @verdict is not :accepted { event is :accepted }

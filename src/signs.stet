@@ -54,11 +54,45 @@ pub spec fn spans_truck(span: Span, pour: Pour, i: Int) -> Bool {
     and span.from_mm <= surface_before(pour, i + 1) <= span.to_mm
 }
 
+// Reading `i` has concrete, and came more than the limit after the last one that did.
+pub spec fn ends_long_pause(pour: Pour, design: Design, i: Int) -> Bool {
+  0 <= i < pour.trucks.size and pour.trucks[i].reading.volume_litres > 0 and any last in 0..i {
+    pour.trucks[last].reading.volume_litres > 0
+      and (every between in last + 1..i { pour.trucks[between].reading.volume_litres == 0 })
+      and pour.trucks[i].at.micros() - pour.trucks[last].at.micros()
+        > design.max_pause_minutes * 60_000_000
+  }
+}
+
+// The span takes in truck `i`, and reaches down to the pipe's tip.
+pub spec fn spans_to_pipe(span: Span, pour: Pour, i: Int) -> Bool {
+  0 <= i < pour.trucks.size
+    and spans_truck(span, pour, i)
+    and pour.trucks[i].reading.pipe_mm <= span.to_mm
+}
+
 // The signs in the trucks so far, in the order of the log.
 pub fn in_log(pour: Pour, design: Design) -> List<Finding> {
   claim every i in 0..pour.trucks.size {
     if is_suspect(pour, design, i) {
       any found in result { spans_truck(found.span, pour, i) }
+    }
+  }
+
+  // No long pause is missed, and none is made up.
+  claim every i in 0..pour.trucks.size {
+    if ends_long_pause(pour, design, i) {
+      any found in result {
+        found.sign is :long_pause and spans_to_pipe(found.span, pour, i)
+      }
+    }
+  }
+
+  claim every found in result {
+    if found.sign is :long_pause {
+      any i in 0..pour.trucks.size {
+        ends_long_pause(pour, design, i) and spans_to_pipe(found.span, pour, i)
+      }
     }
   }
 
@@ -85,6 +119,11 @@ fn in_truck(pour: Pour, design: Design, index: Int) -> List<Finding> {
   require 0 <= index < pour.trucks.size
   claim if is_suspect(pour, design, index) {
     any found in result { spans_truck(found.span, pour, index) }
+  }
+
+  claim ends_long_pause(pour, design, index) == any found in result { found.sign is :long_pause }
+  claim every found in result {
+    if found.sign is :long_pause { spans_to_pipe(found.span, pour, index) }
   }
 
   truck = pour.trucks[index]

@@ -81,3 +81,30 @@ test "a finished pour has to reach the cutoff" {
   expect summary(in_finished_log(pour_of([(17_000, 2_001, 19_700)]), sample))
     == "below_cutoff 2000-2001"
 }
+
+// These add up to less than the hour that's allowed, to just that, and to more.
+table Wait | time: Duration {
+  brief    | 1ms
+  half     | 30m
+  full     | 1h
+}
+
+data Step { after: Wait, is_sounding: Bool }
+type Steps = List<Step> where it.size <= 19
+
+test "the pauses are those that the trucks would have with no soundings" (steps: Steps) {
+  var sounded = Pour(20_000), plain = Pour(20_000), now = Moment.epoch()
+  for step in steps {
+    now += step.after.time
+    level_mm = if step.is_sounding { plain.level() } else { plain.level() - 1_000 }
+    volume_litres: Litres = if step.is_sounding { 0 } else { 800 }
+    reading = Reading { number: sounded.trucks.size + 1, volume_litres, level_mm, pipe_mm: 19_700 }
+    sounded.add(reading, now)
+    if not step.is_sounding {
+      plain.add(Reading { ..reading, number: plain.trucks.size + 1 }, now)
+    }
+
+    expect in_log(sounded, sample).filter(found => found.sign is :long_pause)
+      == in_log(plain, sample).filter(found => found.sign is :long_pause)
+  }
+}
