@@ -26,11 +26,13 @@ SPEC.md is a brief, and the owner has confirmed these answers.
    signed for and the cleaning in date, whatever was sent before it.
 2. No pile is accepted while a depth range with too little concrete or an unburied pipe lacks one
    sound test of that whole range.
-3. No pile is accepted with a defect or a repair that hasn't been tested again since.
-4. A pier proceeds only while all its required piles are accepted. Rejecting a pile never lets it
+3. No pile is accepted with a long pause between two trucks unless one sound test covers its range,
+   however many soundings were logged.
+4. No pile is accepted with a defect or a repair that hasn't been tested again since.
+5. A pier proceeds only while all its required piles are accepted. Rejecting a pile never lets it
    proceed without a replacement.
-5. Only an inspector signs a stop, only a tester reports a test, and only a designer decides.
-6. What has been signed is never changed or lost.
+6. Only an inspector signs a stop, only a tester reports a test, and only a designer decides.
+7. What has been signed is never changed or lost.
 
 ## Other rules that a user would notice
 - The stops are passed in order, and drilling can't pass short of the designed toe. The pour starts
@@ -48,7 +50,7 @@ SPEC.md is a brief, and the owner has confirmed these answers.
   twice, the narrower width is shown.
 - The pipe is judged against the lower of the surfaces before and after a truck, or for the first,
   the one after. While its tip is within 500 mm of the bottom, it only has to be in the concrete.
-- A long pause, a level that falls and a pour that ends below the cutoff are suspect too. The range
+- A level that falls and a pour that ends below the cutoff are suspect too. The range
   for an unburied pipe or a long pause reaches down to the pipe's tip.
 - Suspect depths above the cutoff still need a test.
 - A reading can't be corrected. If one hides a fault, the designer orders a repair or rejects the pile.
@@ -62,5 +64,5 @@ SPEC.md is a brief, and the owner has confirmed these answers.
   who forgets their password is dismissed and invited under a new name. Their signatures stand.
 - Names of piers and piles are case-sensitive, with up to 40 letters, digits, hyphens and underscores.
 - The most allowed: 300 m of depth, 10 m of diameter, 20,000 litres in a truck, 4,000 bytes in a note,
-  1,000 piles in a pier (rejected ones included), and for one pile 1,000 trucks, 1,000 tests and 100
-  repairs.
+  1,000 piles in a pier (rejected ones included), and for one pile 1,000 readings (soundings included),
+  1,000 tests and 100 repairs.

@@ -78,6 +78,9 @@ It goes in the log and the history, and in the count `pour.trucks`. Its level co
 for a falling level, an unburied pipe and too little concrete. Before the first concrete it gets 409
 `no_concrete_yet` and uses up no number, since the pour starts from the drilled depth.
 
+A pause runs from one reading with concrete to the next, whatever soundings lie between. If it's more
+than `max_pause_minutes`, the truck that ends it gets one `long_pause`.
+
 | GET, for anyone who's signed in | Shows |
 |-|-|
 | `/piers`, `/piers/:pier` | `may_proceed`, and for one pier its piles and which it's `waiting_for` |

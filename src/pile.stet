@@ -56,8 +56,8 @@ spec fn holds_concrete(pile: Pile) -> Bool {
   any truck in trucks_of(pile) { truck.reading.volume_litres > 0 }
 }
 
-// Each long pause is on the list for testing. This can't be a claim on Pile, which would then refuse
-// to read a pile whose pour was finished by an earlier release.
+// Each long pause is on the list for testing. This can't be a claim on Pile, which would then
+// refuse to read a pile whose pour was finished by an earlier release.
 spec fn lists_pauses(pile: Pile) -> Bool {
   pile.stage is :poured(pour, review) and every i in 0..pour.trucks.size {
     if ends_long_pause(pour, pile.design, i) {

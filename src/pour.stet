@@ -49,6 +49,16 @@ pub fn Pour.level(self) -> Depth { @level_after(@trucks.size) }
 
 pub fn Pour.has_concrete(self) -> Bool { @trucks.any(truck => not truck.reading.is_sounding()) }
 
+// How long the concrete at this index came after the last. A sounding and the first truck end no
+// pause.
+pub fn Pour.pause_before(self, index: Int) -> Duration? {
+  truck = @trucks[index]
+  if truck.reading.is_sounding() { return none }
+
+  previous = try @trucks[..index].find_last_where(earlier => not earlier.reading.is_sounding())
+  truck.at - @trucks[previous].at
+}
+
 pub fn Pour.check_within(self, span: Span) {
   if span.to_mm > @bottom_mm { fail Refusal.below_bottom }
 }

@@ -145,7 +145,7 @@ fn in_truck(pour: Pour, design: Design, index: Int) -> List<Finding> {
     findings.push(Finding { sign: :unburied_pipe, span: disturbed })
   }
 
-  if index > 0 and truck.at - pour.trucks[index - 1].at > 1m * design.max_pause_minutes {
+  if pour.pause_before(index) is some(pause) and pause > 1m * design.max_pause_minutes {
     findings.push(Finding { sign: :long_pause, span: disturbed })
   }
 
