@@ -123,6 +123,15 @@ pub fn Pile.apply(edit self, event: Event, now: Moment) {
     succeeds and @verdict is :accepted
   }
 
+  // Whatever is on its list, no pile is accepted with a long pause that wasn't found sound.
+  claim if succeeds and event is :accepted {
+    @stage is :poured(pour, review) and every i in 0..pour.trucks.size {
+      if ends_long_pause(pour, @design, i) {
+        any test in review.tests { test.outcome is :sound and spans_to_pipe(test.span, pour, i) }
+      }
+    }
+  }
+
   // A pile can be rejected at any stage, and that's final.
   claim if event is :rejected(rejection) and old @verdict is not :rejected(_) {
     succeeds
