@@ -79,7 +79,8 @@ for a falling level, an unburied pipe and too little concrete. Before the first 
 `no_concrete_yet` and uses up no number, since the pour starts from the drilled depth.
 
 A pause runs from one reading with concrete to the next, whatever soundings lie between. If it's more
-than `max_pause_minutes`, the truck that ends it gets one `long_pause`.
+than `max_pause_minutes`, the truck that ends it gets one `long_pause`. NOTES.md has the rules for
+piles that an earlier release stored.
 
 | GET, for anyone who's signed in | Shows |
 |-|-|
@@ -99,6 +100,8 @@ An admin has `POST /people` (`name`, `role`), which returns a code to hand over,
   A pour starts only with concrete, which needs all of that and the authorization.
 - On an accepted pile, each truck that had too little concrete or an unburied pipe has one sound
   test of all the depths that it filled. Suspect ranges that touch are joined into one.
+- The long pauses that are found are just those between two readings with concrete, and each range
+  reaches down to the pipe's tip. Acceptance is refused until each has one sound test of that range.
 - On an accepted pile, each defect has a later sound test of its whole range, and each repair is done
   and has one too.
 - A pile's log, tests and repairs are just what was reported.
@@ -110,10 +113,10 @@ An admin has `POST /people` (`name`, `role`), which returns a code to hand over,
 **Checked on every change**, which isn't saved otherwise: a pile changes only as its new history
 entry says, and only an admin gives out roles.
 
-**Only tested:** that a stored pour which has only soundings needs its cleaning in date too;
-the widths that are shown; the findings for a long pause, a falling level and a pour
-that stops short; that an unburied pipe's range reaches down to its tip; that good concrete isn't
-flagged; that a pile or a pier which is ready isn't refused; reading requests and writing replies; accounts;
-and what survives crashes, races and the largest sizes.
+**Only tested:** that a stored pour which has only soundings needs its cleaning in date too; the
+widths that are shown; that a long pause is reported just once; the findings for a falling level and a
+pour that stops short; that an unburied pipe's range reaches down to its tip; that good concrete isn't
+flagged; that a pile or a pier which is ready isn't refused; reading requests and writing replies;
+accounts; and what survives crashes, races and the largest sizes.
 
 None of this can tell whether a measurement or a test report is true.

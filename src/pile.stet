@@ -119,7 +119,8 @@ pub fn Pile.apply(edit self, event: Event, now: Moment) {
   claim if event is :accepted
       and old @verdict is :undecided
       and old @stage is :poured(_, review)
-      and is_clear(review) {
+      and is_clear(review)
+      and lists_pauses(old self) {
     succeeds and @verdict is :accepted
   }
 
@@ -245,9 +246,16 @@ fn Pile.follow_up(edit self, event: Event) {
 }
 
 fn Pile.accept(edit self) {
-  :poured(_, review) = @stage else fail Refusal.wrong_stage
+  :poured(pour, review) = @stage else fail Refusal.wrong_stage
   if @verdict is :accepted { fail Refusal.already_accepted }
   if not review.doubts().is_empty() { fail Refusal.doubts_remain }
+
+  // A pour that an earlier release finished may have a long pause that isn't among its doubts.
+  for found in signs.in_log(pour, @design) {
+    if found.sign is :long_pause and not review.has_sound_test(found.span, 0) {
+      fail Refusal.doubts_remain
+    }
+  }
 
   @verdict = :accepted
 }

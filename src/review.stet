@@ -99,7 +99,7 @@ pub fn Review.doubts(self) -> List<Doubt> {
   doubts
 }
 
-fn Review.has_sound_test(self, span: Span, first: Size) -> Bool {
+pub fn Review.has_sound_test(self, span: Span, first: Size) -> Bool {
   claim result == is_shown_sound(self, span, first)
 
   for index in first..@tests.size {

@@ -71,6 +71,15 @@ pub spec fn spans_to_pipe(span: Span, pour: Pour, i: Int) -> Bool {
     and pour.trucks[i].reading.pipe_mm <= span.to_mm
 }
 
+// The span does that and no more.
+spec fn is_pause_range(span: Span, pour: Pour, i: Int) -> Bool {
+  spans_to_pipe(span, pour, i) and {
+    (before, after) = (surface_before(pour, i), surface_before(pour, i + 1))
+    span.from_mm == min(before, after)
+      and span.to_mm == max(max(before, after), pour.trucks[i].reading.pipe_mm)
+  }
+}
+
 // The signs in the trucks so far, in the order of the log.
 pub fn in_log(pour: Pour, design: Design) -> List<Finding> {
   claim every i in 0..pour.trucks.size {
@@ -91,7 +100,7 @@ pub fn in_log(pour: Pour, design: Design) -> List<Finding> {
   claim every found in result {
     if found.sign is :long_pause {
       any i in 0..pour.trucks.size {
-        ends_long_pause(pour, design, i) and spans_to_pipe(found.span, pour, i)
+        ends_long_pause(pour, design, i) and is_pause_range(found.span, pour, i)
       }
     }
   }
@@ -123,7 +132,7 @@ fn in_truck(pour: Pour, design: Design, index: Int) -> List<Finding> {
 
   claim ends_long_pause(pour, design, index) == any found in result { found.sign is :long_pause }
   claim every found in result {
-    if found.sign is :long_pause { spans_to_pipe(found.span, pour, index) }
+    if found.sign is :long_pause { is_pause_range(found.span, pour, index) }
   }
 
   truck = pour.trucks[index]
