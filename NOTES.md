@@ -56,8 +56,8 @@ SPEC.md is a brief, and the owner has confirmed these answers.
   twice, the narrower width is shown.
 - The pipe is judged against the lower of the surfaces before and after a truck, or for the first,
   the one after. While its tip is within 500 mm of the bottom, it only has to be in the concrete.
-- A level that falls and a pour that ends below the cutoff are suspect too. The range
-  for an unburied pipe or a long pause reaches down to the pipe's tip.
+- A level that falls and a pour that ends below the cutoff are suspect too. The range for an unburied
+  pipe or a long pause reaches down to the pipe's tip.
 - Suspect depths above the cutoff still need a test.
 - A reading can't be corrected. If one hides a fault, the designer orders a repair or rejects the pile.
 - Tests and repairs are taken only after the pour is finished. Neither they nor a reading may go below

@@ -238,9 +238,9 @@ test "a sounding doesn't let concrete in on an expired cleaning" with scenarios 
   with_pier(crew => {
     crew.prepare(pile_a)
     wait(10m)
-    _ = crew.log(pile_a, 1, opening_sounding)
+    expect refusal(crew.log(pile_a, 1, opening_sounding)) == "409 no_concrete_yet"
     wait(3h + 55m)
-    expect crew.log(pile_a, 2, truck_a).status() == 409
+    expect refusal(crew.log(pile_a, 2, truck_a)) == "409 cleaning_expired"
     expect refusal(crew.log(pile_a, 1, truck_a)) == "409 cleaning_expired"
 
     expect crew.pass(pile_a, "cleaning").status() == 201
