@@ -408,6 +408,24 @@ test "a sounding is kept, and checked for the other signs" with scenarios {
   })
 }
 
+test "a fall in the level, and a pipe's tip below the surface, are in the range to test"
+    with scenarios {
+  readings: List<(Measured, Int, Int)> = [
+    ((0, 13_400, 19_700), 13_000, 13_400),    // The level falls, with the pipe well buried.
+    ((3_500, 9_000, 14_999), 9_000, 14_999),  // The pipe is a millimetre too high.
+  ]
+  (measured, from_mm, to_mm) = each(readings)
+  with_pier(crew => {
+    _ = crew.findings_after([(5m, truck_a), (5m, measured), (5m, truck_b)])
+    expect crew.engineer.post("{pile_a}/finish", `{}`).int_at("doubts.size") == 1
+    _ = crew.report(pile_a, "sound", from_mm + 1, 20_000)
+    _ = crew.report(pile_a, "sound", 0, to_mm - 1)
+    expect refusal(crew.accept(pile_a)) == "409 doubts_remain"
+    _ = crew.report(pile_a, "sound", from_mm, to_mm)
+    expect crew.accept(pile_a).status() == 201
+  })
+}
+
 test "a defect reopens an accepted pile, and a sound test doesn't" with scenarios {
   with_pier(crew => {
     _ = crew.cast(pile_a)

@@ -7,7 +7,9 @@ import ./hole { Hole, Stop, is_fit_to_pour }
 import ./pour { Pour, Reading, Truck }
 import ./refusals { Refusal }
 import ./review { Repair, Review, Test, is_clear }
-import ./signs { ends_long_pause, is_suspect, spans_to_pipe, spans_truck }
+import ./signs {
+  ends_long_pause, is_suspect, spans_shortfall, spans_suspect, spans_to_pipe, stops_short,
+}
 
 pub type Stage = preparing(Hole) | pouring(Pour) | poured(Pour, Review)
 pub type Verdict = undecided | accepted | rejected(replaced_by: List<Name>)
@@ -21,9 +23,12 @@ pub type Pile {
   claim if @stage is :poured(pour, review) {
     every i in 0..pour.trucks.size {
       if is_suspect(pour, @design, i) {
-        any span in review.suspects { spans_truck(span, pour, i) }
+        any span in review.suspects { spans_suspect(span, pour, @design, i) }
       }
     }
+  }
+  claim if @stage is :poured(pour, review) and stops_short(pour, @design) {
+    any span in review.suspects { spans_shortfall(span, pour, @design) }
   }
   // No two ranges on that list touch, so one stretch of bad concrete can't be tested in pieces.
   claim if @stage is :poured(_, review) {
@@ -40,7 +45,20 @@ pub proof fn accepted_piles_were_tested(pile: Pile, i: Int) {
   require pile.verdict is :accepted
   claim pile.stage is :poured(pour, review)
     and if is_suspect(pour, pile.design, i) {
-      any test in review.tests { test.outcome is :sound and spans_truck(test.span, pour, i) }
+      any test in review.tests {
+        test.outcome is :sound and spans_suspect(test.span, pour, pile.design, i)
+      }
+    }
+}
+
+// Nor does it stand on a length of pile that the log never saw filled.
+pub proof fn accepted_piles_reach_the_cutoff(pile: Pile) {
+  require pile.verdict is :accepted
+  claim pile.stage is :poured(pour, review)
+    and if stops_short(pour, pile.design) {
+      any test in review.tests {
+        test.outcome is :sound and spans_shortfall(test.span, pour, pile.design)
+      }
     }
 }
 

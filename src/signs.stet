@@ -44,8 +44,13 @@ spec fn is_unburied(pour: Pour, design: Design, i: Int) -> Bool {
   }
 }
 
+// The surface was deeper after reading `i` than before it.
+spec fn has_fallen(pour: Pour, i: Int) -> Bool {
+  0 <= i < pour.trucks.size and surface_before(pour, i + 1) > surface_before(pour, i)
+}
+
 pub spec fn is_suspect(pour: Pour, design: Design, i: Int) -> Bool {
-  is_starved(pour, design, i) or is_unburied(pour, design, i)
+  is_starved(pour, design, i) or is_unburied(pour, design, i) or has_fallen(pour, i)
 }
 
 // The span takes in every depth that the surface passed through during truck `i`.
@@ -71,7 +76,22 @@ pub spec fn spans_to_pipe(span: Span, pour: Pour, i: Int) -> Bool {
     and pour.trucks[i].reading.pipe_mm <= span.to_mm
 }
 
-// The span does that and no more.
+// The span takes in all that a suspect truck puts in doubt.
+pub spec fn spans_suspect(span: Span, pour: Pour, design: Design, i: Int) -> Bool {
+  spans_truck(span, pour, i) and if is_unburied(pour, design, i) { spans_to_pipe(span, pour, i) }
+}
+
+// The last reading leaves the surface below the top of the pile.
+pub spec fn stops_short(pour: Pour, design: Design) -> Bool {
+  surface_before(pour, pour.trucks.size) > design.cutoff_mm
+}
+
+// The span takes in every depth from the cutoff down to that surface.
+pub spec fn spans_shortfall(span: Span, pour: Pour, design: Design) -> Bool {
+  span.from_mm <= design.cutoff_mm and surface_before(pour, pour.trucks.size) <= span.to_mm
+}
+
+// The span takes in truck `i`, reaches down to the pipe's tip, and does no more.
 spec fn is_pause_range(span: Span, pour: Pour, i: Int) -> Bool {
   spans_to_pipe(span, pour, i) and {
     (before, after) = (surface_before(pour, i), surface_before(pour, i + 1))
@@ -84,7 +104,7 @@ spec fn is_pause_range(span: Span, pour: Pour, i: Int) -> Bool {
 pub fn in_log(pour: Pour, design: Design) -> List<Finding> {
   claim every i in 0..pour.trucks.size {
     if is_suspect(pour, design, i) {
-      any found in result { spans_truck(found.span, pour, i) }
+      any found in result { spans_suspect(found.span, pour, design, i) }
     }
   }
 
@@ -113,6 +133,10 @@ pub fn in_log(pour: Pour, design: Design) -> List<Finding> {
 
 // The same for a pour that's over, which also has to have reached the cutoff.
 pub fn in_finished_log(pour: Pour, design: Design) -> List<Finding> {
+  claim stops_short(pour, design) == any found in result {
+    found.sign is :below_cutoff and spans_shortfall(found.span, pour, design)
+  }
+
   var findings = in_log(pour, design)
   if pour.level() > design.cutoff_mm {
     findings.push(Finding {
@@ -127,7 +151,7 @@ pub fn in_finished_log(pour: Pour, design: Design) -> List<Finding> {
 fn in_truck(pour: Pour, design: Design, index: Int) -> List<Finding> {
   require 0 <= index < pour.trucks.size
   claim if is_suspect(pour, design, index) {
-    any found in result { spans_truck(found.span, pour, index) }
+    any found in result { spans_suspect(found.span, pour, design, index) }
   }
 
   claim ends_long_pause(pour, design, index) == any found in result { found.sign is :long_pause }
