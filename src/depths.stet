@@ -24,6 +24,13 @@ pub fn merge(spans: [Span]) -> List<Span> {
 
   claim every i in 1..result.size { result[i - 1].to_mm < result[i].from_mm }
 
+  // Joining adds no depth.
+  claim every whole in result {
+    every depth in whole.from_mm..=whole.to_mm {
+      any span in spans { span.from_mm <= depth <= span.to_mm }
+    }
+  }
+
   sorted = spans.sorted_by(span => span.from_mm)
   var merged = List<Span>()
   for at, span in sorted {

@@ -8,7 +8,8 @@ import ./pour { Pour, Reading, Truck }
 import ./refusals { Refusal }
 import ./review { Repair, Review, Test, is_clear }
 import ./signs {
-  ends_long_pause, is_suspect, spans_shortfall, spans_suspect, spans_to_pipe, stops_short,
+  Finding, ends_long_pause, is_good, is_shown_in, is_suspect, spans_shortfall, spans_suspect,
+  spans_to_pipe, stops_short,
 }
 
 pub type Stage = preparing(Hole) | pouring(Pour) | poured(Pour, Review)
@@ -62,6 +63,13 @@ pub proof fn accepted_piles_reach_the_cutoff(pile: Pile) {
     }
 }
 
+// The opposite harm: a good pile that's held up for tests which it doesn't need.
+pub proof fn good_piles_need_no_test(pile: Pile, finished_at: Moment, decided_at: Moment) {
+  require pile.verdict is :undecided
+  require pile.stage is :pouring(pour) and is_good(pour, pile.design)
+  claim pile.after(:pour_finished, finished_at)?.after(:accepted, decided_at)?.verdict == :accepted
+}
+
 spec fn passes(event: Event, stop: Stop) -> Bool {
   event is :inspected(inspection) and inspection.stop == stop and inspection.passed
 }
@@ -80,6 +88,17 @@ spec fn lists_pauses(pile: Pile) -> Bool {
   pile.stage is :poured(pour, review) and every i in 0..pour.trucks.size {
     if ends_long_pause(pour, pile.design, i) {
       any span in review.suspects { spans_to_pipe(span, pour, i) }
+    }
+  }
+}
+
+// Each depth on the list for testing is in the range of a sign that the log really shows.
+spec fn lists_only_signs(pile: Pile) -> Bool {
+  pile.stage is :poured(pour, review) and every span in review.suspects {
+    every depth in span.from_mm..=span.to_mm {
+      any found: Finding {
+        is_shown_in(found, pour, pile.design) and found.span.from_mm <= depth <= found.span.to_mm
+      }
     }
   }
 }
@@ -131,6 +150,12 @@ pub fn Pile.apply(edit self, event: Event, now: Moment) {
 
   // Finishing a pour lists its long pauses, and nothing takes one off the list.
   claim if succeeds and (event is :pour_finished or lists_pauses(old self)) { lists_pauses(self) }
+
+  // Good concrete is never put on that list, at the finish or after it.
+  claim if succeeds and event is :pour_finished { lists_only_signs(self) }
+  claim if succeeds and old @stage is :poured(_, was) {
+    @stage is :poured(_, review) and review.suspects == was.suspects
+  }
 
   // A pile is accepted only by that decision, which is never refused once nothing is in doubt.
   claim if @verdict is :accepted and old @verdict is not :accepted { event is :accepted }
@@ -218,6 +243,13 @@ pub fn Pile.apply(edit self, event: Event, now: Moment) {
   }
 }
 
+// The pile as this event would leave it, or none if the event would be refused.
+pub fn Pile.after(self, event: Event, now: Moment) -> Pile? {
+  var pile = copy self
+  pile.apply(event, now) catch _ { return none }
+  pile
+}
+
 fn Pile.hole(self) -> Hole {
   :preparing(hole) = @stage else fail Refusal.wrong_stage
   hole
@@ -236,6 +268,9 @@ fn Pile.log_truck(edit self, reading: Reading, now: Moment) {
 }
 
 fn Pile.finish_pour(edit self) {
+  claim if succeeds { lists_pauses(self) }
+  claim if succeeds { lists_only_signs(self) }
+
   :pouring(pour) = @stage else fail Refusal.wrong_stage
   suspects = depths.merge(signs.in_finished_log(pour, @design).map(found => found.span))
   @stage = :poured(pour, Review(suspects))

@@ -82,6 +82,7 @@ pub fn Pour.band(self, index: Int) -> Band? {
 fn cylinder_width(volume: Litres, height_mm: Depth) -> Int {
   require height_mm > 0
   claim result >= 0 and 355 * result * result * height_mm <= 113 * 4_000_000 * volume
+  claim 355 * (result + 1) * (result + 1) * height_mm > 113 * 4_000_000 * volume
 
   cubic_mm = volume * 1_000_000
   (4 * cubic_mm * 113 / (355 * height_mm)).isqrt()

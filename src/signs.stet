@@ -34,6 +34,16 @@ spec fn is_starved(pour: Pour, design: Design, i: Int) -> Bool {
   }
 }
 
+// Truck `i` held all that the cylinder needs. This and `is_starved` round pi up by different
+// amounts, so a truck that's within 3 millilitres of enough may be neither.
+spec fn is_full(pour: Pour, design: Design, i: Int) -> Bool {
+  0 <= i < pour.trucks.size and {
+    rise = surface_before(pour, i) - surface_before(pour, i + 1)
+    cubic_mm = pour.trucks[i].reading.volume_litres * 1_000_000
+    4 * cubic_mm * 1_000_000 >= 3_141_593 * design.diameter_mm * design.diameter_mm * rise
+  }
+}
+
 // During truck `i` the pipe was out of the concrete, or had been lifted to less than the least
 // burial.
 spec fn is_unburied(pour: Pour, design: Design, i: Int) -> Bool {
@@ -92,11 +102,46 @@ pub spec fn spans_shortfall(span: Span, pour: Pour, design: Design) -> Bool {
 }
 
 // The span takes in truck `i`, reaches down to the pipe's tip, and does no more.
-spec fn is_pause_range(span: Span, pour: Pour, i: Int) -> Bool {
+spec fn is_range_to_pipe(span: Span, pour: Pour, i: Int) -> Bool {
   spans_to_pipe(span, pour, i) and {
     (before, after) = (surface_before(pour, i), surface_before(pour, i + 1))
     span.from_mm == min(before, after)
       and span.to_mm == max(max(before, after), pour.trucks[i].reading.pipe_mm)
+  }
+}
+
+// Reading `i` really shows this sign, over just this range.
+spec fn is_shown_by(found: Finding, pour: Pour, design: Design, i: Int) -> Bool {
+  (before, after) = (surface_before(pour, i), surface_before(pour, i + 1))
+  0 <= i < pour.trucks.size and match found.sign {
+    :too_little_concrete =>
+      not is_full(pour, design, i) and found.span.from_mm == after and found.span.to_mm == before
+    :unburied_pipe => is_unburied(pour, design, i) and is_range_to_pipe(found.span, pour, i)
+    :long_pause => ends_long_pause(pour, design, i) and is_range_to_pipe(found.span, pour, i)
+    :level_fell =>
+      has_fallen(pour, i) and found.span.from_mm == before and found.span.to_mm == after
+    :below_cutoff => false
+  }
+}
+
+// The same for any sign in a log that's finished.
+pub spec fn is_shown_in(found: Finding, pour: Pour, design: Design) -> Bool {
+  if found.sign is :below_cutoff {
+    stops_short(pour, design)
+      and found.span.from_mm == design.cutoff_mm
+      and found.span.to_mm == surface_before(pour, pour.trucks.size)
+  } else {
+    any i in 0..pour.trucks.size { is_shown_by(found, pour, design, i) }
+  }
+}
+
+// A pour that nobody could fault.
+pub spec fn is_good(pour: Pour, design: Design) -> Bool {
+  not stops_short(pour, design) and every i in 0..pour.trucks.size {
+    is_full(pour, design, i)
+      and not is_unburied(pour, design, i)
+      and not has_fallen(pour, i)
+      and not ends_long_pause(pour, design, i)
   }
 }
 
@@ -108,7 +153,7 @@ pub fn in_log(pour: Pour, design: Design) -> List<Finding> {
     }
   }
 
-  // No long pause is missed, and none is made up.
+  // No long pause is missed.
   claim every i in 0..pour.trucks.size {
     if ends_long_pause(pour, design, i) {
       any found in result {
@@ -117,12 +162,9 @@ pub fn in_log(pour: Pour, design: Design) -> List<Finding> {
     }
   }
 
+  // No sign is made up, or given a range that's wider than its own.
   claim every found in result {
-    if found.sign is :long_pause {
-      any i in 0..pour.trucks.size {
-        ends_long_pause(pour, design, i) and is_pause_range(found.span, pour, i)
-      }
-    }
+    any i in 0..pour.trucks.size { is_shown_by(found, pour, design, i) }
   }
 
   var findings = List<Finding>()
@@ -136,6 +178,15 @@ pub fn in_finished_log(pour: Pour, design: Design) -> List<Finding> {
   claim stops_short(pour, design) == any found in result {
     found.sign is :below_cutoff and spans_shortfall(found.span, pour, design)
   }
+
+  claim every i in 0..pour.trucks.size {
+    if ends_long_pause(pour, design, i) {
+      any found in result { spans_to_pipe(found.span, pour, i) }
+    }
+  }
+
+  claim every found in result { is_shown_in(found, pour, design) }
+  claim if is_good(pour, design) { result.is_empty() }
 
   var findings = in_log(pour, design)
   if pour.level() > design.cutoff_mm {
@@ -155,9 +206,7 @@ fn in_truck(pour: Pour, design: Design, index: Int) -> List<Finding> {
   }
 
   claim ends_long_pause(pour, design, index) == any found in result { found.sign is :long_pause }
-  claim every found in result {
-    if found.sign is :long_pause { is_pause_range(found.span, pour, index) }
-  }
+  claim every found in result { is_shown_by(found, pour, design, index) }
 
   truck = pour.trucks[index]
   before = pour.level_after(index)
@@ -195,8 +244,17 @@ fn narrowing(pour: Pour, design: Design, index: Int) -> Span? {
     result is some(span) and spans_truck(span, pour, index)
   }
 
+  claim if is_full(pour, design, index) { result is none }
+
   band = try pour.band(index)
+  proof wider_holds_more(band.width_mm + 1, design.diameter_mm, band.span.to_mm - band.span.from_mm)
+  proof wider_holds_more(design.diameter_mm, band.width_mm, band.span.to_mm - band.span.from_mm)
   if band.width_mm < design.diameter_mm { band.span } else { none }
+}
+
+proof fn wider_holds_more(narrow: Int, wide: Int, height: Int) {
+  require narrow >= 0 and height >= 0
+  claim if narrow <= wide { narrow * narrow * height <= wide * wide * height }
 }
 
 fn stayed_buried(pour: Pour, design: Design, index: Int) -> Bool {

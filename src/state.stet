@@ -141,9 +141,7 @@ fn State.sign(edit self, tx: Tx, pier: Str, pile: Str, event: Event, note: Note?
 fn replayed(was: Pile?, entry: Entry) -> Pile? {
   if entry.event is :designed(design) { return Pile(design) }
 
-  var pile = try was
-  pile.apply(entry.event, entry.signed.at) catch _ { return none }
-  pile
+  was?.after(entry.event, entry.signed.at)
 }
 
 // Under a pier that may proceed, every pile has been accepted, or else rejected.
