@@ -3,7 +3,7 @@ import error
 import server/saved_state { Tx }
 import server/store
 import ./crew { Person, Signature }
-import ./design { Design, Plan }
+import ./design { Design, Plan, Plans }
 import ./history { Entry, Event, Note, signer_of }
 import ./hole { Hole }
 import ./pile { Pile }
@@ -35,7 +35,7 @@ pub const database = saved_state.Database<State>.new()
 
 pub fn State.pile(self, pier: Str, name: Str) -> Pile { error.found(@piles.get((pier, name))) }
 
-pub fn State.add_pier(edit self, tx: Tx, pier: Str, plans: [Plan]) {
+pub fn State.add_pier(edit self, tx: Tx, pier: Str, plans: Plans) {
   if @piers.has(pier) { fail Refusal.name_taken.to_error() }
 
   @piers.insert(pier, Pier {})
@@ -52,6 +52,13 @@ fn State.add_piles(edit self, tx: Tx, pier: Str, plans: [Plan]) {
   claim every key: (Text, Text) {
     @piles.row(key) == (old @piles).row(key) or @piles.row(key)?.verdict == :undecided
   }
+
+  claim every name: Text {
+    @piers.row(name) == (old @piers).row(name)
+      or (name == pier and (old @piers).has(pier) and @piers.row(pier) == Pier {})
+  }
+
+  claim if succeeds and plans.size > 0 { @piles.count_in(:under(pier)) > 0 }
 
   for plan in plans {
     invariant every key: (Text, Text) {
@@ -137,6 +144,12 @@ fn State.sign(edit self, tx: Tx, pier: Str, pile: Str, event: Event, note: Note?
   fail error.forbidden("this is the {role}'s job", code: "wrong_role")
 }
 
+// The entry that a change added first under this pier and pile, if it added any.
+fn first_new_entry(before: State, after: State, pier: Str, pile: Str) -> Entry? {
+  key = (pier, pile, before.history.count_under((pier, pile)))
+  if before.history.has(key) { none } else { after.history.get(key) }
+}
+
 // The pile as this entry leaves it, or none if the entry isn't possible.
 fn replayed(was: Pile?, entry: Entry) -> Pile? {
   if entry.event is :designed(design) { return Pile(design) }
@@ -200,11 +213,35 @@ pub State is saved_state.Stored {
 
     // This ties the signer's role to what was really done.
     is_as_signed = piles.all_changes(before.piles, ((pier, name), was, now) => {
-      entry = history.get((pier, name, before.history.count_under((pier, name)))) else return false
+      entry = first_new_entry(before, after, pier, name) else return false
       now == replayed(was, entry)
     })
 
     tx.guard_rule("a pile changes just as was signed for", is_as_signed)
+
+    keeps_piers = piers.all_changes(before.piers, (_, _, now) => now is not none)
+    kept_piers = tx.keeps_rule("a pier is never removed", keeps_piers)
+    proved require kept_piers
+
+    // One with no piles would have nothing to wait for.
+    has_piles = piers.all_changes(before.piers, (name, was, _) => {
+      was is not none or piles.count_under(name) > 0
+    })
+
+    kept_piles = tx.keeps_rule("a new pier has piles", has_piles)
+    proved require kept_piles
+
+    // An old entry won't do, or a release that was withdrawn could be put back.
+    is_release_signed = piers.all_changes(before.piers, (name, was, now) => {
+      release = now?.release else return true
+      if was?.release == release { return true }
+      entry = first_new_entry(before, after, name, whole_pier) else return false
+      entry.event is :released and entry.signed == release and release.role is :engineer
+    })
+
+    kept_release_signed =
+      tx.keeps_rule("a release is an engineer's entry in its pier's history", is_release_signed)
+    proved require kept_release_signed
 
     // A release can go wrong from either side: the pier's row, or one of its piles'.
     released_when_ready = piers.all_changes(
@@ -216,10 +253,11 @@ pub State is saved_state.Stored {
       not pile.holds_up_pier() or piers.get(pier)?.release is none
     })
 
-    tx.guard_rule(
+    kept_ready = tx.keeps_rule(
       "a pier is released only while its piles are accepted",
       released_when_ready and still_ready,
     )
+    proved require kept_ready
 
     if not tx.skips_proof {
       proved require if before.stands_on_accepted_piles() { after.stands_on_accepted_piles() }

@@ -94,7 +94,10 @@ test "a pier isn't released, or left released, over a pile that isn't accepted" 
     release: Signature { id: "engineer", name: "engineer", role: :engineer, at: Moment.epoch() },
   }
 
-  expect broken_rule(site(), "engineer", state => state.piers.put("P1", released)) == rule
+  expect broken_rule(site(), "engineer", state => {
+    _ = state.sign(tx_for(:engineer), "P1", whole_pier, :released, none)
+    state.piers.put("P1", released)
+  }) == rule
 
   var before = site()
   before.piers.put("P2", released)
@@ -123,8 +126,8 @@ fn State.record_after(edit self, time: Duration, event: Event) {
   @record(tx_for(signer_of(event), time), "P1", "A", event, none)
 }
 
-// Pile A as an earlier release stored it: cleaned at the epoch, and sounded 10 minutes later.
-fn site_opened_by_sounding() -> State {
+// Pile A, signed at every stop and authorized at the epoch.
+fn authorized_site() -> State {
   var state = site()
   for stop in Stop.all {
     depth_mm = if stop is :drilling { some(sample.toe_mm) } else { none }
@@ -132,7 +135,12 @@ fn site_opened_by_sounding() -> State {
   }
 
   state.record_after(0s, :authorized)
+  state
+}
 
+// Pile A as an earlier release stored it: cleaned at the epoch, and sounded 10 minutes later.
+fn site_opened_by_sounding() -> State {
+  var state = authorized_site()
   var pour = Pour(sample.toe_mm)
   pour.add(sounding, Moment.epoch() + 10m)
   _ = state.sign(tx_for(:engineer, 10m), "P1", "A", :poured(sounding), none)
@@ -161,4 +169,73 @@ test "a stored pour that has only a sounding takes no second one" {
     each(20m, 5h),
     :poured(Reading { ..sounding, number: 2 }),
   ) fails error.Error { code: "no_concrete_yet", .. }
+}
+
+// Pier P1 with its one pile accepted, and no release yet.
+fn ready_site() -> State {
+  var state = authorized_site()
+  state.record_after(0s, :poured(Reading {
+    number: 1,
+    volume_litres: 17_000,
+    level_mm: 0,
+    pipe_mm: 19_700,
+  }))
+
+  state.record_after(0s, :pour_finished)
+  state.record_after(0s, :accepted)
+  state
+}
+
+test "a pier is never removed" {
+  expect broken_rule(each(site(), ready_site()), "designer", state => state.piers.remove("P1"))
+    == "a pier is never removed"
+}
+
+test "a pier isn't added without piles" {
+  expect broken_rule(site(), "designer", state => state.piers.insert("P2", Pier {}))
+    == "a new pier has piles"
+}
+
+const unsigned_release = "a release is an engineer's entry in its pier's history"
+
+fn released_by(role: Role) -> Pier {
+  Pier { release: Signature { id: role.name, name: role.name, role, at: Moment.epoch() } }
+}
+
+test "a release needs an entry of its own, with the same signature" {
+  expect broken_rule(
+    ready_site(),
+    "engineer",
+    state => state.release(tx_for(:engineer), "P1", none),
+  ) is none
+  expect broken_rule(
+    ready_site(),
+    "engineer",
+    state => state.piers.put("P1", released_by(:engineer)),
+  ) == unsigned_release
+
+  forgeries: List<(Text, Event, Role)> = [
+    ("P2", :released, :engineer),    // The entry is another pier's,
+    ("P1", :authorized, :engineer),  // or isn't a release,
+    ("P1", :released, :designer),    // or was signed by someone else.
+  ]
+
+  (pier, event, named) = each(forgeries)
+  broken = broken_rule(ready_site(), "engineer", state => {
+    _ = state.sign(tx_for(:engineer), pier, whole_pier, event, none)
+    state.piers.put("P1", released_by(named))
+  })
+
+  expect broken == unsigned_release
+}
+
+test "a release that was withdrawn isn't put back, and one that stands isn't altered" {
+  var before = ready_site()
+  before.release(tx_for(:engineer), "P1", none)
+  expect broken_rule(before, "designer", state => state.piers.put("P1", released_by(:designer)))
+    == unsigned_release
+
+  before.withdraw_release("P1")
+  expect broken_rule(before, "engineer", state => state.piers.put("P1", released_by(:engineer)))
+    == unsigned_release
 }
