@@ -74,6 +74,14 @@ spec fn passes(event: Event, stop: Stop) -> Bool {
   event is :inspected(inspection) and inspection.stop == stop and inspection.passed
 }
 
+spec fn is_first_load(reading: Reading, hole: Hole) -> Bool {
+  reading.number == 1
+    and reading.volume_litres > 0
+    and hole.drilled_mm is some(bottom)
+    and reading.level_mm <= bottom
+    and reading.pipe_mm <= bottom
+}
+
 spec fn trucks_of(pile: Pile) -> [Truck] {
   if pile.stage is :pouring(pour) | :poured(pour, _) { pour.trucks } else { [] }
 }
@@ -122,6 +130,17 @@ pub fn Pile.apply(edit self, event: Event, now: Moment) {
 
   claim if succeeds and old @stage is :preparing(hole) and @stage is not :preparing(_) {
     hole.is_authorized and is_fit_to_pour(hole, @design, now)
+  }
+
+  // With those, an authorization isn't refused, and nor is a first truck that could be true.
+  claim if old @verdict is :undecided
+      and old @stage is :preparing(hole)
+      and is_fit_to_pour(hole, @design, now) {
+    match event {
+      :authorized => succeeds and @stage is :preparing(after) and after.is_authorized
+      :poured(reading) => if hole.is_authorized and is_first_load(reading, hole) { succeeds }
+      else => true
+    }
   }
 
   // The pour starts when concrete goes in, and no sooner. So whatever was sent before, it's the

@@ -2,7 +2,7 @@
 import error
 import server/saved_state { Tx }
 import server/store
-import ./crew { Person, Signature }
+import ./crew { Person, Role, Signature }
 import ./design { Design, Plan, Plans }
 import ./history { Entry, Event, Note, signer_of }
 import ./hole { Hole }
@@ -80,6 +80,24 @@ pub fn State.add_pile(edit self, tx: Tx, pier: Str, plan: Plan) {
 }
 
 pub fn State.record(edit self, tx: Tx, pier: Str, name: Str, event: Event, note: Note?) {
+  // What the pile allows isn't refused to the person whose job it is. A rejection also needs names
+  // that are free, and a stored pour that has only soundings needs its signatures.
+  claim if old @has_role(tx.user_id, signer_of(event))
+      and (old @piles).row((pier, name)) is some(was)
+      and was.after(event, tx.now) is not none
+      and event is not :rejected(_)
+      and not (event is :poured(_) and was.pour()?.has_concrete() == false) {
+    succeeds
+  }
+
+  // A release is withdrawn only from this pier, and only if the pile isn't left accepted.
+  claim if succeeds {
+    every other: Text {
+      @piers.row(other) == (old @piers).row(other)
+        or (other == pier and @piles.row((pier, name))?.verdict != :accepted)
+    }
+  }
+
   _ = @sign(tx, pier, name, event, note)
   var pile = @pile(pier, name)
   has_only_soundings = pile.pour()?.has_concrete() == false
@@ -117,6 +135,15 @@ fn State.check_first_concrete(self, pier: Str, name: Str, design: Design, now: M
 }
 
 pub fn State.release(edit self, tx: Tx, pier: Str, note: Note?) {
+  // An engineer can always release a pier that's ready, and nobody can release any other.
+  claim succeeds
+    == (old @has_role(tx.user_id, :engineer)
+      and (old @piers).row(pier) is some(was)
+      and was.release is none
+      and old @has_only_decided_piles(pier))
+
+  claim if succeeds { @piers.row(pier)?.release?.id == tx.user_id }
+
   signed = @sign(tx, pier, whole_pier, :released, note)
   if error.found(@piers.get(pier)).release is not none { fail Refusal.already_released.to_error() }
   if not @is_ready(pier) { fail Refusal.piles_not_accepted.to_error() }
@@ -124,7 +151,17 @@ pub fn State.release(edit self, tx: Tx, pier: Str, note: Note?) {
   @piers.put(pier, Pier { release: signed })
 }
 
+spec fn State.has_role(self, id: Str, role: Role) -> Bool { @people.row(id)?.role == role }
+
+spec fn State.has_only_decided_piles(self, pier: Str) -> Bool {
+  every key: (Text, Text) {
+    if key.0 == pier and @piles.row(key) is some(pile) { pile.verdict is :accepted | :rejected(_) }
+  }
+}
+
 fn State.is_ready(self, pier: Str) -> Bool {
+  claim result == @has_only_decided_piles(pier)
+
   @piles.all().under(pier).values().all(pile => not pile.holds_up_pier())
 }
 
