@@ -341,3 +341,9 @@ pub fn Pile.pour(self) -> read Pour? {
     :pouring(pour) | :poured(pour, _) => pour
   }
 }
+
+pub fn Pile.has_concrete(self) -> Bool {
+  claim result == holds_concrete(self)
+
+  @pour()?.has_concrete() == true
+}

@@ -3,9 +3,9 @@ import error
 import server/saved_state { Tx }
 import server/store
 import ./crew { Person, Role, Signature }
-import ./design { Design, Plan, Plans }
+import ./design { Plan, Plans }
 import ./history { Entry, Event, Note, signer_of }
-import ./hole { Hole }
+import ./permit
 import ./pile { Pile }
 import ./refusals { Refusal }
 
@@ -103,7 +103,9 @@ pub fn State.record(edit self, tx: Tx, pier: Str, name: Str, event: Event, note:
   has_only_soundings = pile.pour()?.has_concrete() == false
   pile.apply(event, tx.now) catch refusal { fail refusal.to_error() }
   if has_only_soundings and event is :poured(_) {
-    @check_first_concrete(pier, name, pile.design, tx.now) catch refusal { fail refusal.to_error() }
+    permit.check(entries_of(@history, pier, name), pile.design, tx.now) catch refusal {
+      fail refusal.to_error()
+    }
   }
 
   if pile.holds_up_pier() { @withdraw_release(pier) }
@@ -119,19 +121,9 @@ pub fn State.record(edit self, tx: Tx, pier: Str, name: Str, event: Event, note:
   }
 }
 
-// A pour that an earlier release stored may have been started by a sounding. The hole's signatures
-// are then only in the history, and its first concrete needs them all the same.
-fn State.check_first_concrete(self, pier: Str, name: Str, design: Design, now: Moment) {
-  var hole = Hole()
-  for entry in @history.all().under((pier, name)).values() {
-    match entry.event {
-      :inspected(inspection) => hole.inspect(design, inspection, entry.signed.at)
-      :authorized => hole.authorize(design, entry.signed.at)
-      else => {}
-    }
-  }
-
-  _ = hole.start_pour(design, now)
+// One pile's history, from the start.
+fn entries_of(history: store.Table<(Text, Text, Int), Entry>, pier: Str, name: Str) -> List<Entry> {
+  history.all().under((pier, name)).values()
 }
 
 pub fn State.release(edit self, tx: Tx, pier: Str, note: Note?) {
@@ -247,6 +239,21 @@ pub State is saved_state.Stored {
 
     kept_replaced = tx.keeps_rule("a rejected pile is replaced by new ones", is_replaced)
     proved require kept_replaced
+
+    is_permitted = piles.all_changes(before.piles, ((pier, name), was, now) => {
+      if now?.has_concrete() != true or was?.has_concrete() == true { return true }
+      empty = was else return false
+      match empty.stage {
+        :preparing(hole) => hole.is_authorized and hole.obstacle(empty.design, tx.now) is none
+        else => permit.is_given(entries_of(history, pier, name), empty.design, tx.now)
+      }
+    })
+
+    kept_permitted = tx.keeps_rule(
+      "the first concrete needs an authorization and a cleaning in date",
+      is_permitted,
+    )
+    proved require kept_permitted
 
     // This ties the signer's role to what was really done.
     is_as_signed = piles.all_changes(before.piles, ((pier, name), was, now) => {

@@ -8,8 +8,13 @@ import ./pile { stored_pile }
 import ./pour { Pour, Reading }
 
 // Returns the name of the rule that stops `user_id` from making this edit, if one does.
-fn broken_rule(before: State, user_id: Str, make_edit: fn(edit State)) -> Text? {
-  var after = copy before, tx = saved_state.fake_tx(user_id, Moment.epoch())
+fn broken_rule(
+  before: State,
+  user_id: Str,
+  time: Duration = 0s,
+  make_edit: fn(edit State),
+) -> Text? {
+  var after = copy before, tx = saved_state.fake_tx(user_id, Moment.epoch() + time)
   make_edit(edit after)
   saved_state.run_rules(before, after, edit tx)
   tx.broken_rule.map(rule => "{rule.text()}")
@@ -169,6 +174,31 @@ test "a stored pour that has only a sounding takes no second one" {
     each(20m, 5h),
     :poured(Reading { ..sounding, number: 2 }),
   ) fails error.Error { code: "no_concrete_yet", .. }
+}
+
+// Returns the rule that stops a route which logs pile A's first concrete with no check of its own.
+fn rule_against_pouring(before: State, time: Duration) -> Text? {
+  broken_rule(before, "engineer", time, state => {
+    var pour = copy state.pile("P1", "A").pour() else Pour(sample.toe_mm)
+    reading = Reading { ..first_truck, number: pour.trucks.size + 1 }
+    pour.add(reading, Moment.epoch() + time)
+    _ = state.sign(tx_for(:engineer, time), "P1", "A", :poured(reading), none)
+    state.piles.put(("P1", "A"), stored_pile(sample, :pouring(pour)))
+  })
+}
+
+const unpermitted = "the first concrete needs an authorization and a cleaning in date"
+
+test "no first concrete is saved on an expired cleaning, even after a stored sounding" {
+  before = each(authorized_site(), site_opened_by_sounding())
+  expect rule_against_pouring(before, 4h - 1ms) is none
+  expect rule_against_pouring(before, each(4h, 24h * 36_500, -1ms)) == unpermitted
+}
+
+test "no first concrete is saved without an authorization" {
+  var before = authorized_site()
+  before.record_after(0s, :inspected(Inspection { stop: :cleaning, passed: true }))
+  expect rule_against_pouring(before, 0s) == unpermitted
 }
 
 // Pier P1 with its one pile accepted, and no release yet.
