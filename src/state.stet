@@ -181,7 +181,7 @@ fn first_new_entry(before: State, after: State, pier: Str, pile: Str) -> Entry? 
 
 // The pile as this entry leaves it, or none if the entry isn't possible.
 fn replayed(was: Pile?, entry: Entry) -> Pile? {
-  if entry.event is :designed(design) { return Pile(design) }
+  if was is none and entry.event is :designed(design) { return Pile(design) }
 
   was?.after(entry.event, entry.signed.at)
 }
@@ -213,9 +213,9 @@ pub State is saved_state.Stored {
 
     is_signed = history.all_changes(before.history, (_, _, added) => {
       entry = added else return true
-      entry.signed.id == tx.user_id
-        and entry.signed.at == tx.now
-        and before.people.get(tx.user_id)?.role == signer_of(entry.event)
+      caller = before.people.get(tx.user_id) else return false
+      entry.signed == Signature { id: tx.user_id, name: caller.name, role: caller.role, at: tx.now }
+        and caller.role == signer_of(entry.event)
     })
 
     kept_signed = tx.keeps_rule("an event is signed by the caller, whose job it is", is_signed)
@@ -302,6 +302,22 @@ pub State is saved_state.Stored {
       released_when_ready and still_ready,
     )
     proved require kept_ready
+
+    // A defect that's signed for and then dropped would leave its pile accepted. If the pile did
+    // change, a rule above has replayed the entry already.
+    takes_effect = history.all_changes(before.history, ((pier, name, position), _, added) => {
+      entry = added else return true
+      if position != before.history.count_under((pier, name)) { return false }
+      if entry.event is :released {
+        return name == whole_pier and piers.get(pier)?.release == entry.signed
+      }
+
+      now = piles.get((pier, name)) else return false
+      was = before.piles.get((pier, name))
+      was != now or replayed(was, entry) == now
+    })
+
+    tx.guard_rule("each entry comes next in its history, and takes effect", takes_effect)
 
     if not tx.skips_proof {
       proved require if before.stands_on_accepted_piles() { after.stands_on_accepted_piles() }

@@ -6,6 +6,8 @@ import ./history { Rejection }
 import ./hole { Inspection, Stop }
 import ./pile { stored_pile }
 import ./pour { Pour, Reading }
+import ./depths { Span }
+import ./review { Test }
 
 // Returns the name of the rule that stops `user_id` from making this edit, if one does.
 fn broken_rule(
@@ -268,4 +270,68 @@ test "a release that was withdrawn isn't put back, and one that stands isn't alt
   before.withdraw_release("P1")
   expect broken_rule(before, "engineer", state => state.piers.put("P1", released_by(:engineer)))
     == unsigned_release
+}
+
+test "a signature has its signer's own name and role, and the time of the change" {
+  honest = Signature { id: "designer", name: "designer", role: :designer, at: Moment.epoch() }
+  signed = each(
+    Signature { ..honest, name: "engineer" },
+    Signature { ..honest, role: :engineer },
+    Signature { ..honest, at: Moment.epoch() - 1ms },
+  )
+
+  broken = broken_rule(site(), "designer", state => {
+    state.history.insert(("P1", "B", 0), Entry { event: :designed(sample), signed })
+    state.piles.insert(("P1", "B"), Pile(sample))
+  })
+
+  expect broken == "an event is signed by the caller, whose job it is"
+}
+
+test "a pile isn't wiped clean by designing it again" {
+  broken = broken_rule(authorized_site(), "designer", state => {
+    _ = state.sign(tx_for(:designer), "P1", "A", :designed(sample), none)
+    state.piles.put(("P1", "A"), Pile(sample))
+  })
+
+  expect broken == "a pile changes just as was signed for"
+}
+
+const ignored = "each entry comes next in its history, and takes effect"
+
+const defect = Event.tested(Test {
+  method: "core",
+  span: Span { from_mm: 5_000, to_mm: 6_000 },
+  outcome: :defect,
+})
+
+test "what's signed for isn't left undone" {
+  entries: List<(Text, Event)> = [
+    ("A", defect),
+    ("A", :authorized),  // It's too late for that.
+    ("B", :designed(sample)),
+    ("B", :accepted),
+    ("A", :released),
+    (whole_pier, :released),
+  ]
+
+  (name, event) = each(entries)
+  role = signer_of(event)
+  broken = broken_rule(ready_site(), role.name, state => {
+    _ = state.sign(tx_for(role), "P1", name, event, none)
+  })
+
+  expect broken == ignored
+}
+
+test "an entry isn't slipped in before the others, or behind one that took effect" {
+  signed = Signature { id: "tester", name: "tester", role: :tester, at: Moment.epoch() }
+  before = ready_site()
+  next = before.history.count_under(("P1", "A"))
+  broken = broken_rule(before, "tester", state => {
+    state.record_after(0s, defect)
+    state.history.insert(("P1", "A", each(-1, next + 1)), Entry { event: defect, signed })
+  })
+
+  expect broken == ignored
 }
