@@ -42,6 +42,41 @@ pub fn State.add_pier(edit self, tx: Tx, pier: Str, plans: Plans) {
   @add_piles(tx, pier, plans)
 }
 
+// The piles and the history differ only by new piles under this pier, each with the one entry in
+// which the caller designs it.
+spec fn State.only_adds_piles_to(self, before: State, tx: Tx, pier: Str) -> Bool {
+  (every key: (Text, Text) {
+    count = before.history.count_in(:under(key))
+    if @piles.row(key) == before.piles.row(key) {
+      @history.count_in(:under(key)) == count
+    } else {
+      key.0 == pier
+        and not before.piles.has(key)
+        and @history.count_in(:under(key)) == count + 1
+        and @piles.row(key) is some(pile)
+        and pile.verdict is :undecided
+        and pile.stage is :preparing(_)
+        and @piers.row(pier)?.release is none
+    }
+  })
+    and every key: (Text, Text, Int) {
+      pile = (key.0, key.1)
+      if @piles.row(pile) != before.piles.row(pile)
+          and key.2 == before.history.count_in(:under(pile)) {
+        not before.history.has(key)
+          and @history.row(key) is some(entry)
+          and entry.event is :designed(design)
+          and @piles.row(pile) == Pile(design)
+          and before.people.row(tx.user_id) is some(caller)
+          and caller.role is :designer
+          and entry.signed
+            == Signature { id: tx.user_id, name: caller.name, role: caller.role, at: tx.now }
+      } else {
+        @history.row(key) == before.history.row(key)
+      }
+    }
+}
+
 fn State.add_piles(edit self, tx: Tx, pier: Str, plans: [Plan]) {
   claim if succeeds {
     every plan in plans {
@@ -49,21 +84,16 @@ fn State.add_piles(edit self, tx: Tx, pier: Str, plans: [Plan]) {
     }
   }
 
-  claim every key: (Text, Text) {
-    @piles.row(key) == (old @piles).row(key) or @piles.row(key)?.verdict == :undecided
-  }
-
+  claim if succeeds { @only_adds_piles_to(old self, tx, pier) }
+  claim if succeeds and plans.size > 0 { @piles.count_in(:under(pier)) > 0 }
   claim every name: Text {
     @piers.row(name) == (old @piers).row(name)
       or (name == pier and (old @piers).has(pier) and @piers.row(pier) == Pier {})
   }
 
-  claim if succeeds and plans.size > 0 { @piles.count_in(:under(pier)) > 0 }
-
-  for plan in plans {
-    invariant every key: (Text, Text) {
-      if (old @piles).has(key) { @piles.has(key) }
-    }
+  for done, plan in plans {
+    invariant @only_adds_piles_to(old self, tx, pier)
+    invariant done == 0 or @piles.count_in(:under(pier)) > 0
 
     @add_pile(tx, pier, plan)
   }
@@ -95,6 +125,16 @@ pub fn State.record(edit self, tx: Tx, pier: Str, name: Str, event: Event, note:
     every other: Text {
       @piers.row(other) == (old @piers).row(other)
         or (other == pier and @piles.row((pier, name))?.verdict != :accepted)
+    }
+  }
+
+  // Each pile that changes gets a new entry, next in its history.
+  claim if succeeds {
+    every key: (Text, Text, Int) {
+      if @piles.row((key.0, key.1)) != (old @piles).row((key.0, key.1))
+          and key.2 == (old @history).count_in(:under((key.0, key.1))) {
+        @history.has(key) and not (old @history).has(key)
+      }
     }
   }
 
@@ -205,7 +245,8 @@ pub State is saved_state.Stored {
     State { people, piers, piles, history } = after
 
     by_admin = people.all_changes(before.people, (_, _, _) => tx.role >= admin_role)
-    tx.guard_rule("only an admin gives out roles", by_admin)
+    kept_by_admin = tx.keeps_rule("only an admin gives out roles", by_admin)
+    proved require kept_by_admin
 
     is_fixed = history.all_old_rows(before.history, _ => false)
     kept_fixed = tx.keeps_rule("the history is never changed", is_fixed)
@@ -225,7 +266,8 @@ pub State is saved_state.Stored {
       history.count_under(key) > before.history.count_under(key)
     })
 
-    tx.guard_rule("each change to a pile is in its history", is_recorded)
+    kept_recorded = tx.keeps_rule("each change to a pile is in its history", is_recorded)
+    proved require kept_recorded
 
     keeps_design =
       piles.all_changes(before.piles, (_, was, now) => was is none or was?.design == now?.design)
@@ -261,7 +303,8 @@ pub State is saved_state.Stored {
       now == replayed(was, entry)
     })
 
-    tx.guard_rule("a pile changes just as was signed for", is_as_signed)
+    kept_as_signed = tx.keeps_rule("a pile changes just as was signed for", is_as_signed)
+    proved require kept_as_signed
 
     keeps_piers = piers.all_changes(before.piers, (_, _, now) => now is not none)
     kept_piers = tx.keeps_rule("a pier is never removed", keeps_piers)
@@ -317,7 +360,9 @@ pub State is saved_state.Stored {
       was != now or replayed(was, entry) == now
     })
 
-    tx.guard_rule("each entry comes next in its history, and takes effect", takes_effect)
+    kept_effect =
+      tx.keeps_rule("each entry comes next in its history, and takes effect", takes_effect)
+    proved require kept_effect
 
     if not tx.skips_proof {
       proved require if before.stands_on_accepted_piles() { after.stands_on_accepted_piles() }
