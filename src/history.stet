@@ -43,6 +43,14 @@ pub table signer_of(event: Event) -> Role {
   :accepted          => :designer
 }
 
+// The routes and the rules both go by that table, so this says it again from each role's side.
+pub proof fn each_role_has_its_own_job(event: Event) {
+  claim (signer_of(event) is :inspector) == (event is :inspected(_))
+  claim (signer_of(event) is :tester) == (event is :tested(_))
+  claim (signer_of(event) is :designer)
+    == (event is :designed(_) | :accepted | :repair_ordered(_) | :rejected(_))
+}
+
 // Remarks, such as a reason, or the number of a truck's ticket or a laboratory's report.
 pub type Note = Text where it.size <= 4_000
 

@@ -47,6 +47,11 @@ pub fn Hole.inspect(edit self, design: Design, inspection: Inspection, now: Mome
 
   claim if succeeds { not @is_authorized }
 
+  // The depth is the one that was measured, and it reaches the designed toe.
+  claim if succeeds and inspection.stop is :drilling and @drilled_mm is some(depth) {
+    inspection.depth_mm == depth and depth >= design.toe_mm
+  }
+
   match inspection.stop {
     :drilling => {
       drilled_mm = if inspection.passed { inspection.depth_mm } else { none }

@@ -287,6 +287,27 @@ test "a truck that's sent twice at once is logged once" with scenarios {
   })
 }
 
+test "a failed inspection that races with the first truck never lets both through" with scenarios {
+  with_pier(crew => {
+    crew.prepare(pile_a)
+    outcomes = simulate(only: [], () => tasks.map_index(2, i => {
+      reply = if i == 0 {
+        crew.inspector.post("{pile_a}/inspections", `{"stop":"cleaning","passed":false}`)
+      } else {
+        crew.pour(pile_a, 1)
+      }
+
+      if reply.status() == 201 { "taken" } else { refusal(reply) }
+    }))
+
+    if crew.tester.get(pile_a).text_at("status") == "pouring" {
+      expect outcomes == ["409 wrong_stage", "taken"]
+    } else {
+      expect outcomes == ["taken", "409 cleaning_unsigned"]
+    }
+  })
+}
+
 // Takes a pile to the end of its pour. The trucks that `short` numbers have too little concrete.
 fn Crew.cast(self, pile: Str, short: [Int] = []) -> Reply {
   @prepare(pile)

@@ -159,6 +159,24 @@ pub fn Pile.apply(edit self, event: Event, now: Moment) {
       and (not hole.has_cage or was.has_cage or passes(event, :cage))
   }
 
+  // Only an authorization authorizes. Any inspection withdraws it, and one that fails stops the
+  // pour.
+  claim if succeeds and @stage is :preparing(hole) and hole.is_authorized {
+    event is :authorized or (event is :rejected(_) and @stage == old @stage)
+  }
+
+  claim if succeeds and event is :inspected(inspection) and not inspection.passed {
+    @stage is :preparing(hole) and match inspection.stop {
+      :drilling => hole.drilled_mm is none
+      :cleaning => hole.cleaned_at is none
+      :cage => not hole.has_cage
+    }
+  }
+
+  claim if succeeds and event is :inspected(inspection) and passes(event, :drilling) {
+    @stage is :preparing(hole) and hole.drilled_mm == inspection.depth_mm
+  }
+
   // The log is read from the depth that the inspector measured.
   claim if succeeds and @stage is :pouring(pour) | :poured(pour, _) {
     match old @stage {

@@ -7,6 +7,7 @@ import ./crew { Signature }
 import ./depths { Depth, Span }
 import ./design { Design, Name }
 import ./history { Entry }
+import ./hole { is_fit_to_pour }
 import ./pile { Pile }
 import ./pour { Pour, Reading }
 import ./review { Doubt, Test }
@@ -34,6 +35,14 @@ type Status =
   | rejected
 
 fn status_of(pile: Pile, now: Moment) -> Status {
+  // A crew acts on these two, so neither is shown unless it's so.
+  claim (result is :accepted) == (pile.verdict is :accepted)
+  claim (result is :authorized)
+    == (pile.verdict is :undecided
+      and pile.stage is :preparing(hole)
+      and hole.is_authorized
+      and is_fit_to_pour(hole, pile.design, now))
+
   if pile.verdict is :accepted { return :accepted }
   if pile.verdict is :rejected(_) { return :rejected }
 
@@ -61,6 +70,10 @@ pub data PierView is Json {
 }
 
 pub fn pier_view(state: State, pier: Str, now: Moment) -> PierView {
+  claim if succeeds {
+    result.may_proceed == (state.piers.row(pier)?.release is not none)
+  }
+
   release = error.found(state.piers.get(pier)).release
   var piles = List<PileSummary>(), waiting_for = List<Text>()
   for row in state.piles.all().under(pier) {
