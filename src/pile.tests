@@ -1,23 +1,23 @@
 import ./depths { Depth, Span }
 import ./pour { Litres }
 
-// An undecided pile as an earlier release may have stored it, in a stage that events can't reach
-// now.
-pub fn stored_pile(design: Design, take stage: Stage) -> Pile { Pile { design, stage } }
+// A pile with this log so far, even if events can't lead to that now.
+pub fn pouring_pile(design: Design, take pour: Pour) -> Pile {
+  Pile { design, stage: :pouring(pour) }
+}
 
 const sample = Design { diameter_mm: 1_000, cutoff_mm: 2_000, toe_mm: 20_000 }
 const pause_range = Span { from_mm: 1_000, to_mm: 16_000 }
 
-// A finished pour, from each reading's minute, volume, level and pipe, with the suspects that an
-// earlier release found in it.
-fn stored_pour(readings: [(Int, Litres, Depth, Depth)], take suspects: List<Span>) -> Pile {
+// A pour, from each reading's minute, volume, level and pipe.
+fn pour_of(readings: [(Int, Litres, Depth, Depth)]) -> Pour {
   var pour = Pour(20_000)
   for index, (minute, volume_litres, level_mm, pipe_mm) in readings {
     reading = Reading { number: index + 1, volume_litres, level_mm, pipe_mm }
     pour.add(reading, Moment.epoch() + 1m * minute)
   }
 
-  stored_pile(sample, :poured(pour, Review(suspects)))
+  pour
 }
 
 fn Pile.find_sound(edit self, span: Span) {
@@ -30,7 +30,7 @@ test "a stored pour whose long pause was hidden isn't accepted until that's test
     (55, 0, 13_000, 16_000),
     (105, 10_000, 1_000, 16_000),
   ]
-  var pile = stored_pour(readings, [])
+  var pile = Pile { design: sample, stage: :poured(pour_of(readings), Review([])) }
   expect pile.apply(:accepted, Moment.epoch()) fails :doubts_remain
   pile.find_sound(Span { ..pause_range, to_mm: 15_999 })
   expect pile.apply(:accepted, Moment.epoch()) fails :doubts_remain
@@ -44,7 +44,7 @@ test "a stored pour keeps the doubt that a late sounding gave it" {
     (35, 10_000, 1_000, 16_000),
     (120, 0, 1_000, 16_000),
   ]
-  var pile = stored_pour(readings, [pause_range])
+  var pile = Pile { design: sample, stage: :poured(pour_of(readings), Review([pause_range])) }
   expect pile.apply(:accepted, Moment.epoch()) fails :doubts_remain
   pile.find_sound(pause_range)
   pile.apply(:accepted, Moment.epoch())

@@ -4,7 +4,7 @@ import ./crew { Role }
 import ./design { Design }
 import ./history { Rejection }
 import ./hole { Inspection, Stop }
-import ./pile { stored_pile }
+import ./pile { pouring_pile }
 import ./pour { Pour, Reading }
 import ./depths { Span }
 import ./review { Test }
@@ -151,7 +151,7 @@ fn site_opened_by_sounding() -> State {
   var pour = Pour(sample.toe_mm)
   pour.add(sounding, Moment.epoch() + 10m)
   _ = state.sign(tx_for(:engineer, 10m), "P1", "A", :poured(sounding), none)
-  state.piles.put(("P1", "A"), stored_pile(sample, :pouring(pour)))
+  state.piles.put(("P1", "A"), pouring_pile(sample, pour))
   state
 }
 
@@ -185,7 +185,7 @@ fn rule_against_pouring(before: State, time: Duration) -> Text? {
     reading = Reading { ..first_truck, number: pour.trucks.size + 1 }
     pour.add(reading, Moment.epoch() + time)
     _ = state.sign(tx_for(:engineer, time), "P1", "A", :poured(reading), none)
-    state.piles.put(("P1", "A"), stored_pile(sample, :pouring(pour)))
+    state.piles.put(("P1", "A"), pouring_pile(sample, pour))
   })
 }
 
