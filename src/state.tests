@@ -56,6 +56,7 @@ test "nobody signs for someone else, or for another role's work" {
     ("engineer", "designer"),
     ("designer", "engineer"),
     ("engineer", "engineer"),
+    ("admin", "admin"),  // An admin has none of the roles.
   ] {
     signed = Signature { id: signer, name: signer, role: :designer, at: Moment.epoch() }
     entry = Entry { event: :designed(sample), signed }
@@ -201,6 +202,17 @@ test "no first concrete is saved without an authorization" {
   var before = authorized_site()
   before.record_after(0s, :inspected(Inspection { stop: :cleaning, passed: true }))
   expect rule_against_pouring(before, 0s) == unpermitted
+}
+
+test "no pile is added with its concrete already in" {
+  var pour = Pour(sample.toe_mm)
+  pour.add(Reading { ..first_truck, number: 1 }, Moment.epoch())
+  broken = broken_rule(site(), "designer", state => {
+    _ = state.sign(tx_for(:designer), "P1", "B", :designed(sample), none)
+    state.piles.insert(("P1", "B"), pouring_pile(sample, pour))
+  })
+
+  expect broken == unpermitted
 }
 
 // Pier P1 with its one pile accepted, and no release yet.
