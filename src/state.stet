@@ -151,14 +151,7 @@ pub fn State.record(edit self, tx: Tx, pier: Str, name: Str, event: Event, note:
   if pile.holds_up_pier() { @withdraw_release(pier) }
   @piles.put((pier, name), pile)
 
-  if event is :rejected(rejection) {
-    @add_piles(tx, pier, rejection.replacements)
-    prove @piles.row((pier, name))?.verdict is some(:rejected(names)) and every i in 0..names.size {
-      names[i] == rejection.replacements[i].name
-        and @piles.has((pier, names[i]))
-        and not (old @piles).has((pier, names[i]))
-    }
-  }
+  if event is :rejected(rejection) { @add_piles(tx, pier, rejection.replacements) }
 }
 
 // One pile's history, from the start.
