@@ -27,15 +27,16 @@ SPEC.md is a brief, and the owner has confirmed these answers.
 ## Rules that must always hold
 1. A pile's first concrete goes in only on an authorization, with its drilling, cleaning and cage
    signed for and the cleaning in date, whatever was sent before it.
-2. No pile is accepted while a depth range with too little concrete or an unburied pipe lacks one
-   sound test of that whole range.
+2. No pile is accepted while a depth range with too little concrete, an unburied pipe or a falling
+   level, or one that the pour stopped short of, lacks one sound test of that whole range.
 3. No pile is accepted with a long pause between two trucks unless one sound test covers its range,
    however many soundings were logged.
 4. No pile is accepted with a defect or a repair that hasn't been tested again since.
 5. A pier proceeds only while all its required piles are accepted. Rejecting a pile never lets it
-   proceed without a replacement.
+   proceed without a replacement. Each release is an engineer's entry in the pier's history.
 6. Only an inspector signs a stop, only a tester reports a test, and only a designer decides.
-7. What has been signed is never changed or lost.
+7. What has been signed takes effect, and is never changed or lost. No pier or pile is removed.
+8. Good concrete isn't flagged, and a pile or a pier that's ready isn't refused.
 
 ## Other rules that a user would notice
 - The stops are passed in order, and drilling can't pass short of the designed toe. The pour starts
@@ -56,8 +57,6 @@ SPEC.md is a brief, and the owner has confirmed these answers.
   twice, the narrower width is shown.
 - The pipe is judged against the lower of the surfaces before and after a truck, or for the first,
   the one after. While its tip is within 500 mm of the bottom, it only has to be in the concrete.
-- A level that falls and a pour that ends below the cutoff are suspect too. The range for an unburied
-  pipe or a long pause reaches down to the pipe's tip.
 - Suspect depths above the cutoff still need a test.
 - A reading can't be corrected. If one hides a fault, the designer orders a repair or rejects the pile.
 - Tests and repairs are taken only after the pour is finished. Neither they nor a reading may go below

@@ -95,28 +95,57 @@ An admin has `POST /people` (`name`, `role`), which returns a code to hand over,
 `password`), `POST /logout`, `POST /password` (`old_password`, `new_password`) and `GET /healthz`.
 
 ## How sure it is
-**Proved**, taking the store and sign-in libraries on trust:
+**Proved** of a pile:
 - Pouring is authorized only while all three stops are signed and the cleaning inspection is in date.
-  A pour starts only with concrete, which needs all of that and the authorization.
-- On an accepted pile, each truck that had too little concrete or an unburied pipe has one sound
-  test of all the depths that it filled. Suspect ranges that touch are joined into one.
+  A pour starts only with concrete, which needs all of that and the authorization. With them, neither
+  the authorization nor the first truck is refused, if its number and depths are possible.
+- Only a passed inspection signs a stop, and a failed one withdraws that signature. Any inspection
+  withdraws the authorization. The log is read from the depth that the inspector measured.
+- On an accepted pile, each reading with too little concrete, an unburied pipe or a falling level has
+  one sound test of all the depths that the surface passed through, and for an unburied pipe, down to
+  its tip. A pour that stopped short has one from the cutoff down to its surface. Suspect ranges that
+  touch are joined into one.
 - The long pauses that are found are just those between two readings with concrete, and each range
   reaches down to the pipe's tip. Acceptance is refused until each has one sound test of that range.
+- Good concrete isn't flagged. Each finding is one that the log shows, with just its own range, and
+  finishing a pour lists no other depth for testing. A pour with no fault needs no test at all.
+  Pi is rounded up, so a truck with under 3 millilitres to spare may count as short.
 - On an accepted pile, each defect has a later sound test of its whole range, and each repair is done
-  and has one too.
+  and has one too. Once nothing is in doubt, the designer's acceptance isn't refused.
 - A pile's log, tests and repairs are just what was reported.
-- Under a released pier, every pile is accepted or rejected, and a rejection adds at least one new
-  pile to that pier.
-- The history is never edited, and each entry is signed by the caller, whose role it belongs to. No
-  pile is removed or redesigned.
+- Its status is `authorized` only while the first truck may go in, and `accepted` just while it's so.
 
-**Checked on every change**, which isn't saved otherwise: a pile changes only as its new history
-entry says, and only an admin gives out roles.
+**Proved** of every route, and also checked on every change, which isn't saved otherwise:
+- A pile's first concrete needs its authorization, its three stops and a cleaning that's in date. For
+  a stored pour that has only soundings, those have to be in its history.
+- Under a released pier, every pile is accepted or rejected. A pier starts with at least one pile, and
+  a rejection adds at least one new pile to it.
+- Each release is a new entry in its pier's history, signed by the engineer who asked for it.
+- The history is never edited. Each entry comes next in its order, and has the caller's own name and
+  role, and the server's time. Only an inspector signs a stop, only a tester reports a test, and only
+  a designer decides.
+- A pile changes only as its new entry says, and no entry is left without its effect.
+- No pier is removed, no pile is removed or redesigned, and only an admin gives out roles.
 
-**Only tested:** that a stored pour which has only soundings needs its cleaning in date too; the
-widths that are shown; that a long pause is reported just once; the findings for a falling level and a
-pour that stops short; that an unburied pipe's range reaches down to its tip; that good concrete isn't
-flagged; that a pile or a pier which is ready isn't refused; reading requests and writing replies;
-accounts; and what survives crashes, races and the largest sizes.
+**Proved** of a pier: an engineer's release is refused only if the pier is missing, is already
+released or has a pile that's undecided. An entry on a pile withdraws no release unless it leaves that
+pile unaccepted, and then only its own pier's. A pier's own page has `may_proceed` just while it has
+a release.
+
+**Where the proofs stop:**
+- They take the store and sign-in libraries on trust. They start once a request has been read, and end
+  before its reply is written.
+- "Isn't refused" is about the rules above. A request can still fail, as when the disk is full.
+- The rules on changes don't look back at rows that an earlier release stored.
+- A pour that an earlier release finished keeps its doubts. They may include a pause that a sounding
+  made up, or lack one that it hid. Acceptance then waits for a test of the hidden one, but a pile
+  that's already accepted isn't covered (NOTES.md).
+
+**Only tested:** that a stored pour which has only soundings isn't refused while its signatures are in
+force; that later trucks, tests, repairs and replacements aren't refused; that the stops are passed in
+order; the widths that are shown; which sign a suspect reading is reported under, where it has
+several; that a long pause is reported just once; the other statuses, the doubts and the lists that are
+shown; reading requests and writing replies; accounts; and what survives crashes, races and the
+largest sizes.
 
 None of this can tell whether a measurement or a test report is true.
