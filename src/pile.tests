@@ -49,3 +49,24 @@ test "a stored pour keeps the doubt that a late sounding gave it" {
   pile.find_sound(pause_range)
   pile.apply(:accepted, Moment.epoch())
 }
+
+// The pause ends with the third reading, and its range is 7,000 to 16,000. The rest of the pile is
+// short of concrete, or has a second hidden pause that reaches down to 10,000.
+test "a hidden pause and a range that touches it need one test of them both" {
+  opening: List<(Int, Litres, Depth, Depth)> = [
+    (5, 6_000, 13_000, 19_700),
+    (55, 0, 13_000, 16_000),
+    (105, 5_000, 7_000, 16_000),
+  ]
+  endings: List<(List<(Int, Litres, Depth, Depth)>, List<Span>)> = [
+    ([(110, 4_000, 1_000, 10_000)], [Span { from_mm: 1_000, to_mm: 7_000 }]),
+    ([(155, 0, 7_000, 10_000), (205, 5_000, 1_000, 10_000)], []),
+  ]
+  (ending, suspects) = each(endings)
+  var pile = Pile { design: sample, stage: :poured(pour_of(opening + ending), Review(suspects)) }
+  pile.find_sound(Span { from_mm: 1_000, to_mm: 10_000 })
+  pile.find_sound(Span { from_mm: 7_000, to_mm: 16_000 })
+  expect pile.apply(:accepted, Moment.epoch()) fails :doubts_remain
+  pile.find_sound(Span { from_mm: 1_000, to_mm: 16_000 })
+  pile.apply(:accepted, Moment.epoch())
+}
