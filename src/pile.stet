@@ -1,15 +1,15 @@
 // One pile, from its design to the designer's decision.
 import server/store
-import ./depths
+import ./depths { Span }
 import ./design { Design, Name }
 import ./history { Event }
 import ./hole { Hole, Stop, is_fit_to_pour }
 import ./pour { Pour, Reading, Truck }
 import ./refusals { Refusal }
-import ./review { Repair, Review, Test, is_clear }
+import ./review { Repair, Review, Test, is_clear, is_shown_sound }
 import ./signs {
-  Finding, ends_long_pause, is_good, is_shown_in, is_suspect, spans_shortfall, spans_suspect,
-  spans_to_pipe, stops_short,
+  Finding, ends_long_pause, is_good, is_range_to_pipe, is_shown_in, is_suspect, spans_shortfall,
+  spans_suspect, spans_to_pipe, stops_short,
 }
 
 pub type Stage = preparing(Hole) | pouring(Pour) | poured(Pour, Review)
@@ -106,6 +106,37 @@ spec fn lists_only_signs(pile: Pile) -> Bool {
     every depth in span.from_mm..=span.to_mm {
       any found: Finding {
         is_shown_in(found, pour, pile.design) and found.span.from_mm <= depth <= found.span.to_mm
+      }
+    }
+  }
+}
+
+// This range is on the list for testing, or is that of a long pause, listed or not.
+spec fn needs_test(pile: Pile, span: Span) -> Bool {
+  pile.stage is :poured(pour, review)
+    and (review.suspects.has(span) or any i in 0..pour.trucks.size {
+      ends_long_pause(pour, pile.design, i) and is_range_to_pipe(span, pour, i)
+    })
+}
+
+// Every such range that touches `stretch` lies within it.
+spec fn is_whole_stretch(pile: Pile, stretch: Span) -> Bool {
+  every span: Span {
+    if needs_test(pile, span) and span.from_mm <= stretch.to_mm and stretch.from_mm <= span.to_mm {
+      stretch.covers(span)
+    }
+  }
+}
+
+// Each such range was found sound by one test, along with all that it touches, and all that those
+// do.
+spec fn is_tested_whole(pile: Pile) -> Bool {
+  pile.stage is :poured(_, review) and every span: Span {
+    if needs_test(pile, span) {
+      any stretch: Span {
+        stretch.covers(span)
+          and is_whole_stretch(pile, stretch)
+          and is_shown_sound(review, stretch, 0)
       }
     }
   }
@@ -212,6 +243,9 @@ pub fn Pile.apply(edit self, event: Event, now: Moment) {
       }
     }
   }
+
+  // Nor with one stretch of doubtful concrete that was tested in pieces.
+  claim if succeeds and event is :accepted { is_tested_whole(self) }
 
   // A pile can be rejected at any stage, and that's final.
   claim if event is :rejected(rejection) and old @verdict is not :rejected(_) {

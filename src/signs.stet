@@ -102,7 +102,7 @@ pub spec fn spans_shortfall(span: Span, pour: Pour, design: Design) -> Bool {
 }
 
 // The span takes in truck `i`, reaches down to the pipe's tip, and does no more.
-spec fn is_range_to_pipe(span: Span, pour: Pour, i: Int) -> Bool {
+pub spec fn is_range_to_pipe(span: Span, pour: Pour, i: Int) -> Bool {
   spans_to_pipe(span, pour, i) and {
     (before, after) = (surface_before(pour, i), surface_before(pour, i + 1))
     span.from_mm == min(before, after)
