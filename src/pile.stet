@@ -6,7 +6,7 @@ import ./history { Event }
 import ./hole { Hole, Stop, is_fit_to_pour }
 import ./pour { Pour, Reading, Truck }
 import ./refusals { Refusal }
-import ./review { Repair, Review, Test, is_clear, is_shown_sound }
+import ./review { Doubt, Repair, Review, Test, is_clear, is_shown_sound }
 import ./signs {
   Finding, ends_long_pause, is_good, is_range_to_pipe, is_shown_in, is_suspect, spans_shortfall,
   spans_suspect, spans_to_pipe, stops_short,
@@ -370,18 +370,55 @@ fn Pile.follow_up(edit self, event: Event) {
 }
 
 fn Pile.accept(edit self) {
-  :poured(pour, review) = @stage else fail Refusal.wrong_stage
+  if @stage is not :poured(_, _) { fail Refusal.wrong_stage }
   if @verdict is :accepted { fail Refusal.already_accepted }
-  if not review.doubts().is_empty() { fail Refusal.doubts_remain }
+  if not @doubts().is_empty() { fail Refusal.doubts_remain }
 
-  // A pour that an earlier release finished may have a long pause that isn't among its doubts.
-  for found in signs.in_log(pour, @design) {
-    if found.sign is :long_pause and not review.has_sound_test(found.span, 0) {
-      fail Refusal.doubts_remain
+  @verdict = :accepted
+}
+
+// All that stands in the way of accepting a finished pour.
+fn Pile.doubts(self) -> List<Doubt> {
+  claim if @stage is :poured(_, review) and result.is_empty() {
+    is_clear(review) and is_tested_whole(self)
+  }
+
+  claim if @stage is :poured(_, review) and is_clear(review) and lists_pauses(self) {
+    result.is_empty()
+  }
+
+  :poured(pour, review) = @stage else return []
+  unlisted = unlisted_pauses(pour, @design, review.suspects)
+  in_full = if unlisted.is_empty() { review } else { review.with_suspects(unlisted) }
+  proof separate_ranges_are_whole(self, in_full.suspects)
+  in_full.doubts()
+}
+
+// A pour that an earlier release finished may have long pauses that aren't on its list for testing.
+fn unlisted_pauses(pour: Pour, design: Design, suspects: [Span]) -> List<Span> {
+  claim every i in 0..pour.trucks.size {
+    if ends_long_pause(pour, design, i) {
+      (any span in suspects { spans_to_pipe(span, pour, i) })
+        or any span in result { spans_to_pipe(span, pour, i) }
     }
   }
 
-  @verdict = :accepted
+  signs.in_log(pour, design)
+    .filter(
+      found => found.sign is :long_pause and not suspects.any(span => span.covers(found.span))
+    )
+    .map(found => found.span)
+}
+
+proof fn separate_ranges_are_whole(pile: Pile, ranges: [Span]) {
+  require every i in 1..ranges.size { ranges[i - 1].to_mm < ranges[i].from_mm }
+  require every span: Span {
+    if needs_test(pile, span) {
+      any range in ranges { range.covers(span) }
+    }
+  }
+
+  claim every range in ranges { is_whole_stretch(pile, range) }
 }
 
 // A rejected pile doesn't, since its replacements do that in its place.

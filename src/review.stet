@@ -26,6 +26,19 @@ pub Review is store.Row
 
 pub fn Review.new(take suspects: List<Span>) -> Review { Review { suspects } }
 
+// The same review with these ranges on its list too, each joined to any that it touches.
+pub fn Review.with_suspects(self, spans: [Span]) -> Review {
+  claim every span in @suspects {
+    any whole in result.suspects { whole.covers(span) }
+  }
+
+  claim every span in spans {
+    any whole in result.suspects { whole.covers(span) }
+  }
+
+  Review { ..self, suspects: depths.merge(@suspects + spans) }
+}
+
 pub fn Review.add_test(edit self, test: Test) {
   claim if succeeds { @tests == old @tests + [test] }
 
