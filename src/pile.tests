@@ -24,13 +24,19 @@ fn Pile.find_sound(edit self, span: Span) {
   @apply(:tested(Test { method: "sonic logging", span, outcome: :sound }), Moment.epoch())
 }
 
-test "a stored pour whose long pause was hidden isn't accepted until that's tested" {
+// As an earlier release finished it, with nothing on its list. The pause is in `pause_range`.
+pub fn pile_with_hidden_pause(is_accepted: Bool = false) -> Pile {
   readings: List<(Int, Litres, Depth, Depth)> = [
     (5, 6_000, 13_000, 19_700),
     (55, 0, 13_000, 16_000),
     (105, 10_000, 1_000, 16_000),
   ]
-  var pile = Pile { design: sample, stage: :poured(pour_of(readings), Review([])) }
+  verdict: Verdict = if is_accepted { :accepted } else { :undecided }
+  Pile { design: sample, stage: :poured(pour_of(readings), Review([])), verdict }
+}
+
+test "a stored pour whose long pause was hidden isn't accepted until that's tested" {
+  var pile = pile_with_hidden_pause()
   expect pile.apply(:accepted, Moment.epoch()) fails :doubts_remain
   pile.find_sound(Span { ..pause_range, to_mm: 15_999 })
   expect pile.apply(:accepted, Moment.epoch()) fails :doubts_remain

@@ -46,6 +46,13 @@ fn site() -> State {
   state
 }
 
+// The same, with A as an earlier release stored it.
+pub fn site_with(take stored: Pile) -> State {
+  var state = site()
+  state.piles.put(("P1", "A"), stored)
+  state
+}
+
 test "the history is never changed" {
   expect broken_rule(site(), "designer", state => state.history.remove(("P1", "A", 0)))
     == "the history is never changed"

@@ -1,0 +1,34 @@
+import ./pile { pile_with_hidden_pause }
+import ./state { site_with }
+
+const now = Moment.epoch()
+const pause_range = Span { from_mm: 1_000, to_mm: 16_000 }
+const pause_doubt = Doubt { need: :test_of_suspect, span: pause_range }
+
+fn view_of(pile: Pile) -> PileView { pile_view(site_with(pile), "P1", "A", now) }
+
+fn found_sound(pile: Pile, span: Span) -> Pile {
+  test = Test { method: "sonic logging", span, outcome: :sound }
+  pile.after(:tested(test), now) else panic("the test was refused")
+}
+
+test "a hidden pause that blocks acceptance is shown as a doubt until it's tested" {
+  pile = pile_with_hidden_pause()
+  expect view_of(pile).status == :in_doubt
+  expect view_of(pile).doubts == [pause_doubt]
+  expect pier_view(site_with(pile), "P1", now).piles[0].status == :in_doubt
+
+  tested = view_of(found_sound(pile, pause_range))
+  expect tested.status == :awaiting_decision and tested.doubts.is_empty()
+}
+
+test "a pile that was accepted with a hidden pause shows it, and stays accepted" {
+  pile = pile_with_hidden_pause(is_accepted: true)
+  for stored in [pile, found_sound(pile, Span { from_mm: 0, to_mm: 1_000 })] {
+    expect view_of(stored).status == :accepted
+    expect view_of(stored).doubts == [pause_doubt]
+  }
+
+  tested = view_of(found_sound(pile, pause_range))
+  expect tested.status == :accepted and tested.doubts.is_empty()
+}
