@@ -138,6 +138,21 @@ pub fn State.record(edit self, tx: Tx, pier: Str, name: Str, event: Event, note:
     }
   }
 
+  // Each new entry comes next in the history of a pile, which has changed unless the entry leaves
+  // it as it was.
+  claim if succeeds {
+    every key: (Text, Text, Int) {
+      if @history.row(key) != (old @history).row(key) {
+        was = (old @piles).row((key.0, key.1))
+        key.2 == (old @history).count_in(:under((key.0, key.1)))
+          and @history.row(key) is some(entry)
+          and entry.event is not :released
+          and @piles.row((key.0, key.1)) is some(now)
+          and (was != now or replayed(was, entry) == now)
+      }
+    }
+  }
+
   _ = @sign(tx, pier, name, event, note)
   var pile = @pile(pier, name)
   has_only_soundings = pile.pour()?.has_concrete() == false

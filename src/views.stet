@@ -43,6 +43,9 @@ fn status_of(pile: Pile, now: Moment) -> Status {
       and hole.is_authorized
       and is_fit_to_pour(hole, pile.design, now))
 
+  // The designer is asked to decide just when an acceptance would be taken.
+  claim (result is :awaiting_decision) == (pile.after(:accepted, now) is not none)
+
   if pile.verdict is :accepted { return :accepted }
   if pile.verdict is :rejected(_) { return :rejected }
 
@@ -103,6 +106,18 @@ pub data PileView is Json {
 }
 
 pub fn pile_view(state: State, pier: Str, name: Str, now: Moment) -> PileView {
+  claim if succeeds and state.piles.row((pier, name)) is some(stored) {
+    result.status == status_of(stored, now)
+  }
+
+  // A finished pour shows a doubt just when its acceptance would be refused.
+  claim if succeeds
+      and state.piles.row((pier, name)) is some(stored)
+      and stored.verdict is :undecided
+      and stored.stage is :poured(_, _) {
+    result.doubts.is_empty() == (stored.after(:accepted, now) is not none)
+  }
+
   pile = state.pile(pier, name)
   var view = PileView { pier, name, status: status_of(pile, now), design: pile.design }
   if pile.verdict is :rejected(names) { view.replaced_by = names }
