@@ -2,9 +2,9 @@
 
 ## Open questions about the spec
 1. **Should a pile that's already accepted be reopened if a sounding hid a long pause in it?** We
-   leave it accepted and its pier released, since a finished pour keeps its doubts. Its `findings` show
-   the `long_pause`, so look through the accepted piles for one that no sound test covers. The designer
-   can order a repair or reject it.
+   leave it accepted and its pier released, since a finished pour keeps its doubts. Its `doubts` show
+   the range until that's found sound, so look for accepted piles that have any. The designer can order
+   a repair or reject it.
 
 ## Settled questions
 SPEC.md is a brief, and the owner has confirmed these answers.
@@ -49,8 +49,7 @@ SPEC.md is a brief, and the owner has confirmed these answers.
   in date. It can't be inspected again, so after that the designer rejects it and enters the hole as
   its replacement.
 - A finished pour keeps the doubts that it was stored with, while its findings follow today's rules.
-  If they show a long pause that its doubts lack, acceptance gets `doubts_remain` until one sound test
-  covers that finding, even though the status is `awaiting_decision`.
+  A long pause that those doubts lack is shown as one too, joined to any range that it touches.
 - A truck's width is the average over the depths that it filled, rounded down, with nothing allowed
   for the cage or the pipe. So a neck much shorter than one truck's rise can be missed.
 - A truck that doesn't raise the level gives no width. Where the level fell and a depth was filled

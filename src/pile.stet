@@ -378,7 +378,7 @@ fn Pile.accept(edit self) {
 }
 
 // All that stands in the way of accepting a finished pour.
-fn Pile.doubts(self) -> List<Doubt> {
+pub fn Pile.doubts(self) -> List<Doubt> {
   claim if @stage is :poured(_, review) and result.is_empty() {
     is_clear(review) and is_tested_whole(self)
   }

@@ -58,7 +58,7 @@ fn status_of(pile: Pile, now: Moment) -> Status {
       none => if hole.is_authorized { :authorized } else { :awaiting_authorization }
     }
     :pouring(_) => :pouring
-    :poured(_, review) => if review.doubts().is_empty() { :awaiting_decision } else { :in_doubt }
+    :poured(_, _) => if pile.doubts().is_empty() { :awaiting_decision } else { :in_doubt }
   }
 }
 
@@ -135,7 +135,7 @@ pub fn pile_view(state: State, pier: Str, name: Str, now: Moment) -> PileView {
       view.pour = pour_view(pour)
       view.findings = signs.in_finished_log(pour, pile.design)
       view.tests = review.tests
-      view.doubts = review.doubts()
+      view.doubts = pile.doubts()
     }
   }
 
