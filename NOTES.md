@@ -1,10 +1,27 @@
 # Notes
 
 ## Open questions about the spec
-1. **Should a pile that's already accepted be reopened if a sounding hid a long pause in it?** We
-   leave it accepted and its pier released, since a finished pour keeps its doubts. Its `doubts` show
-   the range until that's found sound, so look for accepted piles that have any. The designer can order
-   a repair or reject it.
+Readings below are (litres, level, pipe), in a 20 m hole that's 1 m wide.
+
+1. **Should a pipe that a sounding finds out of the concrete put the next truck in doubt?** It
+   doesn't, since each reading is judged alone. With the level at 13000, (10000, 1000, 12000) needs a
+   test from 1000 to 13000. But if the pipe is pushed back in, (0, 13000, 12000) and then
+   (10000, 1000, 16000) need one of just the depth 13000. We could carry the doubt to the next truck
+   that raises the level.
+2. **Is a truck that doesn't raise the level suspect?** It isn't, so 6,000 litres can vanish with no
+   finding, though a fall of 1 mm is one. We could flag it wherever the level is below the cutoff.
+3. **Does the pipe have to start near the bottom?** It doesn't. A first truck of (15000, 1000, 3000)
+   has no finding, though its concrete may have fallen through 17 m of slurry. We could flag any first
+   truck whose pipe was more than 500 mm up, which would also catch one that was lifted properly.
+4. **Should a pile that's already accepted be reopened if a sounding hid a long pause in it?** We
+   leave it accepted, since a finished pour keeps its doubts. Its pier stays released, and can still
+   get a new release. Its `doubts` show the range until that's found sound, so look for accepted piles
+   that have any. The designer can order a repair or reject it.
+5. **How should a stored pour that opens with a sounding be judged?** As it always was. The sounding
+   and the first truck get `unburied_pipe`, even if that truck was good. Nothing says whether the
+   truck came on an expired cleaning, and a pour with no concrete at all can be finished, tested and
+   accepted. We could drop that finding, but it's all that sends the toe of a pile poured on an expired
+   cleaning to testing, and earlier releases couldn't read a pour that was finished without it.
 
 ## Settled questions
 SPEC.md is a brief, and the owner has confirmed these answers.
@@ -54,8 +71,9 @@ SPEC.md is a brief, and the owner has confirmed these answers.
   for the cage or the pipe. So a neck much shorter than one truck's rise can be missed.
 - A truck that doesn't raise the level gives no width. Where the level fell and a depth was filled
   twice, the narrower width is shown.
-- The pipe is judged against the lower of the surfaces before and after a truck, or for the first,
-  the one after. While its tip is within 500 mm of the bottom, it only has to be in the concrete.
+- The pipe is judged against the lower of the surfaces before and after a truck, or for the log's
+  first reading, the one after. While its tip is within 500 mm of the bottom, it only has to be in the
+  concrete.
 - Suspect depths above the cutoff still need a test.
 - A reading can't be corrected. If one hides a fault, the designer orders a repair or rejects the pile.
 - Tests and repairs are taken only after the pour is finished. Neither they nor a reading may go below
@@ -69,4 +87,5 @@ SPEC.md is a brief, and the owner has confirmed these answers.
 - Names of piers and piles are case-sensitive, with up to 40 letters, digits, hyphens and underscores.
 - The most allowed: 300 m of depth, 10 m of diameter, 20,000 litres in a truck, 4,000 bytes in a note,
   1,000 piles in a pier (rejected ones included), and for one pile 1,000 readings (soundings included),
-  1,000 tests and 100 repairs.
+  1,000 tests and 100 repairs. So a pile in a full pier can't be rejected, and one with 1,000 tests
+  can't have a defect reported.
