@@ -45,8 +45,9 @@ post $engineer /piers/P1/release
 
 ## The API
 Depths are whole millimetres below the top of the casing, and a span is `{from_mm, to_mm}`. A POST
-takes a JSON object, and may have an `idempotency-key` header. An error is `{error, message}`. A list
-is `{items, next}`, and takes `?limit=` and `?from=` with the last page's `next`.
+takes a JSON object, and may have an `idempotency-key` header. A repeat of that key gets the first
+reply, whose status may be out of date. An error is `{error, message}`. A list is `{items, next}`, and
+takes `?limit=` and `?from=` with the last page's `next`.
 
 Below, PILE is `/piers/:pier/piles/:pile`. A POST under it returns the pile. Those and a release may
 have a `note`, which goes in the history.
@@ -103,17 +104,19 @@ An admin has `POST /people` (`name`, `role`), which returns a code to hand over,
   withdraws the authorization. The log is read from the depth that the inspector measured.
 - On an accepted pile, each reading with too little concrete, an unburied pipe or a falling level has
   one sound test of all the depths that the surface passed through, and for an unburied pipe, down to
-  its tip. A pour that stopped short has one from the cutoff down to its surface. Suspect ranges that
-  touch are joined into one.
+  its tip. A pour that stopped short has one from the cutoff down to its surface.
 - The long pauses that are found are just those between two readings with concrete, and each range
   reaches down to the pipe's tip. Acceptance is refused until each has one sound test of that range.
+- Suspect ranges that touch, pauses included, need one test of them all before acceptance.
 - Good concrete isn't flagged. Each finding is one that the log shows, with just its own range, and
   finishing a pour lists no other depth for testing. A pour with no fault needs no test at all.
   Pi is rounded up, so a truck with under 3 millilitres to spare may count as short.
 - On an accepted pile, each defect has a later sound test of its whole range, and each repair is done
   and has one too. Once nothing is in doubt, the designer's acceptance isn't refused.
 - A pile's log, tests and repairs are just what was reported.
-- Its status is `authorized` only while the first truck may go in, and `accepted` just while it's so.
+- Its status is `authorized` only while the first truck may go in, `awaiting_decision` just while an
+  acceptance would be taken, and `accepted` just while it's so. A finished pile that's undecided shows
+  a doubt just while its acceptance would be refused.
 
 **Proved** of every route, and also checked on every change, which isn't saved otherwise:
 - A pile's first concrete needs its authorization, its three stops and a cleaning that's in date. For
@@ -136,6 +139,8 @@ a release.
 - They take the store and sign-in libraries on trust. They start once a request has been read, and end
   before its reply is written.
 - "Isn't refused" is about the rules above. A request can still fail, as when the disk is full.
+- "Too little", "unburied" and "good" go by the rules in NOTES.md. Its open questions have bad pours
+  that those let through, and a good one that they flag.
 - The rules on changes don't look back at rows that an earlier release stored.
 - A pour that an earlier release finished keeps its doubts. They may include a pause that a sounding
   made up, or lack one that it hid. Acceptance then waits for a test of the hidden one, but a pile
@@ -144,8 +149,8 @@ a release.
 **Only tested:** that a stored pour which has only soundings isn't refused while its signatures are in
 force; that later trucks, tests, repairs and replacements aren't refused; that the stops are passed in
 order; the widths that are shown; which sign a suspect reading is reported under, where it has
-several; that a long pause is reported just once; the other statuses, the doubts and the lists that are
-shown; reading requests and writing replies; accounts; and what survives crashes, races and the
-largest sizes.
+several; that a long pause is reported just once; that a sound test doesn't reopen an accepted
+pile; the other statuses, which doubts are shown, and the lists; reading requests and writing replies;
+accounts; and what survives crashes, races and the largest sizes.
 
-None of this can tell whether a measurement or a test report is true.
+None of this can tell whether a measurement, a test report or the server's clock is right.
