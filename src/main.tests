@@ -447,6 +447,54 @@ test "a fall in the level, and a pipe's tip below the surface, are in the range 
   })
 }
 
+// Logs these readings on a fresh pile A, and finishes the pour.
+fn Crew.cast_from(self, readings: [Measured]) -> Reply {
+  _ = @findings_after(readings.map(measured => (5m, measured)))
+  @engineer.post("{pile_a}/finish", `{}`)
+}
+
+// A pile's findings or doubts, each as its `label` and its range.
+fn ranges_in(pile: Reply, list: Str, label: Str) -> List<Text> {
+  List.filled_by(pile.int_at("{list}.size"), i => {
+    (from_mm, to_mm) =
+      (pile.int_at("{list}.{i}.span.from_mm"), pile.int_at("{list}.{i}.span.to_mm"))
+    "{pile.text_at("{list}.{i}.{label}")} {from_mm}-{to_mm}"
+  })
+}
+
+fn findings_in(pile: Reply) -> Text { ranges_in(pile, "findings", "sign").join(", ") }
+fn doubts_in(pile: Reply) -> Text { ranges_in(pile, "doubts", "need").join(", ") }
+
+test "a pulled pipe that a sounding logs puts the next truck in doubt" with scenarios {
+  with_pier(crew => {
+    finished = crew.cast_from([truck_a, (0, 13_000, 12_000), truck_b])
+    expect findings_in(finished) == "unburied_pipe 13000-13000, unburied_pipe 1000-16000"
+    expect doubts_in(finished) == "test_of_suspect 1000-16000"
+    _ = crew.report(pile_a, "sound", 13_000, 13_000)
+    expect refusal(crew.accept(pile_a)) == "409 doubts_remain"
+    _ = crew.report(pile_a, "sound", 1_000, 16_000)
+    expect crew.accept(pile_a).status() == 201
+  })
+}
+
+test "that doubt outlasts a good sounding, and goes no further than the next truck" with scenarios {
+  cases: List<(Int, Text, Text)> = [
+    (14_999, "unburied_pipe 13000-14999, unburied_pipe 7000-16000", "test_of_suspect 7000-16000"),
+    (15_000, "", ""),
+  ]
+  (pipe, findings, doubts) = each(cases)
+  with_pier(crew => {
+    finished = crew.cast_from([
+      truck_a,
+      (0, 13_000, pipe),
+      sounding,
+      (5_000, 7_000, 16_000),
+      (5_000, 1_000, 10_000),
+    ])
+    expect findings_in(finished) == findings and doubts_in(finished) == doubts
+  })
+}
+
 test "a defect reopens an accepted pile, and a sound test doesn't" with scenarios {
   with_pier(crew => {
     _ = crew.cast(pile_a)

@@ -76,3 +76,17 @@ test "a hidden pause and a range that touches it need one test of them both" {
   pile.find_sound(Span { from_mm: 1_000, to_mm: 16_000 })
   pile.apply(:accepted, Moment.epoch())
 }
+
+test "a stored pour whose pulled pipe was logged by a sounding needs the next truck tested" {
+  readings: List<(Int, Litres, Depth, Depth)> = [
+    (5, 6_000, 13_000, 19_700),
+    (10, 0, 13_000, 12_000),
+    (15, 10_000, 1_000, 16_000),
+  ]
+  listed = Span { from_mm: 13_000, to_mm: 13_000 }
+  var pile = Pile { design: sample, stage: :poured(pour_of(readings), Review([listed])) }
+  pile.find_sound(listed)
+  expect pile.apply(:accepted, Moment.epoch()) fails :doubts_remain
+  pile.find_sound(Span { from_mm: 1_000, to_mm: 16_000 })
+  pile.apply(:accepted, Moment.epoch())
+}

@@ -42,6 +42,29 @@ test "a pipe that was pulled out is caught though the truck buried it again" {
   expect signs_in([(3_500, 16_000, 19_700), (3_500, 12_000, 15_000)]) == "unburied_pipe 12000-16000"
 }
 
+test "a sounding that finds the level higher doesn't use up a pulled pipe's doubt" {
+  expect signs_in([
+    (6_000, 13_000, 19_700),
+    (0, 13_000, 12_000),
+    (0, 12_900, 16_000),
+    (10_000, 1_000, 16_000),
+  ]) == "unburied_pipe 13000-13000, too_little_concrete 12900-13000, unburied_pipe 1000-16000"
+}
+
+test "a truck gets one unburied pipe, however many reasons it has" {
+  expect signs_in([
+    (6_000, 13_000, 19_700),
+    (0, 13_000, 12_000),
+    (0, 13_000, 12_000),
+    (10_000, 1_000, 14_000),
+  ]) == "unburied_pipe 13000-13000, unburied_pipe 13000-13000, unburied_pipe 1000-14000"
+}
+
+test "a pipe that's pulled while the top overflows puts the next rise in doubt" {
+  expect signs_in([(17_000, 1_000, 19_700), (500, 1_000, 900), (1_000, 0, 4_000)])
+    == "unburied_pipe 1000-1000, unburied_pipe 0-4000"
+}
+
 test "until the pipe is lifted it only has to be in the concrete" {
   expect signs_in([(900, 19_000, 19_500), (900, 18_000, 19_500)]) == ""
   expect signs_in([(900, 19_000, 19_499)]) == "unburied_pipe 19000-20000"
