@@ -8,7 +8,7 @@ import ./pour { Pour, Reading, Truck }
 import ./refusals { Refusal }
 import ./review { Doubt, Repair, Review, Test, is_clear, is_shown_sound }
 import ./signs {
-  Finding, ends_long_pause, is_good, is_range_to_pipe, is_shown_in, is_suspect, spans_shortfall,
+  Finding, fills, is_disturbed, is_good, is_range_to_pipe, is_shown_in, is_suspect, spans_shortfall,
   spans_suspect, spans_to_pipe, stops_short,
 }
 
@@ -63,6 +63,21 @@ pub proof fn accepted_piles_reach_the_cutoff(pile: Pile) {
     }
 }
 
+// Nor is a pile accepted, whenever it was poured, without a test of the first concrete to fill it
+// once the pipe had come out. It doesn't matter which reading logged that.
+pub proof fn concrete_after_a_pulled_pipe_is_tested(pile: Pile, now: Moment, out: Int, next: Int) {
+  require pile.after(:accepted, now) is not none
+  claim if pile.stage is :poured(pour, review)
+      and 0 <= out <= next
+      and fills(pour, next)
+      and (every i in out..next { not fills(pour, i) })
+      and pour.trucks[out].reading.pipe_mm <= pour.trucks[out].reading.level_mm {
+    any test in review.tests {
+      test.outcome is :sound and spans_to_pipe(test.span, pour, next)
+    }
+  }
+}
+
 // The opposite harm: a good pile that's held up for tests which it doesn't need.
 pub proof fn good_piles_need_no_test(pile: Pile, finished_at: Moment, decided_at: Moment) {
   require pile.verdict is :undecided
@@ -90,11 +105,11 @@ spec fn holds_concrete(pile: Pile) -> Bool {
   any truck in trucks_of(pile) { truck.reading.volume_litres > 0 }
 }
 
-// Each long pause is on the list for testing. This can't be a claim on Pile, which would then
+// Each disturbed range is on the list for testing. This can't be a claim on Pile, which would then
 // refuse to read a pile whose pour was finished by an earlier release.
-spec fn lists_pauses(pile: Pile) -> Bool {
+spec fn lists_disturbed(pile: Pile) -> Bool {
   pile.stage is :poured(pour, review) and every i in 0..pour.trucks.size {
-    if ends_long_pause(pour, pile.design, i) {
+    if is_disturbed(pour, pile.design, i) {
       any span in review.suspects { spans_to_pipe(span, pour, i) }
     }
   }
@@ -111,11 +126,11 @@ spec fn lists_only_signs(pile: Pile) -> Bool {
   }
 }
 
-// This range is on the list for testing, or is that of a long pause, listed or not.
+// This range is on the list for testing, or is a disturbed one, listed or not.
 spec fn needs_test(pile: Pile, span: Span) -> Bool {
   pile.stage is :poured(pour, review)
     and (review.suspects.has(span) or any i in 0..pour.trucks.size {
-      ends_long_pause(pour, pile.design, i) and is_range_to_pipe(span, pour, i)
+      is_disturbed(pour, pile.design, i) and is_range_to_pipe(span, pour, i)
     })
 }
 
@@ -216,8 +231,10 @@ pub fn Pile.apply(edit self, event: Event, now: Moment) {
     }
   }
 
-  // Finishing a pour lists its long pauses, and nothing takes one off the list.
-  claim if succeeds and (event is :pour_finished or lists_pauses(old self)) { lists_pauses(self) }
+  // Finishing a pour lists its disturbed ranges, and nothing takes one off the list.
+  claim if succeeds and (event is :pour_finished or lists_disturbed(old self)) {
+    lists_disturbed(self)
+  }
 
   // Good concrete is never put on that list, at the finish or after it.
   claim if succeeds and event is :pour_finished { lists_only_signs(self) }
@@ -231,14 +248,14 @@ pub fn Pile.apply(edit self, event: Event, now: Moment) {
       and old @verdict is :undecided
       and old @stage is :poured(_, review)
       and is_clear(review)
-      and lists_pauses(old self) {
+      and lists_disturbed(old self) {
     succeeds and @verdict is :accepted
   }
 
-  // Whatever is on its list, no pile is accepted with a long pause that wasn't found sound.
+  // Whatever is on its list, no pile is accepted with a disturbed range that wasn't found sound.
   claim if succeeds and event is :accepted {
     @stage is :poured(pour, review) and every i in 0..pour.trucks.size {
-      if ends_long_pause(pour, @design, i) {
+      if is_disturbed(pour, @design, i) {
         any test in review.tests { test.outcome is :sound and spans_to_pipe(test.span, pour, i) }
       }
     }
@@ -339,7 +356,7 @@ fn Pile.log_truck(edit self, reading: Reading, now: Moment) {
 }
 
 fn Pile.finish_pour(edit self) {
-  claim if succeeds { lists_pauses(self) }
+  claim if succeeds { lists_disturbed(self) }
   claim if succeeds { lists_only_signs(self) }
 
   :pouring(pour) = @stage else fail Refusal.wrong_stage
@@ -383,7 +400,7 @@ pub fn Pile.doubts(self) -> List<Doubt> {
     is_clear(review) and is_tested_whole(self)
   }
 
-  claim if @stage is :poured(_, review) and is_clear(review) and lists_pauses(self) {
+  claim if @stage is :poured(_, review) and is_clear(review) and lists_disturbed(self) {
     result.is_empty()
   }
 
@@ -397,7 +414,7 @@ pub fn Pile.doubts(self) -> List<Doubt> {
 // A pour that an earlier release finished may have long pauses that aren't on its list for testing.
 fn unlisted_pauses(pour: Pour, design: Design, suspects: [Span]) -> List<Span> {
   claim every i in 0..pour.trucks.size {
-    if ends_long_pause(pour, design, i) {
+    if is_disturbed(pour, design, i) {
       (any span in suspects { spans_to_pipe(span, pour, i) })
         or any span in result { spans_to_pipe(span, pour, i) }
     }

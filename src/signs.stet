@@ -59,6 +59,8 @@ spec fn has_fallen(pour: Pour, i: Int) -> Bool {
   0 <= i < pour.trucks.size and surface_before(pour, i + 1) > surface_before(pour, i)
 }
 
+// The faults that every release has put on a finished pile's list for testing. A stored pile is
+// checked against this as it's read, so a fault that's added later belongs in `is_disturbed`.
 pub spec fn is_suspect(pour: Pour, design: Design, i: Int) -> Bool {
   is_starved(pour, design, i) or is_unburied(pour, design, i) or has_fallen(pour, i)
 }
@@ -77,6 +79,26 @@ pub spec fn ends_long_pause(pour: Pour, design: Design, i: Int) -> Bool {
       and pour.trucks[i].at.micros() - pour.trucks[last].at.micros()
         > design.max_pause_minutes * 60_000_000
   }
+}
+
+// Reading `i` has concrete, and raised the surface.
+pub spec fn fills(pour: Pour, i: Int) -> Bool {
+  0 <= i < pour.trucks.size
+    and pour.trucks[i].reading.volume_litres > 0
+    and surface_before(pour, i + 1) < surface_before(pour, i)
+}
+
+// Truck `i` is the first to fill the pile after a reading that had an unburied pipe and didn't.
+spec fn follows_pulled_pipe(pour: Pour, design: Design, i: Int) -> Bool {
+  fills(pour, i) and any pulled in 0..i {
+    is_unburied(pour, design, pulled) and every j in pulled..i { not fills(pour, j) }
+  }
+}
+
+// Reading `i` puts all down to the pipe's tip in doubt, for a fault that an earlier release may
+// have left off its list.
+pub spec fn is_disturbed(pour: Pour, design: Design, i: Int) -> Bool {
+  ends_long_pause(pour, design, i) or follows_pulled_pipe(pour, design, i)
 }
 
 // The span takes in truck `i`, and reaches down to the pipe's tip.
@@ -110,13 +132,18 @@ pub spec fn is_range_to_pipe(span: Span, pour: Pour, i: Int) -> Bool {
   }
 }
 
+// Slurry may have got into the concrete at reading `i`.
+spec fn shows_unburied_pipe(pour: Pour, design: Design, i: Int) -> Bool {
+  is_unburied(pour, design, i) or follows_pulled_pipe(pour, design, i)
+}
+
 // Reading `i` really shows this sign, over just this range.
 spec fn is_shown_by(found: Finding, pour: Pour, design: Design, i: Int) -> Bool {
   (before, after) = (surface_before(pour, i), surface_before(pour, i + 1))
   0 <= i < pour.trucks.size and match found.sign {
     :too_little_concrete =>
       not is_full(pour, design, i) and found.span.from_mm == after and found.span.to_mm == before
-    :unburied_pipe => is_unburied(pour, design, i) and is_range_to_pipe(found.span, pour, i)
+    :unburied_pipe => shows_unburied_pipe(pour, design, i) and is_range_to_pipe(found.span, pour, i)
     :long_pause => ends_long_pause(pour, design, i) and is_range_to_pipe(found.span, pour, i)
     :level_fell =>
       has_fallen(pour, i) and found.span.from_mm == before and found.span.to_mm == after
@@ -141,7 +168,7 @@ pub spec fn is_good(pour: Pour, design: Design) -> Bool {
     is_full(pour, design, i)
       and not is_unburied(pour, design, i)
       and not has_fallen(pour, i)
-      and not ends_long_pause(pour, design, i)
+      and not is_disturbed(pour, design, i)
   }
 }
 
@@ -158,6 +185,15 @@ pub fn in_log(pour: Pour, design: Design) -> List<Finding> {
     if ends_long_pause(pour, design, i) {
       any found in result {
         found.sign is :long_pause and spans_to_pipe(found.span, pour, i)
+      }
+    }
+  }
+
+  // Nor is an unburied pipe.
+  claim every i in 0..pour.trucks.size {
+    if shows_unburied_pipe(pour, design, i) {
+      any found in result {
+        found.sign is :unburied_pipe and spans_to_pipe(found.span, pour, i)
       }
     }
   }
@@ -180,7 +216,7 @@ pub fn in_finished_log(pour: Pour, design: Design) -> List<Finding> {
   }
 
   claim every i in 0..pour.trucks.size {
-    if ends_long_pause(pour, design, i) {
+    if is_disturbed(pour, design, i) {
       any found in result { spans_to_pipe(found.span, pour, i) }
     }
   }
@@ -206,7 +242,14 @@ fn in_truck(pour: Pour, design: Design, index: Int) -> List<Finding> {
   }
 
   claim ends_long_pause(pour, design, index) == any found in result { found.sign is :long_pause }
+  claim shows_unburied_pipe(pour, design, index)
+    == any found in result { found.sign is :unburied_pipe }
   claim every found in result { is_shown_by(found, pour, design, index) }
+
+  // No reading gets a sign twice.
+  claim every later in 0..result.size {
+    every earlier in 0..later { result[earlier].sign != result[later].sign }
+  }
 
   truck = pour.trucks[index]
   before = pour.level_after(index)
