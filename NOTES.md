@@ -3,11 +3,6 @@
 ## Open questions about the spec
 Readings below are (litres, level, pipe), in a 20 m hole that's 1 m wide.
 
-1. **Should a pipe that a sounding finds out of the concrete put the next truck in doubt?** It
-   doesn't, since each reading is judged alone. With the level at 13000, (10000, 1000, 12000) needs a
-   test from 1000 to 13000. But if the pipe is pushed back in, (0, 13000, 12000) and then
-   (10000, 1000, 16000) need one of just the depth 13000. We could carry the doubt to the next truck
-   that raises the level.
 2. **Is a truck that doesn't raise the level suspect?** It isn't, so 6,000 litres can vanish with no
    finding, though a fall of 1 mm is one. We could flag it wherever the level is below the cutoff.
 3. **Does the pipe have to start near the bottom?** It doesn't. A first truck of (15000, 1000, 3000)
@@ -24,7 +19,8 @@ Readings below are (litres, level, pipe), in a 20 m hole that's 1 m wide.
    cleaning to testing, and earlier releases couldn't read a pour that was finished without it.
 
 ## Settled questions
-SPEC.md is a brief, and the owner has confirmed these answers.
+SPEC.md is a brief, and the owner has confirmed these answers. A reading's *disturbed range* runs from
+the higher of the levels before and after it, down to the deepest of those levels and the pipe's tip.
 
 1. **What are the limits?** The spec gives none, so the designer sets them for each pile. Unless
    they do, a cleaning inspection lasts 4 hours, the pipe has to be 2 m into the concrete, and trucks
@@ -40,14 +36,19 @@ SPEC.md is a brief, and the owner has confirmed these answers.
    connection can't enter a pour afterward with earlier times.
 6. **What if a defect is found after acceptance?** It's recorded. The pile is no longer accepted, and
    its pier's release is withdrawn.
+7. **Does a pipe that a sounding finds unburied put the next truck in doubt?** Yes. When a sounding,
+   or a truck that doesn't raise the level, has an unburied pipe, the next truck with concrete that
+   raises the level gets `unburied_pipe` too, over its own disturbed range. Readings in between don't
+   cancel this, and it goes no further than that truck. No reading gets the sign twice.
 
 ## Rules that must always hold
 1. A pile's first concrete goes in only on an authorization, with its drilling, cleaning and cage
    signed for and the cleaning in date, whatever was sent before it.
 2. No pile is accepted while a depth range with too little concrete, an unburied pipe or a falling
    level, or one that the pour stopped short of, lacks one sound test of that whole range.
-3. No pile is accepted with a long pause between two trucks unless one sound test covers its range,
-   however many soundings were logged.
+3. No pile is newly accepted while the disturbed range of a truck that ends a long pause, or that's
+   the first to raise the level after a pulled pipe, lacks one sound test of all of it. That's so
+   whenever it was poured, and however many soundings were logged.
 4. No pile is accepted with a defect or a repair that hasn't been tested again since.
 5. A pier proceeds only while all its required piles are accepted. Rejecting a pile never lets it
    proceed without a replacement. Each release is an engineer's entry in the pier's history.

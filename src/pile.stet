@@ -405,14 +405,14 @@ pub fn Pile.doubts(self) -> List<Doubt> {
   }
 
   :poured(pour, review) = @stage else return []
-  unlisted = unlisted_pauses(pour, @design, review.suspects)
+  unlisted = unlisted_ranges(pour, @design, review.suspects)
   in_full = if unlisted.is_empty() { review } else { review.with_suspects(unlisted) }
   proof separate_ranges_are_whole(self, in_full.suspects)
   in_full.doubts()
 }
 
-// A pour that an earlier release finished may have long pauses that aren't on its list for testing.
-fn unlisted_pauses(pour: Pour, design: Design, suspects: [Span]) -> List<Span> {
+// A pour that an earlier release finished may have disturbed ranges that aren't on its list.
+fn unlisted_ranges(pour: Pour, design: Design, suspects: [Span]) -> List<Span> {
   claim every i in 0..pour.trucks.size {
     if is_disturbed(pour, design, i) {
       (any span in suspects { spans_to_pipe(span, pour, i) })
@@ -421,9 +421,10 @@ fn unlisted_pauses(pour: Pour, design: Design, suspects: [Span]) -> List<Span> {
   }
 
   signs.in_log(pour, design)
-    .filter(
-      found => found.sign is :long_pause and not suspects.any(span => span.covers(found.span))
-    )
+    .filter(found => {
+      found.sign is :long_pause | :unburied_pipe
+        and not suspects.any(span => span.covers(found.span))
+    })
     .map(found => found.span)
 }
 

@@ -49,6 +49,12 @@ pub fn Pour.level(self) -> Depth { @level_after(@trucks.size) }
 
 pub fn Pour.has_concrete(self) -> Bool { @trucks.any(truck => not truck.reading.is_sounding()) }
 
+// Whether the reading at this index has concrete, and raised the level.
+pub fn Pour.is_raised_by(self, index: Int) -> Bool {
+  reading = @trucks[index].reading
+  not reading.is_sounding() and reading.level_mm < @level_after(index)
+}
+
 // How long the concrete at this index came after the last. A sounding and the first truck end no
 // pause.
 pub fn Pour.pause_before(self, index: Int) -> Duration? {

@@ -266,7 +266,7 @@ fn in_truck(pour: Pour, design: Design, index: Int) -> List<Finding> {
     findings.push(Finding { sign: :too_little_concrete, span })
   }
 
-  if not stayed_buried(pour, design, index) {
+  if not stayed_buried(pour, design, index) or inherits_slurry(pour, design, index) {
     findings.push(Finding { sign: :unburied_pipe, span: disturbed })
   }
 
@@ -320,4 +320,19 @@ fn stayed_buried(pour: Pour, design: Design, index: Int) -> Bool {
   // A wide pile takes several trucks to bury the pipe in full, and it can't go any lower meanwhile.
   is_lifted = reading.pipe_mm < pour.bottom_mm - starting_gap_mm
   if is_lifted { burial >= design.min_burial_mm } else { burial > 0 }
+}
+
+// A pipe that's pushed back in is full of slurry, which the next truck to raise the level traps.
+fn inherits_slurry(pour: Pour, design: Design, index: Int) -> Bool {
+  require 0 <= index < pour.trucks.size
+  claim result == follows_pulled_pipe(pour, design, index)
+
+  if not pour.is_raised_by(index) { return false }
+
+  for earlier in reverse 0..index {
+    if pour.is_raised_by(earlier) { return false }
+    if not stayed_buried(pour, design, earlier) { return true }
+  }
+
+  false
 }
