@@ -495,6 +495,48 @@ test "that doubt outlasts a good sounding, and goes no further than the next tru
   })
 }
 
+test "a truck that doesn't raise the level needs a test down to the pipe's tip" with scenarios {
+  cases: List<(Int, Text)> = [
+    (13_000, "no_rise 13000-16000"),
+    (13_100, "level_fell 13000-13100, no_rise 13000-16000"),
+  ]
+  (level, findings) = each(cases)
+  with_pier(crew => {
+    finished = crew.cast_from([truck_a, (6_000, level, 16_000), truck_b])
+    expect findings_in(finished) == findings
+    expect doubts_in(finished) == "test_of_suspect 13000-16000"
+    _ = crew.report(pile_a, "sound", 13_000, 15_999)
+    expect refusal(crew.accept(pile_a)) == "409 doubts_remain"
+    _ = crew.report(pile_a, "sound", 13_000, 16_000)
+    expect crew.accept(pile_a).status() == 201
+  })
+}
+
+test "such a truck with its pipe out puts the next one in doubt too" with scenarios {
+  with_pier(crew => {
+    finished = crew.cast_from([truck_a, (500, 13_000, 12_000), truck_b])
+    expect findings_in(finished)
+      == "unburied_pipe 13000-13000, no_rise 13000-13000, unburied_pipe 1000-16000"
+    expect doubts_in(finished) == "test_of_suspect 1000-16000"
+  })
+}
+
+test "a truck may overflow the pile once the level has reached the cutoff" with scenarios {
+  with_pier(crew => {
+    expect findings_in(crew.cast_from([truck_a, (10_000, 2_000, 16_000), (2_000, 2_000, 5_000)]))
+      == ""
+    expect crew.accept(pile_a).status() == 201
+  })
+}
+
+test "a millimetre below the cutoff, that truck has vanished" with scenarios {
+  with_pier(crew => {
+    finished = crew.cast_from([truck_a, (10_000, 2_001, 16_000), (2_000, 2_001, 5_000)])
+    expect findings_in(finished) == "no_rise 2001-5000, below_cutoff 2000-2001"
+    expect doubts_in(finished) == "test_of_suspect 2000-5000"
+  })
+}
+
 test "a defect reopens an accepted pile, and a sound test doesn't" with scenarios {
   with_pier(crew => {
     _ = crew.cast(pile_a)

@@ -90,3 +90,14 @@ test "a stored pour whose pulled pipe was logged by a sounding needs the next tr
   pile.find_sound(Span { from_mm: 1_000, to_mm: 16_000 })
   pile.apply(:accepted, Moment.epoch())
 }
+
+// As an earlier release finished it, with nothing on its list. The second truck didn't raise the
+// level, and its range is 13,000 to 16,000.
+pub fn pile_with_lost_truck() -> Pile {
+  readings: List<(Int, Litres, Depth, Depth)> = [
+    (5, 6_000, 13_000, 19_700),
+    (10, 6_000, 13_000, 16_000),
+    (15, 10_000, 1_000, 16_000),
+  ]
+  Pile { design: sample, stage: :poured(pour_of(readings), Review([])) }
+}

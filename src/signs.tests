@@ -99,6 +99,22 @@ test "a level that falls is suspect, and one that overflows isn't" {
   expect signs_in([(17_000, 0, 19_700), (2_000, 0, 4_000)]) == ""
 }
 
+test "any rise at all escapes no_rise, and a sounding never gets it" {
+  expect signs_in([(6_000, 13_000, 19_700), (1, 13_000, 16_000)]) == "no_rise 13000-16000"
+  expect signs_in([(6_000, 13_000, 19_700), (20_000, 12_999, 16_000)]) == ""
+  expect signs_in([(6_000, 13_000, 19_700), (0, 13_000, 16_000)]) == ""
+}
+
+test "no_rise goes by the truck's own level, and is the last of its findings" {
+  expect signs_in([(17_000, 1_000, 19_700), (500, 2_000, 5_000)]) == "level_fell 1000-2000"
+  expect signs_in([(17_000, 1_000, 19_700), (500, 2_001, 3_000)], 2h)
+    == "unburied_pipe 1000-3000, long_pause 1000-3000, level_fell 1000-2001, no_rise 1000-3000"
+}
+
+test "a first truck that leaves the hole empty has vanished" {
+  expect signs_in([(6_000, 20_000, 19_700)]) == "unburied_pipe 20000-20000, no_rise 20000-20000"
+}
+
 test "a finished pour has to reach the cutoff" {
   expect in_finished_log(pour_of([(17_000, 2_000, 19_700)]), sample).is_empty()
   expect summary(in_finished_log(pour_of([(17_000, 2_001, 19_700)]), sample))

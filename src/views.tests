@@ -1,4 +1,4 @@
-import ./pile { pile_with_hidden_pause }
+import ./pile { pile_with_hidden_pause, pile_with_lost_truck }
 import ./state { site_with }
 
 const now = Moment.epoch()
@@ -31,4 +31,16 @@ test "a pile that was accepted with a hidden pause shows it, and stays accepted"
 
   tested = view_of(found_sound(pile, pause_range))
   expect tested.status == :accepted and tested.doubts.is_empty()
+}
+
+test "a stored pile that lost a truck is in doubt, and isn't accepted until that's tested" {
+  range = Span { from_mm: 13_000, to_mm: 16_000 }
+  pile = pile_with_lost_truck()
+  for stored in [pile, found_sound(pile, Span { ..range, to_mm: 15_999 })] {
+    expect view_of(stored).status == :in_doubt
+    expect view_of(stored).doubts == [Doubt { need: :test_of_suspect, span: range }]
+    expect stored.after(:accepted, now) is none
+  }
+
+  expect found_sound(pile, range).after(:accepted, now)?.verdict == :accepted
 }
