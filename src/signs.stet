@@ -12,6 +12,7 @@ pub type Sign =
   | unburied_pipe
   | long_pause    // The concrete may have stiffened before the next truck.
   | level_fell    // Concrete went somewhere, as into a cavity.
+  | no_rise       // A truck was emptied, and the level didn't come up.
   | below_cutoff  // The pour ended before it reached the top of the pile.
 
 pub Sign is Json
@@ -95,10 +96,20 @@ spec fn follows_pulled_pipe(pour: Pour, design: Design, i: Int) -> Bool {
   }
 }
 
+// Reading `i` has concrete that filled nothing, and that can't have overflowed the top of the pile.
+spec fn has_vanished(pour: Pour, design: Design, i: Int) -> Bool {
+  0 <= i < pour.trucks.size
+    and pour.trucks[i].reading.volume_litres > 0
+    and not fills(pour, i)
+    and surface_before(pour, i + 1) > design.cutoff_mm
+}
+
 // Reading `i` puts all down to the pipe's tip in doubt, for a fault that an earlier release may
 // have left off its list.
 pub spec fn is_disturbed(pour: Pour, design: Design, i: Int) -> Bool {
-  ends_long_pause(pour, design, i) or follows_pulled_pipe(pour, design, i)
+  ends_long_pause(pour, design, i)
+    or follows_pulled_pipe(pour, design, i)
+    or has_vanished(pour, design, i)
 }
 
 // The span takes in truck `i`, and reaches down to the pipe's tip.
@@ -147,6 +158,7 @@ spec fn is_shown_by(found: Finding, pour: Pour, design: Design, i: Int) -> Bool 
     :long_pause => ends_long_pause(pour, design, i) and is_range_to_pipe(found.span, pour, i)
     :level_fell =>
       has_fallen(pour, i) and found.span.from_mm == before and found.span.to_mm == after
+    :no_rise => has_vanished(pour, design, i) and is_range_to_pipe(found.span, pour, i)
     :below_cutoff => false
   }
 }
@@ -198,6 +210,15 @@ pub fn in_log(pour: Pour, design: Design) -> List<Finding> {
     }
   }
 
+  // Nor a truck that vanished.
+  claim every i in 0..pour.trucks.size {
+    if has_vanished(pour, design, i) {
+      any found in result {
+        found.sign is :no_rise and spans_to_pipe(found.span, pour, i)
+      }
+    }
+  }
+
   // No sign is made up, or given a range that's wider than its own.
   claim every found in result {
     any i in 0..pour.trucks.size { is_shown_by(found, pour, design, i) }
@@ -244,6 +265,7 @@ fn in_truck(pour: Pour, design: Design, index: Int) -> List<Finding> {
   claim ends_long_pause(pour, design, index) == any found in result { found.sign is :long_pause }
   claim shows_unburied_pipe(pour, design, index)
     == any found in result { found.sign is :unburied_pipe }
+  claim has_vanished(pour, design, index) == any found in result { found.sign is :no_rise }
   claim every found in result { is_shown_by(found, pour, design, index) }
 
   // No reading gets a sign twice.

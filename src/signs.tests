@@ -147,3 +147,24 @@ test "the pauses are those that the trucks would have with no soundings" (steps:
       == in_log(plain, sample).filter(found => found.sign is :long_pause)
   }
 }
+
+// There are few levels, so that a log often comes back to one. They're all below the cutoff.
+type Metres = Int where 10 <= it <= 13
+type Wandering = List<(Bool, Metres)> where it.size <= 20
+
+test "concrete that's poured between two readings at one level puts that depth in doubt" (
+  log: Wandering,
+) {
+  readings: List<(Litres, Depth, Depth)> = log.map(((is_truck, metres)) => {
+    (Litres(if is_truck { 20_000 } else { 0 }), Depth(1_000 * metres), Depth(19_700))
+  })
+
+  findings = in_log(pour_of(readings), sample)
+  for first, (_, level, _) in readings {
+    for last in first + 1..readings.size {
+      if readings[last].1 == level and readings[first + 1..=last].any(reading => reading.0 > 0) {
+        expect findings.any(found => found.span.has(level))
+      }
+    }
+  }
+}
