@@ -83,6 +83,9 @@ A pause runs from one reading with concrete to the next, whatever soundings lie 
 than `max_pause_minutes`, the truck that ends it gets one `long_pause`. NOTES.md has the rules for
 piles that an earlier release stored.
 
+A truck that leaves the level no higher, and deeper than the cutoff, gets `no_rise`. Any rise at all
+escapes that, even of 1 mm, so a truck that mostly vanished shows only as a large width in the log.
+
 | GET, for anyone who's signed in | Shows |
 |-|-|
 | `/piers`, `/piers/:pier` | `may_proceed`, and for one pier its piles and which it's `waiting_for` |

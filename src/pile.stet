@@ -422,7 +422,7 @@ fn unlisted_ranges(pour: Pour, design: Design, suspects: [Span]) -> List<Span> {
 
   signs.in_log(pour, design)
     .filter(found => {
-      found.sign is :long_pause | :unburied_pipe
+      found.sign is :long_pause | :unburied_pipe | :no_rise
         and not suspects.any(span => span.covers(found.span))
     })
     .map(found => found.span)

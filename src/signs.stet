@@ -300,6 +300,11 @@ fn in_truck(pour: Pour, design: Design, index: Int) -> List<Finding> {
     findings.push(Finding { sign: :level_fell, span: Span { from_mm: before, to_mm: after } })
   }
 
+  // Crews overflow the top on purpose.
+  if not truck.reading.is_sounding() and after >= before and after > design.cutoff_mm {
+    findings.push(Finding { sign: :no_rise, span: disturbed })
+  }
+
   findings
 }
 
