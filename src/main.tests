@@ -537,6 +537,17 @@ test "a millimetre below the cutoff, that truck has vanished" with scenarios {
   })
 }
 
+test "first concrete that's dropped through the slurry needs a test down to the bottom"
+    with scenarios {
+  with_pier(crew => {
+    expect findings_in(crew.cast_from([(15_000, 1_000, 3_000)])) == "unburied_pipe 1000-20000"
+    _ = crew.report(pile_a, "sound", 1_000, 19_999)
+    expect refusal(crew.accept(pile_a)) == "409 doubts_remain"
+    _ = crew.report(pile_a, "sound", 1_000, 20_000)
+    expect crew.accept(pile_a).status() == 201
+  })
+}
+
 test "a defect reopens an accepted pile, and a sound test doesn't" with scenarios {
   with_pier(crew => {
     _ = crew.cast(pile_a)

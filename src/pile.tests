@@ -101,3 +101,9 @@ pub fn pile_with_lost_truck() -> Pile {
   ]
   Pile { design: sample, stage: :poured(pour_of(readings), Review([])) }
 }
+
+// As an earlier release finished it, with nothing on its list. Its one truck's pipe was 17 m up.
+pub fn pile_with_dropped_concrete(is_accepted: Bool) -> Pile {
+  verdict: Verdict = if is_accepted { :accepted } else { :undecided }
+  Pile { design: sample, stage: :poured(pour_of([(5, 15_000, 1_000, 3_000)]), Review([])), verdict }
+}

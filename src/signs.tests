@@ -2,9 +2,13 @@ import ./pour { Litres, Reading }
 
 const sample = Design { diameter_mm: 1_000, cutoff_mm: 2_000, toe_mm: 20_000 }
 
-// A pour into a 20 m hole, from each truck's volume, level and pipe.
-fn pour_of(trucks: [(Litres, Depth, Depth)], pause: Duration = 10m) -> Pour {
-  var pour = Pour(20_000)
+// A pour, from each truck's volume, level and pipe.
+fn pour_of(
+  trucks: [(Litres, Depth, Depth)],
+  pause: Duration = 10m,
+  bottom_mm: Depth = 20_000,
+) -> Pour {
+  var pour = Pour(bottom_mm)
   for index, (volume_litres, level_mm, pipe_mm) in trucks {
     pour.add(
       Reading { number: index + 1, volume_litres, level_mm, pipe_mm },
@@ -70,6 +74,27 @@ test "until the pipe is lifted it only has to be in the concrete" {
   expect signs_in([(900, 19_000, 19_499)]) == "unburied_pipe 19000-20000"
   expect signs_in([(300, 19_700, 19_700), (900, 18_700, 19_700)])
     == "unburied_pipe 19700-20000, unburied_pipe 18700-19700"
+}
+
+test "the first truck's pipe has to be within 500 mm of the drilled bottom" {
+  cases: List<(Depth, Depth, Text)> = [
+    (20_000, 19_499, "unburied_pipe 13000-20000"),
+    (20_000, 19_500, ""),
+    (20_600, 19_700, "unburied_pipe 13000-20600"),
+  ]
+  (bottom_mm, pipe, findings) = each(cases)
+  pour = pour_of([(6_000, 13_000, pipe), (10_000, 1_000, 16_000)], bottom_mm: bottom_mm)
+  expect summary(in_finished_log(pour, sample)) == findings
+}
+
+test "a first truck whose pipe was lifted on the way can be logged as two readings" {
+  expect signs_in([(15_000, 1_000, 16_000)]) == "unburied_pipe 1000-20000"
+  expect signs_in([(5_000, 14_000, 19_700), (10_000, 1_500, 16_000)]) == ""
+}
+
+test "in a stored log that opens with a sounding, the first truck is the first with concrete" {
+  expect signs_in([(0, 10_000, 19_700), (8_000, 1_000, 13_000)])
+    == "too_little_concrete 10000-20000, unburied_pipe 1000-13000"
 }
 
 test "trucks may be an hour apart" {

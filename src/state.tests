@@ -31,7 +31,7 @@ test "nobody gives themselves a role" {
 const sample = Design { diameter_mm: 1_000, cutoff_mm: 2_000, toe_mm: 20_000 }
 
 // Each role has one person, whose id is the role's name.
-fn tx_for(role: Role, after: Duration = 0s) -> Tx {
+pub fn tx_for(role: Role, after: Duration = 0s) -> Tx {
   saved_state.fake_tx(role.name, Moment.epoch() + after)
 }
 

@@ -1,5 +1,5 @@
-import ./pile { pile_with_hidden_pause, pile_with_lost_truck }
-import ./state { site_with }
+import ./pile { pile_with_dropped_concrete, pile_with_hidden_pause, pile_with_lost_truck }
+import ./state { site_with, tx_for }
 
 const now = Moment.epoch()
 const pause_range = Span { from_mm: 1_000, to_mm: 16_000 }
@@ -43,4 +43,37 @@ test "a stored pile that lost a truck is in doubt, and isn't accepted until that
   }
 
   expect found_sound(pile, range).after(:accepted, now)?.verdict == :accepted
+}
+
+const dropped_range = Span { from_mm: 1_000, to_mm: 20_000 }
+
+test "a stored pile whose first concrete was dropped isn't accepted until that's tested" {
+  pile = pile_with_dropped_concrete(is_accepted: false)
+  expect pile.after(:accepted, now) is none
+  expect found_sound(pile, dropped_range).after(:accepted, now)?.verdict == :accepted
+}
+
+test "one that was already accepted shows the doubt, and it and its pier stay as they were" {
+  var state = site_with(pile_with_dropped_concrete(is_accepted: true))
+  state.release(tx_for(:engineer), "P1", none)
+  released = pier_view(state, "P1", now)
+  expect released.may_proceed and released.piles[0].status == :accepted
+
+  for span in [Span { ..dropped_range, to_mm: 19_999 }, dropped_range] {
+    expect pile_view(state, "P1", "A", now).doubts
+      == [Doubt { need: :test_of_suspect, span: dropped_range }]
+    test = Test { method: "sonic logging", span, outcome: :sound }
+    state.record(tx_for(:tester), "P1", "A", :tested(test), none)
+    expect pier_view(state, "P1", now) == released
+  }
+
+  expect pile_view(state, "P1", "A", now).doubts.is_empty()
+}
+
+test "once a defect has reopened it, it needs that test to be accepted again" {
+  neck = Span { from_mm: 5_000, to_mm: 6_000 }
+  var pile = pile_with_dropped_concrete(is_accepted: true)
+  pile.apply(:tested(Test { method: "core", span: neck, outcome: :defect }), now)
+  expect view_of(found_sound(pile, neck)).status == :in_doubt
+  expect view_of(found_sound(pile, dropped_range)).status == :awaiting_decision
 }
