@@ -78,6 +78,16 @@ pub proof fn concrete_after_a_pulled_pipe_is_tested(pile: Pile, now: Moment, out
   }
 }
 
+// Nor without a test of its very bottom, if the pipe never came near that.
+pub proof fn a_toe_that_the_pipe_missed_is_tested(pile: Pile, now: Moment) {
+  require pile.after(:accepted, now) is not none
+  claim if pile.stage is :poured(pour, review)
+      and pour.trucks.size > 0
+      and pour.trucks.all(truck => truck.reading.pipe_mm < pour.bottom_mm - 500) {
+    any test in review.tests { test.outcome is :sound and test.span.has(pour.bottom_mm) }
+  }
+}
+
 // The opposite harm: a good pile that's held up for tests which it doesn't need.
 pub proof fn good_piles_need_no_test(pile: Pile, finished_at: Moment, decided_at: Moment) {
   require pile.verdict is :undecided

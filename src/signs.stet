@@ -104,12 +104,21 @@ spec fn has_vanished(pour: Pour, design: Design, i: Int) -> Bool {
     and surface_before(pour, i + 1) > design.cutoff_mm
 }
 
+// Reading `i` is the first with concrete, and its pipe was over 500 mm above the drilled bottom.
+spec fn starts_high(pour: Pour, i: Int) -> Bool {
+  0 <= i < pour.trucks.size
+    and pour.trucks[i].reading.volume_litres > 0
+    and (every j in 0..i { pour.trucks[j].reading.volume_litres == 0 })
+    and pour.bottom_mm - pour.trucks[i].reading.pipe_mm > 500
+}
+
 // Reading `i` puts all down to the pipe's tip in doubt, for a fault that an earlier release may
 // have left off its list.
 pub spec fn is_disturbed(pour: Pour, design: Design, i: Int) -> Bool {
   ends_long_pause(pour, design, i)
     or follows_pulled_pipe(pour, design, i)
     or has_vanished(pour, design, i)
+    or starts_high(pour, i)
 }
 
 // The span takes in truck `i`, and reaches down to the pipe's tip.
@@ -145,7 +154,7 @@ pub spec fn is_range_to_pipe(span: Span, pour: Pour, i: Int) -> Bool {
 
 // Slurry may have got into the concrete at reading `i`.
 spec fn shows_unburied_pipe(pour: Pour, design: Design, i: Int) -> Bool {
-  is_unburied(pour, design, i) or follows_pulled_pipe(pour, design, i)
+  is_unburied(pour, design, i) or follows_pulled_pipe(pour, design, i) or starts_high(pour, i)
 }
 
 // Reading `i` really shows this sign, over just this range.
