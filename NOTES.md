@@ -3,9 +3,6 @@
 ## Open questions about the spec
 Readings below are (litres, level, pipe), in a 20 m hole that's 1 m wide.
 
-3. **Does the pipe have to start near the bottom?** It doesn't. A first truck of (15000, 1000, 3000)
-   has no finding, though its concrete may have fallen through 17 m of slurry. We could flag any first
-   truck whose pipe was more than 500 mm up, which would also catch one that was lifted properly.
 4. **Should a pile that's already accepted be reopened if a sounding hid a long pause in it?** We
    leave it accepted, since a finished pour keeps its doubts. Its pier stays released, and can still
    get a new release. Its `doubts` show the range until that's found sound, so look for accepted piles
@@ -40,6 +37,8 @@ the higher of the levels before and after it, down to the deepest of those level
    cancel this, and it goes no further than that truck. No reading gets the sign twice.
 8. **Is a truck that doesn't raise the level suspect?** Yes, if its level is deeper than the cutoff.
    It gets `no_rise` over its disturbed range, last among its findings. A sounding never does.
+9. **Does the pipe have to start near the bottom?** Yes. A first truck whose pipe was more than 500 mm
+   above the drilled bottom gets `unburied_pipe`, over its disturbed range.
 
 ## Rules that must always hold
 1. A pile's first concrete goes in only on an authorization, with its drilling, cleaning and cage
@@ -47,9 +46,9 @@ the higher of the levels before and after it, down to the deepest of those level
 2. No pile is accepted while a depth range with too little concrete, an unburied pipe or a falling
    level, or one that the pour stopped short of, lacks one sound test of that whole range.
 3. No pile is newly accepted while the disturbed range of a truck lacks one sound test of all of it, if
-   that truck ended a long pause, was the first to raise the level after a pulled pipe, or left the
-   level no higher and below the cutoff. That's so whenever it was poured, and however many soundings
-   were logged.
+   that truck ended a long pause, was the first to raise the level after a pulled pipe, left the level
+   no higher and below the cutoff, or was the first and had its pipe over 500 mm up. That's so whenever
+   it was poured, and however many soundings were logged.
 4. No pile is accepted with a defect or a repair that hasn't been tested again since.
 5. A pier proceeds only while all its required piles are accepted. Rejecting a pile never lets it
    proceed without a replacement. Each release is an engineer's entry in the pier's history.

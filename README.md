@@ -83,6 +83,13 @@ A pause runs from one reading with concrete to the next, whatever soundings lie 
 than `max_pause_minutes`, the truck that ends it gets one `long_pause`. NOTES.md has the rules for
 piles that an earlier release stored.
 
+The first truck gets `unburied_pipe` if its pipe was more than 500 mm above the drilled bottom. **If you
+lift the pipe during the first truck, log that truck as two readings:** the litres and the level just
+before the lift, and then the rest. The lifted pipe has to be `min_burial_mm` below that first level.
+
+If a sounding, or a truck that doesn't raise the level, has an unburied pipe, the next truck that
+raises the level gets `unburied_pipe` too. The doubt ends with that truck, however little it rose.
+
 A truck that leaves the level no higher, and deeper than the cutoff, gets `no_rise`. Any rise at all
 escapes that, even of 1 mm, so a truck that mostly vanished shows only as a large width in the log.
 

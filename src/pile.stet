@@ -86,6 +86,13 @@ pub proof fn a_toe_that_the_pipe_missed_is_tested(pile: Pile, now: Moment) {
       and pour.trucks.all(truck => truck.reading.pipe_mm < pour.bottom_mm - 500) {
     any test in review.tests { test.outcome is :sound and test.span.has(pour.bottom_mm) }
   }
+
+  // The first reading starts from the bottom. It's a truck that was dropped, or a stored sounding.
+  if pile.stage is :poured(pour, _)
+      and pour.trucks.size > 0
+      and pour.trucks[0].reading.pipe_mm < pour.bottom_mm - 500 {
+    prove is_disturbed(pour, pile.design, 0) or is_suspect(pour, pile.design, 0)
+  }
 }
 
 // The opposite harm: a good pile that's held up for tests which it doesn't need.

@@ -297,7 +297,9 @@ fn in_truck(pour: Pour, design: Design, index: Int) -> List<Finding> {
     findings.push(Finding { sign: :too_little_concrete, span })
   }
 
-  if not stayed_buried(pour, design, index) or inherits_slurry(pour, design, index) {
+  if not stayed_buried(pour, design, index)
+      or inherits_slurry(pour, design, index)
+      or was_dropped(pour, index) {
     findings.push(Finding { sign: :unburied_pipe, span: disturbed })
   }
 
@@ -354,8 +356,11 @@ fn stayed_buried(pour: Pour, design: Design, index: Int) -> Bool {
   burial = reading.pipe_mm - surface
 
   // A wide pile takes several trucks to bury the pipe in full, and it can't go any lower meanwhile.
-  is_lifted = reading.pipe_mm < pour.bottom_mm - starting_gap_mm
-  if is_lifted { burial >= design.min_burial_mm } else { burial > 0 }
+  if is_lifted(pour, index) { burial >= design.min_burial_mm } else { burial > 0 }
+}
+
+fn is_lifted(pour: Pour, index: Int) -> Bool {
+  pour.trucks[index].reading.pipe_mm < pour.bottom_mm - starting_gap_mm
 }
 
 // A pipe that's pushed back in is full of slurry, which the next truck to raise the level traps.
@@ -371,4 +376,13 @@ fn inherits_slurry(pour: Pour, design: Design, index: Int) -> Bool {
   }
 
   false
+}
+
+// The first concrete falls through the slurry if the pipe has been lifted already.
+fn was_dropped(pour: Pour, index: Int) -> Bool {
+  require 0 <= index < pour.trucks.size
+  claim result == starts_high(pour, index)
+
+  is_lifted(pour, index)
+    and pour.trucks.find_where(truck => not truck.reading.is_sounding()) == index
 }
