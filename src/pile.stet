@@ -269,6 +269,12 @@ pub fn Pile.apply(edit self, event: Event, now: Moment) {
     succeeds and @verdict is :accepted
   }
 
+  // Whatever doubts its log shows now, only a defect or the designer's own word undoes that.
+  claim if old @verdict is :accepted and @verdict is not :accepted {
+    event is :repair_ordered(_) | :rejected(_)
+      or (event is :tested(test) and test.outcome is :defect)
+  }
+
   // Whatever is on its list, no pile is accepted with a disturbed range that wasn't found sound.
   claim if succeeds and event is :accepted {
     @stage is :poured(pour, review) and every i in 0..pour.trucks.size {
@@ -420,6 +426,9 @@ pub fn Pile.doubts(self) -> List<Doubt> {
   claim if @stage is :poured(_, review) and is_clear(review) and lists_disturbed(self) {
     result.is_empty()
   }
+
+  // Reading the log again adds no doubt, unless a disturbed range is missing from the list.
+  claim if @stage is :poured(_, review) and lists_disturbed(self) { result == review.doubts() }
 
   :poured(pour, review) = @stage else return []
   unlisted = unlisted_ranges(pour, @design, review.suspects)
