@@ -1,17 +1,7 @@
 # Notes
 
 ## Open questions about the spec
-Readings below are (litres, level, pipe), in a 20 m hole that's 1 m wide.
-
-4. **Should a pile that's already accepted be reopened if a sounding hid a long pause in it?** We
-   leave it accepted, since a finished pour keeps its doubts. Its pier stays released, and can still
-   get a new release. Its `doubts` show the range until that's found sound, so look for accepted piles
-   that have any. The designer can order a repair or reject it.
-5. **How should a stored pour that opens with a sounding be judged?** As it always was. The sounding
-   and the first truck get `unburied_pipe`, even if that truck was good. Nothing says whether the
-   truck came on an expired cleaning, and a pour with no concrete at all can be finished, tested and
-   accepted. We could drop that finding, but it's all that sends the toe of a pile poured on an expired
-   cleaning to testing, and earlier releases couldn't read a pour that was finished without it.
+None.
 
 ## Settled questions
 SPEC.md is a brief, and the owner has confirmed these answers. A reading's *disturbed range* runs from
@@ -39,12 +29,19 @@ the higher of the levels before and after it, down to the deepest of those level
    It gets `no_rise` over its disturbed range, last among its findings. A sounding never does.
 9. **Does the pipe have to start near the bottom?** Yes. A first truck whose pipe was more than 500 mm
    above the drilled bottom gets `unburied_pipe`, over its disturbed range.
+10. **Is an accepted pile reopened if today's rules find more in its log?** No. It stays accepted, and
+    its pier can stay released or be released. Its `doubts` show each new range until that's found
+    sound, so look for accepted piles that have any. The designer can order a repair or reject it.
+11. **How is a stored pour that opens with a sounding judged?** As it always was. The sounding and the
+    first truck get `unburied_pipe`, even if that truck was good. Nothing says whether the truck came
+    on an expired cleaning, and a pour with no concrete at all can be finished, tested and accepted.
 
 ## Rules that must always hold
 1. A pile's first concrete goes in only on an authorization, with its drilling, cleaning and cage
    signed for and the cleaning in date, whatever was sent before it.
 2. No pile is accepted while a depth range with too little concrete, an unburied pipe or a falling
-   level, or one that the pour stopped short of, lacks one sound test of that whole range.
+   level, or one that the pour stopped short of, lacks one sound test of that whole range. Rule 3 has
+   the other two ways to get `unburied_pipe`.
 3. No pile is newly accepted while the disturbed range of a truck lacks one sound test of all of it, if
    that truck ended a long pause, was the first to raise the level after a pulled pipe, left the level
    no higher and below the cutoff, or was the first and had its pipe over 500 mm up. That's so whenever
@@ -53,8 +50,10 @@ the higher of the levels before and after it, down to the deepest of those level
 5. A pier proceeds only while all its required piles are accepted. Rejecting a pile never lets it
    proceed without a replacement. Each release is an engineer's entry in the pier's history.
 6. Only an inspector signs a stop, only a tester reports a test, and only a designer decides.
-7. What has been signed takes effect, and is never changed or lost. No pier or pile is removed.
-8. Good concrete isn't flagged, and a pile or a pier that's ready isn't refused.
+7. What has been signed takes effect, and is never changed or lost. No pier or pile is removed. A change
+   in how logs are read never undoes a designer's decision.
+8. Good concrete, which has none of the faults in rules 2 and 3, isn't flagged. A pile or a pier that's
+   ready isn't refused.
 
 ## Other rules that a user would notice
 - The stops are passed in order, and drilling can't pass short of the designed toe. The pour starts
@@ -67,7 +66,11 @@ the higher of the levels before and after it, down to the deepest of those level
   in date. It can't be inspected again, so after that the designer rejects it and enters the hole as
   its replacement.
 - A finished pour keeps the doubts that it was stored with, while its findings follow today's rules.
-  A long pause that those doubts lack is shown as one too, joined to any range that it touches.
+  A range of rule 3 that those doubts lack is shown as one too, joined to any range that it touches.
+  If an accepted pile is reopened, it needs that range tested before it's accepted again.
+- The first truck is the first reading with concrete, even in a stored pour that opens with a sounding.
+  The level before the log's first reading is the drilled bottom, so a first truck can get `no_rise`.
+- A pipe that's unburied while the top overflows still puts the next truck to raise the level in doubt.
 - A truck's width is the average over the depths that it filled, rounded down, with nothing allowed
   for the cage or the pipe. So a neck much shorter than one truck's rise can be missed.
 - A truck that doesn't raise the level gives no width. Where the level fell and a depth was filled

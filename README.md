@@ -3,7 +3,7 @@
 An HTTP service that takes each bored pile of a bridge through inspection, pouring, testing and
 acceptance. It reads the pouring log for signs of narrowing or interrupted concrete, and lets a pier
 proceed only while its piles are accepted. SPEC.md is the brief, and NOTES.md has the rules and the
-open questions.
+owner's answers.
 
 ## Running it
 `stet build` writes the program to tmp/main.
@@ -112,12 +112,17 @@ An admin has `POST /people` (`name`, `role`), which returns a code to hand over,
   the authorization nor the first truck is refused, if its number and depths are possible.
 - Only a passed inspection signs a stop, and a failed one withdraws that signature. Any inspection
   withdraws the authorization. The log is read from the depth that the inspector measured.
-- On an accepted pile, each reading with too little concrete, an unburied pipe or a falling level has
-  one sound test of all the depths that the surface passed through, and for an unburied pipe, down to
-  its tip. A pour that stopped short has one from the cutoff down to its surface.
+- On an accepted pile, each reading with too little concrete, a falling level or a pipe that wasn't deep
+  enough in the concrete has one sound test of all the depths that the surface passed through, and for
+  such a pipe, down to its tip. A pour that stopped short has one from the cutoff down to its surface.
 - The long pauses that are found are just those between two readings with concrete, and each range
   reaches down to the pipe's tip. Acceptance is refused until each has one sound test of that range.
-- Suspect ranges that touch, pauses included, need one test of them all before acceptance.
+- The same goes for the first truck to raise the level after a pulled pipe, a truck with no rise below
+  the cutoff, and a first truck whose pipe was high. Each is found, and acceptance is refused until it
+  has one sound test of its range, whichever release stored the pour. No reading gets a sign twice.
+- If the pipe never came within 500 mm of the bottom, acceptance needs a sound test of the bottom.
+- Suspect ranges that touch, of any of those kinds, need one test of them all before acceptance.
+- Only a defect, an order to repair or a rejection undoes an acceptance.
 - Good concrete isn't flagged. Each finding is one that the log shows, with just its own range, and
   finishing a pour lists no other depth for testing. A pour with no fault needs no test at all.
   Pi is rounded up, so a truck with under 3 millilitres to spare may count as short.
@@ -149,18 +154,20 @@ a release.
 - They take the store and sign-in libraries on trust. They start once a request has been read, and end
   before its reply is written.
 - "Isn't refused" is about the rules above. A request can still fail, as when the disk is full.
-- "Too little", "unburied" and "good" go by the rules in NOTES.md. Its open questions have bad pours
-  that those let through, and a good one that they flag.
+- "Too little", "unburied" and "good" go by the rules in NOTES.md. Those let through a truck that
+  raises the level by far less than its volume should, and flag a good first truck that follows a
+  stored opening sounding.
 - The rules on changes don't look back at rows that an earlier release stored.
 - A pour that an earlier release finished keeps its doubts. They may include a pause that a sounding
-  made up, or lack one that it hid. Acceptance then waits for a test of the hidden one, but a pile
-  that's already accepted isn't covered (NOTES.md).
+  made up. They may lack one that it hid, or the range of a truck that followed a pulled pipe, gave no
+  rise or was dropped from a high pipe. Acceptance then waits for a test of those, but a pile that's
+  already accepted isn't covered (NOTES.md). A pile that lacks none of them gains no doubt.
 
 **Only tested:** that a stored pour which has only soundings isn't refused while its signatures are in
 force; that later trucks, tests, repairs and replacements aren't refused; that the stops are passed in
-order; the widths that are shown; which sign a suspect reading is reported under, where it has
-several; that a long pause is reported just once; that a sound test doesn't reopen an accepted
-pile; the other statuses, which doubts are shown, and the lists; reading requests and writing replies;
-accounts; and what survives crashes, races and the largest sizes.
+order; the widths that are shown; that a short truck or a fall is reported under its own sign where
+the reading has others; the order of the findings, and that the log lists each just once; the other
+statuses, which doubts are shown, and the lists; reading requests and writing replies; accounts; and
+what survives crashes, races and the largest sizes.
 
 None of this can tell whether a measurement, a test report or the server's clock is right.
