@@ -119,8 +119,8 @@ An admin has `POST /people` (`name`, `role`), which returns a code to hand over,
   reaches down to the pipe's tip. Acceptance is refused until each has one sound test of that range.
 - The same goes for the first truck to raise the level after a pulled pipe, a truck with no rise below
   the cutoff, and a first truck whose pipe was high. Each is found, and acceptance is refused until it
-  has one sound test of its range, whichever release stored the pour. No reading gets a sign twice.
-- If the pipe never came within 500 mm of the bottom, acceptance needs a sound test of the bottom.
+  has one sound test of its range, whichever release stored the pour.
+- If no reading has the pipe within 500 mm of the bottom, acceptance needs a sound test of the bottom.
 - Suspect ranges that touch, of any of those kinds, need one test of them all before acceptance.
 - Only a defect, an order to repair or a rejection undoes an acceptance.
 - Good concrete isn't flagged. Each finding is one that the log shows, with just its own range, and
@@ -166,7 +166,7 @@ a release.
 **Only tested:** that a stored pour which has only soundings isn't refused while its signatures are in
 force; that later trucks, tests, repairs and replacements aren't refused; that the stops are passed in
 order; the widths that are shown; that a short truck or a fall is reported under its own sign where
-the reading has others; the order of the findings, and that the log lists each just once; the other
+the reading has others; the order of the findings, and that each is listed just once; the other
 statuses, which doubts are shown, and the lists; reading requests and writing replies; accounts; and
 what survives crashes, races and the largest sizes.
 
