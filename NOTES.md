@@ -6,12 +6,18 @@ None.
 ## Settled questions
 SPEC.md is a brief, and the owner has confirmed these answers. A reading's *disturbed range* runs from
 the higher of the levels before and after it, down to the deepest of those levels and the pipe's tip.
+It has a *clear rise* if it raises the level by more than the pile's tolerance. A *run* is one or more
+consecutive readings, soundings included, from the level before its first to the level after its last.
 
 1. **What are the limits?** The spec gives none, so the designer sets them for each pile. Unless
    they do, a cleaning inspection lasts 4 hours, the pipe has to be 2 m into the concrete, and trucks
    may be an hour apart.
-2. **How little is too little concrete?** Any amount under what the designed diameter needs, with no
-   tolerance.
+2. **How little is too little concrete, and what's a falling level?** A run is *short* if its litres are
+   less than the designed diameter needs for its rise less the tolerance, and *falls* if it ends deeper
+   than it began by more than the tolerance. That's the design's `level_tolerance_mm`, from 0 (the
+   default) to 500, and it's given once for a run, however long. A short run with no smaller one inside
+   it gets `too_little_concrete` between its two levels, and a falling run gets `level_fell` likewise.
+   The finding belongs to the run's last reading. Such runs may overlap.
 3. **May two tests cover one range between them?** No. Suspect depths that touch or overlap are one
    range, and one test has to cover it all.
 4. **Does a test that finds a defect count as covering a range?** No. What it found needs a later
@@ -22,10 +28,10 @@ the higher of the levels before and after it, down to the deepest of those level
 6. **What if a defect is found after acceptance?** It's recorded. The pile is no longer accepted, and
    its pier's release is withdrawn.
 7. **Does a pipe that a sounding finds unburied put the next truck in doubt?** Yes. When a sounding,
-   or a truck that doesn't raise the level, has an unburied pipe, the next truck with concrete that
-   raises the level gets `unburied_pipe` too, over its own disturbed range. Readings in between don't
-   cancel this, and it goes no further than that truck. No reading gets the sign twice.
-8. **Is a truck that doesn't raise the level suspect?** Yes, if its level is deeper than the cutoff.
+   or a truck with no clear rise, has an unburied pipe, each later truck with concrete that raises the
+   level at all gets `unburied_pipe` too, over its own disturbed range. That ends with the first such
+   truck that has a clear rise, and nothing else cancels it. No reading gets the sign twice.
+8. **Is a truck with no clear rise suspect?** Yes, if its level is deeper than the cutoff.
    It gets `no_rise` over its disturbed range, last among its findings. A sounding never does.
 9. **Does the pipe have to start near the bottom?** Yes. A first truck whose pipe was more than 500 mm
    above the drilled bottom gets `unburied_pipe`, over its disturbed range.
@@ -41,11 +47,12 @@ the higher of the levels before and after it, down to the deepest of those level
    signed for and the cleaning in date, whatever was sent before it.
 2. No pile is accepted while a depth range with too little concrete, an unburied pipe or a falling
    level, or one that the pour stopped short of, lacks one sound test of that whole range. Rule 3 has
-   the other two ways to get `unburied_pipe`.
+   the other two ways to get `unburied_pipe`. Small errors can't add up unnoticed: however the concrete
+   is divided into readings, every short or falling run is or contains a run with that finding.
 3. No pile is newly accepted while the disturbed range of a truck lacks one sound test of all of it, if
-   that truck ended a long pause, was the first to raise the level after a pulled pipe, left the level
-   no higher and below the cutoff, or was the first and had its pipe over 500 mm up. That's so whenever
-   it was poured, and however many soundings were logged.
+   that truck ended a long pause, raised the level while a pulled pipe's doubt carried, had no clear
+   rise and left the level below the cutoff, or was the first and had its pipe over 500 mm up. That's so
+   whenever it was poured, and however many soundings were logged.
 4. No pile is accepted with a defect or a repair that hasn't been tested again since.
 5. A pier proceeds only while all its required piles are accepted. Rejecting a pile never lets it
    proceed without a replacement. Each release is an engineer's entry in the pier's history.
@@ -54,6 +61,10 @@ the higher of the levels before and after it, down to the deepest of those level
    in how logs are read never undoes a designer's decision.
 8. Good concrete, which has none of the faults in rules 2 and 3, isn't flagged. A pile or a pier that's
    ready isn't refused.
+9. A log is read only with the tolerance that a designer had signed for before its first reading.
+   Nothing else in a design ever changes.
+10. With a tolerance of 0, each reading is judged by itself, with nothing allowed. No tolerance removes
+    or narrows an `unburied_pipe`, `long_pause`, `no_rise` or `below_cutoff`.
 
 ## Other rules that a user would notice
 - The stops are passed in order, and drilling can't pass short of the designed toe. The pour starts
@@ -61,6 +72,9 @@ the higher of the levels before and after it, down to the deepest of those level
 - A failed inspection withdraws that stop's signature. Any drilling inspection withdraws the other
   two. Cleaning again keeps the cage's.
 - Any inspection withdraws the authorization. None is taken once the first truck is logged.
+- A stored pour that has only soundings has a reading, so its tolerance can't be set.
+- Setting a tolerance doesn't renew the cleaning. Setting the same one again is taken, and recorded.
+- A replacement has the tolerance of its own plan, and not that of the pile that it replaces.
 - A sounding before the first concrete gets `no_concrete_yet` only if nothing else is wrong with it.
 - A stored pour that has only soundings keeps them, and takes its first concrete while its cleaning is
   in date. It can't be inspected again, so after that the designer rejects it and enters the hole as
@@ -73,8 +87,9 @@ the higher of the levels before and after it, down to the deepest of those level
 - A pipe that's unburied while the top overflows still puts the next truck to raise the level in doubt.
 - A truck's width is the average over the depths that it filled, rounded down, with nothing allowed
   for the cage or the pipe. So a neck much shorter than one truck's rise can be missed.
-- A truck that doesn't raise the level gives no width. Where the level fell and a depth was filled
-  twice, the narrower width is shown.
+- A reading with no clear rise gives no width. Other widths are as measured, with nothing allowed for
+  the tape, so one may be under the designed diameter with no finding. Where the level fell and a depth
+  was filled twice, the narrower width is shown.
 - The pipe is judged against the lower of the surfaces before and after a truck, or for the log's
   first reading, the one after. While its tip is within 500 mm of the bottom, it only has to be in the
   concrete.
