@@ -12,6 +12,9 @@ pub type Diameter = Int where 100 <= it <= 10_000
 pub type Minutes = Int where 1 <= it <= 10_080
 pub type Burial = Int where 1 <= it <= 20_000
 
+// The most by which the difference between two measured levels may be off.
+pub type Tolerance = Int where 0 <= it <= 500
+
 pub data Design is Json {
   diameter_mm: Diameter,
   cutoff_mm: Depth,  // the top of the finished pile
@@ -19,6 +22,7 @@ pub data Design is Json {
   cleaning_valid_minutes: Minutes = 240,
   min_burial_mm: Burial = 2_000,    // how far the pipe's tip has to be below the concrete's surface
   max_pause_minutes: Minutes = 60,  // between one truck and the next
+  level_tolerance_mm: Tolerance = 0,
 } where cutoff_mm < toe_mm, "the toe has to be below the cutoff"
 
 pub data Plan is Json { name: Name, design: Design }

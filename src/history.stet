@@ -2,11 +2,12 @@
 import json { Json }
 import ./crew { Role, Signature }
 import ./depths { Span }
-import ./design { Design, Plans }
+import ./design { Design, Plans, Tolerance }
 import ./hole { Inspection }
 import ./pour { Reading }
 import ./review { Test }
 
+pub data NewTolerance is Json { level_tolerance_mm: Tolerance }
 pub data RepairOrder is Json { span: Span }
 pub data RepairDone is Json { repair: Int }
 
@@ -15,6 +16,7 @@ pub data Rejection is Json { replacements: Plans }
 
 pub type Event =
   | designed(Design)
+  | tolerance_set(NewTolerance)
   | inspected(Inspection)
   | authorized
   | poured(Reading)
@@ -31,6 +33,7 @@ pub Event is Json { tag = :member("type") }
 // Who may sign for each event.
 pub table signer_of(event: Event) -> Role {
   :designed(_)       => :designer
+  :tolerance_set(_)  => :designer
   :inspected(_)      => :inspector
   :authorized        => :engineer
   :poured(_)         => :engineer
@@ -48,7 +51,7 @@ pub proof fn each_role_has_its_own_job(event: Event) {
   claim (signer_of(event) is :inspector) == (event is :inspected(_))
   claim (signer_of(event) is :tester) == (event is :tested(_))
   claim (signer_of(event) is :designer)
-    == (event is :designed(_) | :accepted | :repair_ordered(_) | :rejected(_))
+    == (event is :designed(_) | :tolerance_set(_) | :accepted | :repair_ordered(_) | :rejected(_))
 }
 
 // Remarks, such as a reason, or the number of a truck's ticket or a laboratory's report.

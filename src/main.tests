@@ -548,6 +548,97 @@ test "first concrete that's dropped through the slurry needs a test down to the 
   })
 }
 
+fn Crew.set_tolerance(self, pile: Str, mm: Int) -> Reply {
+  @designer.post("{pile}/tolerance", json.object().put("level_tolerance_mm", mm).finish())
+}
+
+fn tolerance_of(pile: Reply) -> Int { pile.int_at("design.level_tolerance_mm") }
+
+test "a design may have a tolerance of up to 500 mm, which a replacement doesn't inherit"
+    with scenarios {
+  with_pier(crew => {
+    plan_c = plan("C").replace("}}", `,"level_tolerance_mm":500}}`)
+    for wrong in ["501", "-1", "0.5"] {
+      expect crew.designer.post("/piers/P1/piles", plan_c.replace("500", wrong)).status() == 400
+    }
+
+    expect tolerance_of(crew.designer.post("/piers/P1/piles", plan_c)) == 500
+    _ = crew.reject("/piers/P1/piles/C", ["C1"])
+    expect tolerance_of(crew.tester.get("/piers/P1/piles/C1")) == 0
+  })
+}
+
+test "the designer sets a tolerance anew until the log has a reading" with scenarios {
+  with_pier(crew => {
+    crew.prepare(pile_a)
+    noted = `{"level_tolerance_mm":200,"note":"thick slurry"}`
+    expect refusal(crew.engineer.post("{pile_a}/tolerance", noted)) == "403 wrong_role"
+    for mm in [501, -1] { expect crew.set_tolerance(pile_a, mm).status() == 400 }
+    expect crew.designer.post("{pile_a}/tolerance", `{}`).status() == 400
+    expect crew.set_tolerance(pile_a, 500).status() == 201
+    pile = crew.designer.post("{pile_a}/tolerance", noted)
+    expect pile.status() == 201 and pile.text_at("status") == "authorized"
+    expect tolerance_of(pile) == 200
+
+    history = crew.tester.get("{pile_a}/history")
+    expect history.int_at("items.size") == 7
+    expect history.int_at("items.0.event.level_tolerance_mm") == 0
+    expect history.json_at("items.5.event") == `{"type":"tolerance_set","level_tolerance_mm":500}`
+    expect history.json_at("items.6.event") == `{"type":"tolerance_set","level_tolerance_mm":200}`
+    expect history.text_at("items.6.note") == "thick slurry"
+
+    expect crew.log(pile_a, 1, truck_a).status() == 201
+    expect refusal(crew.set_tolerance(pile_a, 300)) == "409 wrong_stage"
+    kill()
+    start([])
+    expect tolerance_of(crew.tester.get(pile_a)) == 200
+  })
+}
+
+test "setting a tolerance doesn't renew the cleaning, and the same one is taken again"
+    with scenarios {
+  with_pier(crew => {
+    crew.prepare(pile_a)
+    wait(3h)
+    for _ in 0..2 {
+      expect crew.set_tolerance(pile_a, 200).text_at("status") == "authorized"
+    }
+
+    expect crew.tester.get("{pile_a}/history").int_at("items.size") == 7
+    wait(1h)
+    expect refusal(crew.log(pile_a, 1, truck_a)) == "409 cleaning_expired"
+  })
+}
+
+test "a pile that's finished, rejected or missing takes no tolerance" with scenarios {
+  with_pier(crew => {
+    _ = crew.cast(pile_a, [2])
+    expect refusal(crew.set_tolerance(pile_a, 500)) == "409 wrong_stage"
+    for (pile, replacement) in [(pile_a, "A1"), (pile_b, "B1")] {
+      _ = crew.reject(pile, [replacement])
+      expect refusal(crew.set_tolerance(pile, 500)) == "409 pile_rejected"
+    }
+
+    expect crew.set_tolerance("/piers/P1/piles/Z", 500).status() == 404
+  })
+}
+
+test "a tolerance that races with the first truck is taken only if it came first" with scenarios {
+  with_pier(crew => {
+    crew.prepare(pile_a)
+    outcomes = simulate(only: [], () => tasks.map_index(2, i => {
+      reply = if i == 0 { crew.set_tolerance(pile_a, 200) } else { crew.log(pile_a, 1, truck_a) }
+      if reply.status() == 201 { "{tolerance_of(reply)}" } else { refusal(reply) }
+    }))
+
+    if tolerance_of(crew.tester.get(pile_a)) == 200 {
+      expect outcomes == ["200", "200"]
+    } else {
+      expect outcomes == ["409 wrong_stage", "0"]
+    }
+  })
+}
+
 test "a defect reopens an accepted pile, and a sound test doesn't" with scenarios {
   with_pier(crew => {
     _ = crew.cast(pile_a)
@@ -716,6 +807,7 @@ test "a new password ends the old sessions" with scenarios {
 test "each step is refused to everyone but the role whose job it is" with scenarios {
   steps: List<(Text, Text, Text)> = [
     ("designer", "/piers", `{"name":"P2","piles":[` + plan("A") + "]}"),
+    ("designer", "{pile_a}/tolerance", `{"level_tolerance_mm":200}`),
     ("inspector", "{pile_a}/inspections", `{"stop":"drilling","passed":true,"depth_mm":20000}`),
     ("inspector", "{pile_a}/inspections", `{"stop":"cleaning","passed":true}`),
     ("inspector", "{pile_a}/inspections", `{"stop":"cage","passed":true}`),
@@ -781,6 +873,7 @@ fn set_up_customer(name: Str) -> Customer {
   (pier, first, second) = ("/piers/{name}", "/piers/{name}/piles/A", "/piers/{name}/piles/A1")
   _ = crew.add_pier(name, ["A"])
   _ = crew.reject(first, ["A1"])
+  _ = crew.set_tolerance(second, 100)
   _ = crew.cast(second, [2])
   _ = crew.order_repair(second, 13_000, 14_000)
   _ = crew.engineer.post("{second}/repairs", `{"repair":1}`)

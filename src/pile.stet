@@ -1,7 +1,7 @@
 // One pile, from its design to the designer's decision.
 import server/store
 import ./depths { Span }
-import ./design { Design, Name }
+import ./design { Design, Name, Tolerance }
 import ./history { Event }
 import ./hole { Hole, Stop, is_fit_to_pour }
 import ./pour { Pour, Reading, Truck }
@@ -225,7 +225,7 @@ pub fn Pile.apply(edit self, event: Event, now: Moment) {
   // Only an authorization authorizes. Any inspection withdraws it, and one that fails stops the
   // pour.
   claim if succeeds and @stage is :preparing(hole) and hole.is_authorized {
-    event is :authorized or (event is :rejected(_) and @stage == old @stage)
+    event is :authorized or (event is :rejected(_) | :tolerance_set(_) and @stage == old @stage)
   }
 
   claim if succeeds and event is :inspected(inspection) and not inspection.passed {
@@ -238,6 +238,20 @@ pub fn Pile.apply(edit self, event: Event, now: Moment) {
 
   claim if succeeds and event is :inspected(inspection) and passes(event, :drilling) {
     @stage is :preparing(hole) and hole.drilled_mm == inspection.depth_mm
+  }
+
+  // The tolerance can be set until the log has a reading, and that changes nothing else. No other
+  // event touches the design.
+  claim if event is :tolerance_set(_) {
+    succeeds == (old @verdict is :undecided and old @stage is :preparing(_))
+  }
+
+  claim if succeeds and event is :tolerance_set(new) {
+    @design == Design { ..old @design, level_tolerance_mm: new.level_tolerance_mm }
+      and @stage == old @stage
+      and @verdict == old @verdict
+  } else {
+    @design == old @design
   }
 
   // The log is read from the depth that the inspector measured.
@@ -336,6 +350,7 @@ pub fn Pile.apply(edit self, event: Event, now: Moment) {
 
   match event {
     :designed(_) | :released => fail Refusal.wrong_stage
+    :tolerance_set(new) => @set_tolerance(new.level_tolerance_mm)
     :inspected(inspection) => {
       var hole = @hole()
       hole.inspect(@design, inspection, now)
@@ -364,6 +379,13 @@ pub fn Pile.after(self, event: Event, now: Moment) -> Pile? {
 fn Pile.hole(self) -> Hole {
   :preparing(hole) = @stage else fail Refusal.wrong_stage
   hole
+}
+
+// It's too late once the log has a reading, so that nobody can excuse a pour after seeing it.
+fn Pile.set_tolerance(edit self, tolerance: Tolerance) {
+  if @stage is not :preparing(_) { fail Refusal.wrong_stage }
+
+  @design.level_tolerance_mm = tolerance
 }
 
 fn Pile.log_truck(edit self, reading: Reading, now: Moment) {

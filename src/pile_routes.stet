@@ -5,7 +5,7 @@ import server/http { Created, Reply, Request, Response, SignedIn }
 import server/verbs { Verbs }
 import ./depths { Depth }
 import ./design { Name }
-import ./history { Entry, Event, Note, Rejection, Remark, RepairDone, RepairOrder }
+import ./history { Entry, Event, NewTolerance, Note, Rejection, Remark, RepairDone, RepairOrder }
 import ./hole { Inspection }
 import ./pour { Reading }
 import ./review { Test }
@@ -17,6 +17,7 @@ pub fn add_routes(edit router: http.Router<Text>) {
   router.read("GET /piers/:pier/piles/:pile/history", show_history)
   router.read("GET /piers/:pier/piles/:pile/trucks", show_log)
   router.read("GET /piers/:pier/piles/:pile/width", show_width)
+  router.write("POST /piers/:pier/piles/:pile/tolerance", set_tolerance)
   router.write("POST /piers/:pier/piles/:pile/inspections", inspect)
   router.write("POST /piers/:pier/piles/:pile/authorization", authorize)
   router.write("POST /piers/:pier/piles/:pile/trucks", log_truck)
@@ -77,6 +78,16 @@ fn record(
     state.record(tx, pier, pile, event, note)
     Created(views.pile_view(state, pier, pile, tx.now)).respond()
   })
+}
+
+fn set_tolerance(
+  caller: SignedIn<Text>,
+  request: Request,
+  pier: Name,
+  pile: Name,
+  body: Noted<NewTolerance>,
+) -> Response {
+  record(caller, request, pier, pile, :tolerance_set(body.fields.value), body.note)
 }
 
 fn inspect(

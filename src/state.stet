@@ -3,7 +3,7 @@ import error
 import server/saved_state { Tx }
 import server/store
 import ./crew { Person, Role, Signature }
-import ./design { Plan, Plans }
+import ./design { Design, Plan, Plans }
 import ./history { Entry, Event, Note, signer_of }
 import ./permit
 import ./pile { Pile }
@@ -227,6 +227,15 @@ fn first_new_entry(before: State, after: State, pier: Str, pile: Str) -> Entry? 
   if before.history.has(key) { none } else { after.history.get(key) }
 }
 
+// The tolerance that this event signs for, if it has one.
+fn tolerance_in(event: Event) -> Int? {
+  match event {
+    :designed(design) => design.level_tolerance_mm
+    :tolerance_set(new) => new.level_tolerance_mm
+    else => none
+  }
+}
+
 // The pile as this entry leaves it, or none if the entry isn't possible.
 fn replayed(was: Pile?, entry: Entry) -> Pile? {
   if was is none and entry.event is :designed(design) { return Pile(design) }
@@ -277,8 +286,13 @@ pub State is saved_state.Stored {
     kept_recorded = tx.keeps_rule("each change to a pile is in its history", is_recorded)
     proved require kept_recorded
 
-    keeps_design =
-      piles.all_changes(before.piles, (_, was, now) => was is none or was?.design == now?.design)
+    // Its tolerance has a rule of its own, below.
+    keeps_design = piles.all_changes(before.piles, (_, was, now) => {
+      design = was?.design else return true
+      level_tolerance_mm = now?.design.level_tolerance_mm else return false
+      now?.design == Design { ..design, level_tolerance_mm }
+    })
+
     kept_design = tx.keeps_rule("a pile is never removed or redesigned", keeps_design)
     proved require kept_design
 
@@ -304,6 +318,21 @@ pub State is saved_state.Stored {
       is_permitted,
     )
     proved require kept_permitted
+
+    is_set_in_time = piles.all_changes(before.piles, ((pier, name), was, now) => {
+      pile = now else return true
+      tolerance = pile.design.level_tolerance_mm
+      if was?.design.level_tolerance_mm == tolerance { return true }
+      entry = first_new_entry(before, after, pier, name) else return false
+      was?.pour() is none
+        and pile.pour() is none
+        and entry.signed.role is :designer
+        and tolerance_in(entry.event) == tolerance
+    })
+
+    kept_in_time =
+      tx.keeps_rule("a designer signs for the tolerance before the first reading", is_set_in_time)
+    proved require kept_in_time
 
     // This ties the signer's role to what was really done.
     is_as_signed = piles.all_changes(before.piles, ((pier, name), was, now) => {

@@ -1,8 +1,8 @@
 // These tests break each rule in `State.rules` on purpose. The routes never do, so nothing else
 // would notice if a rule were weakened or removed.
 import ./crew { Role }
-import ./design { Design }
-import ./history { Rejection }
+import ./design { Tolerance }
+import ./history { NewTolerance, Rejection }
 import ./hole { Inspection, Stop }
 import ./pile { pouring_pile }
 import ./pour { Pour, Reading }
@@ -222,6 +222,52 @@ test "no pile is added with its concrete already in" {
   expect broken == unpermitted
 }
 
+const tolerant = Design { ..sample, level_tolerance_mm: 200 }
+const untimely = "a designer signs for the tolerance before the first reading"
+
+fn allowing(level_tolerance_mm: Tolerance) -> Event {
+  :tolerance_set(NewTolerance { level_tolerance_mm })
+}
+
+test "a tolerance isn't changed once the log has a reading, or by wiping the log" {
+  var poured = authorized_site()
+  poured.record_after(0s, :poured(Reading { ..first_truck, number: 1 }))
+  before = each(poured, site_opened_by_sounding())
+  pour = copy before.pile("P1", "A").pour() else panic("the pour has started")
+  excused = each(pouring_pile(tolerant, pour), Pile(tolerant))
+  broken = broken_rule(before, "designer", state => {
+    _ = state.sign(tx_for(:designer), "P1", "A", allowing(200), none)
+    state.piles.put(("P1", "A"), excused)
+  })
+
+  expect broken == untimely
+}
+
+test "a tolerance is the one that a designer signed for" {
+  event = each(allowing(200), allowing(199), Event.authorized)
+  role = signer_of(event)
+  broken = broken_rule(site(), role.name, state => {
+    _ = state.sign(tx_for(role), "P1", "A", event, none)
+    state.piles.put(("P1", "A"), Pile(tolerant))
+  })
+
+  expect broken == if event == allowing(200) { none } else { some(untimely) }
+}
+
+test "a new tolerance can't carry another change to the design" {
+  broken = broken_rule(site(), "designer", state => {
+    _ = state.sign(tx_for(:designer), "P1", "A", allowing(200), none)
+    state.piles.put(("P1", "A"), Pile(Design { ..tolerant, min_burial_mm: 1 }))
+  })
+
+  expect broken == "a pile is never removed or redesigned"
+}
+
+test "a stored pour that has only a sounding can't be given a tolerance" {
+  var state = site_opened_by_sounding()
+  expect state.record_after(20m, allowing(200)) fails error.Error { code: "wrong_stage", .. }
+}
+
 // Pier P1 with its one pile accepted, and no release yet.
 fn ready_site() -> State {
   var state = authorized_site()
@@ -327,6 +373,7 @@ const defect = Event.tested(Test {
 test "what's signed for isn't left undone" {
   entries: List<(Text, Event)> = [
     ("A", defect),
+    ("A", allowing(200)),
     ("A", :authorized),  // It's too late for that.
     ("B", :designed(sample)),
     ("B", :accepted),
