@@ -639,6 +639,59 @@ test "a tolerance that races with the first truck is taken only if it came first
   })
 }
 
+// Runs a scene in which pile A has a tolerance of 200 mm.
+fn with_tolerance(scene: fn(Crew)) {
+  with_pier(crew => {
+    expect crew.set_tolerance(pile_a, 200).status() == 201
+    scene(crew)
+  })
+}
+
+test "a truck that's short by no more than the tolerance needs no test, even after a restart"
+    with scenarios {
+  with_tolerance(crew => {
+    _ = crew.findings_after([(5m, truck_a)])
+    kill()
+    start([])
+    _ = crew.log(pile_a, 2, (2_985, 9_000, 16_000))
+    _ = crew.log(pile_a, 3, (7_000, 1_000, 12_000))
+    expect findings_in(crew.engineer.post("{pile_a}/finish", `{}`)) == ""
+    expect crew.tester.get("{pile_a}/width?depth_mm=11000").body == `{"width_mm":974}`
+    expect crew.accept(pile_a).status() == 201
+  })
+}
+
+test "short runs that overlap make one range, which one test has to cover" with scenarios {
+  with_tolerance(crew => {
+    finished = crew.cast_from([
+      truck_a,
+      (3_000, 9_000, 16_000),
+      (3_000, 5_000, 12_000),
+      (3_000, 1_000, 8_000),
+    ])
+    expect findings_in(finished) == "too_little_concrete 5000-13000, too_little_concrete 1000-9000"
+    expect doubts_in(finished) == "test_of_suspect 1000-13000"
+    _ = crew.report(pile_a, "sound", 5_000, 13_000)
+    _ = crew.report(pile_a, "sound", 1_000, 9_000)
+    expect refusal(crew.accept(pile_a)) == "409 doubts_remain"
+    _ = crew.report(pile_a, "sound", 1_000, 13_000)
+    expect crew.accept(pile_a).status() == 201
+  })
+}
+
+test "a short run shows as soon as its last truck is logged" with scenarios {
+  short = `[{"sign":"too_little_concrete","span":{"from_mm":4000,"to_mm":13000}}]`
+  with_tolerance(crew => {
+    expect crew.findings_after([
+      (5m, truck_a),
+      (5m, (3_000, 9_000, 16_000)),
+      (5m, (911, 8_000, 12_000)),
+      (5m, (3_000, 4_000, 11_000)),
+      (5m, (3_000, 1_000, 7_000)),
+    ]) == ["[]", "[]", "[]", short, short]
+  })
+}
+
 test "a defect reopens an accepted pile, and a sound test doesn't" with scenarios {
   with_pier(crew => {
     _ = crew.cast(pile_a)

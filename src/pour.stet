@@ -40,6 +40,11 @@ pub fn Pour.add(edit self, reading: Reading, now: Moment) {
   @trucks.push(Truck { reading, at: now })
 }
 
+// The concrete's surface before truck `i`, counting from 0. Only the claims use this.
+pub spec fn surface_before(pour: Pour, i: Int) -> Int {
+  if 0 < i <= pour.trucks.size { pour.trucks[i - 1].reading.level_mm } else { pour.bottom_mm }
+}
+
 // The depth of the concrete's surface after the first `count` trucks.
 pub fn Pour.level_after(self, count: Int) -> Depth {
   if count == 0 { @bottom_mm } else { @trucks[count - 1].reading.level_mm }

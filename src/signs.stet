@@ -2,7 +2,8 @@
 import json { Json }
 import ./depths { Depth, Span }
 import ./design { Design }
-import ./pour { Pour }
+import ./pour { Pour, surface_before }
+import ./runs { Fault, has_fault, is_smallest }
 
 // A pour starts with the pipe just clear of the bottom. Within this gap, it hasn't been lifted yet.
 const starting_gap_mm = 500
@@ -21,27 +22,13 @@ pub data Finding is Json { sign: Sign, span: Span }
 
 // The claims use the next few definitions, which share nothing with the code below them.
 
-// The concrete's surface before truck `i`, counting from 0.
-spec fn surface_before(pour: Pour, i: Int) -> Int {
-  if 0 < i <= pour.trucks.size { pour.trucks[i - 1].reading.level_mm } else { pour.bottom_mm }
-}
-
-// Truck `i` held less than a cylinder of the designed diameter needs for the height that it filled.
+// Truck `i` held less than a cylinder of the designed diameter needs for the height that it filled,
+// less the tolerance.
 spec fn is_starved(pour: Pour, design: Design, i: Int) -> Bool {
   0 <= i < pour.trucks.size and {
-    rise = surface_before(pour, i) - surface_before(pour, i + 1)
+    rise = surface_before(pour, i) - surface_before(pour, i + 1) - design.level_tolerance_mm
     cubic_mm = pour.trucks[i].reading.volume_litres * 1_000_000
     4 * cubic_mm * 100_000_000 < 314_159_266 * design.diameter_mm * design.diameter_mm * rise
-  }
-}
-
-// Truck `i` held all that the cylinder needs. This and `is_starved` round pi up by different
-// amounts, so a truck that's within 3 millilitres of enough may be neither.
-spec fn is_full(pour: Pour, design: Design, i: Int) -> Bool {
-  0 <= i < pour.trucks.size and {
-    rise = surface_before(pour, i) - surface_before(pour, i + 1)
-    cubic_mm = pour.trucks[i].reading.volume_litres * 1_000_000
-    4 * cubic_mm * 1_000_000 >= 3_141_593 * design.diameter_mm * design.diameter_mm * rise
   }
 }
 
@@ -55,15 +42,16 @@ spec fn is_unburied(pour: Pour, design: Design, i: Int) -> Bool {
   }
 }
 
-// The surface was deeper after reading `i` than before it.
-spec fn has_fallen(pour: Pour, i: Int) -> Bool {
-  0 <= i < pour.trucks.size and surface_before(pour, i + 1) > surface_before(pour, i)
+// The surface was deeper after reading `i` than before it, by more than the tolerance.
+spec fn has_fallen(pour: Pour, design: Design, i: Int) -> Bool {
+  0 <= i < pour.trucks.size
+    and surface_before(pour, i + 1) - surface_before(pour, i) > design.level_tolerance_mm
 }
 
 // The faults that every release has put on a finished pile's list for testing. A stored pile is
 // checked against this as it's read, so a fault that's added later belongs in `is_disturbed`.
 pub spec fn is_suspect(pour: Pour, design: Design, i: Int) -> Bool {
-  is_starved(pour, design, i) or is_unburied(pour, design, i) or has_fallen(pour, i)
+  is_starved(pour, design, i) or is_unburied(pour, design, i) or has_fallen(pour, design, i)
 }
 
 // The span takes in every depth that the surface passed through during truck `i`.
@@ -157,16 +145,26 @@ spec fn shows_unburied_pipe(pour: Pour, design: Design, i: Int) -> Bool {
   is_unburied(pour, design, i) or follows_pulled_pipe(pour, design, i) or starts_high(pour, i)
 }
 
+// The span runs between the two levels of the run from reading `first` to the one before `end`.
+pub spec fn is_range_of_run(span: Span, pour: Pour, first: Int, end: Int) -> Bool {
+  (before, after) = (surface_before(pour, first), surface_before(pour, end))
+  span.from_mm == min(before, after) and span.to_mm == max(before, after)
+}
+
+// Reading `i` is the last of a smallest run with this fault, whose range is the span.
+spec fn ends_run(span: Span, pour: Pour, design: Design, fault: Fault, i: Int) -> Bool {
+  any first in 0..=i {
+    is_smallest(pour, design, fault, first, i + 1) and is_range_of_run(span, pour, first, i + 1)
+  }
+}
+
 // Reading `i` really shows this sign, over just this range.
 spec fn is_shown_by(found: Finding, pour: Pour, design: Design, i: Int) -> Bool {
-  (before, after) = (surface_before(pour, i), surface_before(pour, i + 1))
   0 <= i < pour.trucks.size and match found.sign {
-    :too_little_concrete =>
-      not is_full(pour, design, i) and found.span.from_mm == after and found.span.to_mm == before
+    :too_little_concrete => ends_run(found.span, pour, design, :short, i)
     :unburied_pipe => shows_unburied_pipe(pour, design, i) and is_range_to_pipe(found.span, pour, i)
     :long_pause => ends_long_pause(pour, design, i) and is_range_to_pipe(found.span, pour, i)
-    :level_fell =>
-      has_fallen(pour, i) and found.span.from_mm == before and found.span.to_mm == after
+    :level_fell => ends_run(found.span, pour, design, :falling, i)
     :no_rise => has_vanished(pour, design, i) and is_range_to_pipe(found.span, pour, i)
     :below_cutoff => false
   }
@@ -186,10 +184,12 @@ pub spec fn is_shown_in(found: Finding, pour: Pour, design: Design) -> Bool {
 // A pour that nobody could fault.
 pub spec fn is_good(pour: Pour, design: Design) -> Bool {
   not stops_short(pour, design) and every i in 0..pour.trucks.size {
-    is_full(pour, design, i)
-      and not is_unburied(pour, design, i)
-      and not has_fallen(pour, i)
+    not is_unburied(pour, design, i)
       and not is_disturbed(pour, design, i)
+      and every first in 0..=i {
+        not has_fault(pour, design, :short, first, i + 1)
+          and not has_fault(pour, design, :falling, first, i + 1)
+      }
   }
 }
 
@@ -293,7 +293,7 @@ fn in_truck(pour: Pour, design: Design, index: Int) -> List<Finding> {
   }
 
   var findings = List<Finding>()
-  if narrowing(pour, design, index) is some(span) {
+  if faulty_range(pour, design, :short, index) is some(span) {
     findings.push(Finding { sign: :too_little_concrete, span })
   }
 
@@ -307,8 +307,8 @@ fn in_truck(pour: Pour, design: Design, index: Int) -> List<Finding> {
     findings.push(Finding { sign: :long_pause, span: disturbed })
   }
 
-  if after > before {
-    findings.push(Finding { sign: :level_fell, span: Span { from_mm: before, to_mm: after } })
+  if faulty_range(pour, design, :falling, index) is some(span) {
+    findings.push(Finding { sign: :level_fell, span })
   }
 
   // Crews overflow the top on purpose.
@@ -319,23 +319,13 @@ fn in_truck(pour: Pour, design: Design, index: Int) -> List<Finding> {
   findings
 }
 
-fn narrowing(pour: Pour, design: Design, index: Int) -> Span? {
+// The range of the smallest run with this fault that ends with the reading at this index.
+fn faulty_range(pour: Pour, design: Design, fault: Fault, index: Int) -> Span? {
   require 0 <= index < pour.trucks.size
-  claim if is_starved(pour, design, index) {
-    result is some(span) and spans_truck(span, pour, index)
-  }
 
-  claim if is_full(pour, design, index) { result is none }
-
-  band = try pour.band(index)
-  proof wider_holds_more(band.width_mm + 1, design.diameter_mm, band.span.to_mm - band.span.from_mm)
-  proof wider_holds_more(design.diameter_mm, band.width_mm, band.span.to_mm - band.span.from_mm)
-  if band.width_mm < design.diameter_mm { band.span } else { none }
-}
-
-proof fn wider_holds_more(narrow: Int, wide: Int, height: Int) {
-  require narrow >= 0 and height >= 0
-  claim if narrow <= wide { narrow * narrow * height <= wide * wide * height }
+  first = try runs.start_of_smallest(pour, design, fault, index)
+  (before, after) = (pour.level_after(first), pour.level_after(index + 1))
+  Span { from_mm: min(before, after), to_mm: max(before, after) }
 }
 
 fn stayed_buried(pour: Pour, design: Design, index: Int) -> Bool {

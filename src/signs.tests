@@ -193,3 +193,47 @@ test "concrete that's poured between two readings at one level puts that depth i
     }
   }
 }
+
+const tolerant = Design { ..sample, level_tolerance_mm: 200 }
+const truck_a: (Litres, Depth, Depth) = (6_000, 13_000, 19_700)
+const truck_z: (Litres, Depth, Depth) = (10_000, 1_000, 16_000)
+
+// The findings of a finished pour that has these readings after `truck_a`.
+fn signs_after_a(rest: List<(Litres, Depth, Depth)>, design: Design = tolerant) -> Text {
+  summary(in_finished_log(pour_of([truck_a] + rest), design))
+}
+
+test "with a tolerance of 200 mm, a rise of 4 m needs 2,984.5 litres" {
+  expect signs_after_a([(2_985, 9_000, 16_000), (7_000, 1_000, 12_000)]) == ""
+  expect signs_after_a([(2_984, 9_000, 16_000), (7_000, 1_000, 12_000)])
+    == "too_little_concrete 9000-13000"
+  expect signs_after_a([(2_985, 9_000, 16_000), (7_000, 1_000, 12_000)], sample)
+    == "too_little_concrete 9000-13000"
+}
+
+test "a run that has a smaller short run inside it gets no finding of its own" {
+  expect signs_after_a([(3_000, 9_000, 16_000), (2_000, 5_000, 12_000), (4_000, 1_000, 8_000)])
+    == "too_little_concrete 5000-9000"
+  expect signs_after_a([(2_000, 9_000, 16_000), (3_000, 5_000, 12_000), (4_000, 1_000, 8_000)])
+    == "too_little_concrete 9000-13000"
+}
+
+test "a truck with a little to spare doesn't renew the allowance" {
+  cases: List<(Litres, Text)> = [(911, "too_little_concrete 4000-13000"), (912, "")]
+  (litres, findings) = each(cases)
+  expect signs_after_a([
+    (3_000, 9_000, 16_000),
+    (litres, 8_000, 12_000),
+    (3_000, 4_000, 11_000),
+    (3_000, 1_000, 7_000),
+  ]) == findings
+}
+
+test "soundings may drift by the tolerance in all, and no more" {
+  expect signs_after_a([(0, 13_200, 16_000), truck_z]) == ""
+  expect signs_after_a([(0, 13_100, 16_000), (0, 13_201, 16_000), truck_z])
+    == "level_fell 13000-13201"
+  expect signs_after_a([(0, 12_800, 16_000), truck_z]) == ""
+  expect signs_after_a([(0, 12_900, 16_000), (0, 12_799, 16_000), truck_z])
+    == "too_little_concrete 12799-13000"
+}
