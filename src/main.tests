@@ -692,6 +692,30 @@ test "a short run shows as soon as its last truck is logged" with scenarios {
   })
 }
 
+test "a sounding that's higher by no more than the tolerance shows no width" with scenarios {
+  with_tolerance(crew => {
+    expect findings_in(crew.cast_from([truck_a, (0, 12_800, 16_000), truck_b])) == ""
+    log = crew.tester.get("{pile_a}/trucks")
+    expect not log.json_at("trucks.1").contains("filled")
+    expect not log.json_at("trucks.1").contains("width_mm")
+    expect log.json_at("trucks.2.filled") == span(1_000, 12_800).finish()
+    expect crew.tester.get("{pile_a}/width?depth_mm=12900").body == `{"width_mm":null}`
+  })
+}
+
+test "a rise within the tolerance doesn't use up a pulled pipe's doubt" with scenarios {
+  with_tolerance(crew => {
+    finished = crew.cast_from([truck_a, (0, 13_000, 12_000), (1, 12_999, 16_000), truck_b])
+    expect ranges_in(finished, "findings", "sign") == [
+      "unburied_pipe 13000-13000",
+      "unburied_pipe 12999-16000",
+      "no_rise 12999-16000",
+      "unburied_pipe 1000-16000",
+    ]
+    expect doubts_in(finished) == "test_of_suspect 1000-16000"
+  })
+}
+
 test "a defect reopens an accepted pile, and a sound test doesn't" with scenarios {
   with_pier(crew => {
     _ = crew.cast(pile_a)

@@ -58,7 +58,7 @@ Width is Json { writes_null = true }
 fn show_width(_: SignedIn<Text>, request: Request, pier: Name, pile: Name, at: AtDepth) -> Width {
   database.read(request, state => {
     found = state.pile(pier, pile)
-    Width { width_mm: found.pour()?.width_at(at.depth_mm) }
+    Width { width_mm: found.pour()?.width_at(at.depth_mm, found.design.level_tolerance_mm) }
   })
 }
 

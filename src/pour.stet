@@ -2,6 +2,7 @@
 import json { Json }
 import server/store
 import ./depths { Depth, Span }
+import ./design { Tolerance }
 import ./refusals { Refusal }
 
 // A pile that's 3 m wide and 130 m deep takes about 150.
@@ -54,10 +55,10 @@ pub fn Pour.level(self) -> Depth { @level_after(@trucks.size) }
 
 pub fn Pour.has_concrete(self) -> Bool { @trucks.any(truck => not truck.reading.is_sounding()) }
 
-// Whether the reading at this index has concrete, and raised the level.
-pub fn Pour.is_raised_by(self, index: Int) -> Bool {
+// Whether the reading at this index has concrete, and raised the level by more than this.
+pub fn Pour.is_raised_by(self, index: Int, more_than: Tolerance) -> Bool {
   reading = @trucks[index].reading
-  not reading.is_sounding() and reading.level_mm < @level_after(index)
+  not reading.is_sounding() and @level_after(index) - reading.level_mm > more_than
 }
 
 // How long the concrete at this index came after the last. A sounding and the first truck end no
@@ -77,11 +78,11 @@ pub fn Pour.check_within(self, span: Span) {
 // The depths that one truck filled, and the pile's average width over them.
 pub data Band { span: Span, width_mm: Int }
 
-// Returns none if the truck at this index didn't raise the level.
-pub fn Pour.band(self, index: Int) -> Band? {
+// Returns none if the reading at this index didn't raise the level by more than the tolerance.
+pub fn Pour.band(self, index: Int, tolerance: Tolerance) -> Band? {
   reading = @trucks[index].reading
   before = @level_after(index)
-  if reading.level_mm >= before { return none }
+  if before - reading.level_mm <= tolerance { return none }
 
   Band {
     span: Span { from_mm: reading.level_mm, to_mm: before },
@@ -99,12 +100,12 @@ fn cylinder_width(volume: Litres, height_mm: Depth) -> Int {
   (4 * cubic_mm * 113 / (355 * height_mm)).isqrt()
 }
 
-// Returns none where no concrete has reached. If the level fell and several trucks filled this
+// Returns none at a depth that's in no band. If the level fell and several trucks filled this
 // depth, it's the narrowest of their widths.
-pub fn Pour.width_at(self, depth: Depth) -> Int? {
+pub fn Pour.width_at(self, depth: Depth, tolerance: Tolerance) -> Int? {
   var narrowest: Int? = none
   for index in 0..@trucks.size {
-    if @band(index) is some(band) and band.span.has(depth) {
+    if @band(index, tolerance) is some(band) and band.span.has(depth) {
       narrowest = min(band.width_mm, narrowest else band.width_mm)
     }
   }

@@ -27,25 +27,33 @@ test "a width is the cylinder's, to within a millimetre below" (volume: Litres, 
 
 test "each depth has the width of the truck that filled it" {
   pour = pour_of([(4_000, 16_000), (2_000, 12_000)])
-  expect pour.width_at(20_000) == 1_128
-  expect pour.width_at(16_001) == 1_128
-  expect pour.width_at(16_000) == 797
-  expect pour.width_at(12_000) == 797
-  expect pour.width_at(11_999) is none
-  expect pour.width_at(20_001) is none
+  expect pour.width_at(20_000, 0) == 1_128
+  expect pour.width_at(16_001, 0) == 1_128
+  expect pour.width_at(16_000, 0) == 797
+  expect pour.width_at(12_000, 0) == 797
+  expect pour.width_at(11_999, 0) is none
+  expect pour.width_at(20_001, 0) is none
 }
 
 test "concrete that didn't raise the level doesn't count toward any width" {
   pour = pour_of([(4_000, 16_000), (4_000, 16_000), (4_000, 17_000), (2_000, 13_000)])
-  expect pour.band(1) is none and pour.band(2) is none
-  expect pour.width_at(16_500) == 797
+  expect pour.band(1, 0) is none and pour.band(2, 0) is none
+  expect pour.width_at(16_500, 0) == 797
+}
+
+test "a rise within the tolerance gives no width, and a clear one is taken as measured" {
+  pour = pour_of([(4_000, 16_000), (100, 15_800), (100, 15_599)])
+  expect pour.band(1, 200) is none
+  expect pour.width_at(15_900, 200) is none
+  expect pour.width_at(16_000, 200) == 1_128
+  expect pour.width_at(15_800, 200) == 795
 }
 
 type InHole = Int where 0 <= it <= 20_000
 
 test "every depth under the concrete has a width" (trucks: List<(Litres, InHole)>, depth: InHole) {
   pour = pour_of(trucks.first_items(max_trucks).map(((volume, level)) => (volume, Depth(level))))
-  if pour.level() < 20_000 and depth >= pour.level() { expect pour.width_at(depth) is not none }
+  if pour.level() < 20_000 and depth >= pour.level() { expect pour.width_at(depth, 0) is not none }
 }
 
 test "a reading that can't be true is refused" {

@@ -13,7 +13,7 @@ pub type Sign =
   | unburied_pipe
   | long_pause    // The concrete may have stiffened before the next truck.
   | level_fell    // Concrete went somewhere, as into a cavity.
-  | no_rise       // A truck was emptied, and the level didn't come up.
+  | no_rise       // A truck was emptied, and the level didn't clearly come up.
   | below_cutoff  // The pour ended before it reached the top of the pile.
 
 pub Sign is Json
@@ -77,18 +77,26 @@ pub spec fn fills(pour: Pour, i: Int) -> Bool {
     and surface_before(pour, i + 1) < surface_before(pour, i)
 }
 
-// Truck `i` is the first to fill the pile after a reading that had an unburied pipe and didn't.
+// It did so by more than the tolerance.
+pub spec fn fills_clearly(pour: Pour, design: Design, i: Int) -> Bool {
+  fills(pour, i)
+    and surface_before(pour, i) - surface_before(pour, i + 1) > design.level_tolerance_mm
+}
+
+// Truck `i` fills the pile, and nothing has done so clearly since a reading with an unburied pipe,
+// counting that one.
 spec fn follows_pulled_pipe(pour: Pour, design: Design, i: Int) -> Bool {
   fills(pour, i) and any pulled in 0..i {
-    is_unburied(pour, design, pulled) and every j in pulled..i { not fills(pour, j) }
+    is_unburied(pour, design, pulled)
+      and every j in pulled..i { not fills_clearly(pour, design, j) }
   }
 }
 
-// Reading `i` has concrete that filled nothing, and that can't have overflowed the top of the pile.
+// Reading `i` has concrete but no clear rise, and can't have overflowed the top of the pile.
 spec fn has_vanished(pour: Pour, design: Design, i: Int) -> Bool {
   0 <= i < pour.trucks.size
     and pour.trucks[i].reading.volume_litres > 0
-    and not fills(pour, i)
+    and not fills_clearly(pour, design, i)
     and surface_before(pour, i + 1) > design.cutoff_mm
 }
 
@@ -312,7 +320,9 @@ fn in_truck(pour: Pour, design: Design, index: Int) -> List<Finding> {
   }
 
   // Crews overflow the top on purpose.
-  if not truck.reading.is_sounding() and after >= before and after > design.cutoff_mm {
+  if not truck.reading.is_sounding()
+      and before - after <= design.level_tolerance_mm
+      and after > design.cutoff_mm {
     findings.push(Finding { sign: :no_rise, span: disturbed })
   }
 
@@ -353,15 +363,16 @@ fn is_lifted(pour: Pour, index: Int) -> Bool {
   pour.trucks[index].reading.pipe_mm < pour.bottom_mm - starting_gap_mm
 }
 
-// A pipe that's pushed back in is full of slurry, which the next truck to raise the level traps.
+// A pipe that's pushed back in is full of slurry, which the next truck to raise the level traps. A
+// rise that isn't clear may be the tape's error, so the truck after it may be that one.
 fn inherits_slurry(pour: Pour, design: Design, index: Int) -> Bool {
   require 0 <= index < pour.trucks.size
   claim result == follows_pulled_pipe(pour, design, index)
 
-  if not pour.is_raised_by(index) { return false }
+  if not pour.is_raised_by(index, more_than: 0) { return false }
 
   for earlier in reverse 0..index {
-    if pour.is_raised_by(earlier) { return false }
+    if pour.is_raised_by(earlier, more_than: design.level_tolerance_mm) { return false }
     if not stayed_buried(pour, design, earlier) { return true }
   }
 

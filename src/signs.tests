@@ -237,3 +237,34 @@ test "soundings may drift by the tolerance in all, and no more" {
   expect signs_after_a([(0, 12_900, 16_000), (0, 12_799, 16_000), truck_z])
     == "too_little_concrete 12799-13000"
 }
+
+test "a truck below the cutoff has to raise the level by more than the tolerance" {
+  expect signs_after_a([(6_000, 12_800, 16_000), truck_z]) == "no_rise 12800-16000"
+  expect signs_after_a([(6_000, 12_799, 16_000), truck_z]) == ""
+  expect signs_after_a([(10_000, 2_100, 16_000), (100, 2_000, 5_000)]) == ""
+}
+
+test "the pipe, pauses and the cutoff get no allowance" {
+  expect signs_after_a([(10_000, 2_001, 14_999)])
+    == "unburied_pipe 2001-14999, below_cutoff 2000-2001"
+  expect summary(in_log(pour_of([(6_000, 13_000, 19_499), truck_z], 1h + 1ms), tolerant))
+    == "unburied_pipe 13000-20000, long_pause 1000-16000"
+}
+
+test "a pulled pipe's doubt ends with the first truck that has a clear rise" {
+  pulled: (Litres, Depth, Depth) = (0, 13_000, 12_000)
+  expect signs_after_a([pulled, (200, 12_799, 16_000), truck_z])
+    == "unburied_pipe 13000-13000, unburied_pipe 12799-16000"
+  expect signs_after_a([pulled, (1, 12_999, 16_000), truck_z], sample)
+    == "unburied_pipe 13000-13000, unburied_pipe 12999-16000"
+
+  // A truck that leaves the level where it was neither gets the doubt nor ends it.
+  expect signs_after_a([pulled, (1, 13_000, 16_000), truck_z])
+    == "unburied_pipe 13000-13000, no_rise 13000-16000, unburied_pipe 1000-16000"
+}
+
+test "an unburied pipe at a truck carries only if that truck has no clear rise" {
+  expect signs_after_a([(200, 12_800, 14_000), truck_z])
+    == "unburied_pipe 12800-14000, no_rise 12800-14000, unburied_pipe 1000-16000"
+  expect signs_after_a([(200, 12_799, 14_000), truck_z]) == "unburied_pipe 12799-14000"
+}

@@ -158,7 +158,7 @@ pub fn log_view(pile: Pile) -> LogView {
   pour = pile.pour() else return LogView { trucks: [] }
   var trucks = List<TruckView>()
   for index, truck in pour.trucks {
-    band = pour.band(index)
+    band = pour.band(index, pile.design.level_tolerance_mm)
     trucks.push(TruckView {
       reading: Flat(truck.reading),
       at: truck.at,
