@@ -268,3 +268,89 @@ test "an unburied pipe at a truck carries only if that truck has no clear rise" 
     == "unburied_pipe 12800-14000, no_rise 12800-14000, unburied_pipe 1000-16000"
   expect signs_after_a([(200, 12_799, 14_000), truck_z]) == "unburied_pipe 12799-14000"
 }
+
+// A slow model of a log's findings, which tries every run. The log starts with `truck_a`, and its
+// readings are 10 minutes apart.
+fn modeled_signs(log: [(Litres, Depth, Depth)], tolerance: Int) -> Text {
+  levels = [20_000] + log.map(reading => Int(reading.1))
+  var signs = List<Text>(), is_carried = false, last_truck = 0
+  for i, (litres, level, pipe) in log {
+    (top, bottom) = (min(levels[i], level), max(levels[i], level))
+    disturbed = "{top}-{max(bottom, pipe)}"
+    is_clear = levels[i] - level > tolerance
+    is_out = i > 0 and pipe - bottom < 2_000
+
+    for first in smallest_runs(i + 1, (from, to) => {
+      355 * (levels[from] - levels[to] - tolerance) > 452 * log[from..to].sum(reading => reading.0)
+    }) {
+      signs.push("too_little_concrete {level}-{levels[first]}")
+    }
+
+    if is_out or (is_carried and litres > 0 and level < levels[i]) {
+      signs.push("unburied_pipe {disturbed}")
+    }
+
+    if litres > 0 {
+      if i - last_truck > 6 { signs.push("long_pause {disturbed}") }
+      last_truck = i
+    }
+
+    for first in smallest_runs(i + 1, (from, to) => levels[to] - levels[from] > tolerance) {
+      signs.push("level_fell {levels[first]}-{level}")
+    }
+
+    if litres > 0 and not is_clear and level > 2_000 { signs.push("no_rise {disturbed}") }
+    is_carried = (is_carried or is_out) and not (litres > 0 and is_clear)
+  }
+
+  signs.join(", ")
+}
+
+// Where each bad run that stops before `end` starts, if it's the only bad run within its bounds.
+fn smallest_runs(end: Int, is_bad: fn(Int, Int) -> Bool) -> List<Int> {
+  var starts = List<Int>()
+  for first in 0..end {
+    var bad = 0
+    for from in first..end {
+      for to in from + 1..=end {
+        if is_bad(from, to) { bad += 1 }
+      }
+    }
+
+    if bad == 1 and is_bad(first, end) { starts.push(first) }
+  }
+
+  starts
+}
+
+// 355 litres fill just 452 mm of the sample pile, so with these steps a run often ties.
+type Loads = Int where 0 <= it <= 2
+type Notches = Int where -2 <= it <= 9
+type Allowed = Int where 0 <= it <= 4
+data Move { loads: Loads, rise: Notches, is_pipe_out: Bool }
+type Moves = List<Move> where it.size <= 12
+
+test "the findings are those of a model that tries every run" (moves: Moves, allowed: Allowed) {
+  var log = [truck_a] + List<(Litres, Depth, Depth)>(), level = 13_000
+  for move in moves {
+    level -= 113 * move.rise
+    log.push((355 * move.loads, level, if move.is_pipe_out { level } else { 19_000 }))
+  }
+
+  design = Design { ..sample, level_tolerance_mm: 113 * allowed }
+  expect summary(in_log(pour_of(log), design)) == modeled_signs(log, design.level_tolerance_mm)
+}
+
+type TapeError = Int where -100 <= it <= 100
+
+// Each truck truly raises the level by 1,222 mm. The tape is off by up to 100 mm either way.
+test "a sound pile that's 2.5 m wide isn't flagged for the tape's error" (errors: [TapeError; 16]) {
+  var log = List<(Litres, Depth, Depth)>()
+  for index, error in errors {
+    level = 20_000 - 1_222 * (index + 1)
+    log.push((6_000, level + error, min(level + 4_000, 19_700)))
+  }
+
+  design = Design { ..tolerant, diameter_mm: 2_500 }
+  expect in_finished_log(pour_of(log), design).is_empty()
+}

@@ -64,6 +64,27 @@ fn truck(number: Int) -> json.Writer {
   reading.put("level_mm", level).put("pipe_mm", level)
 }
 
+// Each truck is a little short and has no clear rise, so every reading is judged with all that came
+// before it. Only the run of them all is short by more than 500 mm.
+fn small_truck(number: Int) -> json.Writer {
+  litres = if number % 10 < 3 { 7_814 } else { 7_815 }
+  reading = json.object().put("number", number).put("volume_litres", litres)
+  reading.put("level_mm", bottom - 100 * number).put("pipe_mm", bottom)
+}
+
+fn authorize(inspector: web.Client, engineer: web.Client, pile: Int) {
+  for stop in ["drilling", "cleaning", "cage"] {
+    passed = json.object().put("stop", stop).put("passed", true)
+    _ = post(
+      inspector,
+      "/piers/P/piles/{pile}/inspections",
+      if stop == "drilling" { passed.put("depth_mm", bottom) } else { passed },
+    )
+  }
+
+  _ = post(engineer, "/piers/P/piles/{pile}/authorization")
+}
+
 fn whole_pile() -> json.Writer {
   json.object().object("span", json.object().put("from_mm", 0).put("to_mm", bottom))
 }
@@ -87,16 +108,7 @@ fn main() {
     json.object().put("name", "X").put("design", Design {}),
   )
 
-  for stop in ["drilling", "cleaning", "cage"] {
-    passed = json.object().put("stop", stop).put("passed", true)
-    _ = post(
-      inspector,
-      "/piers/P/piles/0/inspections",
-      if stop == "drilling" { passed.put("depth_mm", bottom) } else { passed },
-    )
-  }
-
-  _ = post(engineer, "/piers/P/piles/0/authorization")
+  authorize(inspector, engineer, 0)
   for number in 1..=max_trucks { _ = post(engineer, "/piers/P/piles/0/trucks", truck(number)) }
   expect_refusal(engineer, "/piers/P/piles/0/trucks", truck(max_trucks + 1))
   _ = post(engineer, "/piers/P/piles/0/finish")
@@ -115,6 +127,14 @@ fn main() {
   _ = post(designer, "/piers/P/piles/0/acceptance")
   expect_refusal(engineer, "/piers/P/release", json.object())
 
+  authorize(inspector, engineer, 1)
+  _ = post(designer, "/piers/P/piles/1/tolerance", json.object().put("level_tolerance_mm", 500))
+  for number in 1..=max_trucks {
+    _ = post(engineer, "/piers/P/piles/1/trucks", small_truck(number))
+  }
+
+  _ = post(engineer, "/piers/P/piles/1/finish")
+
   // It's all really on the disk.
   _ = exec.stop(server, :kill, 0s)
   server = start()
@@ -129,6 +149,12 @@ fn main() {
 
   if admin.get_json<json.Tree>("/piers/P/piles/0/width?depth_mm=5").at("width_mm").int() != 9_213 {
     panic("the width is wrong")
+  }
+
+  // Every truck has `no_rise`, the pour stops below the cutoff, and there's the one short run.
+  if admin.get_json<json.Tree>("/piers/P/piles/1").at("findings").items().count()
+      != max_trucks + 2 {
+    panic("the findings of the longest run are wrong")
   }
 
   // On Windows, :term is a kill.
