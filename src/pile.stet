@@ -4,12 +4,13 @@ import ./depths { Span }
 import ./design { Design, Name, Tolerance }
 import ./history { Event }
 import ./hole { Hole, Stop, is_fit_to_pour }
-import ./pour { Pour, Reading, Truck }
+import ./pour { Pour, Reading, Truck, surface_before }
 import ./refusals { Refusal }
 import ./review { Doubt, Repair, Review, Test, is_clear, is_shown_sound }
+import ./runs { Fault, has_fault, holds_a_smallest, is_smallest }
 import ./signs {
-  Finding, fills, is_disturbed, is_good, is_range_to_pipe, is_shown_in, is_suspect, spans_shortfall,
-  spans_suspect, spans_to_pipe, stops_short,
+  Finding, fills_clearly, is_range_of_run, fills, is_disturbed, is_good, is_range_to_pipe,
+  is_shown_in, is_suspect, spans_shortfall, spans_suspect, spans_to_pipe, stops_short,
 }
 
 pub type Stage = preparing(Hole) | pouring(Pour) | poured(Pour, Review)
@@ -52,6 +53,26 @@ pub proof fn accepted_piles_were_tested(pile: Pile, i: Int) {
     }
 }
 
+// Nor on small errors that added up. Each short or falling run is or contains a smallest one, and
+// a single test found all of that sound.
+pub proof fn accepted_runs_were_tested(pile: Pile, fault: Fault, first: Int, end: Int) {
+  require pile.verdict is :accepted and lists_runs(pile)
+  claim pile.stage is :poured(pour, review)
+    and if has_fault(pour, pile.design, fault, first, end) {
+      any from in first..end {
+        any to in from + 1..=end {
+          is_smallest(pour, pile.design, fault, from, to) and any test in review.tests {
+            test.outcome is :sound and spans_run(test.span, pour, from, to)
+          }
+        }
+      }
+    }
+
+  if pile.stage is :poured(pour, _) and has_fault(pour, pile.design, fault, first, end) {
+    holds_a_smallest(pour, pile.design, fault, first, end)
+  }
+}
+
 // Nor does it stand on a length of pile that the log never saw filled.
 pub proof fn accepted_piles_reach_the_cutoff(pile: Pile) {
   require pile.verdict is :accepted
@@ -63,14 +84,14 @@ pub proof fn accepted_piles_reach_the_cutoff(pile: Pile) {
     }
 }
 
-// Nor is a pile accepted, whenever it was poured, without a test of the first concrete to fill it
-// once the pipe had come out. It doesn't matter which reading logged that.
+// Nor is a pile accepted, whenever it was poured, without a test of what may be the first concrete
+// to fill it once the pipe had come out. It doesn't matter which reading logged that.
 pub proof fn concrete_after_a_pulled_pipe_is_tested(pile: Pile, now: Moment, out: Int, next: Int) {
   require pile.after(:accepted, now) is not none
   claim if pile.stage is :poured(pour, review)
       and 0 <= out <= next
       and fills(pour, next)
-      and (every i in out..next { not fills(pour, i) })
+      and (every i in out..next { not fills_clearly(pour, pile.design, i) })
       and pour.trucks[out].reading.pipe_mm <= pour.trucks[out].reading.level_mm {
     any test in review.tests {
       test.outcome is :sound and spans_to_pipe(test.span, pour, next)
@@ -128,6 +149,22 @@ spec fn lists_disturbed(pile: Pile) -> Bool {
   pile.stage is :poured(pour, review) and every i in 0..pour.trucks.size {
     if is_disturbed(pour, pile.design, i) {
       any span in review.suspects { spans_to_pipe(span, pour, i) }
+    }
+  }
+}
+
+// The span takes in both of a run's levels.
+spec fn spans_run(span: Span, pour: Pour, first: Int, end: Int) -> Bool {
+  span.from_mm <= surface_before(pour, first) <= span.to_mm
+    and span.from_mm <= surface_before(pour, end) <= span.to_mm
+}
+
+// Each smallest run that's short or falls is on the list for testing. As a claim on Pile, this
+// would try every run of every stored pile as it's read.
+spec fn lists_runs(pile: Pile) -> Bool {
+  pile.stage is :poured(pour, review) and every fault: Fault, first: Int, end: Int {
+    if is_smallest(pour, pile.design, fault, first, end) {
+      any span in review.suspects { spans_run(span, pour, first, end) }
     }
   }
 }
@@ -267,6 +304,9 @@ pub fn Pile.apply(edit self, event: Event, now: Moment) {
     lists_disturbed(self)
   }
 
+  // The same goes for its short and falling runs.
+  claim if succeeds and (event is :pour_finished or lists_runs(old self)) { lists_runs(self) }
+
   // Good concrete is never put on that list, at the finish or after it.
   claim if succeeds and event is :pour_finished { lists_only_signs(self) }
   claim if succeeds and old @stage is :poured(_, was) {
@@ -402,10 +442,24 @@ fn Pile.log_truck(edit self, reading: Reading, now: Moment) {
 
 fn Pile.finish_pour(edit self) {
   claim if succeeds { lists_disturbed(self) }
+  claim if succeeds { lists_runs(self) }
   claim if succeeds { lists_only_signs(self) }
 
   :pouring(pour) = @stage else fail Refusal.wrong_stage
-  suspects = depths.merge(signs.in_finished_log(pour, @design).map(found => found.span))
+  findings = signs.in_finished_log(pour, @design)
+  suspects = depths.merge(findings.map(found => found.span))
+  prove every found in findings {
+    any span in suspects { span.covers(found.span) }
+  }
+
+  prove every fault: Fault, first: Int, end: Int {
+    if is_smallest(pour, @design, fault, first, end) {
+      any span in suspects { spans_run(span, pour, first, end) }
+    }
+  } by {
+    prove signs.reports(findings, pour, @design, fault, first, end)
+  }
+
   @stage = :poured(pour, Review(suspects))
 }
 

@@ -33,6 +33,64 @@ pub spec fn is_smallest(pour: Pour, design: Design, fault: Fault, first: Int, en
   }
 }
 
+// Small errors can't add up unnoticed, however the concrete is divided into readings.
+pub proof fn holds_a_smallest(pour: Pour, design: Design, fault: Fault, first: Int, end: Int) {
+  require has_fault(pour, design, fault, first, end)
+  claim any from in first..end {
+    any to in from + 1..=end { is_smallest(pour, design, fault, from, to) }
+  }
+
+  decreases end - first
+
+  if not is_smallest(pour, design, fault, first, end) {
+    prove every from in first..end {
+      every to in from + 1..=end {
+        if has_fault(pour, design, fault, from, to) and to - from < end - first {
+          any a in first..end {
+            any b in a + 1..=end { is_smallest(pour, design, fault, a, b) }
+          }
+        }
+      }
+    } by {
+      holds_a_smallest(pour, design, fault, from, to)
+    }
+  }
+}
+
+// With no tolerance, each reading is judged by itself.
+pub proof fn no_tolerance_no_runs(pour: Pour, design: Design, fault: Fault, first: Int, end: Int) {
+  require design.level_tolerance_mm == 0
+  claim is_smallest(pour, design, fault, first, end)
+    == (end == first + 1 and has_fault(pour, design, fault, first, end))
+
+  if 0 <= first < end <= pour.trucks.size {
+    faults_are_losses(pour, design, fault)
+    prove if end > first + 1 and has_fault(pour, design, fault, first, end) {
+      has_fault(pour, design, fault, first, first + 1)
+        or has_fault(pour, design, fault, first + 1, end)
+    }
+  }
+}
+
+// 355/113 is as good as pi: a run that lacks any concrete is short, and one with a part in nine
+// million to spare isn't.
+pub proof fn short_goes_by_pi(pour: Pour, design: Design, first: Int, end: Int) {
+  require 0 <= first < end <= pour.trucks.size
+
+  spec rise = surface_before(pour, first) - surface_before(pour, end) - design.level_tolerance_mm
+  spec square_mm = design.diameter_mm * design.diameter_mm
+  spec cubic_mm = pour.trucks[first..end].sum(truck => truck.reading.volume_litres) * 1_000_000
+  claim if 4 * cubic_mm * 100_000_000 < 314_159_266 * square_mm * rise {
+    has_fault(pour, design, :short, first, end)
+  }
+
+  claim if 4 * cubic_mm * 1_000_000 >= 3_141_593 * square_mm * rise {
+    not has_fault(pour, design, :short, first, end)
+  }
+
+  litres_of_run(pour, first, end)
+}
+
 // Returns the first reading of the run that ends with `last` and has this fault, unless there's no
 // such run or a smaller one inside it has the fault too.
 pub fn start_of_smallest(pour: Pour, design: Design, fault: Fault, last: Int) -> Int? {
@@ -42,12 +100,29 @@ pub fn start_of_smallest(pour: Pour, design: Design, fault: Fault, last: Int) ->
     if is_smallest(pour, design, fault, first, last + 1) { result == first }
   }
 
+  proof faults_are_losses(pour, design, fault)
   allowed = allowance(design, fault)
+  spec at_end = lost_before(pour, design, fault, last + 1)
 
   // `lost` is the loss from `first` to `last`, and `lost_sooner` is the most from `first` to any
   // reading before `last`.
   var lost = 0, lost_sooner = 0
   for first in reverse 0..last + 1 {
+    invariant lost == at_end - lost_before(pour, design, fault, first)
+    invariant every from in first..=last {
+      0 < at_end - lost_before(pour, design, fault, from) <= allowed
+    }
+
+    invariant 0 <= lost_sooner <= allowed
+    invariant if first > last { lost_sooner == 0 }
+    invariant every to in first..=last {
+      lost_before(pour, design, fault, to) - lost_before(pour, design, fault, first) <= lost_sooner
+    }
+
+    invariant first > last or any to in first..=last {
+      lost_before(pour, design, fault, to) - lost_before(pour, design, fault, first) == lost_sooner
+    }
+
     loss = loss_in(pour, design, fault, first)
     lost += loss
     if first < last { lost_sooner = max(lost_sooner + loss, 0) }
@@ -62,6 +137,10 @@ pub fn start_of_smallest(pour: Pour, design: Design, fault: Fault, last: Int) ->
 
 // The concrete that one reading lacks, or the height that it fell. It's negative for a gain.
 fn loss_in(pour: Pour, design: Design, fault: Fault, index: Int) -> Int {
+  require 0 <= index < pour.trucks.size
+  claim result
+    == lost_before(pour, design, fault, index + 1) - lost_before(pour, design, fault, index)
+
   reading = pour.trucks[index].reading
   rise = pour.level_after(index) - reading.level_mm
   match fault {
@@ -81,3 +160,29 @@ fn allowance(design: Design, fault: Fault) -> Int {
 const units_per_litre = 4 * 113 * 1_000_000
 
 fn need_per_mm(design: Design) -> Int { 355 * design.diameter_mm * design.diameter_mm }
+
+// A running total of the losses, from an arbitrary start.
+spec fn lost_before(pour: Pour, design: Design, fault: Fault, i: Int) -> Int {
+  match fault {
+    :short =>
+      -need_per_mm(design) * surface_before(pour, i) - units_per_litre * litres_before(pour, i)
+    :falling => surface_before(pour, i)
+  }
+}
+
+proof fn faults_are_losses(pour: Pour, design: Design, fault: Fault) {
+  claim allowance(design, fault) >= 0
+  claim every first in 0..pour.trucks.size {
+    every end in first + 1..=pour.trucks.size {
+      has_fault(pour, design, fault, first, end)
+        == (lost_before(pour, design, fault, end) - lost_before(pour, design, fault, first)
+          > allowance(design, fault))
+    }
+  }
+}
+
+proof fn litres_of_run(pour: Pour, first: Int, end: Int) {
+  require 0 <= first <= end <= pour.trucks.size
+  claim litres_before(pour, end) - litres_before(pour, first)
+    == pour.trucks[first..end].sum(truck => truck.reading.volume_litres)
+}

@@ -201,12 +201,34 @@ pub spec fn is_good(pour: Pour, design: Design) -> Bool {
   }
 }
 
+// If this is a smallest run with the fault, it has its finding.
+pub spec fn reports(
+  findings: [Finding],
+  pour: Pour,
+  design: Design,
+  fault: Fault,
+  first: Int,
+  end: Int,
+) -> Bool {
+  sign: Sign = if fault is :short { :too_little_concrete } else { :level_fell }
+  if is_smallest(pour, design, fault, first, end) {
+    any found in findings {
+      found.sign == sign and is_range_of_run(found.span, pour, first, end)
+    }
+  }
+}
+
 // The signs in the trucks so far, in the order of the log.
 pub fn in_log(pour: Pour, design: Design) -> List<Finding> {
   claim every i in 0..pour.trucks.size {
     if is_suspect(pour, design, i) {
       any found in result { spans_suspect(found.span, pour, design, i) }
     }
+  }
+
+  // No short or falling run is missed, unless there's a smaller one inside it.
+  claim every fault: Fault, first: Int, end: Int {
+    reports(result, pour, design, fault, first, end)
   }
 
   // No long pause is missed.
@@ -242,7 +264,13 @@ pub fn in_log(pour: Pour, design: Design) -> List<Finding> {
   }
 
   var findings = List<Finding>()
-  for index in 0..pour.trucks.size { findings.extend(in_truck(pour, design, index)) }
+  for index in 0..pour.trucks.size {
+    invariant every fault: Fault, first: Int, end: Int {
+      if end <= index { reports(findings, pour, design, fault, first, end) }
+    }
+
+    findings.extend(in_truck(pour, design, index))
+  }
 
   findings
 }
@@ -256,6 +284,16 @@ pub fn in_finished_log(pour: Pour, design: Design) -> List<Finding> {
   claim every i in 0..pour.trucks.size {
     if is_disturbed(pour, design, i) {
       any found in result { spans_to_pipe(found.span, pour, i) }
+    }
+  }
+
+  claim every fault: Fault, first: Int, end: Int {
+    reports(result, pour, design, fault, first, end)
+  }
+
+  claim every i in 0..pour.trucks.size {
+    if is_suspect(pour, design, i) {
+      any found in result { spans_suspect(found.span, pour, design, i) }
     }
   }
 
@@ -273,12 +311,57 @@ pub fn in_finished_log(pour: Pour, design: Design) -> List<Finding> {
   findings
 }
 
+// A tolerance excuses nothing but a little missing concrete or a slight fall.
+pub proof fn no_tolerance_hides_another_sign(pour: Pour, strict: Design, lenient: Design) {
+  require lenient == Design { ..strict, level_tolerance_mm: lenient.level_tolerance_mm }
+  require lenient.level_tolerance_mm >= strict.level_tolerance_mm
+  claim every found in in_finished_log(pour, strict) {
+    found.sign is :too_little_concrete | :level_fell or any kept in in_finished_log(pour, lenient) {
+      kept.sign == found.sign and kept.span.covers(found.span)
+    }
+  }
+
+  prove every i in 0..pour.trucks.size {
+    if follows_pulled_pipe(pour, strict, i) { follows_pulled_pipe(pour, lenient, i) }
+  }
+
+  prove every i in 0..pour.trucks.size {
+    if shows_unburied_pipe(pour, strict, i) { shows_unburied_pipe(pour, lenient, i) }
+  }
+
+  prove every i in 0..pour.trucks.size {
+    if ends_long_pause(pour, strict, i) { ends_long_pause(pour, lenient, i) }
+  }
+
+  prove every i in 0..pour.trucks.size {
+    if has_vanished(pour, strict, i) { has_vanished(pour, lenient, i) }
+  }
+
+  if in_log(pour, strict) returns in_strict and in_log(pour, lenient) returns in_lenient {
+    prove every found in in_strict {
+      every i in 0..pour.trucks.size {
+        if is_shown_by(found, pour, strict, i)
+            and found.sign is :unburied_pipe | :long_pause | :no_rise {
+          any kept in in_lenient { kept.sign == found.sign and kept.span.covers(found.span) }
+        }
+      }
+    } by {
+      cases found.sign
+    }
+
+    if in_finished_log(pour, lenient) returns finished {
+      prove every kept in in_lenient { finished.has(kept) }
+    }
+  }
+}
+
 fn in_truck(pour: Pour, design: Design, index: Int) -> List<Finding> {
   require 0 <= index < pour.trucks.size
   claim if is_suspect(pour, design, index) {
     any found in result { spans_suspect(found.span, pour, design, index) }
   }
 
+  claim every fault: Fault, first: Int { reports(result, pour, design, fault, first, index + 1) }
   claim ends_long_pause(pour, design, index) == any found in result { found.sign is :long_pause }
   claim shows_unburied_pipe(pour, design, index)
     == any found in result { found.sign is :unburied_pipe }
@@ -332,6 +415,12 @@ fn in_truck(pour: Pour, design: Design, index: Int) -> List<Finding> {
 // The range of the smallest run with this fault that ends with the reading at this index.
 fn faulty_range(pour: Pour, design: Design, fault: Fault, index: Int) -> Span? {
   require 0 <= index < pour.trucks.size
+  claim if result is some(span) { ends_run(span, pour, design, fault, index) }
+  claim every first in 0..=index {
+    if is_smallest(pour, design, fault, first, index + 1) {
+      result is some(span) and is_range_of_run(span, pour, first, index + 1)
+    }
+  }
 
   first = try runs.start_of_smallest(pour, design, fault, index)
   (before, after) = (pour.level_after(first), pour.level_after(index + 1))
