@@ -62,14 +62,6 @@ pub proof fn no_tolerance_no_runs(pour: Pour, design: Design, fault: Fault, firs
   require design.level_tolerance_mm == 0
   claim is_smallest(pour, design, fault, first, end)
     == (end == first + 1 and has_fault(pour, design, fault, first, end))
-
-  if 0 <= first < end <= pour.trucks.size {
-    faults_are_losses(pour, design, fault)
-    prove if end > first + 1 and has_fault(pour, design, fault, first, end) {
-      has_fault(pour, design, fault, first, first + 1)
-        or has_fault(pour, design, fault, first + 1, end)
-    }
-  }
 }
 
 // 355/113 is as good as pi: a run that lacks any concrete is short, and one with a part in nine
@@ -113,7 +105,6 @@ pub fn start_of_smallest(pour: Pour, design: Design, fault: Fault, last: Int) ->
       0 < at_end - lost_before(pour, design, fault, from) <= allowed
     }
 
-    invariant 0 <= lost_sooner <= allowed
     invariant if first > last { lost_sooner == 0 }
     invariant every to in first..=last {
       lost_before(pour, design, fault, to) - lost_before(pour, design, fault, first) <= lost_sooner

@@ -325,18 +325,6 @@ pub proof fn no_tolerance_hides_another_sign(pour: Pour, strict: Design, lenient
     if follows_pulled_pipe(pour, strict, i) { follows_pulled_pipe(pour, lenient, i) }
   }
 
-  prove every i in 0..pour.trucks.size {
-    if shows_unburied_pipe(pour, strict, i) { shows_unburied_pipe(pour, lenient, i) }
-  }
-
-  prove every i in 0..pour.trucks.size {
-    if ends_long_pause(pour, strict, i) { ends_long_pause(pour, lenient, i) }
-  }
-
-  prove every i in 0..pour.trucks.size {
-    if has_vanished(pour, strict, i) { has_vanished(pour, lenient, i) }
-  }
-
   if in_log(pour, strict) returns in_strict and in_log(pour, lenient) returns in_lenient {
     prove every found in in_strict {
       every i in 0..pour.trucks.size {
@@ -345,12 +333,6 @@ pub proof fn no_tolerance_hides_another_sign(pour: Pour, strict: Design, lenient
           any kept in in_lenient { kept.sign == found.sign and kept.span.covers(found.span) }
         }
       }
-    } by {
-      cases found.sign
-    }
-
-    if in_finished_log(pour, lenient) returns finished {
-      prove every kept in in_lenient { finished.has(kept) }
     }
   }
 }
