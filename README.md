@@ -56,6 +56,7 @@ have a `note`, which goes in the history.
 |-|-|-|
 | `/piers` | designer | `name`, `piles`: a list of plans |
 | `/piers/:pier/piles` | designer | a plan: `name`, `design` |
+| `PILE/tolerance` | designer | `level_tolerance_mm`, until the log has a reading |
 | `PILE/inspections` | inspector | `stop` (`drilling`, `cleaning`, `cage`), `passed`, and for drilling `depth_mm` |
 | `PILE/authorization` | engineer | |
 | `PILE/trucks` | engineer | `number` from 1, `volume_litres`, `level_mm` after the truck, and `pipe_mm`, the highest that the pipe's tip has been since the last reading |
@@ -68,7 +69,7 @@ have a `note`, which goes in the history.
 | `/piers/:pier/release` | engineer | |
 
 A design has `diameter_mm`, `cutoff_mm` and `toe_mm`. It may also set `cleaning_valid_minutes` (240),
-`min_burial_mm` (2000) and `max_pause_minutes` (60).
+`min_burial_mm` (2000), `max_pause_minutes` (60) and `level_tolerance_mm` (0).
 
 To log a **sounding**, where the level is measured and nothing is poured, post a reading with
 `volume_litres` 0 and the next `number`:
@@ -87,11 +88,15 @@ The first truck gets `unburied_pipe` if its pipe was more than 500 mm above the 
 lift the pipe during the first truck, log that truck as two readings:** the litres and the level just
 before the lift, and then the rest. The lifted pipe has to be `min_burial_mm` below that first level.
 
-If a sounding, or a truck that doesn't raise the level, has an unburied pipe, the next truck that
-raises the level gets `unburied_pipe` too. The doubt ends with that truck, however little it rose.
+A reading has a **clear rise** if it raises the level by more than the tolerance. One that doesn't
+shows no `filled` or `width_mm`, and gives no depth a width.
 
-A truck that leaves the level no higher, and deeper than the cutoff, gets `no_rise`. Any rise at all
-escapes that, even of 1 mm, so a truck that mostly vanished shows only as a large width in the log.
+If a sounding, or a truck with no clear rise, has an unburied pipe, each later truck that raises the
+level at all gets `unburied_pipe` too. The doubt ends with the first truck that has a clear rise.
+
+A truck with no clear rise that leaves the level deeper than the cutoff gets `no_rise`. Any clear rise
+escapes that, even of 1 mm if there's no tolerance, so a truck that mostly vanished shows only as a
+large width in the log.
 
 | GET, for anyone who's signed in | Shows |
 |-|-|
@@ -105,19 +110,53 @@ An admin has `POST /people` (`name`, `role`), which returns a code to hand over,
 `DELETE /people/:id`. The rest are `POST /join` (`code`, `password`), `POST /login` (`name`,
 `password`), `POST /logout`, `POST /password` (`old_password`, `new_password`) and `GET /healthz`.
 
+## Allowing for the tape's error
+`level_tolerance_mm`, from 0 to 500, is the most by which the *difference between two levels* may be
+off. **Choose twice the worst error of one measurement, and no more:** 200 for a tape that's up to
+100 mm off either way. To find that error, sound one still surface several times, and take the gap
+between the highest and the lowest as the tolerance.
+
+Give it in the design, or set it later. That leaves the signatures and any authorization in force,
+and adds a `tolerance_set` entry to the history. Once the log has a reading it gets 409 `wrong_stage`.
+
+    post $designer $pile/tolerance '{"level_tolerance_mm":200,"note":"thick slurry"}'
+
+The allowance is given once for a *run* of consecutive readings, however long, so small errors can't
+add up. A run is short if its litres are less than the designed diameter needs for its rise less the
+tolerance, and it falls if it ends deeper than it began by more than the tolerance. Each such run with
+no smaller one inside it gets `too_little_concrete` or `level_fell`, between its two levels. The pipe's
+burial, the first truck's 500 mm, pauses, the cutoff and the widths get no allowance.
+
+A tolerance has two costs:
+- **A neck that adds no more than the tolerance to a rise can be missed.** In a pile that's 2.5 m wide,
+  200 mm is 981 litres, or a whole metre narrowed to 2.24 m. If the tape errs the other way, it can
+  hide as much again.
+- **A load too small for a clear rise is flagged** as `no_rise`, below the cutoff. In that pile a load
+  needs about 1,000 litres, or 2,000 to be clear whatever the tape's error. That goes for each part of
+  a first truck that's logged as two readings.
+
+Piles that an earlier release stored have a tolerance of 0. Once this release has saved a pile, an
+earlier one won't start on the data, so take a backup before upgrading.
+
 ## How sure it is
 **Proved** of a pile:
 - Pouring is authorized only while all three stops are signed and the cleaning inspection is in date.
   A pour starts only with concrete, which needs all of that and the authorization. With them, neither
   the authorization nor the first truck is refused, if its number and depths are possible.
+- The tolerance can be set just while the pile isn't rejected and its log has no reading. That changes
+  nothing else, and nothing else changes the design.
 - Only a passed inspection signs a stop, and a failed one withdraws that signature. Any inspection
   withdraws the authorization. The log is read from the depth that the inspector measured.
-- On an accepted pile, each reading with too little concrete, a falling level or a pipe that wasn't deep
-  enough in the concrete has one sound test of all the depths that the surface passed through, and for
+- On an accepted pile, each reading that's short or falls by itself, or has a pipe that wasn't deep
+  enough in the concrete, has one sound test of all the depths that the surface passed through, and for
   such a pipe, down to its tip. A pour that stopped short has one from the cutoff down to its surface.
+- Every short or falling run is or contains a smallest one, which gets that finding. Finishing a pour
+  lists its range, nothing takes that off the list, and the pile isn't accepted without one sound test
+  of all of it. With a tolerance of 0, the smallest runs are just the single readings with that fault.
+- A larger tolerance removes or narrows no `unburied_pipe`, `long_pause`, `no_rise` or `below_cutoff`.
 - The long pauses that are found are just those between two readings with concrete, and each range
   reaches down to the pipe's tip. Acceptance is refused until each has one sound test of that range.
-- The same goes for the first truck to raise the level after a pulled pipe, a truck with no rise below
+- The same goes for each truck that a pulled pipe's doubt carries to, a truck with no clear rise below
   the cutoff, and a first truck whose pipe was high. Each is found, and acceptance is refused until it
   has one sound test of its range, whichever release stored the pour.
 - If no reading has the pipe within 500 mm of the bottom, acceptance needs a sound test of the bottom.
@@ -125,7 +164,7 @@ An admin has `POST /people` (`name`, `role`), which returns a code to hand over,
 - Only a defect, an order to repair or a rejection undoes an acceptance.
 - Good concrete isn't flagged. Each finding is one that the log shows, with just its own range, and
   finishing a pour lists no other depth for testing. A pour with no fault needs no test at all.
-  Pi is rounded up, so a truck with under 3 millilitres to spare may count as short.
+  Pi is rounded up, so a run with under one part in nine million to spare may count as short.
 - On an accepted pile, each defect has a later sound test of its whole range, and each repair is done
   and has one too. Once nothing is in doubt, the designer's acceptance isn't refused.
 - A pile's log, tests and repairs are just what was reported.
@@ -143,7 +182,8 @@ An admin has `POST /people` (`name`, `role`), which returns a code to hand over,
   role, and the server's time. Only an inspector signs a stop, only a tester reports a test, and only
   a designer decides.
 - A pile changes only as its new entry says, and no entry is left without its effect.
-- No pier is removed, no pile is removed or redesigned, and only an admin gives out roles.
+- A pile's tolerance is one that a designer signed for, and doesn't change once its log has a reading.
+- No pier is removed, no pile is removed or otherwise redesigned, and only an admin gives out roles.
 
 **Proved** of a pier: an engineer's release is refused only if the pier is missing, is already
 released or has a pile that's undecided. An entry on a pile withdraws no release unless it leaves that
@@ -165,9 +205,9 @@ a release.
 
 **Only tested:** that a stored pour which has only soundings isn't refused while its signatures are in
 force; that later trucks, tests, repairs and replacements aren't refused; that the stops are passed in
-order; the widths that are shown; that a short truck or a fall is reported under its own sign where
-the reading has others; the order of the findings, and that each is listed just once; the other
-statuses, which doubts are shown, and the lists; reading requests and writing replies; accounts; and
-what survives crashes, races and the largest sizes.
+order; the widths that are shown; that a tape's errors within the tolerance don't flag a sound pile;
+the order of the findings, and that each is listed just once; the other statuses, which findings and
+doubts are shown, and the lists; reading requests and writing replies; accounts; and what survives
+crashes, races and the largest sizes.
 
 None of this can tell whether a measurement, a test report or the server's clock is right.
