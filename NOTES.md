@@ -1,7 +1,10 @@
 # Notes
 
 ## Open questions about the spec
-None.
+1. **What if more concrete follows a sounding with `pipe_out`?** The ticket spares the sounding, and
+   doesn't speak of later trucks. The pipe had to be pushed back in for them, so rule 3 is kept: they
+   get `unburied_pipe` as after any pulled pipe (question 7 below), whatever `pipe_mm` they give. That
+   includes a small top-up above the cutoff. Should such a top-up be spared?
 
 ## Settled questions
 SPEC.md is a brief, and the owner has confirmed these answers. A reading's *disturbed range* runs from
@@ -52,7 +55,8 @@ consecutive readings, soundings included, from the level before its first to the
 3. No pile is newly accepted while the disturbed range of a truck lacks one sound test of all of it, if
    that truck ended a long pause, raised the level while a pulled pipe's doubt carried, had no clear
    rise and left the level below the cutoff, or was the first and had its pipe over 500 mm up. That's so
-   whenever it was poured, and however many soundings were logged.
+   whenever it was poured, and however many soundings were logged. A sounding with `pipe_out` counts
+   as a pulled pipe here.
 4. No pile is accepted with a defect or a repair that hasn't been tested again since.
 5. A pier proceeds only while all its required piles are accepted. Rejecting a pile never lets it
    proceed without a replacement. Each release is an engineer's entry in the pier's history.
@@ -65,6 +69,10 @@ consecutive readings, soundings included, from the level before its first to the
    Nothing else in a design ever changes.
 10. With a tolerance of 0, each reading is judged by itself, with nothing allowed. No tolerance removes
     or narrows an `unburied_pipe`, `long_pause`, `no_rise` or `below_cutoff`.
+11. A reading has either a `pipe_mm` or `pipe_out`, and only a sounding may have `pipe_out`. That sounding
+    never gets `unburied_pipe`, and its level counts like any other's. So a good pour that's then sounded
+    with the pipe out needs no test while the level holds, and a top that sank by more than the
+    tolerance, or ended below the cutoff, still needs one.
 
 ## Other rules that a user would notice
 - The stops are passed in order, and drilling can't pass short of the designed toe. The pour starts
@@ -93,6 +101,8 @@ consecutive readings, soundings included, from the level before its first to the
 - The pipe is judged against the lower of the surfaces before and after a truck, or for the log's
   first reading, the one after. While its tip is within 500 mm of the bottom, it only has to be in the
   concrete.
+- A sounding that gives a `pipe_mm` is judged by that alone, even after one with `pipe_out`.
+- A null `pipe_mm` is the same as leaving it out. A null `pipe_out` gets 400.
 - Suspect depths above the cutoff still need a test.
 - A reading can't be corrected. If one hides a fault, the designer orders a repair or rejects the pile.
 - Tests and repairs are taken only after the pour is finished. Neither they nor a reading may go below
