@@ -209,7 +209,9 @@ test "the first truck needs an authorization that hasn't lapsed" with scenarios 
 }
 
 // A reading's volume, level and pipe.
-type Measured = (Int, Int, Int)
+type Measured = (Int, Int, Int?)
+
+const pipe_out: Int? = none
 
 const truck_a: Measured = (6_000, 13_000, 19_700)
 const truck_b: Measured = (10_000, 1_000, 16_000)
@@ -219,7 +221,8 @@ const opening_sounding: Measured = (0, 20_000, 19_700)
 fn Crew.log(self, pile: Str, number: Int, measured: Measured) -> Reply {
   (litres, level, pipe) = measured
   reading = json.object().put("number", number).put("volume_litres", litres).put("level_mm", level)
-  @engineer.post("{pile}/trucks", reading.put("pipe_mm", pipe).finish())
+  body = if pipe is some(tip) { reading.put("pipe_mm", tip) } else { reading.put("pipe_out", true) }
+  @engineer.post("{pile}/trucks", body.finish())
 }
 
 test "a sounding before any concrete is refused, and changes nothing" with scenarios {
@@ -713,6 +716,97 @@ test "a rise within the tolerance doesn't use up a pulled pipe's doubt" with sce
       "unburied_pipe 1000-16000",
     ]
     expect doubts_in(finished) == "test_of_suspect 1000-16000"
+  })
+}
+
+test "a good pour that's sounded with the pipe out needs no test, and is shown as it was logged"
+    with scenarios {
+  with_tolerance(crew => {
+    _ = crew.cast_from([truck_a, truck_b, (0, 1_100, pipe_out)])
+    expect crew.accept(pile_a).status() == 201
+    crew.cast_and_accept(pile_b)
+    expect crew.release().status() == 201
+
+    if each(false, true) {
+      kill()
+      start([])
+    }
+
+    pile = crew.tester.get(pile_a)
+    expect pile.text_at("status") == "accepted" and crew.may_proceed()
+    expect findings_in(pile) == "" and doubts_in(pile) == ""
+    expect pile.json_at("pour")
+      == `{"bottom_mm":20000,"level_mm":1100,"trucks":3,"volume_litres":16000}`
+
+    (log, history) = (crew.tester.get("{pile_a}/trucks"), crew.tester.get("{pile_a}/history"))
+    for index, fields in [
+      `"number":1,"volume_litres":6000,"level_mm":13000,"pipe_mm":19700`,
+      `"number":2,"volume_litres":10000,"level_mm":1000,"pipe_mm":16000`,
+      `"number":3,"volume_litres":0,"level_mm":1100,"pipe_out":true`,
+    ] {
+      expect log.json_at("trucks.{index}").starts_with(`{` + fields + `,"at":`)
+      expect history.json_at("items.{6 + index}.event") == `{"type":"poured",` + fields + "}"
+    }
+  })
+}
+
+test "a top that sank with the pipe out isn't accepted until that's tested" with scenarios {
+  cases: List<(List<Int>, Text, Int, Int)> = [
+    ([1_100, 1_201], "level_fell 1000-1201", 1_000, 1_201),
+    ([2_500], "level_fell 1000-2500, below_cutoff 2000-2500", 1_000, 2_500),
+  ]
+  (levels, findings, from_mm, to_mm) = each(cases)
+  with_tolerance(crew => {
+    finished = crew.cast_from([truck_a, truck_b] + levels.map(level => (0, level, pipe_out)))
+    expect findings_in(finished) == findings
+    expect doubts_in(finished) == "test_of_suspect {from_mm}-{to_mm}"
+    expect refusal(crew.accept(pile_a)) == "409 doubts_remain"
+    _ = crew.report(pile_a, "sound", from_mm, to_mm)
+    expect crew.accept(pile_a).status() == 201
+  })
+}
+
+test "concrete that follows a sounding with the pipe out needs a test" with scenarios {
+  with_tolerance(crew => {
+    finished = crew.cast_from([truck_a, (0, 13_000, pipe_out), truck_b])
+    expect findings_in(finished) == "unburied_pipe 1000-16000"
+    expect refusal(crew.accept(pile_a)) == "409 doubts_remain"
+    _ = crew.report(pile_a, "sound", 1_000, 16_000)
+    expect crew.accept(pile_a).status() == 201
+  })
+}
+
+test "pipe_out is taken only in place of pipe_mm, for a sounding that follows concrete"
+    with scenarios {
+  with_tolerance(crew => {
+    crew.prepare(pile_a)
+    expect refusal(crew.log(pile_a, 1, (0, 20_000, pipe_out))) == "409 no_concrete_yet"
+    _ = crew.log(pile_a, 1, truck_a)
+    _ = crew.log(pile_a, 2, truck_b)
+
+    history = crew.tester.get("{pile_a}/history").body
+    expect crew.log(pile_a, 3, (500, 400, pipe_out)).status() == 400
+    expect refusal(crew.log(pile_a, 4, (0, 1_000, pipe_out))) == "409 out_of_sequence"
+    expect refusal(crew.log(pile_a, 3, (0, 20_001, pipe_out))) == "409 below_bottom"
+
+    opening = `{"number":3,"volume_litres":0,"level_mm":1000`
+    for ending in [
+      `,"pipe_out":true,"pipe_mm":0}`,
+      `}`,
+      `,"pipe_out":false}`,
+      `,"pipe_mm":null}`,
+      `,"pipe_mm":16000,"pipe_out":null}`,
+    ] {
+      expect crew.engineer.post("{pile_a}/trucks", opening + ending).status() == 400
+    }
+
+    expect crew.tester.get("{pile_a}/history").body == history
+
+    taken = crew.engineer.post("{pile_a}/trucks", opening + `,"pipe_mm":16000,"pipe_out":false}`)
+    expect taken.int_at("pour.trucks") == 3
+    for list in ["trucks", "history"] {
+      expect not crew.tester.get("{pile_a}/{list}").contains("pipe_out")
+    }
   })
 }
 

@@ -84,6 +84,11 @@ pub proof fn accepted_piles_reach_the_cutoff(pile: Pile) {
     }
 }
 
+// The pipe was in the hole, with its tip at least this deep.
+spec fn pipe_reaches(reading: Reading, depth: Int) -> Bool {
+  reading.pipe_mm is some(tip) and tip >= depth
+}
+
 // Nor is a pile accepted, whenever it was poured, without a test of what may be the first concrete
 // to fill it once the pipe had come out. It doesn't matter which reading logged that.
 pub proof fn concrete_after_a_pulled_pipe_is_tested(pile: Pile, now: Moment, out: Int, next: Int) {
@@ -92,7 +97,7 @@ pub proof fn concrete_after_a_pulled_pipe_is_tested(pile: Pile, now: Moment, out
       and 0 <= out <= next
       and fills(pour, next)
       and (every i in out..next { not fills_clearly(pour, pile.design, i) })
-      and pour.trucks[out].reading.pipe_mm <= pour.trucks[out].reading.level_mm {
+      and not pipe_reaches(pour.trucks[out].reading, pour.trucks[out].reading.level_mm + 1) {
     any test in review.tests {
       test.outcome is :sound and spans_to_pipe(test.span, pour, next)
     }
@@ -104,14 +109,14 @@ pub proof fn a_toe_that_the_pipe_missed_is_tested(pile: Pile, now: Moment) {
   require pile.after(:accepted, now) is not none
   claim if pile.stage is :poured(pour, review)
       and pour.trucks.size > 0
-      and pour.trucks.all(truck => truck.reading.pipe_mm < pour.bottom_mm - 500) {
+      and pour.trucks.all(truck => not pipe_reaches(truck.reading, pour.bottom_mm - 500)) {
     any test in review.tests { test.outcome is :sound and test.span.has(pour.bottom_mm) }
   }
 
   // The first reading starts from the bottom. It's a truck that was dropped, or a stored sounding.
   if pile.stage is :poured(pour, _)
       and pour.trucks.size > 0
-      and pour.trucks[0].reading.pipe_mm < pour.bottom_mm - 500 {
+      and not pipe_reaches(pour.trucks[0].reading, pour.bottom_mm - 500) {
     prove is_disturbed(pour, pile.design, 0) or is_suspect(pour, pile.design, 0)
   }
 }
@@ -132,7 +137,8 @@ spec fn is_first_load(reading: Reading, hole: Hole) -> Bool {
     and reading.volume_litres > 0
     and hole.drilled_mm is some(bottom)
     and reading.level_mm <= bottom
-    and reading.pipe_mm <= bottom
+    and reading.pipe_mm is some(tip)
+    and tip <= bottom
 }
 
 spec fn trucks_of(pile: Pile) -> [Truck] {

@@ -13,14 +13,24 @@ pub const max_trucks = 1_000
 pub type Litres = Int where 0 <= it <= 20_000
 
 // What's measured once a truck has been emptied.
-pub data Reading is Json {
+pub data Reading {
   number: Int,  // from 1, so that a reading can't be logged twice or out of order
   volume_litres: Litres,
-  level_mm: Depth,  // the concrete's surface
-  pipe_mm: Depth,   // the pipe's tip, at its highest since the previous reading
+  level_mm: Depth,         // the concrete's surface
+  pipe_mm: Depth? = none,  // the pipe's tip, at its highest since the previous reading
+  pipe_out: Bool = false,  // The crew has taken the pipe out of the hole.
 }
+  where pipe_out == (pipe_mm is none), "a reading needs either pipe_mm or pipe_out, and not both",
+    not pipe_out or volume_litres == 0, "only a sounding can have pipe_out"
+
+pub Reading is Json { omits_defaults = true }
 
 pub fn Reading.is_sounding(self) -> Bool { @volume_litres == 0 }
+
+// The deeper of the surface and the pipe's tip, if the pipe is in the hole.
+pub fn Reading.deepest(self) -> Depth {
+  if @pipe_mm is some(tip) { max(@level_mm, tip) } else { @level_mm }
+}
 
 // An entry in the log, which may be a sounding.
 pub data Truck { reading: Reading, at: Moment }
@@ -35,7 +45,7 @@ pub fn Pour.add(edit self, reading: Reading, now: Moment) {
   claim if succeeds { @trucks == old @trucks + [Truck { reading, at: now }] }
 
   if reading.number != @trucks.size + 1 { fail Refusal.out_of_sequence }
-  if max(reading.level_mm, reading.pipe_mm) > @bottom_mm { fail Refusal.below_bottom }
+  if reading.deepest() > @bottom_mm { fail Refusal.below_bottom }
   if @trucks.size >= max_trucks { fail Refusal.too_many_trucks }
 
   @trucks.push(Truck { reading, at: now })

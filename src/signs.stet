@@ -32,11 +32,10 @@ spec fn is_starved(pour: Pour, design: Design, i: Int) -> Bool {
   }
 }
 
-// During truck `i` the pipe was out of the concrete, or had been lifted to less than the least
-// burial.
+// During truck `i` the pipe's tip was out of the concrete, or had been lifted to less than the
+// least burial. A sounding with the pipe out has no tip to judge.
 spec fn is_unburied(pour: Pour, design: Design, i: Int) -> Bool {
-  0 <= i < pour.trucks.size and {
-    tip = pour.trucks[i].reading.pipe_mm
+  0 <= i < pour.trucks.size and pour.trucks[i].reading.pipe_mm is some(tip) and {
     least = if pour.bottom_mm - tip > 500 { design.min_burial_mm } else { 1 }
     tip - surface_before(pour, i + 1) < least or (i > 0 and tip - surface_before(pour, i) < least)
   }
@@ -83,11 +82,11 @@ pub spec fn fills_clearly(pour: Pour, design: Design, i: Int) -> Bool {
     and surface_before(pour, i) - surface_before(pour, i + 1) > design.level_tolerance_mm
 }
 
-// Truck `i` fills the pile, and nothing has done so clearly since a reading with an unburied pipe,
-// counting that one.
+// Truck `i` fills the pile, and nothing has done so clearly since a reading whose pipe was unburied
+// or out, counting that one.
 spec fn follows_pulled_pipe(pour: Pour, design: Design, i: Int) -> Bool {
   fills(pour, i) and any pulled in 0..i {
-    is_unburied(pour, design, pulled)
+    (is_unburied(pour, design, pulled) or pour.trucks[pulled].reading.pipe_out)
       and every j in pulled..i { not fills_clearly(pour, design, j) }
   }
 }
@@ -105,7 +104,8 @@ spec fn starts_high(pour: Pour, i: Int) -> Bool {
   0 <= i < pour.trucks.size
     and pour.trucks[i].reading.volume_litres > 0
     and (every j in 0..i { pour.trucks[j].reading.volume_litres == 0 })
-    and pour.bottom_mm - pour.trucks[i].reading.pipe_mm > 500
+    and pour.trucks[i].reading.pipe_mm is some(tip)
+    and pour.bottom_mm - tip > 500
 }
 
 // Reading `i` puts all down to the pipe's tip in doubt, for a fault that an earlier release may
@@ -121,7 +121,8 @@ pub spec fn is_disturbed(pour: Pour, design: Design, i: Int) -> Bool {
 pub spec fn spans_to_pipe(span: Span, pour: Pour, i: Int) -> Bool {
   0 <= i < pour.trucks.size
     and spans_truck(span, pour, i)
-    and pour.trucks[i].reading.pipe_mm <= span.to_mm
+    and pour.trucks[i].reading.pipe_mm is some(tip)
+    and tip <= span.to_mm
 }
 
 // The span takes in all that a suspect truck puts in doubt.
@@ -141,10 +142,9 @@ pub spec fn spans_shortfall(span: Span, pour: Pour, design: Design) -> Bool {
 
 // The span takes in truck `i`, reaches down to the pipe's tip, and does no more.
 pub spec fn is_range_to_pipe(span: Span, pour: Pour, i: Int) -> Bool {
-  spans_to_pipe(span, pour, i) and {
+  spans_to_pipe(span, pour, i) and pour.trucks[i].reading.pipe_mm is some(tip) and {
     (before, after) = (surface_before(pour, i), surface_before(pour, i + 1))
-    span.from_mm == min(before, after)
-      and span.to_mm == max(max(before, after), pour.trucks[i].reading.pipe_mm)
+    span.from_mm == min(before, after) and span.to_mm == max(max(before, after), tip)
   }
 }
 
@@ -360,17 +360,14 @@ fn in_truck(pour: Pour, design: Design, index: Int) -> List<Finding> {
   after = truck.reading.level_mm
 
   // Slurry or stiff concrete can be trapped anywhere from the pipe's tip up to the surface.
-  disturbed = Span {
-    from_mm: min(before, after),
-    to_mm: max(max(before, after), truck.reading.pipe_mm),
-  }
+  disturbed = Span { from_mm: min(before, after), to_mm: max(before, truck.reading.deepest()) }
 
   var findings = List<Finding>()
   if faulty_range(pour, design, :short, index) is some(span) {
     findings.push(Finding { sign: :too_little_concrete, span })
   }
 
-  if not stayed_buried(pour, design, index)
+  if lacks_burial(pour, design, index)
       or inherits_slurry(pour, design, index)
       or was_dropped(pour, index) {
     findings.push(Finding { sign: :unburied_pipe, span: disturbed })
@@ -409,11 +406,12 @@ fn faulty_range(pour: Pour, design: Design, fault: Fault, index: Int) -> Span? {
   Span { from_mm: min(before, after), to_mm: max(before, after) }
 }
 
-fn stayed_buried(pour: Pour, design: Design, index: Int) -> Bool {
+fn lacks_burial(pour: Pour, design: Design, index: Int) -> Bool {
   require 0 <= index < pour.trucks.size
-  claim result == not is_unburied(pour, design, index)
+  claim result == is_unburied(pour, design, index)
 
   reading = pour.trucks[index].reading
+  tip = reading.pipe_mm else return false
 
   // The pipe is lifted between trucks, so it's judged against the surface at its lowest. Fresh
   // concrete could otherwise hide that it had been pulled out. Before the first there is no
@@ -424,14 +422,14 @@ fn stayed_buried(pour: Pour, design: Design, index: Int) -> Bool {
     max(pour.level_after(index), reading.level_mm)
   }
 
-  burial = reading.pipe_mm - surface
+  burial = tip - surface
 
   // A wide pile takes several trucks to bury the pipe in full, and it can't go any lower meanwhile.
-  if is_lifted(pour, index) { burial >= design.min_burial_mm } else { burial > 0 }
+  if is_lifted(pour, index) { burial < design.min_burial_mm } else { burial <= 0 }
 }
 
 fn is_lifted(pour: Pour, index: Int) -> Bool {
-  pour.trucks[index].reading.pipe_mm < pour.bottom_mm - starting_gap_mm
+  pour.trucks[index].reading.pipe_mm is some(tip) and tip < pour.bottom_mm - starting_gap_mm
 }
 
 // A pipe that's pushed back in is full of slurry, which the next truck to raise the level traps. A
@@ -444,7 +442,7 @@ fn inherits_slurry(pour: Pour, design: Design, index: Int) -> Bool {
 
   for earlier in reverse 0..index {
     if pour.is_raised_by(earlier, more_than: design.level_tolerance_mm) { return false }
-    if not stayed_buried(pour, design, earlier) { return true }
+    if pour.trucks[earlier].reading.pipe_out or lacks_burial(pour, design, earlier) { return true }
   }
 
   false

@@ -2,16 +2,16 @@ import ./pour { Litres, Reading }
 
 const sample = Design { diameter_mm: 1_000, cutoff_mm: 2_000, toe_mm: 20_000 }
 
-// A pour, from each truck's volume, level and pipe.
-fn pour_of(
-  trucks: [(Litres, Depth, Depth)],
-  pause: Duration = 10m,
-  bottom_mm: Depth = 20_000,
-) -> Pour {
+// A reading's volume, level and pipe.
+type Measured = (Litres, Depth, Depth?)
+
+const pipe_out: Depth? = none
+
+fn pour_of(trucks: [Measured], pause: Duration = 10m, bottom_mm: Depth = 20_000) -> Pour {
   var pour = Pour(bottom_mm)
   for index, (volume_litres, level_mm, pipe_mm) in trucks {
     pour.add(
-      Reading { number: index + 1, volume_litres, level_mm, pipe_mm },
+      Reading { number: index + 1, volume_litres, level_mm, pipe_mm, pipe_out: pipe_mm is none },
       Moment.epoch() + pause * index,
     )
   }
@@ -23,7 +23,7 @@ fn summary(findings: [Finding]) -> Text {
   findings.map(found => "{found.sign.name} {found.span.from_mm}-{found.span.to_mm}").join(", ")
 }
 
-fn signs_in(trucks: [(Litres, Depth, Depth)], pause: Duration = 10m) -> Text {
+fn signs_in(trucks: [Measured], pause: Duration = 10m) -> Text {
   summary(in_log(pour_of(trucks, pause), sample))
 }
 
@@ -98,13 +98,13 @@ test "in a stored log that opens with a sounding, the first truck is the first w
 }
 
 test "trucks may be an hour apart" {
-  trucks: List<(Litres, Depth, Depth)> = [(3_500, 16_000, 19_700), (3_500, 12_000, 19_000)]
+  trucks: List<Measured> = [(3_500, 16_000, 19_700), (3_500, 12_000, 19_000)]
   expect signs_in(trucks, 1h) == ""
   expect signs_in(trucks, 1h + 1ms) == "long_pause 12000-19000"
 }
 
 test "trucks may be an hour apart with soundings between them" {
-  trucks: List<(Litres, Depth, Depth)> = [
+  trucks: List<Measured> = [
     (6_000, 13_000, 19_700),
     (0, 13_000, 16_000),
     (0, 13_000, 16_000),
@@ -180,8 +180,8 @@ type Wandering = List<(Bool, Metres)> where it.size <= 20
 test "concrete that's poured between two readings at one level puts that depth in doubt" (
   log: Wandering,
 ) {
-  readings: List<(Litres, Depth, Depth)> = log.map(((is_truck, metres)) => {
-    (Litres(if is_truck { 20_000 } else { 0 }), Depth(1_000 * metres), Depth(19_700))
+  readings: List<Measured> = log.map(((is_truck, metres)) => {
+    (Litres(if is_truck { 20_000 } else { 0 }), Depth(1_000 * metres), some(Depth(19_700)))
   })
 
   findings = in_log(pour_of(readings), sample)
@@ -195,11 +195,11 @@ test "concrete that's poured between two readings at one level puts that depth i
 }
 
 const tolerant = Design { ..sample, level_tolerance_mm: 200 }
-const truck_a: (Litres, Depth, Depth) = (6_000, 13_000, 19_700)
-const truck_z: (Litres, Depth, Depth) = (10_000, 1_000, 16_000)
+const truck_a: Measured = (6_000, 13_000, 19_700)
+const truck_z: Measured = (10_000, 1_000, 16_000)
 
 // The findings of a finished pour that has these readings after `truck_a`.
-fn signs_after_a(rest: List<(Litres, Depth, Depth)>, design: Design = tolerant) -> Text {
+fn signs_after_a(rest: List<Measured>, design: Design = tolerant) -> Text {
   summary(in_finished_log(pour_of([truck_a] + rest), design))
 }
 
@@ -252,7 +252,7 @@ test "the pipe, pauses and the cutoff get no allowance" {
 }
 
 test "a pulled pipe's doubt ends with the first truck that has a clear rise" {
-  pulled: (Litres, Depth, Depth) = (0, 13_000, 12_000)
+  pulled: Measured = (0, 13_000, 12_000)
   expect signs_after_a([pulled, (200, 12_799, 16_000), truck_z])
     == "unburied_pipe 13000-13000, unburied_pipe 12799-16000"
   expect signs_after_a([pulled, (1, 12_999, 16_000), truck_z], sample)
@@ -269,16 +269,47 @@ test "an unburied pipe at a truck carries only if that truck has no clear rise" 
   expect signs_after_a([(200, 12_799, 14_000), truck_z]) == "unburied_pipe 12799-14000"
 }
 
+test "a sounding with the pipe out isn't checked for burial, and excuses no other reading" {
+  expect signs_after_a([truck_z, (0, 1_100, pipe_out)]) == ""
+  expect signs_after_a([truck_z, (0, 1_100, 0)]) == "unburied_pipe 1000-1100"
+  expect signs_after_a([(10_000, 1_000, 14_999), (0, 1_100, pipe_out)])
+    == "unburied_pipe 1000-14999"
+  expect signs_after_a([truck_z, (0, 1_000, pipe_out), (0, 1_100, 0)]) == "unburied_pipe 1000-1100"
+}
+
+test "with the pipe out, the level still counts in runs and against the cutoff" {
+  expect signs_after_a([truck_z, (0, 1_200, pipe_out)]) == ""
+  expect signs_after_a([truck_z, (0, 1_100, pipe_out), (0, 1_201, pipe_out)])
+    == "level_fell 1000-1201"
+  expect signs_after_a([truck_z, (0, 800, pipe_out)]) == ""
+  expect signs_after_a([truck_z, (0, 799, pipe_out)]) == "too_little_concrete 799-1000"
+  expect signs_after_a([(10_000, 1_900, 16_000), (0, 2_001, pipe_out)]) == "below_cutoff 2000-2001"
+}
+
+test "a pipe that was out puts later trucks in doubt, until one has a clear rise" {
+  expect signs_after_a([
+    (0, 13_000, pipe_out),
+    (0, 13_000, 16_000),
+    (200, 12_800, 16_000),
+    (5_000, 7_000, 16_000),
+    (5_000, 1_000, 10_000),
+  ]) == "unburied_pipe 12800-16000, no_rise 12800-16000, unburied_pipe 7000-16000"
+
+  // A top-up above the cutoff isn't spared.
+  expect signs_after_a([truck_z, (0, 1_100, pipe_out), (100, 1_000, 4_000)])
+    == "unburied_pipe 1000-4000"
+}
+
 // A slow model of a log's findings, which tries every run. The log starts with `truck_a`, and its
 // readings are 10 minutes apart.
-fn modeled_signs(log: [(Litres, Depth, Depth)], tolerance: Int) -> Text {
+fn modeled_signs(log: [Measured], tolerance: Int) -> Text {
   levels = [20_000] + log.map(reading => Int(reading.1))
   var signs = List<Text>(), is_carried = false, last_truck = 0
   for i, (litres, level, pipe) in log {
     (top, bottom) = (min(levels[i], level), max(levels[i], level))
-    disturbed = "{top}-{max(bottom, pipe)}"
+    disturbed = "{top}-{max(bottom, pipe else bottom)}"
     is_clear = levels[i] - level > tolerance
-    is_out = i > 0 and pipe - bottom < 2_000
+    is_shallow = i > 0 and pipe is some(tip) and tip - bottom < 2_000
 
     for first in smallest_runs(i + 1, (from, to) => {
       355 * (levels[from] - levels[to] - tolerance) > 452 * log[from..to].sum(reading => reading.0)
@@ -286,7 +317,7 @@ fn modeled_signs(log: [(Litres, Depth, Depth)], tolerance: Int) -> Text {
       signs.push("too_little_concrete {level}-{levels[first]}")
     }
 
-    if is_out or (is_carried and litres > 0 and level < levels[i]) {
+    if is_shallow or (is_carried and litres > 0 and level < levels[i]) {
       signs.push("unburied_pipe {disturbed}")
     }
 
@@ -300,7 +331,7 @@ fn modeled_signs(log: [(Litres, Depth, Depth)], tolerance: Int) -> Text {
     }
 
     if litres > 0 and not is_clear and level > 2_000 { signs.push("no_rise {disturbed}") }
-    is_carried = (is_carried or is_out) and not (litres > 0 and is_clear)
+    is_carried = (is_carried or is_shallow or pipe is none) and not (litres > 0 and is_clear)
   }
 
   signs.join(", ")
@@ -327,14 +358,19 @@ fn smallest_runs(end: Int, is_bad: fn(Int, Int) -> Bool) -> List<Int> {
 type Loads = Int where 0 <= it <= 2
 type Notches = Int where -2 <= it <= 9
 type Allowed = Int where 0 <= it <= 4
-data Move { loads: Loads, rise: Notches, is_pipe_out: Bool }
+type Pipe = buried | at_surface | out
+data Move { loads: Loads, rise: Notches, pipe: Pipe }
 type Moves = List<Move> where it.size <= 12
 
 test "the findings are those of a model that tries every run" (moves: Moves, allowed: Allowed) {
-  var log = [truck_a] + List<(Litres, Depth, Depth)>(), level = 13_000
+  var log = [truck_a] + List<Measured>(), level = 13_000
   for move in moves {
     level -= 113 * move.rise
-    log.push((355 * move.loads, level, if move.is_pipe_out { level } else { 19_000 }))
+    log.push(match move.pipe {
+      :buried => (355 * move.loads, level, 19_000)
+      :at_surface => (355 * move.loads, level, level)
+      :out => (0, level, pipe_out)
+    })
   }
 
   design = Design { ..sample, level_tolerance_mm: 113 * allowed }
@@ -345,7 +381,7 @@ type TapeError = Int where -100 <= it <= 100
 
 // Each truck truly raises the level by 1,222 mm. The tape is off by up to 100 mm either way.
 test "a sound pile that's 2.5 m wide isn't flagged for the tape's error" (errors: [TapeError; 16]) {
-  var log = List<(Litres, Depth, Depth)>()
+  var log = List<Measured>()
   for index, error in errors {
     level = 20_000 - 1_222 * (index + 1)
     log.push((6_000, level + error, min(level + 4_000, 19_700)))
