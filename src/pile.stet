@@ -9,8 +9,9 @@ import ./refusals { Refusal }
 import ./review { Doubt, Repair, Review, Test, is_clear, is_shown_sound }
 import ./runs { Fault, has_fault, holds_a_smallest, is_smallest }
 import ./signs {
-  Finding, fills_clearly, is_range_of_run, fills, is_disturbed, is_good, is_range_to_pipe,
-  is_shown_in, is_suspect, spans_shortfall, spans_suspect, spans_to_pipe, stops_short,
+  Finding, adds_only_pipe_out, level_holds, fills_clearly, is_range_of_run, fills, is_disturbed,
+  is_good, is_range_to_pipe, is_shown_in, is_suspect, spans_shortfall, spans_suspect, spans_to_pipe,
+  stops_short,
 }
 
 pub type Stage = preparing(Hole) | pouring(Pour) | poured(Pour, Review)
@@ -104,11 +105,13 @@ pub proof fn concrete_after_a_pulled_pipe_is_tested(pile: Pile, now: Moment, out
   }
 }
 
-// Nor without a test of its very bottom, if the pipe never came near that.
+// Nor without a test of its very bottom, if the pipe never came near that. No log opens with the
+// pipe out, since `apply` starts a pour only with concrete.
 pub proof fn a_toe_that_the_pipe_missed_is_tested(pile: Pile, now: Moment) {
   require pile.after(:accepted, now) is not none
   claim if pile.stage is :poured(pour, review)
       and pour.trucks.size > 0
+      and not pour.trucks[0].reading.pipe_out
       and pour.trucks.all(truck => not pipe_reaches(truck.reading, pour.bottom_mm - 500)) {
     any test in review.tests { test.outcome is :sound and test.span.has(pour.bottom_mm) }
   }
@@ -116,6 +119,7 @@ pub proof fn a_toe_that_the_pipe_missed_is_tested(pile: Pile, now: Moment) {
   // The first reading starts from the bottom. It's a truck that was dropped, or a stored sounding.
   if pile.stage is :poured(pour, _)
       and pour.trucks.size > 0
+      and not pour.trucks[0].reading.pipe_out
       and not pipe_reaches(pour.trucks[0].reading, pour.bottom_mm - 500) {
     prove is_disturbed(pour, pile.design, 0) or is_suspect(pour, pile.design, 0)
   }
@@ -126,6 +130,18 @@ pub proof fn good_piles_need_no_test(pile: Pile, finished_at: Moment, decided_at
   require pile.verdict is :undecided
   require pile.stage is :pouring(pour) and is_good(pour, pile.design)
   claim pile.after(:pour_finished, finished_at)?.after(:accepted, decided_at)?.verdict == :accepted
+}
+
+// Nor does it need one for having its top sounded with the pipe out, so long as the level holds.
+pub proof fn sounded_tops_need_no_test(pile: Pile, unsounded: Pour, now: Moment) {
+  require pile.verdict is :undecided and is_good(unsounded, pile.design)
+  require pile.stage is :pouring(pour)
+    and adds_only_pipe_out(pour, unsounded)
+    and level_holds(pour, pile.design)
+  claim pile.after(:pour_finished, now)?.after(:accepted, now)?.verdict == :accepted
+
+  if pile.stage is :pouring(pour) { signs.pipe_out_adds_no_fault(pour, unsounded, pile.design) }
+  good_piles_need_no_test(pile, now, now)
 }
 
 spec fn passes(event: Event, stop: Stop) -> Bool {

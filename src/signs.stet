@@ -189,16 +189,34 @@ pub spec fn is_shown_in(found: Finding, pour: Pour, design: Design) -> Bool {
   }
 }
 
+// The level ends at or above the cutoff, and no run is short or falls.
+pub spec fn level_holds(pour: Pour, design: Design) -> Bool {
+  not stops_short(pour, design) and every i in 0..pour.trucks.size {
+    every first in 0..=i {
+      not has_fault(pour, design, :short, first, i + 1)
+        and not has_fault(pour, design, :falling, first, i + 1)
+    }
+  }
+}
+
 // A pour that nobody could fault.
 pub spec fn is_good(pour: Pour, design: Design) -> Bool {
-  not stops_short(pour, design) and every i in 0..pour.trucks.size {
-    not is_unburied(pour, design, i)
-      and not is_disturbed(pour, design, i)
-      and every first in 0..=i {
-        not has_fault(pour, design, :short, first, i + 1)
-          and not has_fault(pour, design, :falling, first, i + 1)
-      }
+  level_holds(pour, design) and every i in 0..pour.trucks.size {
+    not is_unburied(pour, design, i) and not is_disturbed(pour, design, i)
   }
+}
+
+// The log is that of `earlier`, and then any number of soundings with the pipe out.
+pub spec fn adds_only_pipe_out(pour: Pour, earlier: Pour) -> Bool {
+  pour.bottom_mm == earlier.bottom_mm
+    and pour.trucks.size >= earlier.trucks.size
+    and every i in 0..pour.trucks.size {
+      if i < earlier.trucks.size {
+        pour.trucks[i] == earlier.trucks[i]
+      } else {
+        pour.trucks[i].reading.pipe_out
+      }
+    }
 }
 
 // If this is a smallest run with the fault, it has its finding.
@@ -337,6 +355,20 @@ pub proof fn no_tolerance_hides_another_sign(pour: Pour, strict: Design, lenient
   }
 }
 
+// Only their levels can make such soundings spoil a good pour.
+pub proof fn pipe_out_adds_no_fault(pour: Pour, earlier: Pour, design: Design) {
+  require is_good(earlier, design) and adds_only_pipe_out(pour, earlier)
+  claim is_good(pour, design) == level_holds(pour, design)
+
+  prove every i in 0..pour.trucks.size { not is_unburied(pour, design, i) }
+  prove every i in 0..earlier.trucks.size { not is_disturbed(pour, design, i) } by {
+    prove not is_disturbed(earlier, design, i)
+    prove not ends_long_pause(pour, design, i)
+    prove not follows_pulled_pipe(pour, design, i)
+    prove not starts_high(pour, i)
+  }
+}
+
 fn in_truck(pour: Pour, design: Design, index: Int) -> List<Finding> {
   require 0 <= index < pour.trucks.size
   claim if is_suspect(pour, design, index) {
@@ -349,6 +381,11 @@ fn in_truck(pour: Pour, design: Design, index: Int) -> List<Finding> {
     == any found in result { found.sign is :unburied_pipe }
   claim has_vanished(pour, design, index) == any found in result { found.sign is :no_rise }
   claim every found in result { is_shown_by(found, pour, design, index) }
+
+  // A sounding with the pipe out is judged only by its level.
+  claim if pour.trucks[index].reading.pipe_out {
+    every found in result { found.sign is :too_little_concrete | :level_fell }
+  }
 
   // No reading gets a sign twice.
   claim every later in 0..result.size {
