@@ -750,6 +750,25 @@ test "a good pour that's sounded with the pipe out needs no test, and is shown a
   })
 }
 
+test "a stored pour takes a sounding with the pipe out, and one that gave 0 stays in doubt"
+    with scenarios {
+  with_tolerance(crew => {
+    finished = crew.cast_from([truck_a, truck_b, (0, 1_100, 0)])
+    expect doubts_in(finished) == "test_of_suspect 1000-1100"
+    _ = crew.set_tolerance(pile_b, 200)
+    crew.prepare(pile_b)
+    _ = crew.log(pile_b, 1, truck_a)
+    _ = crew.log(pile_b, 2, truck_b)
+    kill()
+    start([])
+
+    expect crew.tester.get(pile_a).body == finished.body
+    expect crew.log(pile_b, 3, (0, 1_100, pipe_out)).text_at("status") == "pouring"
+    _ = crew.engineer.post("{pile_b}/finish", `{}`)
+    expect crew.accept(pile_b).status() == 201
+  })
+}
+
 test "a top that sank with the pipe out isn't accepted until that's tested" with scenarios {
   cases: List<(List<Int>, Text, Int, Int)> = [
     ([1_100, 1_201], "level_fell 1000-1201", 1_000, 1_201),

@@ -72,6 +72,17 @@ fn small_truck(number: Int) -> json.Writer {
   reading.put("level_mm", bottom - 100 * number).put("pipe_mm", bottom)
 }
 
+// One truck fills the bottom 250 mm. Then the pipe is out, and the level sinks by 1 mm in every
+// four soundings.
+fn sinking_top(number: Int) -> json.Writer {
+  reading = json.object().put("number", number).put("level_mm", bottom - 250 + number / 4)
+  if number == 1 {
+    return reading.put("volume_litres", 20_000).put("pipe_mm", bottom)
+  }
+
+  reading.put("volume_litres", 0).put("pipe_out", true)
+}
+
 fn authorize(inspector: web.Client, engineer: web.Client, pile: Int) {
   for stop in ["drilling", "cleaning", "cage"] {
     passed = json.object().put("stop", stop).put("passed", true)
@@ -135,6 +146,13 @@ fn main() {
 
   _ = post(engineer, "/piers/P/piles/1/finish")
 
+  authorize(inspector, engineer, 2)
+  for number in 1..=max_trucks {
+    _ = post(engineer, "/piers/P/piles/2/trucks", sinking_top(number))
+  }
+
+  expect_refusal(engineer, "/piers/P/piles/2/trucks", sinking_top(max_trucks + 1))
+
   // It's all really on the disk.
   _ = exec.stop(server, :kill, 0s)
   server = start()
@@ -155,6 +173,12 @@ fn main() {
   if admin.get_json<json.Tree>("/piers/P/piles/1").at("findings").items().count()
       != max_trucks + 2 {
     panic("the findings of the longest run are wrong")
+  }
+
+  sunk = admin.get_json<json.Tree>("/piers/P/piles/2")
+  if sunk.at("findings").items().map(found => copy found.at("sign").text())
+      != List.filled(250, "level_fell") {
+    panic("the findings with the pipe out are wrong")
   }
 
   // On Windows, :term is a kill.
