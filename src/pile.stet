@@ -141,7 +141,6 @@ pub proof fn sounded_tops_need_no_test(pile: Pile, unsounded: Pour, now: Moment)
   claim pile.after(:pour_finished, now)?.after(:accepted, now)?.verdict == :accepted
 
   if pile.stage is :pouring(pour) { signs.pipe_out_adds_no_fault(pour, unsounded, pile.design) }
-  good_piles_need_no_test(pile, now, now)
 }
 
 spec fn passes(event: Event, stop: Stop) -> Bool {

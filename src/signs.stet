@@ -365,7 +365,6 @@ pub proof fn pipe_out_adds_no_fault(pour: Pour, earlier: Pour, design: Design) {
     prove not is_disturbed(earlier, design, i)
     prove not ends_long_pause(pour, design, i)
     prove not follows_pulled_pipe(pour, design, i)
-    prove not starts_high(pour, i)
   }
 }
 
