@@ -59,7 +59,7 @@ have a `note`, which goes in the history.
 | `PILE/tolerance` | designer | `level_tolerance_mm`, until the log has a reading |
 | `PILE/inspections` | inspector | `stop` (`drilling`, `cleaning`, `cage`), `passed`, and for drilling `depth_mm` |
 | `PILE/authorization` | engineer | |
-| `PILE/trucks` | engineer | `number` from 1, `volume_litres`, `level_mm` after the truck, and `pipe_mm`, the highest that the pipe's tip has been since the last reading |
+| `PILE/trucks` | engineer | `number` from 1, `volume_litres`, `level_mm` after the truck, and `pipe_mm`, the highest that the pipe's tip has been since the last reading. A sounding may have `"pipe_out": true` in place of `pipe_mm` |
 | `PILE/finish` | engineer | |
 | `PILE/tests` | tester | `method`, `span`, `outcome` (`sound`, `defect`) |
 | `PILE/repair-orders` | designer | `span` |
@@ -80,6 +80,17 @@ It goes in the log and the history, and in the count `pour.trucks`. Its level co
 for a falling level, an unburied pipe and too little concrete. Before the first concrete it gets 409
 `no_concrete_yet` and uses up no number, since the pour starts from the drilled depth.
 
+To sound the top **once the pipe is out**, as after the casing is drawn, give `"pipe_out": true` in
+place of `pipe_mm`. Do that before `PILE/finish`, as often as you like:
+
+    post $engineer $pile/trucks '{"number":4,"volume_litres":0,"level_mm":1000,"pipe_out":true}'
+
+That sounding gets no `unburied_pipe`. Its level counts like any other's, so a top that sank by more
+than the tolerance, or ended below the cutoff, still needs a test. The log and the history show it with
+`pipe_out` and no `pipe_mm`. It gets 400 if it also has a `pipe_mm` or any concrete, and
+`"pipe_out": false` is the same as leaving that out. If you pour more afterward, even to top up, it
+counts as a pulled pipe (below).
+
 A pause runs from one reading with concrete to the next, whatever soundings lie between. If it's more
 than `max_pause_minutes`, the truck that ends it gets one `long_pause`. NOTES.md has the rules for
 piles that an earlier release stored.
@@ -92,7 +103,8 @@ A reading has a **clear rise** if it raises the level by more than the tolerance
 shows no `filled` or `width_mm`, and gives no depth a width.
 
 If a sounding, or a truck with no clear rise, has an unburied pipe, each later truck that raises the
-level at all gets `unburied_pipe` too. The doubt ends with the first truck that has a clear rise.
+level at all gets `unburied_pipe` too. So does each one after a sounding with `pipe_out`. A pulled
+pipe's doubt ends with the first truck that has a clear rise.
 
 A truck with no clear rise that leaves the level deeper than the cutoff gets `no_rise`. Any clear rise
 escapes that, even of 1 mm if there's no tolerance, so a truck that mostly vanished shows only as a
@@ -135,8 +147,10 @@ A tolerance has two costs:
   needs about 1,000 litres, or 2,000 to be clear whatever the tape's error. That goes for each part of
   a first truck that's logged as two readings.
 
-Piles that an earlier release stored have a tolerance of 0. Once this release has saved a pile, an
-earlier one won't start on the data, so take a backup before upgrading.
+## Upgrading
+Take a backup first. Once a sounding with `pipe_out` is saved, a release from before those won't start
+on the data. Nor will one from before tolerances, once any pile is saved. Piles that such a release
+stored have a tolerance of 0.
 
 ## How sure it is
 **Proved** of a pile:
@@ -147,7 +161,7 @@ earlier one won't start on the data, so take a backup before upgrading.
   nothing else, and nothing else changes the design.
 - Only a passed inspection signs a stop, and a failed one withdraws that signature. Any inspection
   withdraws the authorization. The log is read from the depth that the inspector measured.
-- On an accepted pile, each reading that's short or falls by itself, or has a pipe that wasn't deep
+- On an accepted pile, each reading that's short or falls by itself, or has a `pipe_mm` that isn't deep
   enough in the concrete, has one sound test of all the depths that the surface passed through, and for
   such a pipe, down to its tip. A pour that stopped short has one from the cutoff down to its surface.
 - Every short or falling run is or contains a smallest one, which gets that finding. Finishing a pour
@@ -165,6 +179,10 @@ earlier one won't start on the data, so take a backup before upgrading.
 - Good concrete isn't flagged. Each finding is one that the log shows, with just its own range, and
   finishing a pour lists no other depth for testing. A pour with no fault needs no test at all.
   Pi is rounded up, so a run with under one part in nine million to spare may count as short.
+- A sounding with the pipe out can get only `level_fell` or `too_little_concrete`. The rules above on
+  runs and the cutoff cover its level, and it counts as a pulled pipe for later trucks. A good pour that
+  ends with any number of them needs no test, unless they make a run short or falling, or end below
+  the cutoff.
 - On an accepted pile, each defect has a later sound test of its whole range, and each repair is done
   and has one too. Once nothing is in doubt, the designer's acceptance isn't refused.
 - A pile's log, tests and repairs are just what was reported.
@@ -204,7 +222,7 @@ a release.
   already accepted isn't covered (NOTES.md). A pile that lacks none of them gains no doubt.
 
 **Only tested:** that a stored pour which has only soundings isn't refused while its signatures are in
-force; that later trucks, tests, repairs and replacements aren't refused; that the stops are passed in
+force; that later readings, tests, repairs and replacements aren't refused; that the stops are passed in
 order; the widths that are shown; that a tape's errors within the tolerance don't flag a sound pile;
 the order of the findings, and that each is listed just once; the other statuses, which findings and
 doubts are shown, and the lists; reading requests and writing replies; accounts; and what survives
