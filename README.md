@@ -89,7 +89,7 @@ That sounding gets no `unburied_pipe`. Its level counts like any other's, so a t
 than the tolerance, or ended below the cutoff, still needs a test. The log and the history show it with
 `pipe_out` and no `pipe_mm`. It gets 400 if it also has a `pipe_mm` or any concrete, and
 `"pipe_out": false` is the same as leaving that out. If you pour more afterward, even to top up, it
-counts as a pulled pipe (below).
+counts as a pulled pipe (below), so a truck that raises the level needs a test.
 
 A pause runs from one reading with concrete to the next, whatever soundings lie between. If it's more
 than `max_pause_minutes`, the truck that ends it gets one `long_pause`. NOTES.md has the rules for
@@ -153,7 +153,7 @@ on the data. Nor will one from before tolerances, once any pile is saved. Piles 
 stored have a tolerance of 0.
 
 ## How sure it is
-**Proved** of a pile:
+**Proved** of a pile, before the pour:
 - Pouring is authorized only while all three stops are signed and the cleaning inspection is in date.
   A pour starts only with concrete, which needs all of that and the authorization. With them, neither
   the authorization nor the first truck is refused, if its number and depths are possible.
@@ -161,34 +161,35 @@ stored have a tolerance of 0.
   nothing else, and nothing else changes the design.
 - Only a passed inspection signs a stop, and a failed one withdraws that signature. Any inspection
   withdraws the authorization. The log is read from the depth that the inspector measured.
-- On an accepted pile, each reading that's short or falls by itself, or has a `pipe_mm` that isn't deep
-  enough in the concrete, has one sound test of all the depths that the surface passed through, and for
-  such a pipe, down to its tip. A pour that stopped short has one from the cutoff down to its surface.
-- Every short or falling run is or contains a smallest one, which gets that finding. Finishing a pour
-  lists its range, nothing takes that off the list, and the pile isn't accepted without one sound test
-  of all of it. With a tolerance of 0, the smallest runs are just the single readings with that fault.
+
+**Proved** of its log:
+- A pile isn't accepted until each of these has one sound test of its whole range:
+  - A short or falling run with no smaller one inside it, between its two levels. Every other short or
+    falling run contains one of those, and only that part needs the test. With a tolerance of 0, they
+    are just the single readings with that fault.
+  - A reading whose `pipe_mm` isn't deep enough in the concrete, a truck that ends a long pause, a truck
+    that raises the level while a pulled pipe's doubt lasts, a truck with no clear rise below the
+    cutoff, and a first truck whose pipe was high. Each range takes in the levels before and after the
+    reading, and reaches down to the pipe's tip.
+  - A pour that stopped short, from the cutoff down to its surface.
+  - The bottom of the hole, if no reading has the pipe within 500 mm of it.
+- Ranges that touch need one test of them all.
 - A larger tolerance removes or narrows no `unburied_pipe`, `long_pause`, `no_rise` or `below_cutoff`.
-- The long pauses that are found are just those between two readings with concrete, and each range
-  reaches down to the pipe's tip. Acceptance is refused until each has one sound test of that range.
-- The same goes for each truck that a pulled pipe's doubt carries to, a truck with no clear rise below
-  the cutoff, and a first truck whose pipe was high. Each is found, and acceptance is refused until it
-  has one sound test of its range, whichever release stored the pour.
-- If no reading has the pipe within 500 mm of the bottom, acceptance needs a sound test of the bottom.
-- Suspect ranges that touch, of any of those kinds, need one test of them all before acceptance.
-- Only a defect, an order to repair or a rejection undoes an acceptance.
-- Good concrete isn't flagged. Each finding is one that the log shows, with just its own range, and
-  finishing a pour lists no other depth for testing. A pour with no fault needs no test at all.
-  Pi is rounded up, so a run with under one part in nine million to spare may count as short.
-- A sounding with the pipe out can get only `level_fell` or `too_little_concrete`. The rules above on
-  runs and the cutoff cover its level, and it counts as a pulled pipe for later trucks. A good pour that
-  ends with any number of them needs no test, unless they make a run short or falling, or end below
-  the cutoff.
+- Each finding is one that the log shows, with just its own range, and finishing a pour lists no other
+  depth for testing. A pour with none of those faults needs no test. Pi is rounded up, so a run with
+  under one part in nine million to spare may count as short.
+- A sounding with the pipe out can get only `level_fell` or `too_little_concrete`, and it counts as a
+  pulled pipe. A faultless pour that ends with any number of them needs no test, unless they make a run
+  short or falling, or end below the cutoff.
+
+**Proved** of the decision:
 - On an accepted pile, each defect has a later sound test of its whole range, and each repair is done
   and has one too. Once nothing is in doubt, the designer's acceptance isn't refused.
-- A pile's log, tests and repairs are just what was reported.
-- Its status is `authorized` only while the first truck may go in, `awaiting_decision` just while an
-  acceptance would be taken, and `accepted` just while it's so. A finished pile that's undecided shows
-  a doubt just while its acceptance would be refused.
+- Only a defect, an order to repair or a rejection undoes an acceptance.
+- A pile's log, tests and repairs are just what its history's entries reported.
+- On the pile's own page, its status is `authorized` only while the first truck may go in,
+  `awaiting_decision` just while an acceptance would be taken, and `accepted` just while it's so. A
+  finished pile that's undecided shows a doubt just while its acceptance would be refused.
 
 **Proved** of every route, and also checked on every change, which isn't saved otherwise:
 - A pile's first concrete needs its authorization, its three stops and a cleaning that's in date. For
@@ -209,23 +210,30 @@ pile unaccepted, and then only its own pier's. A pier's own page has `may_procee
 a release.
 
 **Where the proofs stop:**
-- They take the store and sign-in libraries on trust. They start once a request has been read, and end
-  before its reply is written.
+- They start from the entry that's saved in the history. That a request which succeeds has saved the
+  entry that it asked for, such as a defect, is only tested.
+- They take the store and sign-in libraries on trust. They know accounts and not people: an admin can
+  use an invitation's code, and so sign in any role.
 - "Isn't refused" is about the rules above. A request can still fail, as when the disk is full.
-- "Too little", "unburied" and "good" go by the rules in NOTES.md. Those let through a truck that
-  raises the level by far less than its volume should, and flag a good first truck that follows a
-  stored opening sounding.
+- Faults go by the rules in NOTES.md, so a bad pile can have none. Those rules can miss a neck that's
+  much shorter than one truck's rise, a truck that raises the level by far less than its volume should,
+  and concrete that follows a pulled pipe but only overflows the top. REVIEWS.md has examples.
+- A good pile can be flagged too, as for a top-up after the pipe is out, or a first truck that follows
+  a stored opening sounding.
 - The rules on changes don't look back at rows that an earlier release stored.
-- A pour that an earlier release finished keeps its doubts. They may include a pause that a sounding
-  made up. They may lack one that it hid, or the range of a truck that followed a pulled pipe, gave no
-  rise or was dropped from a high pipe. Acceptance then waits for a test of those, but a pile that's
-  already accepted isn't covered (NOTES.md). A pile that lacks none of them gains no doubt.
+- A pour that an earlier release finished keeps its doubts, which may include a pause that a sounding
+  made up. They may also lack a range that today's rules find: a long pause, or a truck that followed a
+  pulled pipe, gave no rise or was dropped from a high pipe. Acceptance then waits for a test of it, but
+  a pile that's already accepted stays so (NOTES.md). A pile that lacks none gains no doubt.
 
-**Only tested:** that a stored pour which has only soundings isn't refused while its signatures are in
-force; that later readings, tests, repairs and replacements aren't refused; that the stops are passed in
-order; the widths that are shown; that a tape's errors within the tolerance don't flag a sound pile;
-the order of the findings, and that each is listed just once; the other statuses, which findings and
-doubts are shown, and the lists; reading requests and writing replies; accounts; and what survives
-crashes, races and the largest sizes.
+**Only tested:**
+- That a valid inspection (a failed one included), later reading, test, repair or replacement isn't
+  refused. The same goes for finishing a pour that has faults, and for the first concrete of a stored
+  pour that has only soundings.
+- That the stops are passed in order, and that a tape's errors within the tolerance don't flag a sound
+  pile.
+- What's shown: the widths, the other statuses, which findings and doubts appear, the findings' order
+  and that each appears just once, the statuses and `waiting_for` on a pier's page, and the lists.
+- Reading requests and writing replies, accounts, and what survives crashes, races and the largest sizes.
 
 None of this can tell whether a measurement, a test report or the server's clock is right.
