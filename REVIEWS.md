@@ -38,3 +38,58 @@ These follow NOTES.md, but could hurt. Each pile is 1,000 mm wide, cut off at 20
    the pile stays `awaiting_decision`. Someone has to report a defect, order a repair or reject it.
 8. **A pile in a pier of 1,000 can't be rejected.** It gets 409 `too_many_piles`.
 9. **An admin can sign in every role,** by inviting four names and using their codes.
+
+## 2027-01-09, of 0ebe499
+**One bug found.** This review looked where the last one didn't. Tried on the built server:
+- 75,000 random steps on 300 piers, against a model written from NOTES.md: failed stops, tests, defects,
+  repairs, rejections, added piles and releases. Then a kill, and every history read a page at a time.
+- Accounts: inviting again in another role or case, dismissal, logging out, new and wrong passwords,
+  and restarts with another `ADMIN_NAME`.
+- JSON with a field given twice, extreme numbers, bad UTF-8 or the longest notes. Odd paths, another
+  list's cursor, and one key used for two requests or by two people.
+- A pier of 1,000 piles with 150 readings each, and one of 40 with 1,000 each. Their pages took under
+  0.1 s, and a restart 0.3 s.
+
+And in scenes that aren't committed, with a simulated clock and disk: keys repeated after a day, a
+clock that's set back, a power cut, and a defect reported on a full disk (507, and taken on a retry).
+
+Piles, readings, A and Z are as in the review above.
+
+### The bug: a request that's repeated after a day is signed again, and can clear a defect
+README.md says that a repeat of an `idempotency-key` "gets the first reply", and neither it nor NOTES.md
+gives a time limit. A device that lost its reply and then its connection could send one the next day.
+
+- **Input:** In a pier of one pile, pour A, Z and finish. The tester posts
+  `{"method":"sonic logging","outcome":"sound","span":{"from_mm":2000,"to_mm":20000}}` with
+  `idempotency-key: report-1`, and then reports a defect at 9000–10000. After 25 hours, the first
+  request is sent again, with the same key and body.
+- **Right answer:** The first reply, with nothing recorded. Acceptance gets 409 `doubts_remain`, since
+  nobody has tested the defect again (rule 4). A repeat after 23 hours does just that.
+- **What it did:** It recorded a third test, which cleared the defect. The pile was accepted, and its
+  pier released.
+
+A passed cleaning inspection that's repeated after 25 hours is signed anew in the same way. Pouring was
+then authorized on a hole last inspected 25 hours before. After 23 hours, that got 409 `cleaning_expired`.
+
+### More for the owner to decide
+These follow the notes, but could hurt.
+
+10. **A top that sank is cleared by a test of where the concrete no longer is.** A, Z, (0, 1900, out)
+    lost about 700 litres somewhere below 1900. It was accepted and released on a test of 1000–1900,
+    which is empty, and above the cutoff. Should a fall put the concrete under it in doubt?
+11. **A fault that's seen during the pour has nowhere to go.** After A, a failed cage inspection ("it
+    floated") and a defect report each get 409 `wrong_stage`, and leave no entry. After Z, the pile was
+    accepted with no test. Should an inspector be able to raise a doubt then?
+12. **A pile that's added to the wrong pier holds it up until one more is built there.** Adding it
+    withdraws the release, and rejecting it needs a new pile in the same pier. Should the designer be
+    able to withdraw a pile that has no concrete?
+13. **An admin can't be dismissed.** After a restart with a new `ADMIN_NAME`, the old admin still invited
+    a designer. `GET /people` lists neither admin, and `DELETE` of the old one gets 404. With gap 9, an
+    admin who has left can still sign in any role.
+14. **A clock that's set back revives a cleaning, and hides a pause.** A was refused 5 hours after the
+    cleaning, and taken once the clock went back 2. Z came 3 hours later, after the clock went back 6
+    more. It's logged as earlier than A, with no finding, and the pile was accepted. Should a truck
+    that's timed before the last one get `long_pause`?
+15. **A withdrawn release can look as if it stands.** The pier's history still ends with `released`, and
+    has no entry for the withdrawal. A repeat of the release's key gets 201 with `"may_proceed": true`,
+    even after a defect. The pier's own page is right.
