@@ -1042,6 +1042,69 @@ test "each step is refused to everyone but the role whose job it is" with scenar
   })
 }
 
+// The same people, with this `idempotency-key` on all that they send.
+fn Crew.with_key(self, key: Str) -> Crew {
+  Crew {
+    admin: @admin.with_header("idempotency-key", key),
+    engineer: @engineer.with_header("idempotency-key", key),
+    inspector: @inspector.with_header("idempotency-key", key),
+    tester: @tester.with_header("idempotency-key", key),
+    designer: @designer.with_header("idempotency-key", key),
+  }
+}
+
+// Restarts the server after this long, and logs everyone in again.
+fn crew_after(time: Duration) -> Crew {
+  wait(time)
+  kill()
+  start([])
+  Crew {
+    admin: log_in("admin"),
+    engineer: log_in("rahim"),
+    inspector: log_in("nasrin"),
+    tester: log_in("karim"),
+    designer: log_in("farida"),
+  }
+}
+
+test "a sound test that's resent after a day doesn't clear a later defect" with scenarios {
+  with_pier(crew => {
+    _ = crew.cast_from([truck_a, truck_b])
+    expect crew.with_key("report-1").report(pile_a, "sound", 2_000, 20_000).status() == 201
+    _ = crew.report(pile_a, "defect", 9_000, 10_000)
+    history = crew.tester.get("{pile_a}/history").body
+
+    wait(25h)
+    var later = copy crew
+    for is_next_year in [false, true] {
+      if is_next_year { later = crew_after(400 * 24h) }
+      resent = later.with_key("report-1").report(pile_a, "sound", 2_000, 20_000)
+      expect later.tester.get(pile_a).int_at("tests.size") == 2
+      expect later.tester.get("{pile_a}/history").body == history
+      expect refusal(resent) == "409 already_done"
+      expect refusal(later.accept(pile_a)) == "409 doubts_remain"
+    }
+
+    expect later.with_key("report-2").report(pile_a, "sound", 2_000, 20_000).status() == 201
+    expect later.accept(pile_a).status() == 201
+  })
+}
+
+test "a cleaning inspection that's resent after a day doesn't renew the cleaning" with scenarios {
+  with_pier(crew => {
+    _ = crew.pass(pile_a, "drilling")
+    expect crew.with_key("clean-1").pass(pile_a, "cleaning").status() == 201
+    _ = crew.pass(pile_a, "cage")
+    history = crew.tester.get("{pile_a}/history").body
+
+    wait(25h)
+    _ = crew.with_key("clean-1").pass(pile_a, "cleaning")
+    expect crew.tester.get(pile_a).text_at("status") == "cleaning_expired"
+    expect crew.tester.get("{pile_a}/history").body == history
+    expect refusal(crew.authorize(pile_a)) == "409 cleaning_expired"
+  })
+}
+
 // This runs many times, each with a different crash, power loss or disk fault inside `simulate`.
 test "whatever fails, an acknowledged truck is kept and a retry doesn't log it twice"
     with scenarios {
