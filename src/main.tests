@@ -3,7 +3,9 @@ import json
 import tasks
 import server/access_test { Customer }
 import server/request_search
-import server/scenarios { Reply, TestClient, anonymous, as_user, kill, start, wait }
+import server/scenarios {
+  Reply, TestClient, anonymous, as_user, kill, move_clock, start, stored_rows, wait,
+}
 
 fn with_server(scene: fn()) {
   scenarios.run(main, settings: ["ADMIN_NAME=admin", "ADMIN_PASSWORD=admin password"], scene)
@@ -994,8 +996,10 @@ test "a new password ends the old sessions" with scenarios {
   })
 }
 
-test "each step is refused to everyone but the role whose job it is" with scenarios {
-  steps: List<(Text, Text, Text)> = [
+// Every POST under /piers, as whose job it is, its path and its body. They can be taken in this
+// order once pile B is accepted.
+fn every_step() -> List<(Text, Text, Text)> {
+  [
     ("designer", "/piers", `{"name":"P2","piles":[` + plan("A") + "]}"),
     ("designer", "{pile_a}/tolerance", `{"level_tolerance_mm":200}`),
     ("inspector", "{pile_a}/inspections", `{"stop":"drilling","passed":true,"depth_mm":20000}`),
@@ -1020,24 +1024,29 @@ test "each step is refused to everyone but the role whose job it is" with scenar
     ("designer", "/piers/P1/piles", plan("C")),
     ("designer", "{pile_a}/rejection", `{"replacements":[` + plan("A1") + "]}"),
   ]
+}
 
+fn Crew.in_role(self, role: Str) -> TestClient {
+  match role {
+    "engineer" => @engineer
+    "inspector" => @inspector
+    "tester" => @tester
+    "designer" => @designer
+    else => @admin
+  }
+}
+
+test "each step is refused to everyone but the role whose job it is" with scenarios {
   with_pier(crew => {
     crew.cast_and_accept(pile_b)
-    people = [
-      ("admin", crew.admin),
-      ("engineer", crew.engineer),
-      ("inspector", crew.inspector),
-      ("tester", crew.tester),
-      ("designer", crew.designer),
-    ]
-    for (job, path, body) in steps {
-      for (role, client) in people {
-        if role != job { expect refusal(client.post(path, body)) == "403 wrong_role" }
+    for (job, path, body) in every_step() {
+      for role in ["admin", "engineer", "inspector", "tester", "designer"] {
+        if role != job {
+          expect refusal(crew.in_role(role).post(path, body)) == "403 wrong_role"
+        }
       }
 
-      for (role, client) in people {
-        if role == job { expect client.post(path, body).status() == 201 }
-      }
+      expect crew.in_role(job).post(path, body).status() == 201
     }
   })
 }
@@ -1102,6 +1111,76 @@ test "a cleaning inspection that's resent after a day doesn't renew the cleaning
     expect crew.tester.get(pile_a).text_at("status") == "cleaning_expired"
     expect crew.tester.get("{pile_a}/history").body == history
     expect refusal(crew.authorize(pile_a)) == "409 cleaning_expired"
+  })
+}
+
+// Sends every step, each under a key of its own.
+fn Crew.send_every_step(self) -> List<Reply> {
+  var replies = List<Reply>()
+  for index, (job, path, body) in every_step() {
+    replies.push(@with_key("step-{index}").in_role(job).post(path, body))
+  }
+
+  replies
+}
+
+test "no step is signed twice, however late it's repeated" with scenarios {
+  delay = each(0s, 24h - 1m, 24h + 1m, 3_650 * 24h)
+  with_pier(crew => {
+    crew.cast_and_accept(pile_b)
+    first = crew.send_every_step()
+    expect first.all(reply => reply.status() == 201)
+    history = stored_rows("history")
+
+    for index, repeat in crew_after(delay).send_every_step() {
+      if delay < 24h {
+        expect repeat.status() == 201 and repeat.body == first[index].body
+      } else {
+        expect refusal(repeat) == "409 already_done"
+      }
+    }
+
+    expect stored_rows("history") == history
+  })
+}
+
+test "a key is used up only by a request that's taken, and only for its sender" with scenarios {
+  delay = each(0s, 25h)
+  with_pier(crew => {
+    keyed = crew.with_key("k")
+    expect refusal(keyed.report(pile_a, "sound", 0, 20_000)) == "409 wrong_stage"
+    for pile in [pile_a, pile_b] { _ = crew.cast(pile) }
+    wait(delay)
+    expect keyed.report(pile_a, "sound", 0, 20_000).status() == 201
+
+    // Neither of these is told that it's been done.
+    wait(delay)
+    expect refusal(keyed.report(pile_a, "defect", 0, 20_000)) == "409 key_reused"
+    expect refusal(keyed.report(pile_b, "sound", 0, 20_000)) == "409 key_reused"
+    expect keyed.accept(pile_a).status() == 201
+  })
+}
+
+test "a request that's sent several times at once, and again the next day, is signed once"
+    with scenarios {
+  with_pier(crew => {
+    keyed = crew.with_key("k")
+    statuses =
+      simulate(only: [], () => tasks.map_index(3, _ => keyed.pass(pile_a, "drilling").status()))
+    expect statuses == [201, 201, 201]
+    move_clock(25h)
+    expect refusal(keyed.pass(pile_a, "drilling")) == "409 already_done"
+    expect crew.tester.get("{pile_a}/history").int_at("items.size") == 2
+  })
+}
+
+test "whatever fails, a request that's retried the next day is signed just once" with scenarios {
+  with_pier(crew => {
+    keyed = crew.with_key("k")
+    _ = simulate(() => keyed.pass(pile_a, "drilling"))
+    move_clock(25h)
+    _ = keyed.pass(pile_a, "drilling")
+    expect crew.tester.get("{pile_a}/history").int_at("items.size") == 2
   })
 }
 
