@@ -73,6 +73,8 @@ consecutive readings, soundings included, from the level before its first to the
     never gets `unburied_pipe`, and its level counts like any other's. So a good pour that's then sounded
     with the pipe out needs no test while the level holds, and a top that sank by more than the
     tolerance, or ended below the cutoff, still needs one.
+12. One request under `/piers` is signed at most once, however late it's repeated under its
+    `idempotency-key`. Nobody is refused for having used many keys.
 
 ## Other rules that a user would notice
 - The stops are passed in order, and drilling can't pass short of the designed toe. The pour starts
@@ -113,6 +115,7 @@ consecutive readings, soundings included, from the level before its first to the
   has to be released again.
 - An account keeps one role, and an admin has none of the four. An invitation lasts a week. Someone
   who forgets their password is dismissed and invited under a new name. Their signatures stand.
+- A key belongs to its sender, and a request that's refused doesn't use it up.
 - Names of piers and piles are case-sensitive, with up to 40 letters, digits, hyphens and underscores.
 - The most allowed: 300 m of depth, 10 m of diameter, 20,000 litres in a truck, 4,000 bytes in a note,
   1,000 piles in a pier (rejected ones included), and for one pile 1,000 readings (soundings included),

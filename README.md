@@ -45,9 +45,14 @@ post $engineer /piers/P1/release
 
 ## The API
 Depths are whole millimetres below the top of the casing, and a span is `{from_mm, to_mm}`. A POST
-takes a JSON object, and may have an `idempotency-key` header. A repeat of that key gets the first
-reply, whose status may be out of date. An error is `{error, message}`. A list is `{items, next}`, and
-takes `?limit=` and `?from=` with the last page's `next`.
+takes a JSON object. An error is `{error, message}`. A list is `{items, next}`, and takes `?limit=` and
+`?from=` with the last page's `next`.
+
+Give each POST under `/piers` an `idempotency-key` header of its own, so that it's safe to send again.
+Once it's been taken, a repeat by the same person records nothing, however late it comes. **For a day
+it gets the first reply,** whose status may be out of date, **and after that 409 `already_done`.** It
+gets that sooner if the reply wasn't kept, for being over 1 MiB or because memory was half full. Another
+path or body under a used key gets 409 `key_reused`, and isn't recorded. There's no limit on keys.
 
 Below, PILE is `/piers/:pier/piles/:pile`. A POST under it returns the pile. Those and a release may
 have a `note`, which goes in the history.

@@ -7,3 +7,5 @@ limits src/main.stet
   // `including` lets an operator link a subfolder to another disk, which they name in MORE_DATA.
   may edit ($DATA or data) including $MORE_DATA
   nobody may use saved_state.Tx.skip_proof
+  // Any other route has to use `write_once`, or a late repeat would be signed again.
+  only src/repeats, src/accounts may use saved_state.Database.write

@@ -1,10 +1,11 @@
 // The routes for piers.
 import error
 import json { Json }
-import server/http { Created, Reply, Request, Response, SignedIn }
+import server/http { Body, Created, Reply, Request, Response, SignedIn }
 import server/verbs { Verbs }
 import ./design { Name, Plan, Plans }
 import ./history { Entry, Remark }
+import ./repeats { write_once }
 import ./state { database, whole_pier }
 import ./views { Page, Paging, PierView }
 
@@ -31,8 +32,8 @@ fn list(_: SignedIn<Text>, request: Request, paging: Paging) -> Page<PierSummary
 
 data NewPier is Json { name: Name, piles: Plans }
 
-fn create(caller: SignedIn<Text>, request: Request, new: NewPier) -> Response {
-  database.write(request, caller, (state, tx) => {
+fn create(caller: SignedIn<Text>, request: Request, sent: Body, new: NewPier) -> Response {
+  write_once(request, caller, sent, (state, tx) => {
     state.add_pier(tx, new.name, new.piles)
     Created(views.pier_view(state, new.name, tx.now)).respond()
   })
@@ -43,15 +44,27 @@ fn show(_: SignedIn<Text>, request: Request, pier: Name) -> PierView {
   database.read(request, state => views.pier_view(state, pier, now))
 }
 
-fn add_pile(caller: SignedIn<Text>, request: Request, pier: Name, plan: Plan) -> Response {
-  database.write(request, caller, (state, tx) => {
+fn add_pile(
+  caller: SignedIn<Text>,
+  request: Request,
+  sent: Body,
+  pier: Name,
+  plan: Plan,
+) -> Response {
+  write_once(request, caller, sent, (state, tx) => {
     state.add_pile(tx, pier, plan)
     Created(views.pile_view(state, pier, plan.name, tx.now)).respond()
   })
 }
 
-fn release(caller: SignedIn<Text>, request: Request, pier: Name, body: Remark) -> Response {
-  database.write(request, caller, (state, tx) => {
+fn release(
+  caller: SignedIn<Text>,
+  request: Request,
+  sent: Body,
+  pier: Name,
+  body: Remark,
+) -> Response {
+  write_once(request, caller, sent, (state, tx) => {
     state.release(tx, pier, body.note)
     Created(views.pier_view(state, pier, tx.now)).respond()
   })

@@ -1,13 +1,14 @@
 // The routes for one pile.
 import format { Flat }
 import json { Json }
-import server/http { Created, Reply, Request, Response, SignedIn }
+import server/http { Body, Created, Reply, Request, Response, SignedIn }
 import server/verbs { Verbs }
 import ./depths { Depth }
 import ./design { Name }
 import ./history { Entry, Event, NewTolerance, Note, Rejection, Remark, RepairDone, RepairOrder }
 import ./hole { Inspection }
 import ./pour { Reading }
+import ./repeats { write_once }
 import ./review { Test }
 import ./state { database }
 import ./views { LogView, Page, Paging, PileView }
@@ -69,12 +70,13 @@ Noted<T: Json> is Json
 fn record(
   caller: SignedIn<Text>,
   request: Request,
+  sent: Body,
   pier: Str,
   pile: Str,
   event: Event,
   note: Note?,
 ) -> Response {
-  database.write(request, caller, (state, tx) => {
+  write_once(request, caller, sent, (state, tx) => {
     state.record(tx, pier, pile, event, note)
     Created(views.pile_view(state, pier, pile, tx.now)).respond()
   })
@@ -83,99 +85,109 @@ fn record(
 fn set_tolerance(
   caller: SignedIn<Text>,
   request: Request,
+  sent: Body,
   pier: Name,
   pile: Name,
   body: Noted<NewTolerance>,
 ) -> Response {
-  record(caller, request, pier, pile, :tolerance_set(body.fields.value), body.note)
+  record(caller, request, sent, pier, pile, :tolerance_set(body.fields.value), body.note)
 }
 
 fn inspect(
   caller: SignedIn<Text>,
   request: Request,
+  sent: Body,
   pier: Name,
   pile: Name,
   body: Noted<Inspection>,
 ) -> Response {
-  record(caller, request, pier, pile, :inspected(body.fields.value), body.note)
+  record(caller, request, sent, pier, pile, :inspected(body.fields.value), body.note)
 }
 
 fn authorize(
   caller: SignedIn<Text>,
   request: Request,
+  sent: Body,
   pier: Name,
   pile: Name,
   body: Remark,
 ) -> Response {
-  record(caller, request, pier, pile, :authorized, body.note)
+  record(caller, request, sent, pier, pile, :authorized, body.note)
 }
 
 fn log_truck(
   caller: SignedIn<Text>,
   request: Request,
+  sent: Body,
   pier: Name,
   pile: Name,
   body: Noted<Reading>,
 ) -> Response {
-  record(caller, request, pier, pile, :poured(body.fields.value), body.note)
+  record(caller, request, sent, pier, pile, :poured(body.fields.value), body.note)
 }
 
 fn finish_pour(
   caller: SignedIn<Text>,
   request: Request,
+  sent: Body,
   pier: Name,
   pile: Name,
   body: Remark,
 ) -> Response {
-  record(caller, request, pier, pile, :pour_finished, body.note)
+  record(caller, request, sent, pier, pile, :pour_finished, body.note)
 }
 
 fn report_test(
   caller: SignedIn<Text>,
   request: Request,
+  sent: Body,
   pier: Name,
   pile: Name,
   body: Noted<Test>,
 ) -> Response {
-  record(caller, request, pier, pile, :tested(body.fields.value), body.note)
+  record(caller, request, sent, pier, pile, :tested(body.fields.value), body.note)
 }
 
 fn order_repair(
   caller: SignedIn<Text>,
   request: Request,
+  sent: Body,
   pier: Name,
   pile: Name,
   body: Noted<RepairOrder>,
 ) -> Response {
-  record(caller, request, pier, pile, :repair_ordered(body.fields.value), body.note)
+  record(caller, request, sent, pier, pile, :repair_ordered(body.fields.value), body.note)
 }
 
 fn finish_repair(
   caller: SignedIn<Text>,
   request: Request,
+  sent: Body,
   pier: Name,
   pile: Name,
   body: Noted<RepairDone>,
 ) -> Response {
-  record(caller, request, pier, pile, :repaired(body.fields.value), body.note)
+  record(caller, request, sent, pier, pile, :repaired(body.fields.value), body.note)
 }
 
 fn accept(
   caller: SignedIn<Text>,
   request: Request,
+  sent: Body,
   pier: Name,
   pile: Name,
   body: Remark,
 ) -> Response {
-  record(caller, request, pier, pile, :accepted, body.note)
+  record(caller, request, sent, pier, pile, :accepted, body.note)
 }
 
 fn reject(
   caller: SignedIn<Text>,
   request: Request,
+  sent: Body,
   pier: Name,
   pile: Name,
   body: Noted<Rejection>,
 ) -> Response {
-  record(caller, request, pier, pile, :rejected(body.fields.value), body.note)
+  record(caller, request, sent, pier, pile, :rejected(body.fields.value), body.note)
 }

@@ -24,6 +24,8 @@ pub table Refusal    | status: u16 | message: Literal {
   pile_rejected      | 409         | "the pile has been rejected"
   piles_not_accepted | 409         | "the pier has required piles that aren't accepted"
   already_released   | 409         | "the pier is already released"
+  already_done       | 409         | "this request has already been done"
+  key_reused         | 409         | "this key was already used for a different request"
 }
 
 pub fn Refusal.to_error(self) -> error.Error { error.new(@status, "{@message}", code: "{self}") }

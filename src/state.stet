@@ -21,12 +21,17 @@ pub const whole_pier = ""
 // Work on the pier may proceed while it has a release.
 pub data Pier { release: Signature? = none }
 
+// A SHA-256 hash.
+pub type Digest = [u8; 32]
+
 pub type State {
   pub people: store.Table<Text, Person> = store.Table(),                // by member id
   pub readonly piers: store.Table<Text, Pier> = store.Table(),          // by name
   pub readonly piles: store.Table<(Text, Text), Pile> = store.Table(),  // by pier and name
   // by pier, pile and position
   pub readonly history: store.Table<(Text, Text, Int), Entry> = store.Table(),
+  // by member id and idempotency key, the request that was taken under that key
+  pub readonly used_keys: store.Table<(Text, Digest), Digest> = store.Table(),
 }
 
 pub State is store.Tables
@@ -34,6 +39,19 @@ pub State is store.Tables
 pub const database = saved_state.Database<State>.new()
 
 pub fn State.pile(self, pier: Str, name: Str) -> Pile { error.found(@piles.get((pier, name))) }
+
+// Uses up one of the caller's keys for good, or fails if a request has been taken under it.
+pub fn State.use_key(edit self, tx: Tx, key: Digest, request: Digest) {
+  claim succeeds == ((old @used_keys).row((tx.user_id, key)) is none)
+  claim if succeeds { @used_keys.row((tx.user_id, key)) == request }
+
+  if @used_keys.get((tx.user_id, key)) is some(first) {
+    refusal: Refusal = if first == request { :already_done } else { :key_reused }
+    fail refusal.to_error()
+  }
+
+  @used_keys.insert((tx.user_id, key), request)
+}
 
 pub fn State.add_pier(edit self, tx: Tx, pier: Str, plans: Plans) {
   if @piers.has(pier) { fail Refusal.name_taken.to_error() }
@@ -259,7 +277,7 @@ pub State is saved_state.Stored {
 
   fn rules(before: State, after: State, edit tx: Tx) {
     // A new table won't compile until it's listed here, so that it gets a rule.
-    State { people, piers, piles, history } = after
+    State { people, piers, piles, history, used_keys } = after
 
     by_admin = people.all_changes(before.people, (_, _, _) => tx.role >= admin_role)
     kept_by_admin = tx.keeps_rule("only an admin gives out roles", by_admin)
@@ -268,6 +286,10 @@ pub State is saved_state.Stored {
     is_fixed = history.all_old_rows(before.history, _ => false)
     kept_fixed = tx.keeps_rule("the history is never changed", is_fixed)
     proved require kept_fixed
+
+    keeps_keys = used_keys.all_old_rows(before.used_keys, _ => false)
+    kept_keys = tx.keeps_rule("a used key is never forgotten", keeps_keys)
+    proved require kept_keys
 
     is_signed = history.all_changes(before.history, (_, _, added) => {
       entry = added else return true

@@ -58,6 +58,22 @@ test "the history is never changed" {
     == "the history is never changed"
 }
 
+test "a used key is never forgotten, or given to another request" {
+  (key, request, other): (Digest, Digest, Digest) = ([1; 32], [2; 32], [3; 32])
+  var before = site()
+  before.use_key(tx_for(:tester), key, request)
+  is_removed = each(true, false)
+  broken = broken_rule(before, "tester", state => {
+    if is_removed {
+      state.used_keys.remove(("tester", key))
+    } else {
+      state.used_keys.put(("tester", key), other)
+    }
+  })
+
+  expect broken == "a used key is never forgotten"
+}
+
 test "nobody signs for someone else, or for another role's work" {
   for (caller, signer) in [
     ("engineer", "designer"),
