@@ -3,6 +3,7 @@
 import exec
 import json
 import settings
+import tasks
 import unix
 import web
 
@@ -10,6 +11,7 @@ const max_piles = 1_000
 const max_trucks = 1_000
 const max_tests = 1_000
 const max_repairs = 100
+const many_keys = 100_001  // one more than the store allows a caller by default
 const bottom = 300_000
 const password = "a long password"
 
@@ -104,6 +106,15 @@ fn report(outcome: Str) -> json.Writer {
   whole_pile().put("method", "m".repeat(100)).put("outcome", outcome).put("note", "n".repeat(4_000))
 }
 
+// Fails the cage of pile 3, under the key with this number.
+fn fail_cage(inspector: web.Client, key: Int) {
+  _ = inspector.request("/piers/P/piles/3/inspections", web.Request {
+    method: "POST",
+    headers: [("idempotency-key", "key-{key}")],
+    body: :json(`{"stop":"cage","passed":false}`),
+  })
+}
+
 fn main() {
   url = settings.url("URL") else panic("URL isn't set")
   var server = start()
@@ -152,6 +163,9 @@ fn main() {
   }
 
   expect_refusal(engineer, "/piers/P/piles/2/trucks", sinking_top(max_trucks + 1))
+
+  authorize(inspector, engineer, 3)
+  _ = tasks.map_index(many_keys, max_tasks: 32, key => fail_cage(inspector, key))
 
   // It's all really on the disk.
   _ = exec.stop(server, :kill, 0s)
