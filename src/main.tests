@@ -787,6 +787,17 @@ test "a top that sank with the pipe out isn't accepted until that's tested" with
   })
 }
 
+test "a top that sank isn't cleared by a test of the space that it left" with scenarios {
+  with_pier(crew => {
+    finished = crew.cast_from([truck_a, truck_b, (0, 1_900, pipe_out)])
+    _ = crew.report(pile_a, "sound", 1_000, 1_900)
+    expect refusal(crew.accept(pile_a)) == "409 doubts_remain"
+    expect findings_in(finished) == "level_fell 1000-20000"
+    _ = crew.report(pile_a, "sound", 1_000, 20_000)
+    expect crew.accept(pile_a).status() == 201
+  })
+}
+
 test "concrete that follows a sounding with the pipe out needs a test" with scenarios {
   with_tolerance(crew => {
     finished = crew.cast_from([truck_a, (0, 13_000, pipe_out), truck_b])

@@ -286,6 +286,14 @@ test "with the pipe out, the level still counts in runs and against the cutoff" 
   expect signs_after_a([(10_000, 1_900, 16_000), (0, 2_001, pipe_out)]) == "below_cutoff 2000-2001"
 }
 
+test "a fall reaches from its higher level down to the drilled bottom" {
+  expect signs_after_a([(0, 14_000, 17_000), (11_000, 1_000, 17_000)], sample)
+    == "level_fell 13000-20000"
+
+  overdrilled = pour_of([(6_500, 13_000, 20_300), truck_z, (0, 1_900, pipe_out)], bottom_mm: 20_600)
+  expect summary(in_finished_log(overdrilled, sample)) == "level_fell 1000-20600"
+}
+
 test "a pipe that was out puts later trucks in doubt, until one has a clear rise" {
   expect signs_after_a([
     (0, 13_000, pipe_out),
