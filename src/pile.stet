@@ -85,6 +85,20 @@ pub proof fn accepted_piles_reach_the_cutoff(pile: Pile) {
     }
 }
 
+// Concrete that sank went somewhere below, and the log can't say where. So no pile is accepted,
+// whenever it was poured, without one test of all that was under the fallen surface.
+pub proof fn concrete_under_a_fall_is_tested(pile: Pile, now: Moment, first: Int, end: Int) {
+  require pile.after(:accepted, now) is not none
+  claim if pile.stage is :poured(pour, review)
+      and has_fault(pour, pile.design, :falling, first, end) {
+    any test in review.tests {
+      test.outcome is :sound
+        and test.span.from_mm <= surface_before(pour, end)
+        and test.span.to_mm >= pour.bottom_mm
+    }
+  }
+}
+
 // The pipe was in the hole, with its tip at least this deep.
 spec fn pipe_reaches(reading: Reading, depth: Int) -> Bool {
   reading.pipe_mm is some(tip) and tip >= depth

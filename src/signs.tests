@@ -335,7 +335,7 @@ fn modeled_signs(log: [Measured], tolerance: Int) -> Text {
     }
 
     for first in smallest_runs(i + 1, (from, to) => levels[to] - levels[from] > tolerance) {
-      signs.push("level_fell {levels[first]}-{level}")
+      signs.push("level_fell {levels[first]}-20000")
     }
 
     if litres > 0 and not is_clear and level > 2_000 { signs.push("no_rise {disturbed}") }

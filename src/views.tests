@@ -1,4 +1,7 @@
-import ./pile { pile_with_dropped_concrete, pile_with_hidden_pause, pile_with_lost_truck }
+import ./pile {
+  pile_with_dropped_concrete, pile_with_hidden_pause, pile_with_lost_truck, tested_pile,
+}
+import ./pour { Litres }
 import ./state { site_with, tx_for }
 
 const now = Moment.epoch()
@@ -68,6 +71,44 @@ test "one that was already accepted shows the doubt, and it and its pier stay as
   }
 
   expect pile_view(state, "P1", "A", now).doubts.is_empty()
+}
+
+// Pours that an earlier release finished, each with the one range that it listed and found sound,
+// and the doubt that it has today.
+const stored_pours: List<(List<(Litres, Depth, Depth?)>, Span, Span)> = [
+  (
+    [(6_000, 13_000, 19_700), (10_000, 1_000, 16_000), (0, 1_900, none)],
+    Span { from_mm: 1_000, to_mm: 1_900 },
+    Span { from_mm: 1_000, to_mm: 20_000 },
+  ),
+]
+
+test "an undecided pile gains the range that its release missed, and needs all of it tested" {
+  (readings, listed, range) = each(stored_pours)
+  pile = tested_pile(readings, listed, :undecided)
+  for stored in [
+    pile,
+    found_sound(pile, Span { ..range, from_mm: range.from_mm + 1 }),
+    found_sound(pile, Span { ..range, to_mm: range.to_mm - 1 }),
+  ] {
+    expect view_of(stored).status == :in_doubt
+    expect view_of(stored).doubts == [Doubt { need: :test_of_suspect, span: range }]
+    expect stored.after(:accepted, now) is none
+  }
+
+  expect found_sound(pile, range).after(:accepted, now)?.verdict == :accepted
+}
+
+test "an accepted pile shows that range and stays accepted, and its pier can be released" {
+  (readings, listed, range) = each(stored_pours)
+  var state = site_with(tested_pile(readings, listed, :accepted))
+  state.release(tx_for(:engineer), "P1", none)
+  test = Test { method: "core", span: Span { from_mm: 0, to_mm: 1 }, outcome: :sound }
+  state.record(tx_for(:tester), "P1", "A", :tested(test), none)
+
+  view = pile_view(state, "P1", "A", now)
+  expect view.status == :accepted and view.doubts == [Doubt { need: :test_of_suspect, span: range }]
+  expect pier_view(state, "P1", now).may_proceed
 }
 
 test "once a defect has reopened it, it needs that test to be accepted again" {
