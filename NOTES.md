@@ -19,7 +19,8 @@ consecutive readings, soundings included, from the level before its first to the
    less than the designed diameter needs for its rise less the tolerance, and *falls* if it ends deeper
    than it began by more than the tolerance. That's the design's `level_tolerance_mm`, from 0 (the
    default) to 500, and it's given once for a run, however long. A short run with no smaller one inside
-   it gets `too_little_concrete` between its two levels, and a falling run gets `level_fell` likewise.
+   it gets `too_little_concrete` between its two levels. A falling run likewise gets `level_fell`, from
+   its higher level down to the drilled bottom, since the log can't say where the concrete went.
    The finding belongs to the run's last reading. Such runs may overlap.
 3. **May two tests cover one range between them?** No. Suspect depths that touch or overlap are one
    range, and one test has to cover it all.
@@ -50,13 +51,14 @@ consecutive readings, soundings included, from the level before its first to the
    signed for and the cleaning in date, whatever was sent before it.
 2. No pile is accepted while a depth range with too little concrete, an unburied pipe or a falling
    level, or one that the pour stopped short of, lacks one sound test of that whole range. Rule 3 has
-   the other two ways to get `unburied_pipe`. Small errors can't add up unnoticed: however the concrete
-   is divided into readings, every short or falling run is or contains a run with that finding.
+   the other two ways to get `unburied_pipe`, and the concrete under a fall. Small errors can't add up
+   unnoticed: however the concrete is divided into readings, every short or falling run is or contains
+   a run with that finding.
 3. No pile is newly accepted while the disturbed range of a truck lacks one sound test of all of it, if
    that truck ended a long pause, raised the level while a pulled pipe's doubt carried, had no clear
    rise and left the level below the cutoff, or was the first and had its pipe over 500 mm up. That's so
    whenever it was poured, and however many soundings were logged. A sounding with `pipe_out` counts
-   as a pulled pipe here.
+   as a pulled pipe here. The same goes for the range of a `level_fell`, down to the drilled bottom.
 4. No pile is accepted with a defect or a repair that hasn't been tested again since.
 5. A pier proceeds only while all its required piles are accepted. Rejecting a pile never lets it
    proceed without a replacement. Each release is an engineer's entry in the pier's history.

@@ -141,8 +141,9 @@ and adds a `tolerance_set` entry to the history. Once the log has a reading it g
 The allowance is given once for a *run* of consecutive readings, however long, so small errors can't
 add up. A run is short if its litres are less than the designed diameter needs for its rise less the
 tolerance, and it falls if it ends deeper than it began by more than the tolerance. Each such run with
-no smaller one inside it gets `too_little_concrete` or `level_fell`, between its two levels. The pipe's
-burial, the first truck's 500 mm, pauses, the cutoff and the widths get no allowance.
+no smaller one inside it gets `too_little_concrete` between its two levels, or `level_fell` from the
+higher one down to the drilled bottom. The pipe's burial, the first truck's 500 mm, pauses, the cutoff
+and the widths get no allowance.
 
 A tolerance has two costs:
 - **A neck that adds no more than the tolerance to a rise can be missed.** In a pile that's 2.5 m wide,

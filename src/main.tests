@@ -425,7 +425,7 @@ test "a long pause is reported once, by the truck that ends it and not by a soun
 test "a sounding is kept, and checked for the other signs" with scenarios {
   with_pier(crew => {
     unburied = `{"sign":"unburied_pipe","span":{"from_mm":13000,"to_mm":14000}}`
-    fell = `{"sign":"level_fell","span":{"from_mm":13000,"to_mm":13400}}`
+    fell = `{"sign":"level_fell","span":{"from_mm":13000,"to_mm":20000}}`
     expect crew.findings_after([(5m, truck_a), (20m, (0, 13_400, 14_000))])
       == ["[]", "[{unburied},{fell}]"]
     expect crew.tester.get(pile_a).int_at("pour.level_mm") == 13_400
@@ -437,7 +437,7 @@ test "a sounding is kept, and checked for the other signs" with scenarios {
 test "a fall in the level, and a pipe's tip below the surface, are in the range to test"
     with scenarios {
   readings: List<(Measured, Int, Int)> = [
-    ((0, 13_400, 19_700), 13_000, 13_400),    // The level falls, with the pipe well buried.
+    ((0, 13_400, 19_700), 13_000, 20_000),    // The level falls, with the pipe well buried.
     ((3_500, 9_000, 14_999), 9_000, 14_999),  // The pipe is a millimetre too high.
   ]
   (measured, from_mm, to_mm) = each(readings)
@@ -501,18 +501,18 @@ test "that doubt outlasts a good sounding, and goes no further than the next tru
 }
 
 test "a truck that doesn't raise the level needs a test down to the pipe's tip" with scenarios {
-  cases: List<(Int, Text)> = [
-    (13_000, "no_rise 13000-16000"),
-    (13_100, "level_fell 13000-13100, no_rise 13000-16000"),
+  cases: List<(Int, Text, Int)> = [
+    (13_000, "no_rise 13000-16000", 16_000),
+    (13_100, "level_fell 13000-20000, no_rise 13000-16000", 20_000),
   ]
-  (level, findings) = each(cases)
+  (level, findings, to_mm) = each(cases)
   with_pier(crew => {
     finished = crew.cast_from([truck_a, (6_000, level, 16_000), truck_b])
     expect findings_in(finished) == findings
-    expect doubts_in(finished) == "test_of_suspect 13000-16000"
-    _ = crew.report(pile_a, "sound", 13_000, 15_999)
+    expect doubts_in(finished) == "test_of_suspect 13000-{to_mm}"
+    _ = crew.report(pile_a, "sound", 13_000, to_mm - 1)
     expect refusal(crew.accept(pile_a)) == "409 doubts_remain"
-    _ = crew.report(pile_a, "sound", 13_000, 16_000)
+    _ = crew.report(pile_a, "sound", 13_000, to_mm)
     expect crew.accept(pile_a).status() == 201
   })
 }
@@ -773,8 +773,8 @@ test "a stored pour takes a sounding with the pipe out, and one that gave 0 stay
 
 test "a top that sank with the pipe out isn't accepted until that's tested" with scenarios {
   cases: List<(List<Int>, Text, Int, Int)> = [
-    ([1_100, 1_201], "level_fell 1000-1201", 1_000, 1_201),
-    ([2_500], "level_fell 1000-2500, below_cutoff 2000-2500", 1_000, 2_500),
+    ([1_100, 1_201], "level_fell 1000-20000", 1_000, 20_000),
+    ([2_500], "level_fell 1000-20000, below_cutoff 2000-2500", 1_000, 20_000),
   ]
   (levels, findings, from_mm, to_mm) = each(cases)
   with_tolerance(crew => {

@@ -178,14 +178,28 @@ spec fn holds_concrete(pile: Pile) -> Bool {
   any truck in trucks_of(pile) { truck.reading.volume_litres > 0 }
 }
 
-// Each disturbed range is on the list for testing. This can't be a claim on Pile, which would then
-// refuse to read a pile whose pour was finished by an earlier release.
-spec fn lists_disturbed(pile: Pile) -> Bool {
-  pile.stage is :poured(pour, review) and every i in 0..pour.trucks.size {
-    if is_disturbed(pour, pile.design, i) {
-      any span in review.suspects { spans_to_pipe(span, pour, i) }
+// One of these spans takes in each smallest fall, from where it began down to the drilled bottom.
+spec fn spans_falls(spans: [Span], pour: Pour, design: Design) -> Bool {
+  every first: Int, end: Int {
+    if is_smallest(pour, design, :falling, first, end) {
+      any span in spans {
+        span.from_mm <= surface_before(pour, first) and span.to_mm >= pour.bottom_mm
+      }
     }
   }
+}
+
+// Each disturbed range is on the list for testing, and so is all that's under a fall. This can't be
+// a claim on Pile, which would then refuse to read a pile whose pour was finished by an earlier
+// release.
+spec fn lists_disturbed(pile: Pile) -> Bool {
+  pile.stage is :poured(pour, review)
+    and spans_falls(review.suspects, pour, pile.design)
+    and every i in 0..pour.trucks.size {
+      if is_disturbed(pour, pile.design, i) {
+        any span in review.suspects { spans_to_pipe(span, pour, i) }
+      }
+    }
 }
 
 // The span takes in both of a run's levels.
@@ -215,12 +229,17 @@ spec fn lists_only_signs(pile: Pile) -> Bool {
   }
 }
 
-// This range is on the list for testing, or is a disturbed one, listed or not.
+// This range is on the list for testing, or is a disturbed one or a fall's, listed or not.
 spec fn needs_test(pile: Pile, span: Span) -> Bool {
   pile.stage is :poured(pour, review)
-    and (review.suspects.has(span) or any i in 0..pour.trucks.size {
-      is_disturbed(pour, pile.design, i) and is_range_to_pipe(span, pour, i)
-    })
+    and (review.suspects.has(span)
+      or (any i in 0..pour.trucks.size {
+        is_disturbed(pour, pile.design, i) and is_range_to_pipe(span, pour, i)
+      })
+      or any first: Int, end: Int {
+        is_smallest(pour, pile.design, :falling, first, end)
+          and is_range_of_run(span, pour, :falling, first, end)
+      })
 }
 
 // Every such range that touches `stretch` lies within it.
@@ -548,7 +567,8 @@ pub fn Pile.doubts(self) -> List<Doubt> {
   in_full.doubts()
 }
 
-// A pour that an earlier release finished may have disturbed ranges that aren't on its list.
+// A pour that an earlier release finished may have disturbed ranges that aren't on its list, or
+// only the top of a fall's.
 fn unlisted_ranges(pour: Pour, design: Design, suspects: [Span]) -> List<Span> {
   claim every i in 0..pour.trucks.size {
     if is_disturbed(pour, design, i) {
@@ -557,9 +577,11 @@ fn unlisted_ranges(pour: Pour, design: Design, suspects: [Span]) -> List<Span> {
     }
   }
 
+  claim spans_falls(suspects + result, pour, design)
+
   signs.in_log(pour, design)
     .filter(found => {
-      found.sign is :long_pause | :unburied_pipe | :no_rise
+      found.sign is :long_pause | :unburied_pipe | :no_rise | :level_fell
         and not suspects.any(span => span.covers(found.span))
     })
     .map(found => found.span)

@@ -36,6 +36,8 @@ pub fn Reading.deepest(self) -> Depth {
 pub data Truck { reading: Reading, at: Moment }
 
 pub type Pour { pub readonly bottom_mm: Depth, pub readonly trucks: List<Truck> }
+  claim every truck in @trucks { truck.reading.level_mm <= @bottom_mm }
+
 pub Pour is store.Row
 
 pub fn Pour.new(bottom_mm: Depth) -> Pour { Pour { bottom_mm, trucks: [] } }

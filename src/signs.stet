@@ -153,16 +153,19 @@ spec fn shows_unburied_pipe(pour: Pour, design: Design, i: Int) -> Bool {
   is_unburied(pour, design, i) or follows_pulled_pipe(pour, design, i) or starts_high(pour, i)
 }
 
-// The span runs between the two levels of the run from reading `first` to the one before `end`.
-pub spec fn is_range_of_run(span: Span, pour: Pour, first: Int, end: Int) -> Bool {
+// The span starts at the higher level of the run from reading `first` to the one before `end`. It
+// ends at the lower level, or for a fall at the drilled bottom.
+pub spec fn is_range_of_run(span: Span, pour: Pour, fault: Fault, first: Int, end: Int) -> Bool {
   (before, after) = (surface_before(pour, first), surface_before(pour, end))
-  span.from_mm == min(before, after) and span.to_mm == max(before, after)
+  span.from_mm == min(before, after)
+    and span.to_mm == if fault is :falling { pour.bottom_mm } else { max(before, after) }
 }
 
 // Reading `i` is the last of a smallest run with this fault, whose range is the span.
 spec fn ends_run(span: Span, pour: Pour, design: Design, fault: Fault, i: Int) -> Bool {
   any first in 0..=i {
-    is_smallest(pour, design, fault, first, i + 1) and is_range_of_run(span, pour, first, i + 1)
+    is_smallest(pour, design, fault, first, i + 1)
+      and is_range_of_run(span, pour, fault, first, i + 1)
   }
 }
 
@@ -231,7 +234,7 @@ pub spec fn reports(
   sign: Sign = if fault is :short { :too_little_concrete } else { :level_fell }
   if is_smallest(pour, design, fault, first, end) {
     any found in findings {
-      found.sign == sign and is_range_of_run(found.span, pour, first, end)
+      found.sign == sign and is_range_of_run(found.span, pour, fault, first, end)
     }
   }
 }
@@ -433,13 +436,17 @@ fn faulty_range(pour: Pour, design: Design, fault: Fault, index: Int) -> Span? {
   claim if result is some(span) { ends_run(span, pour, design, fault, index) }
   claim every first in 0..=index {
     if is_smallest(pour, design, fault, first, index + 1) {
-      result is some(span) and is_range_of_run(span, pour, first, index + 1)
+      result is some(span) and is_range_of_run(span, pour, fault, first, index + 1)
     }
   }
 
   first = try runs.start_of_smallest(pour, design, fault, index)
   (before, after) = (pour.level_after(first), pour.level_after(index + 1))
-  Span { from_mm: min(before, after), to_mm: max(before, after) }
+  match fault {
+    :short => Span { from_mm: after, to_mm: before }
+    // The concrete went somewhere below, and the log can't say where.
+    :falling => Span { from_mm: before, to_mm: pour.bottom_mm }
+  }
 }
 
 fn lacks_burial(pour: Pour, design: Design, index: Int) -> Bool {

@@ -120,7 +120,7 @@ test "a stored log that opens with a sounding has no pause before its first truc
 }
 
 test "a level that falls is suspect, and one that overflows isn't" {
-  expect signs_in([(3_500, 16_000, 19_700), (0, 16_500, 19_000)]) == "level_fell 16000-16500"
+  expect signs_in([(3_500, 16_000, 19_700), (0, 16_500, 19_000)]) == "level_fell 16000-20000"
   expect signs_in([(17_000, 0, 19_700), (2_000, 0, 4_000)]) == ""
 }
 
@@ -131,9 +131,9 @@ test "any rise at all escapes no_rise, and a sounding never gets it" {
 }
 
 test "no_rise goes by the truck's own level, and is the last of its findings" {
-  expect signs_in([(17_000, 1_000, 19_700), (500, 2_000, 5_000)]) == "level_fell 1000-2000"
+  expect signs_in([(17_000, 1_000, 19_700), (500, 2_000, 5_000)]) == "level_fell 1000-20000"
   expect signs_in([(17_000, 1_000, 19_700), (500, 2_001, 3_000)], 2h)
-    == "unburied_pipe 1000-3000, long_pause 1000-3000, level_fell 1000-2001, no_rise 1000-3000"
+    == "unburied_pipe 1000-3000, long_pause 1000-3000, level_fell 1000-20000, no_rise 1000-3000"
 }
 
 test "a first truck that leaves the hole empty has vanished" {
@@ -232,7 +232,7 @@ test "a truck with a little to spare doesn't renew the allowance" {
 test "soundings may drift by the tolerance in all, and no more" {
   expect signs_after_a([(0, 13_200, 16_000), truck_z]) == ""
   expect signs_after_a([(0, 13_100, 16_000), (0, 13_201, 16_000), truck_z])
-    == "level_fell 13000-13201"
+    == "level_fell 13000-20000"
   expect signs_after_a([(0, 12_800, 16_000), truck_z]) == ""
   expect signs_after_a([(0, 12_900, 16_000), (0, 12_799, 16_000), truck_z])
     == "too_little_concrete 12799-13000"
@@ -280,7 +280,7 @@ test "a sounding with the pipe out isn't checked for burial, and excuses no othe
 test "with the pipe out, the level still counts in runs and against the cutoff" {
   expect signs_after_a([truck_z, (0, 1_200, pipe_out)]) == ""
   expect signs_after_a([truck_z, (0, 1_100, pipe_out), (0, 1_201, pipe_out)])
-    == "level_fell 1000-1201"
+    == "level_fell 1000-20000"
   expect signs_after_a([truck_z, (0, 800, pipe_out)]) == ""
   expect signs_after_a([truck_z, (0, 799, pipe_out)]) == "too_little_concrete 799-1000"
   expect signs_after_a([(10_000, 1_900, 16_000), (0, 2_001, pipe_out)]) == "below_cutoff 2000-2001"
