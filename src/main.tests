@@ -808,6 +808,22 @@ test "concrete that follows a sounding with the pipe out needs a test" with scen
   })
 }
 
+test "concrete that follows a pulled pipe needs a test, even if it only overflows" with scenarios {
+  cases: List<(Int?, Text)> = [
+    (pipe_out, "unburied_pipe 1000-16000"),
+    (0, "unburied_pipe 1000-1000, unburied_pipe 1000-16000"),
+  ]
+  (pipe, findings) = each(cases)
+  with_pier(crew => {
+    finished = crew.cast_from([truck_a, truck_b, (0, 1_000, pipe), (5_000, 1_000, 16_000)])
+    expect refusal(crew.accept(pile_a)) == "409 doubts_remain"
+    expect findings_in(finished) == findings
+    expect doubts_in(finished) == "test_of_suspect 1000-16000"
+    _ = crew.report(pile_a, "sound", 1_000, 16_000)
+    expect crew.accept(pile_a).status() == 201
+  })
+}
+
 test "pipe_out is taken only in place of pipe_mm, for a sounding that follows concrete"
     with scenarios {
   with_tolerance(crew => {

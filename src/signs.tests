@@ -308,6 +308,17 @@ test "a pipe that was out puts later trucks in doubt, until one has a clear rise
     == "unburied_pipe 1000-4000"
 }
 
+test "a truck with no rise gets a pulled pipe's doubt, and passes it on" {
+  expect signs_after_a([(0, 13_000, 12_000), (500, 13_000, 16_000), truck_z], sample)
+    == "unburied_pipe 13000-13000, unburied_pipe 13000-16000, no_rise 13000-16000, "
+      + "unburied_pipe 1000-16000"
+}
+
+test "neither an overflow nor a sounding with the pipe out is a sign by itself" {
+  expect signs_after_a([truck_z, (5_000, 1_000, 16_000)], sample) == ""
+  expect signs_after_a([truck_z, (0, 1_000, pipe_out)], sample) == ""
+}
+
 // A slow model of a log's findings, which tries every run. The log starts with `truck_a`, and its
 // readings are 10 minutes apart.
 fn modeled_signs(log: [Measured], tolerance: Int) -> Text {
