@@ -9,8 +9,8 @@ import ./refusals { Refusal }
 import ./review { Doubt, Repair, Review, Test, is_clear, is_shown_sound }
 import ./runs { Fault, has_fault, holds_a_smallest, is_smallest }
 import ./signs {
-  Finding, adds_only_pipe_out, level_holds, fills_clearly, is_range_of_run, fills, is_disturbed,
-  is_good, is_range_to_pipe, is_shown_in, is_suspect, spans_shortfall, spans_suspect, spans_to_pipe,
+  Finding, adds_only_pipe_out, level_holds, fills_clearly, is_range_of_run, is_disturbed, is_good,
+  is_range_to_pipe, is_shown_in, is_suspect, spans_shortfall, spans_suspect, spans_to_pipe,
   stops_short,
 }
 
@@ -105,12 +105,13 @@ spec fn pipe_reaches(reading: Reading, depth: Int) -> Bool {
 }
 
 // Nor is a pile accepted, whenever it was poured, without a test of what may be the first concrete
-// to fill it once the pipe had come out. It doesn't matter which reading logged that.
+// to go in once the pipe had come out. It doesn't matter which reading logged that, or whether the
+// level rose.
 pub proof fn concrete_after_a_pulled_pipe_is_tested(pile: Pile, now: Moment, out: Int, next: Int) {
   require pile.after(:accepted, now) is not none
   claim if pile.stage is :poured(pour, review)
-      and 0 <= out <= next
-      and fills(pour, next)
+      and 0 <= out <= next < pour.trucks.size
+      and pour.trucks[next].reading.volume_litres > 0
       and (every i in out..next { not fills_clearly(pour, pile.design, i) })
       and not pipe_reaches(pour.trucks[out].reading, pour.trucks[out].reading.level_mm + 1) {
     any test in review.tests {

@@ -108,14 +108,14 @@ pub fn pile_with_dropped_concrete(is_accepted: Bool) -> Pile {
   Pile { design: sample, stage: :poured(pour_of([(5, 15_000, 1_000, 3_000)]), Review([])), verdict }
 }
 
-// As an earlier release finished it, with just this range on its list, which was then found sound.
+// As an earlier release finished it, with just these ranges on its list, each then found sound.
 // A reading with no pipe has `pipe_out`.
 pub fn tested_pile(
   readings: [(Litres, Depth, Depth?)],
-  listed: Span,
+  listed: [Span],
   take verdict: Verdict,
 ) -> Pile {
-  var pour = Pour(20_000), review = Review([listed])
+  var pour = Pour(20_000), review = Review(listed)
   for index, (volume_litres, level_mm, pipe_mm) in readings {
     pour.add(
       Reading { number: index + 1, volume_litres, level_mm, pipe_mm, pipe_out: pipe_mm is none },
@@ -123,6 +123,9 @@ pub fn tested_pile(
     )
   }
 
-  review.add_test(Test { method: "sonic logging", span: listed, outcome: :sound })
+  for span in listed {
+    review.add_test(Test { method: "sonic logging", span, outcome: :sound })
+  }
+
   Pile { design: sample, stage: :poured(pour, review), verdict }
 }

@@ -336,9 +336,7 @@ fn modeled_signs(log: [Measured], tolerance: Int) -> Text {
       signs.push("too_little_concrete {level}-{levels[first]}")
     }
 
-    if is_shallow or (is_carried and litres > 0 and level < levels[i]) {
-      signs.push("unburied_pipe {disturbed}")
-    }
+    if is_shallow or (is_carried and litres > 0) { signs.push("unburied_pipe {disturbed}") }
 
     if litres > 0 {
       if i - last_truck > 6 { signs.push("long_pause {disturbed}") }

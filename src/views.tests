@@ -73,13 +73,18 @@ test "one that was already accepted shows the doubt, and it and its pier stay as
   expect pile_view(state, "P1", "A", now).doubts.is_empty()
 }
 
-// Pours that an earlier release finished, each with the one range that it listed and found sound,
+// Pours that an earlier release finished, each with the ranges that it listed and found sound,
 // and the doubt that it has today.
-const stored_pours: List<(List<(Litres, Depth, Depth?)>, Span, Span)> = [
+const stored_pours: List<(List<(Litres, Depth, Depth?)>, List<Span>, Span)> = [
   (
     [(6_000, 13_000, 19_700), (10_000, 1_000, 16_000), (0, 1_900, none)],
-    Span { from_mm: 1_000, to_mm: 1_900 },
+    [Span { from_mm: 1_000, to_mm: 1_900 }],
     Span { from_mm: 1_000, to_mm: 20_000 },
+  ),
+  (
+    [(6_000, 13_000, 19_700), (10_000, 1_000, 16_000), (0, 1_000, none), (5_000, 1_000, 16_000)],
+    [],
+    Span { from_mm: 1_000, to_mm: 16_000 },
   ),
 ]
 
