@@ -1,10 +1,7 @@
 # Notes
 
 ## Open questions about the spec
-1. **What if more concrete follows a sounding with `pipe_out`?** The ticket spares the sounding, and
-   doesn't speak of later trucks. The pipe had to be pushed back in for them, so rule 3 is kept: they
-   get `unburied_pipe` as after any pulled pipe (question 7 below), whatever `pipe_mm` they give. That
-   includes a small top-up above the cutoff. Should such a top-up be spared?
+None.
 
 ## Settled questions
 SPEC.md is a brief, and the owner has confirmed these answers. A reading's *disturbed range* runs from
@@ -31,10 +28,10 @@ consecutive readings, soundings included, from the level before its first to the
    connection can't enter a pour afterward with earlier times.
 6. **What if a defect is found after acceptance?** It's recorded. The pile is no longer accepted, and
    its pier's release is withdrawn.
-7. **Does a pipe that a sounding finds unburied put the next truck in doubt?** Yes. When a sounding,
-   or a truck with no clear rise, has an unburied pipe, each later truck with concrete that raises the
-   level at all gets `unburied_pipe` too, over its own disturbed range. That ends with the first such
-   truck that has a clear rise, and nothing else cancels it. No reading gets the sign twice.
+7. **Does a pulled pipe put later trucks in doubt?** Yes. When a sounding, or a truck with no clear
+   rise, has its pipe unburied or out, each later truck with concrete gets `unburied_pipe` too, over its
+   own disturbed range, whether or not it raises the level. A top-up isn't spared. That ends with the
+   first such truck that has a clear rise, and nothing else cancels it. No reading gets the sign twice.
 8. **Is a truck with no clear rise suspect?** Yes, if its level is deeper than the cutoff.
    It gets `no_rise` over its disturbed range, last among its findings. A sounding never does.
 9. **Does the pipe have to start near the bottom?** Yes. A first truck whose pipe was more than 500 mm
@@ -55,7 +52,7 @@ consecutive readings, soundings included, from the level before its first to the
    unnoticed: however the concrete is divided into readings, every short or falling run is or contains
    a run with that finding.
 3. No pile is newly accepted while the disturbed range of a truck lacks one sound test of all of it, if
-   that truck ended a long pause, raised the level while a pulled pipe's doubt carried, had no clear
+   that truck ended a long pause, was poured while a pulled pipe's doubt carried, had no clear
    rise and left the level below the cutoff, or was the first and had its pipe over 500 mm up. That's so
    whenever it was poured, and however many soundings were logged. A sounding with `pipe_out` counts
    as a pulled pipe here. The same goes for the range of a `level_fell`, down to the drilled bottom.
@@ -96,7 +93,6 @@ consecutive readings, soundings included, from the level before its first to the
   If an accepted pile is reopened, it needs that range tested before it's accepted again.
 - The first truck is the first reading with concrete, even in a stored pour that opens with a sounding.
   The level before the log's first reading is the drilled bottom, so a first truck can get `no_rise`.
-- A pipe that's unburied while the top overflows still puts the next truck to raise the level in doubt.
 - A truck's width is the average over the depths that it filled, rounded down, with nothing allowed
   for the cage or the pipe. So a neck much shorter than one truck's rise can be missed.
 - A reading with no clear rise gives no width. Other widths are as measured, with nothing allowed for

@@ -94,7 +94,7 @@ That sounding gets no `unburied_pipe`. Its level counts like any other's, so a t
 than the tolerance, or ended below the cutoff, still needs a test. The log and the history show it with
 `pipe_out` and no `pipe_mm`. It gets 400 if it also has a `pipe_mm` or any concrete, and
 `"pipe_out": false` is the same as leaving that out. If you pour more afterward, even to top up, it
-counts as a pulled pipe (below), so a truck that raises the level needs a test.
+counts as a pulled pipe (below), and needs a test.
 
 A pause runs from one reading with concrete to the next, whatever soundings lie between. If it's more
 than `max_pause_minutes`, the truck that ends it gets one `long_pause`. NOTES.md has the rules for
@@ -107,9 +107,9 @@ before the lift, and then the rest. The lifted pipe has to be `min_burial_mm` be
 A reading has a **clear rise** if it raises the level by more than the tolerance. One that doesn't
 shows no `filled` or `width_mm`, and gives no depth a width.
 
-If a sounding, or a truck with no clear rise, has an unburied pipe, each later truck that raises the
-level at all gets `unburied_pipe` too. So does each one after a sounding with `pipe_out`. A pulled
-pipe's doubt ends with the first truck that has a clear rise.
+If a sounding, or a truck with no clear rise, has an unburied pipe, each later truck gets
+`unburied_pipe` too, whether or not it raises the level. So does each one after a sounding with
+`pipe_out`. A pulled pipe's doubt ends with the first truck that has a clear rise.
 
 A truck with no clear rise that leaves the level deeper than the cutoff gets `no_rise`. Any clear rise
 escapes that, even of 1 mm if there's no tolerance, so a truck that mostly vanished shows only as a
@@ -174,7 +174,7 @@ stored have a tolerance of 0.
     falling run contains one of those, and only that part needs the test. With a tolerance of 0, they
     are just the single readings with that fault.
   - A reading whose `pipe_mm` isn't deep enough in the concrete, a truck that ends a long pause, a truck
-    that raises the level while a pulled pipe's doubt lasts, a truck with no clear rise below the
+    that's poured while a pulled pipe's doubt lasts, a truck with no clear rise below the
     cutoff, and a first truck whose pipe was high. Each range takes in the levels before and after the
     reading, and reaches down to the pipe's tip.
   - A pour that stopped short, from the cutoff down to its surface.
@@ -222,8 +222,8 @@ a release.
   use an invitation's code, and so sign in any role.
 - "Isn't refused" is about the rules above. A request can still fail, as when the disk is full.
 - Faults go by the rules in NOTES.md, so a bad pile can have none. Those rules can miss a neck that's
-  much shorter than one truck's rise, a truck that raises the level by far less than its volume should,
-  and concrete that follows a pulled pipe but only overflows the top. REVIEWS.md has examples.
+  much shorter than one truck's rise, and a truck that raises the level by far less than its volume
+  should. REVIEWS.md has examples.
 - A good pile can be flagged too, as for a top-up after the pipe is out, or a first truck that follows
   a stored opening sounding.
 - The rules on changes don't look back at rows that an earlier release stored.

@@ -69,23 +69,17 @@ pub spec fn ends_long_pause(pour: Pour, design: Design, i: Int) -> Bool {
   }
 }
 
-// Reading `i` has concrete, and raised the surface.
-pub spec fn fills(pour: Pour, i: Int) -> Bool {
+// Reading `i` has concrete, and raised the surface by more than the tolerance.
+pub spec fn fills_clearly(pour: Pour, design: Design, i: Int) -> Bool {
   0 <= i < pour.trucks.size
     and pour.trucks[i].reading.volume_litres > 0
-    and surface_before(pour, i + 1) < surface_before(pour, i)
-}
-
-// It did so by more than the tolerance.
-pub spec fn fills_clearly(pour: Pour, design: Design, i: Int) -> Bool {
-  fills(pour, i)
     and surface_before(pour, i) - surface_before(pour, i + 1) > design.level_tolerance_mm
 }
 
-// Truck `i` fills the pile, and nothing has done so clearly since a reading whose pipe was unburied
-// or out, counting that one.
+// Reading `i` has concrete, and nothing has filled the pile clearly since a reading whose pipe was
+// unburied or out, counting that one.
 spec fn follows_pulled_pipe(pour: Pour, design: Design, i: Int) -> Bool {
-  fills(pour, i) and any pulled in 0..i {
+  0 <= i < pour.trucks.size and pour.trucks[i].reading.volume_litres > 0 and any pulled in 0..i {
     (is_unburied(pour, design, pulled) or pour.trucks[pulled].reading.pipe_out)
       and every j in pulled..i { not fills_clearly(pour, design, j) }
   }
@@ -475,13 +469,13 @@ fn is_lifted(pour: Pour, index: Int) -> Bool {
   pour.trucks[index].reading.pipe_mm is some(tip) and tip < pour.bottom_mm - starting_gap_mm
 }
 
-// A pipe that's pushed back in is full of slurry, which the next truck to raise the level traps. A
-// rise that isn't clear may be the tape's error, so the truck after it may be that one.
+// A pipe that's pushed back in is full of slurry, which any concrete after it may trap, until a
+// truck has a clear rise.
 fn inherits_slurry(pour: Pour, design: Design, index: Int) -> Bool {
   require 0 <= index < pour.trucks.size
   claim result == follows_pulled_pipe(pour, design, index)
 
-  if not pour.is_raised_by(index, more_than: 0) { return false }
+  if pour.trucks[index].reading.is_sounding() { return false }
 
   for earlier in reverse 0..index {
     if pour.is_raised_by(earlier, more_than: design.level_tolerance_mm) { return false }

@@ -258,9 +258,10 @@ test "a pulled pipe's doubt ends with the first truck that has a clear rise" {
   expect signs_after_a([pulled, (1, 12_999, 16_000), truck_z], sample)
     == "unburied_pipe 13000-13000, unburied_pipe 12999-16000"
 
-  // A truck that leaves the level where it was neither gets the doubt nor ends it.
+  // A truck that leaves the level where it was gets the doubt, and doesn't end it.
   expect signs_after_a([pulled, (1, 13_000, 16_000), truck_z])
-    == "unburied_pipe 13000-13000, no_rise 13000-16000, unburied_pipe 1000-16000"
+    == "unburied_pipe 13000-13000, unburied_pipe 13000-16000, no_rise 13000-16000, "
+      + "unburied_pipe 1000-16000"
 }
 
 test "an unburied pipe at a truck carries only if that truck has no clear rise" {
