@@ -824,6 +824,27 @@ test "concrete that follows a pulled pipe needs a test, even if it only overflow
   })
 }
 
+test "a pipe that's pulled during a clear rise puts the next truck in doubt" with scenarios {
+  with_pier(crew => {
+    finished = crew.cast_from([truck_a, (4_000, 9_000, 0), (7_000, 1_000, 16_000)])
+    _ = crew.report(pile_a, "sound", 9_000, 13_000)
+    expect refusal(crew.accept(pile_a)) == "409 doubts_remain"
+    expect findings_in(finished) == "unburied_pipe 9000-13000, unburied_pipe 1000-16000"
+    expect doubts_in(finished) == "test_of_suspect 1000-16000"
+    _ = crew.report(pile_a, "sound", 1_000, 16_000)
+    expect crew.accept(pile_a).status() == 201
+  })
+}
+
+test "a truck that only inherits that doubt doesn't start it again" with scenarios {
+  with_pier(crew => {
+    finished =
+      crew.cast_from([truck_a, (4_000, 9_000, 0), (3_500, 5_000, 12_000), (3_500, 1_000, 8_000)])
+    expect findings_in(finished) == "unburied_pipe 9000-13000, unburied_pipe 5000-12000"
+    expect doubts_in(finished) == "test_of_suspect 5000-13000"
+  })
+}
+
 test "pipe_out is taken only in place of pipe_mm, for a sounding that follows concrete"
     with scenarios {
   with_tolerance(crew => {

@@ -320,6 +320,18 @@ test "neither an overflow nor a sounding with the pipe out is a sign by itself" 
   expect signs_after_a([truck_z, (0, 1_000, pipe_out)], sample) == ""
 }
 
+test "a pipe that's a millimetre too shallow in a clear rise puts the next truck in doubt" {
+  expect signs_after_a([(5_000, 7_000, 14_999), (5_000, 1_000, 10_000)], sample)
+    == "unburied_pipe 7000-14999, unburied_pipe 1000-10000"
+  expect signs_after_a([(5_000, 7_000, 15_000), (5_000, 1_000, 10_000)], sample) == ""
+}
+
+test "a first truck that's high off the bottom starts that doubt only if its pipe is shallow too" {
+  expect signs_in([(6_000, 13_000, 15_000), truck_z]) == "unburied_pipe 13000-20000"
+  expect signs_in([(6_000, 13_000, 14_999), truck_z])
+    == "unburied_pipe 13000-20000, unburied_pipe 1000-16000"
+}
+
 // A slow model of a log's findings, which tries every run. The log starts with `truck_a`, and its
 // readings are 10 minutes apart.
 fn modeled_signs(log: [Measured], tolerance: Int) -> Text {
