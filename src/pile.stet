@@ -105,14 +105,14 @@ spec fn pipe_reaches(reading: Reading, depth: Int) -> Bool {
 }
 
 // Nor is a pile accepted, whenever it was poured, without a test of what may be the first concrete
-// to go in once the pipe had come out. It doesn't matter which reading logged that, or whether the
-// level rose.
+// to go in once the pipe had come out. It doesn't matter which reading logged that, or what the
+// level did at either.
 pub proof fn concrete_after_a_pulled_pipe_is_tested(pile: Pile, now: Moment, out: Int, next: Int) {
   require pile.after(:accepted, now) is not none
   claim if pile.stage is :poured(pour, review)
       and 0 <= out <= next < pour.trucks.size
       and pour.trucks[next].reading.volume_litres > 0
-      and (every i in out..next { not fills_clearly(pour, pile.design, i) })
+      and (every i in out + 1..next { not fills_clearly(pour, pile.design, i) })
       and not pipe_reaches(pour.trucks[out].reading, pour.trucks[out].reading.level_mm + 1) {
     any test in review.tests {
       test.outcome is :sound and spans_to_pipe(test.span, pour, next)

@@ -361,7 +361,7 @@ fn modeled_signs(log: [Measured], tolerance: Int) -> Text {
     }
 
     if litres > 0 and not is_clear and level > 2_000 { signs.push("no_rise {disturbed}") }
-    is_carried = (is_carried or is_shallow or pipe is none) and not (litres > 0 and is_clear)
+    is_carried = is_shallow or pipe is none or (is_carried and not (litres > 0 and is_clear))
   }
 
   signs.join(", ")

@@ -86,6 +86,17 @@ const stored_pours: List<(List<(Litres, Depth, Depth?)>, List<Span>, Span)> = [
     [],
     Span { from_mm: 1_000, to_mm: 16_000 },
   ),
+  (
+    [(6_000, 13_000, 19_700), (4_000, 9_000, 0), (7_000, 1_000, 16_000)],
+    [Span { from_mm: 9_000, to_mm: 13_000 }],
+    Span { from_mm: 1_000, to_mm: 16_000 },
+  ),
+  (
+    // The new range is 5,000 to 12,000, and is joined to the listed one.
+    [(6_000, 13_000, 19_700), (4_000, 9_000, 0), (3_500, 5_000, 12_000), (3_500, 1_000, 8_000)],
+    [Span { from_mm: 9_000, to_mm: 13_000 }],
+    Span { from_mm: 5_000, to_mm: 13_000 },
+  ),
 ]
 
 test "an undecided pile gains the range that its release missed, and needs all of it tested" {
