@@ -28,10 +28,12 @@ consecutive readings, soundings included, from the level before its first to the
    connection can't enter a pour afterward with earlier times.
 6. **What if a defect is found after acceptance?** It's recorded. The pile is no longer accepted, and
    its pier's release is withdrawn.
-7. **Does a pulled pipe put later trucks in doubt?** Yes. When a sounding, or a truck with no clear
-   rise, has its pipe unburied or out, each later truck with concrete gets `unburied_pipe` too, over its
-   own disturbed range, whether or not it raises the level. A top-up isn't spared. That ends with the
-   first such truck that has a clear rise, and nothing else cancels it. No reading gets the sign twice.
+7. **Does a pulled pipe put later trucks in doubt?** Yes. Any reading whose own pipe is out, or isn't
+   deep enough in the concrete, starts that doubt, even a truck with a clear rise. Each later truck with
+   concrete gets `unburied_pipe` too, over its own disturbed range, whether or not it raises the level.
+   A top-up isn't spared. The doubt goes on through the first later truck that has a clear rise, and
+   nothing else cancels it. A truck doesn't start it merely by inheriting the sign, or by question 9.
+   No reading gets the sign twice.
 8. **Is a truck with no clear rise suspect?** Yes, if its level is deeper than the cutoff.
    It gets `no_rise` over its disturbed range, last among its findings. A sounding never does.
 9. **Does the pipe have to start near the bottom?** Yes. A first truck whose pipe was more than 500 mm

@@ -107,9 +107,10 @@ before the lift, and then the rest. The lifted pipe has to be `min_burial_mm` be
 A reading has a **clear rise** if it raises the level by more than the tolerance. One that doesn't
 shows no `filled` or `width_mm`, and gives no depth a width.
 
-If a sounding, or a truck with no clear rise, has an unburied pipe, each later truck gets
-`unburied_pipe` too, whether or not it raises the level. So does each one after a sounding with
-`pipe_out`. A pulled pipe's doubt ends with the first truck that has a clear rise.
+Any reading whose own pipe is out, or isn't deep enough in the concrete, counts as a **pulled pipe,**
+even if it has a clear rise. Each later truck gets `unburied_pipe`, whether or not it raises the level,
+up to and including the first that has a clear rise. Getting the sign that way, or as a first truck
+more than 500 mm off the bottom, doesn't by itself count as a pulled pipe.
 
 A truck with no clear rise that leaves the level deeper than the cutoff gets `no_rise`. Any clear rise
 escapes that, even of 1 mm if there's no tolerance, so a truck that mostly vanished shows only as a

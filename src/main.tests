@@ -436,13 +436,16 @@ test "a sounding is kept, and checked for the other signs" with scenarios {
 
 test "a fall in the level, and a pipe's tip below the surface, are in the range to test"
     with scenarios {
-  readings: List<(Measured, Int, Int)> = [
-    ((0, 13_400, 19_700), 13_000, 20_000),    // The level falls, with the pipe well buried.
-    ((3_500, 9_000, 14_999), 9_000, 14_999),  // The pipe is a millimetre too high.
+  readings: List<(Measured, Measured, Int, Int)> = [
+    // The level falls, with the pipe well buried.
+    ((0, 13_400, 19_700), truck_b, 13_000, 20_000),
+    // The pipe is a millimetre too high, which puts the next truck in doubt too.
+    ((3_500, 9_000, 14_999), truck_b, 1_000, 16_000),
+    ((3_500, 9_000, 14_999), (7_000, 1_000, 12_000), 1_000, 14_999),
   ]
-  (measured, from_mm, to_mm) = each(readings)
+  (measured, last, from_mm, to_mm) = each(readings)
   with_pier(crew => {
-    _ = crew.findings_after([(5m, truck_a), (5m, measured), (5m, truck_b)])
+    _ = crew.findings_after([(5m, truck_a), (5m, measured), (5m, last)])
     expect crew.engineer.post("{pile_a}/finish", `{}`).int_at("doubts.size") == 1
     _ = crew.report(pile_a, "sound", from_mm + 1, 20_000)
     _ = crew.report(pile_a, "sound", 0, to_mm - 1)

@@ -76,12 +76,12 @@ pub spec fn fills_clearly(pour: Pour, design: Design, i: Int) -> Bool {
     and surface_before(pour, i) - surface_before(pour, i + 1) > design.level_tolerance_mm
 }
 
-// Reading `i` has concrete, and nothing has filled the pile clearly since a reading whose pipe was
-// unburied or out, counting that one.
+// Reading `i` has concrete, and nothing has filled the pile clearly since a reading whose own pipe
+// was unburied or out. That reading's rise doesn't count.
 spec fn follows_pulled_pipe(pour: Pour, design: Design, i: Int) -> Bool {
   0 <= i < pour.trucks.size and pour.trucks[i].reading.volume_litres > 0 and any pulled in 0..i {
     (is_unburied(pour, design, pulled) or pour.trucks[pulled].reading.pipe_out)
-      and every j in pulled..i { not fills_clearly(pour, design, j) }
+      and every j in pulled + 1..i { not fills_clearly(pour, design, j) }
   }
 }
 
@@ -470,7 +470,7 @@ fn is_lifted(pour: Pour, index: Int) -> Bool {
 }
 
 // A pipe that's pushed back in is full of slurry, which any concrete after it may trap, until a
-// truck has a clear rise.
+// later truck has a clear rise.
 fn inherits_slurry(pour: Pour, design: Design, index: Int) -> Bool {
   require 0 <= index < pour.trucks.size
   claim result == follows_pulled_pipe(pour, design, index)
@@ -478,8 +478,8 @@ fn inherits_slurry(pour: Pour, design: Design, index: Int) -> Bool {
   if pour.trucks[index].reading.is_sounding() { return false }
 
   for earlier in reverse 0..index {
-    if pour.is_raised_by(earlier, more_than: design.level_tolerance_mm) { return false }
     if pour.trucks[earlier].reading.pipe_out or lacks_burial(pour, design, earlier) { return true }
+    if pour.is_raised_by(earlier, more_than: design.level_tolerance_mm) { return false }
   }
 
   false

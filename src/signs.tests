@@ -264,10 +264,11 @@ test "a pulled pipe's doubt ends with the first truck that has a clear rise" {
       + "unburied_pipe 1000-16000"
 }
 
-test "an unburied pipe at a truck carries only if that truck has no clear rise" {
+test "an unburied pipe at a truck carries whether or not that truck has a clear rise" {
   expect signs_after_a([(200, 12_800, 14_000), truck_z])
     == "unburied_pipe 12800-14000, no_rise 12800-14000, unburied_pipe 1000-16000"
-  expect signs_after_a([(200, 12_799, 14_000), truck_z]) == "unburied_pipe 12799-14000"
+  expect signs_after_a([(200, 12_799, 14_000), truck_z])
+    == "unburied_pipe 12799-14000, unburied_pipe 1000-16000"
 }
 
 test "a sounding with the pipe out isn't checked for burial, and excuses no other reading" {
