@@ -1037,6 +1037,65 @@ test "dismissing someone ends an invitation that they haven't used" with scenari
   })
 }
 
+// Restarts the server with this name as its admin's.
+fn start_with_admin(name: Str) {
+  start(["ADMIN_NAME={name}", "ADMIN_PASSWORD={name} password"])
+}
+
+fn expect_shut_out(admin: TestClient) {
+  expect admin.get("/piers").status() == 401
+  expect invite(admin, "friend", "designer").status() == 401
+  login = json.object().put("name", admin.name).put("password", "{admin.name} password")
+  expect refusal(anonymous().post("/login", login.finish())) == "403 shut_out"
+}
+
+// With RELEASE=earlier, the admin is added as an earlier release did it, with nobody shut out.
+fn either_release() -> u8 {
+  if Env.get("RELEASE") == "earlier" {
+    add_admin_only() catch _ { return 1 }
+  }
+
+  main()
+}
+
+fn add_admin_only() {
+  with saved_state.Store = database.open() {
+    members.add_admin_from_env("ADMIN_NAME", "ADMIN_PASSWORD", database, admin_role)
+    database.close()
+  }
+}
+
+test "a new admin shuts out both of an earlier release's for good, and the crew stays"
+    with scenarios {
+  scenarios.run(either_release, autostart: false, settings: ["RELEASE=earlier"], () => {
+    start_with_admin("first")
+    first = log_in("first")
+    designer = hire(first, "farida", "designer")
+    invitation = invite(first, "rahim", "engineer")
+    _ = designer.post("/piers", `{"name":"P1","piles":[` + plan("A") + "]}")
+    history = designer.get("{pile_a}/history").body
+    start_with_admin("second")
+    second = log_in("second")
+
+    // This start adds no admin.
+    start(["RELEASE=today"])
+    for admin in [first, second] { expect admin.get("/people").status() == 200 }
+
+    start_with_admin("third")
+    third = log_in("third")
+    for index, name in ["third", "third", "first", "farida", ""] {
+      if index > 0 { start_with_admin(name) }
+      for admin in [first, second] { expect_shut_out(admin) }
+      expect invite(third, "tester{index}", "tester").status() == 201
+      expect designer.post("/piers/P1/piles", plan("B{index}")).status() == 201
+      expect invite(designer, "friend", "designer").status() == 403
+      expect designer.get("{pile_a}/history").body == history
+    }
+
+    expect join("rahim", invitation).status() == 204
+  })
+}
+
 test "a new password ends the old sessions" with scenarios {
   with_server(() => {
     rahim = hire(log_in("admin"), "rahim", "engineer")
