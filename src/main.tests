@@ -1096,6 +1096,54 @@ test "a new admin shuts out both of an earlier release's for good, and the crew 
   })
 }
 
+// "hired" and "invited" are two of the crew, and "weak" comes with a password that's too short.
+const admin_names: List<Text> = ["admin", "ann", "bo", "hired", "invited", "weak", ""]
+
+test "after any two starts, the admin who was added last is the only one" with scenarios {
+  set_time_limit(120s)
+  names = [each(admin_names), each(admin_names)]
+  with_server(() => {
+    var admins: List<TestClient> = [log_in("admin")]
+    hired = hire(admins[0], "hired", "designer")
+    invitation = invite(admins[0], "invited", "tester")
+
+    for name in names {
+      if name == "weak" {
+        start(["ADMIN_NAME=weak", "ADMIN_PASSWORD=x"])
+      } else {
+        start_with_admin(name)
+      }
+
+      if name is "ann" | "bo" and not admins.any(admin => admin.name == name) {
+        admins.push(log_in(name))
+      }
+
+      newest = admins[admins.size - 1]
+      expect newest.get("/people").status() == 200
+      expect hired.get("/people").status() == 403
+      for earlier in admins[..admins.size - 1] {
+        expect invite(newest, earlier.name, "designer").status() == 409
+        expect_shut_out(earlier)
+      }
+    }
+
+    expect join("invited", invitation).status() == 204
+    expect log_in("invited").get("/people").status() == 403
+  })
+}
+
+test "whatever fails as a new admin is added, the old one is shut out just if they're in"
+    with scenarios {
+  with_server(() => {
+    old_admin = log_in("admin")
+    simulate(() => start_with_admin("ann"))
+    start_with_admin("")
+    is_added =
+      anonymous().post("/login", `{"name":"ann","password":"ann password"}`).status() == 200
+    expect old_admin.get("/people").status() == if is_added { 401 } else { 200 }
+  })
+}
+
 test "a new password ends the old sessions" with scenarios {
   with_server(() => {
     rahim = hire(log_in("admin"), "rahim", "engineer")
