@@ -76,6 +76,8 @@ consecutive readings, soundings included, from the level before its first to the
     tolerance, or ended below the cutoff, still needs one.
 12. One request under `/piers` is signed at most once, however late it's repeated under its
     `idempotency-key`. Nobody is refused for having used many keys.
+13. Once a start has added a new admin, no earlier admin can do anything, ever again. A start that adds
+    no admin shuts nobody out.
 
 ## Other rules that a user would notice
 - The stops are passed in order, and drilling can't pass short of the designed toe. The pour starts

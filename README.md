@@ -128,6 +128,15 @@ An admin has `POST /people` (`name`, `role`), which returns a code to hand over,
 `DELETE /people/:id`. The rest are `POST /join` (`code`, `password`), `POST /login` (`name`,
 `password`), `POST /logout`, `POST /password` (`old_password`, `new_password`) and `GET /healthz`.
 
+## Replacing the admin
+Start the server with an `ADMIN_NAME` that nobody has had, and an `ADMIN_PASSWORD`. That adds the new
+admin, and shuts out every earlier one for good, like someone who's dismissed. A name that's been used,
+or a password that's refused, adds no admin and shuts nobody out, so log in to see that it worked.
+
+The crew's accounts and invitations stand, and an earlier admin may know the password or the code of
+any that they made. **So a new admin should look through `GET /people`,** and dismiss anyone whom they
+can't vouch for.
+
 ## Allowing for the tape's error
 `level_tolerance_mm`, from 0 to 500, is the most by which the *difference between two levels* may be
 off. **Choose twice the worst error of one measurement, and no more:** 200 for a tape that's up to

@@ -8,7 +8,7 @@ import server/members
 import server/password_reset
 import server/verbs { Verbs }
 import ./crew { Person, Role }
-import ./state { database }
+import ./state { admin_role, database }
 import ./views { Page, Paging }
 
 pub fn add_routes(edit router: http.Router<Text>) {
@@ -23,6 +23,24 @@ pub fn add_routes(edit router: http.Router<Text>) {
     group.write("POST /login", log_in)
     group.write("POST /password", change_password)
   })
+}
+
+// Adds the admin whom ADMIN_NAME names, unless that name has been used. The same change shuts out
+// every earlier admin, whom nobody could dismiss otherwise.
+pub fn add_admin() {
+  members.add_admin_from_env_with(
+    "ADMIN_NAME",
+    "ADMIN_PASSWORD",
+    database,
+    admin_role,
+    (draft, admin) => {
+      for member in draft.tx.members.list().items {
+        if member.role >= admin_role and member.id != admin.id {
+          members.disable(edit draft.tx, member.id, members.allowed_by_app(), database)
+        }
+      }
+    },
+  )
 }
 
 data PersonView is Json { id: Text, name: Text, role: Role, is_dismissed: Bool }
