@@ -97,6 +97,10 @@ pub proof fn concrete_under_a_fall_is_tested(pile: Pile, now: Moment, first: Int
         and test.span.to_mm >= pour.bottom_mm
     }
   }
+
+  if pile.stage is :poured(pour, _) and has_fault(pour, pile.design, :falling, first, end) {
+    runs.a_smallest_fall_starts_high(pour, pile.design, first, end)
+  }
 }
 
 // The pipe was in the hole, with its tip at least this deep.
@@ -266,6 +270,19 @@ spec fn is_tested_whole(pile: Pile) -> Bool {
   }
 }
 
+// Each smallest fall was found sound by one test, from where it began down to the drilled bottom.
+spec fn has_tested_falls(pile: Pile) -> Bool {
+  pile.stage is :poured(pour, review) and every first: Int, end: Int {
+    if is_smallest(pour, pile.design, :falling, first, end) {
+      any test in review.tests {
+        test.outcome is :sound
+          and test.span.from_mm <= surface_before(pour, first)
+          and test.span.to_mm >= pour.bottom_mm
+      }
+    }
+  }
+}
+
 spec fn tests_of(pile: Pile) -> [Test] {
   if pile.stage is :poured(_, review) { review.tests } else { [] }
 }
@@ -392,6 +409,9 @@ pub fn Pile.apply(edit self, event: Event, now: Moment) {
       }
     }
   }
+
+  // Nor with a fall that wasn't found sound down to the bottom.
+  claim if succeeds and event is :accepted { has_tested_falls(self) }
 
   // Nor with one stretch of doubtful concrete that was tested in pieces.
   claim if succeeds and event is :accepted { is_tested_whole(self) }
@@ -551,7 +571,7 @@ fn Pile.accept(edit self) {
 // All that stands in the way of accepting a finished pour.
 pub fn Pile.doubts(self) -> List<Doubt> {
   claim if @stage is :poured(_, review) and result.is_empty() {
-    is_clear(review) and is_tested_whole(self)
+    is_clear(review) and is_tested_whole(self) and has_tested_falls(self)
   }
 
   claim if @stage is :poured(_, review) and is_clear(review) and lists_disturbed(self) {
@@ -564,6 +584,7 @@ pub fn Pile.doubts(self) -> List<Doubt> {
   :poured(pour, review) = @stage else return []
   unlisted = unlisted_ranges(pour, @design, review.suspects)
   in_full = if unlisted.is_empty() { review } else { review.with_suspects(unlisted) }
+  prove spans_falls(in_full.suspects, pour, @design)
   proof separate_ranges_are_whole(self, in_full.suspects)
   in_full.doubts()
 }
@@ -579,6 +600,18 @@ fn unlisted_ranges(pour: Pour, design: Design, suspects: [Span]) -> List<Span> {
   }
 
   claim spans_falls(suspects + result, pour, design)
+
+  // A list that lacks nothing gains nothing.
+  claim if spans_falls(suspects, pour, design) and every i in 0..pour.trucks.size {
+    (if is_disturbed(pour, design, i) {
+      any span in suspects { spans_to_pipe(span, pour, i) }
+    })
+      and if is_suspect(pour, design, i) {
+        any span in suspects { spans_suspect(span, pour, design, i) }
+      }
+  } {
+    result.is_empty()
+  }
 
   signs.in_log(pour, design)
     .filter(found => {

@@ -57,6 +57,29 @@ pub proof fn holds_a_smallest(pour: Pour, design: Design, fault: Fault, first: I
   }
 }
 
+// A run that falls holds a smallest one that begins within the tolerance of its own first level.
+pub proof fn a_smallest_fall_starts_high(pour: Pour, design: Design, first: Int, end: Int) {
+  require has_fault(pour, design, :falling, first, end)
+  claim any from: Int, to: Int {
+    is_smallest(pour, design, :falling, from, to)
+      and surface_before(pour, from) <= surface_before(pour, first) + design.level_tolerance_mm
+  }
+
+  decreases end - first
+
+  holds_a_smallest(pour, design, :falling, first, end)
+  prove every sooner in first + 1..end {
+    if has_fault(pour, design, :falling, first, sooner) {
+      any from: Int, to: Int {
+        is_smallest(pour, design, :falling, from, to)
+          and surface_before(pour, from) <= surface_before(pour, first) + design.level_tolerance_mm
+      }
+    }
+  } by {
+    a_smallest_fall_starts_high(pour, design, first, sooner)
+  }
+}
+
 // With no tolerance, each reading is judged by itself.
 pub proof fn no_tolerance_no_runs(pour: Pour, design: Design, fault: Fault, first: Int, end: Int) {
   require design.level_tolerance_mm == 0

@@ -44,6 +44,7 @@ pub fn State.pile(self, pier: Str, name: Str) -> Pile { error.found(@piles.get((
 pub fn State.use_key(edit self, tx: Tx, key: Digest, request: Digest) {
   claim succeeds == ((old @used_keys).row((tx.user_id, key)) is none)
   claim if succeeds { @used_keys.row((tx.user_id, key)) == request }
+  claim @used_keys.differs_only_at(old @used_keys, (tx.user_id, key))
 
   if @used_keys.get((tx.user_id, key)) is some(first) {
     refusal: Refusal = if first == request { :already_done } else { :key_reused }
