@@ -360,7 +360,6 @@ pub proof fn pipe_out_adds_no_fault(pour: Pour, earlier: Pour, design: Design) {
   prove every i in 0..pour.trucks.size { not is_unburied(pour, design, i) }
   prove every i in 0..earlier.trucks.size { not is_disturbed(pour, design, i) } by {
     prove not is_disturbed(earlier, design, i)
-    prove not ends_long_pause(pour, design, i)
     prove not follows_pulled_pipe(pour, design, i)
   }
 }
