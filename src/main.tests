@@ -1319,6 +1319,26 @@ test "a key is used up only by a request that's taken, and only for its sender" 
   })
 }
 
+// A TestClient can't send these headers.
+test "a key that's empty or sent twice is refused" with scenarios {
+  keys = each("idempotency-key:", "idempotency-key: a\r\nidempotency-key: b")
+  with_pier(_ => {
+    token =
+      anonymous().post("/login", `{"name":"rahim","password":"rahim password"}`).text_at("token")
+    lines: List<Text> = [
+      "POST {pile_a}/finish HTTP/1.1",
+      "host: 127.0.0.1",
+      "authorization: Bearer {token}",
+      "content-type: application/json",
+      "content-length: 2",
+      keys,
+      "",
+      `{}`,
+    ]
+    expect refusal(scenarios.write("raw", lines.join("\r\n"), 2s)[0]) == "400 odd_key"
+  })
+}
+
 test "a request that's sent several times at once, and again the next day, is signed once"
     with scenarios {
   with_pier(crew => {

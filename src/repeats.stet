@@ -12,10 +12,12 @@ pub fn write_once(
   sent: Body,
   change: saved_state.Edit<State, Response>,
 ) -> Response {
-  key = request.header("idempotency-key").map(text => sha256.sha256(text))
   asked = sha256.sha256(concat(["{request.method} {request.target()}\n", sent.bytes]))
   database.write(request, caller, (state, tx) => {
-    if key is some(used) { state.use_key(tx, used, asked) }
+    if request.header("idempotency-key") is some(key) {
+      state.use_key(tx, sha256.sha256(key), asked)
+    }
+
     change(edit state, edit tx)
   })
 }

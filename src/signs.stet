@@ -76,13 +76,20 @@ pub spec fn fills_clearly(pour: Pour, design: Design, i: Int) -> Bool {
     and surface_before(pour, i) - surface_before(pour, i + 1) > design.level_tolerance_mm
 }
 
-// Reading `i` has concrete, and nothing has filled the pile clearly since a reading whose own pipe
-// was unburied or out. That reading's rise doesn't count.
-spec fn follows_pulled_pipe(pour: Pour, design: Design, i: Int) -> Bool {
-  0 <= i < pour.trucks.size and pour.trucks[i].reading.volume_litres > 0 and any pulled in 0..i {
+// Before reading `i`, nothing has filled the pile clearly since a reading whose own pipe was
+// unburied or out. That reading's rise doesn't count.
+spec fn is_doubt_carried(pour: Pour, design: Design, i: Int) -> Bool {
+  i <= pour.trucks.size and any pulled in 0..i {
     (is_unburied(pour, design, pulled) or pour.trucks[pulled].reading.pipe_out)
       and every j in pulled + 1..i { not fills_clearly(pour, design, j) }
   }
+}
+
+// Reading `i` has concrete, and comes while that doubt carries.
+spec fn follows_pulled_pipe(pour: Pour, design: Design, i: Int) -> Bool {
+  0 <= i < pour.trucks.size
+    and pour.trucks[i].reading.volume_litres > 0
+    and is_doubt_carried(pour, design, i)
 }
 
 // Reading `i` has concrete but no clear rise, and can't have overflowed the top of the pile.
@@ -278,13 +285,14 @@ pub fn in_log(pour: Pour, design: Design) -> List<Finding> {
     any i in 0..pour.trucks.size { is_shown_by(found, pour, design, i) }
   }
 
-  var findings = List<Finding>()
+  var findings = List<Finding>(), has_slurry = false
   for index in 0..pour.trucks.size {
     invariant every fault: Fault, first: Int, end: Int {
       if end <= index { reports(findings, pour, design, fault, first, end) }
     }
 
-    findings.extend(in_truck(pour, design, index))
+    findings.extend(in_truck(pour, design, index, has_slurry))
+    has_slurry = leaves_slurry(pour, design, index, has_slurry)
   }
 
   findings
@@ -364,8 +372,9 @@ pub proof fn pipe_out_adds_no_fault(pour: Pour, earlier: Pour, design: Design) {
   }
 }
 
-fn in_truck(pour: Pour, design: Design, index: Int) -> List<Finding> {
+fn in_truck(pour: Pour, design: Design, index: Int, has_slurry: Bool) -> List<Finding> {
   require 0 <= index < pour.trucks.size
+  proved require has_slurry == is_doubt_carried(pour, design, index)
   claim if is_suspect(pour, design, index) {
     any found in result { spans_suspect(found.span, pour, design, index) }
   }
@@ -400,7 +409,7 @@ fn in_truck(pour: Pour, design: Design, index: Int) -> List<Finding> {
   }
 
   if lacks_burial(pour, design, index)
-      or inherits_slurry(pour, design, index)
+      or (has_slurry and not truck.reading.is_sounding())
       or was_dropped(pour, index) {
     findings.push(Finding { sign: :unburied_pipe, span: disturbed })
   }
@@ -469,19 +478,15 @@ fn is_lifted(pour: Pour, index: Int) -> Bool {
 }
 
 // A pipe that's pushed back in is full of slurry, which any concrete after it may trap, until a
-// later truck has a clear rise.
-fn inherits_slurry(pour: Pour, design: Design, index: Int) -> Bool {
+// later truck has a clear rise. Returns whether that's so after the reading at this index.
+fn leaves_slurry(pour: Pour, design: Design, index: Int, had_slurry: Bool) -> Bool {
   require 0 <= index < pour.trucks.size
-  claim result == follows_pulled_pipe(pour, design, index)
+  proved require had_slurry == is_doubt_carried(pour, design, index)
+  claim result == is_doubt_carried(pour, design, index + 1)
 
-  if pour.trucks[index].reading.is_sounding() { return false }
-
-  for earlier in reverse 0..index {
-    if pour.trucks[earlier].reading.pipe_out or lacks_burial(pour, design, earlier) { return true }
-    if pour.is_raised_by(earlier, more_than: design.level_tolerance_mm) { return false }
-  }
-
-  false
+  pour.trucks[index].reading.pipe_out
+    or lacks_burial(pour, design, index)
+    or (had_slurry and not pour.is_raised_by(index, more_than: design.level_tolerance_mm))
 }
 
 // The first concrete falls through the slurry if the pipe has been lifted already.
