@@ -1,7 +1,10 @@
 # Notes
 
 ## Open questions about the spec
-None.
+1. **May a key be used again for a different request, once a day has passed?** It could before, and the
+   ticket speaks only of repeats. It now gets 409 `key_reused`, as it does within the day, since a repeat
+   whose JSON is laid out differently would otherwise be signed again. So a device mustn't start its keys
+   afresh each day.
 
 ## Settled questions
 SPEC.md is a brief, and the owner has confirmed these answers. A reading's *disturbed range* runs from
@@ -54,10 +57,10 @@ consecutive readings, soundings included, from the level before its first to the
    unnoticed: however the concrete is divided into readings, every short or falling run is or contains
    a run with that finding.
 3. No pile is newly accepted while the disturbed range of a truck lacks one sound test of all of it, if
-   that truck ended a long pause, was poured while a pulled pipe's doubt carried, had no clear
-   rise and left the level below the cutoff, or was the first and had its pipe over 500 mm up. That's so
-   whenever it was poured, and however many soundings were logged. A sounding with `pipe_out` counts
-   as a pulled pipe here. The same goes for the range of a `level_fell`, down to the drilled bottom.
+   that truck ended a long pause, was poured while a pulled pipe's doubt carried, had no clear rise
+   and left the level below the cutoff, or was the first and had its pipe over 500 mm up. Nor while the
+   range of a `level_fell` does, down to the drilled bottom. That's so whenever it was poured, and however
+   many soundings were logged. A sounding with `pipe_out` counts as a pulled pipe here.
 4. No pile is accepted with a defect or a repair that hasn't been tested again since.
 5. A pier proceeds only while all its required piles are accepted. Rejecting a pile never lets it
    proceed without a replacement. Each release is an engineer's entry in the pier's history.

@@ -164,9 +164,13 @@ A tolerance has two costs:
   a first truck that's logged as two readings.
 
 ## Upgrading
-Take a backup first. Once a sounding with `pipe_out` is saved, a release from before those won't start
-on the data. Nor will one from before tolerances, once any pile is saved. Piles that such a release
-stored have a tolerance of 0.
+Take a backup first. Once a request with a key is taken, no earlier release will start on the data. Nor
+will one from before `pipe_out` once such a sounding is saved, or one from before tolerances once any
+pile is.
+- Piles from before tolerances have a tolerance of 0.
+- A finished pile may gain a range to test. One that's accepted stays so, and shows it in its `doubts`.
+- A key that was used before this release is forgotten after a day, as it was then.
+- Admins whom an earlier release added all keep their powers, until a start adds a new one.
 
 ## How sure it is
 **Proved** of a pile, before the pour:
@@ -180,11 +184,12 @@ stored have a tolerance of 0.
 
 **Proved** of its log:
 - A pile isn't accepted until each of these has one sound test of its whole range:
-  - A short or falling run with no smaller one inside it, between its two levels. Every other short or
-    falling run contains one of those, and only that part needs the test. With a tolerance of 0, they
-    are just the single readings with that fault.
-  - A reading whose `pipe_mm` isn't deep enough in the concrete, a truck that ends a long pause, a truck
-    that's poured while a pulled pipe's doubt lasts, a truck with no clear rise below the
+  - A short or falling run with no smaller one inside it, between its two levels, and for a fall on down
+    to the drilled bottom. Every other short or falling run contains one of those, and only that part
+    needs the test. With a tolerance of 0, they are just the single readings with that fault.
+  - All the concrete under the surface that a falling run leaves, down to the drilled bottom.
+  - A reading whose `pipe_mm` isn't deep enough in the concrete, a truck that ends a long pause, each
+    truck after a pulled pipe through the first with a clear rise, a truck with no clear rise below the
     cutoff, and a first truck whose pipe was high. Each range takes in the levels before and after the
     reading, and reaches down to the pipe's tip.
   - A pour that stopped short, from the cutoff down to its surface.
@@ -219,6 +224,7 @@ stored have a tolerance of 0.
 - A pile changes only as its new entry says, and no entry is left without its effect.
 - A pile's tolerance is one that a designer signed for, and doesn't change once its log has a reading.
 - No pier is removed, no pile is removed or otherwise redesigned, and only an admin gives out roles.
+- The record of a used key is never removed or changed. That a request makes that record is only tested.
 
 **Proved** of a pier: an engineer's release is refused only if the pier is missing, is already
 released or has a pile that's undecided. An entry on a pile withdraws no release unless it leaves that
@@ -230,7 +236,8 @@ a release.
   entry that it asked for, such as a defect, is only tested.
 - They take the store and sign-in libraries on trust. They know accounts and not people: an admin can
   use an invitation's code, and so sign in any role.
-- "Isn't refused" is about the rules above. A request can still fail, as when the disk is full.
+- "Isn't refused" is about the rules above. A request can still fail, as when the disk is full. The
+  store also answers 507 once memory is 75% full, or 70% to someone who has used 1,000 keys that day.
 - Faults go by the rules in NOTES.md, so a bad pile can have none. Those rules can miss a neck that's
   much shorter than one truck's rise, and a truck that raises the level by far less than its volume
   should. REVIEWS.md has examples.
@@ -238,9 +245,10 @@ a release.
   a stored opening sounding.
 - The rules on changes don't look back at rows that an earlier release stored.
 - A pour that an earlier release finished keeps its doubts, which may include a pause that a sounding
-  made up. They may also lack a range that today's rules find: a long pause, or a truck that followed a
-  pulled pipe, gave no rise or was dropped from a high pipe. Acceptance then waits for a test of it, but
-  a pile that's already accepted stays so (NOTES.md). A pile that lacks none gains no doubt.
+  made up. They may also lack a range that today's rules find: a long pause, the concrete under a fall, or
+  a truck that followed a pulled pipe, gave no rise or was dropped from a high pipe. Acceptance then waits
+  for a test of it, but a pile that's already accepted stays so (NOTES.md). A pile that lacks none gains
+  no doubt.
 
 **Only tested:**
 - That a valid inspection (a failed one included), later reading, test, repair or replacement isn't
@@ -250,6 +258,7 @@ a release.
   pile.
 - What's shown: the widths, the other statuses, which findings and doubts appear, the findings' order
   and that each appears just once, the statuses and `waiting_for` on a pier's page, and the lists.
+- That a repeated request records nothing, and that a new admin shuts out the earlier ones.
 - Reading requests and writing replies, accounts, and what survives crashes, races and the largest sizes.
 
 None of this can tell whether a measurement, a test report or the server's clock is right.
