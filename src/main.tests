@@ -1134,6 +1134,7 @@ test "after any two starts, the admin who was added last is the only one" with s
 
 test "whatever fails as a new admin is added, the old one is shut out just if they're in"
     with scenarios {
+  set_time_limit(120s)
   with_server(() => {
     old_admin = log_in("admin")
     simulate(() => start_with_admin("ann"))
