@@ -1377,6 +1377,206 @@ test "whatever fails, an acknowledged truck is kept and a retry doesn't log it t
   })
 }
 
+// One field of each item in a reply's list.
+fn texts_in(reply: Reply, list: Str, field: Str) -> List<Text> {
+  List.filled_by(reply.int_at("{list}.size"), i => reply.text_at("{list}.{i}.{field}"))
+}
+
+test "piers are listed a page at a time, in the order of their names' bytes" with scenarios {
+  with_server(() => {
+    crew = hire_crew()
+    for name in ["P2", "p1", "P10", "P1"] { expect crew.add_pier(name, ["A"]).status() == 201 }
+
+    first = crew.tester.get("/piers?limit=3")
+    expect texts_in(first, "items", "name") == ["P1", "P10", "P2"]
+    last = crew.tester.get("/piers?limit=3&from={first.text_at("next").percent_encode()}")
+    expect texts_in(last, "items", "name") == ["p1"] and last.json_at("next") == "null"
+    for limit in [0, 201] {
+      expect crew.tester.get("/piers?limit={limit}").status() == 400
+    }
+  })
+}
+
+test "a pile's history comes a page at a time, and its log all at once" with scenarios {
+  with_pier(crew => {
+    _ = crew.cast_from([truck_a, truck_b])
+    first = crew.tester.get("{pile_a}/history?limit=5")
+    expect texts_in(first, "items", "event.type")
+      == ["designed", "inspected", "inspected", "inspected", "authorized"]
+    last = crew.tester.get("{pile_a}/history?limit=5&from={first.text_at("next").percent_encode()}")
+    expect texts_in(last, "items", "event.type") == ["poured", "poured", "pour_finished"]
+
+    log = crew.tester.get("{pile_a}/trucks?limit=1")
+    expect log.int_at("trucks.size") == 2
+    expect log.int_at("trucks.0.width_mm") == 1_044 and log.int_at("trucks.1.width_mm") == 1_030
+  })
+}
+
+test "logging out ends just that session, and a wrong old password changes nothing" with scenarios {
+  with_server(() => {
+    first = hire(log_in("admin"), "karim", "tester")
+    second = log_in("karim")
+    expect first.post("/logout", `{}`).status() == 204
+    expect first.get("/piers").status() == 401
+    expect second.get("/piers").status() == 200
+
+    change = `{"old_password":"wrong password","new_password":"another password"}`
+    expect refusal(second.post("/password", change)) == "403 bad_password"
+    expect second.get("/piers").status() == 200
+    expect anonymous().post("/login", `{"name":"karim","password":"another password"}`).status()
+      == 401
+    expect log_in("karim").get("/piers").status() == 200
+  })
+}
+
+const pile_c = "/piers/P1/piles/C"
+
+// Adds pile C, whose design also has these fields, and authorizes its pour.
+fn Crew.prepare_pile_c(self, fields: Str) {
+  expect @designer.post("/piers/P1/piles", plan("C").replace("}}", ",{fields}}}")).status() == 201
+  @prepare(pile_c)
+}
+
+test "the design says how deep the pipe has to be buried" with scenarios {
+  cases: List<(Int, Text)> = [(3_000, ""), (3_001, "unburied_pipe 1000-16000")]
+  (burial, findings) = each(cases)
+  with_pier(crew => {
+    crew.prepare_pile_c(`"min_burial_mm":` + "{burial}")
+    _ = crew.log(pile_c, 1, truck_a)
+    expect findings_in(crew.log(pile_c, 2, truck_b)) == findings
+  })
+}
+
+const short_times = `"cleaning_valid_minutes":30,"max_pause_minutes":10`
+
+test "the design says how long a cleaning lasts" with scenarios {
+  is_late = each(false, true)
+  with_pier(crew => {
+    crew.prepare_pile_c(short_times)
+    wait(if is_late { 30m } else { 30m - 1s })
+    reply = crew.log(pile_c, 1, truck_a)
+    if is_late {
+      expect refusal(reply) == "409 cleaning_expired"
+    } else {
+      expect reply.status() == 201
+    }
+  })
+}
+
+test "the design says how long a pause may be" with scenarios {
+  cases: List<(Duration, Text)> = [(10m - 1s, ""), (10m + 1s, "long_pause 1000-16000")]
+  (pause, findings) = each(cases)
+  with_pier(crew => {
+    crew.prepare_pile_c(short_times)
+    _ = crew.log(pile_c, 1, truck_a)
+    wait(pause)
+    expect findings_in(crew.log(pile_c, 2, truck_b)) == findings
+  })
+}
+
+test "a release that was withdrawn isn't put back by resending it" with scenarios {
+  with_server(() => {
+    crew = hire_crew()
+    _ = crew.add_pier("P1", ["A"])
+    _ = crew.cast_from([truck_a, truck_b])
+    _ = crew.accept(pile_a)
+    first = crew.with_key("r1").release()
+    expect first.status() == 201 and crew.may_proceed()
+
+    _ = crew.report(pile_a, "defect", 9_000, 10_000)
+    _ = crew.report(pile_a, "sound", 9_000, 10_000)
+    expect crew.accept(pile_a).status() == 201
+    expect crew.engineer.get("/piers/P1").json_at("waiting_for") == "[]" and not crew.may_proceed()
+
+    resent = crew.with_key("r1").release()
+    expect resent.status() == 201 and resent.body == first.body
+    expect not crew.may_proceed()
+
+    expect crew.with_key("r2").release().status() == 201 and crew.may_proceed()
+    expect texts_in(crew.engineer.get("/piers/P1/history"), "items", "event.type")
+      == ["released", "released"]
+  })
+}
+
+test "repairs that touch are two doubts, and each needs a test once it's done" with scenarios {
+  with_pier(crew => {
+    _ = crew.cast_from([truck_a, truck_b])
+    _ = crew.order_repair(pile_a, 5_000, 6_000)
+    ordered = crew.order_repair(pile_a, 6_000, 7_000)
+    expect doubts_in(ordered) == "repair 5000-6000, repair 6000-7000"
+    expect ordered.int_at("doubts.0.repair") == 1 and ordered.int_at("doubts.1.repair") == 2
+
+    _ = crew.engineer.post("{pile_a}/repairs", `{"repair":2}`)
+    expect doubts_in(crew.report(pile_a, "sound", 2_000, 20_000)) == "repair 5000-6000"
+    expect doubts_in(crew.engineer.post("{pile_a}/repairs", `{"repair":1}`))
+      == "retest_of_repair 5000-6000"
+    expect refusal(crew.accept(pile_a)) == "409 doubts_remain"
+    _ = crew.report(pile_a, "sound", 5_000, 6_000)
+    expect crew.accept(pile_a).status() == 201
+  })
+}
+
+test "a pile that's rejected during its pour keeps its log, and takes no more" with scenarios {
+  with_server(() => {
+    crew = hire_crew()
+    _ = crew.add_pier("P1", ["A"])
+    crew.prepare(pile_a)
+    _ = crew.log(pile_a, 1, truck_a)
+    _ = crew.log(pile_a, 2, (6_000, 13_000, 16_000))
+    expect crew.reject(pile_a, ["A1"]).status() == 201
+
+    pile = crew.tester.get(pile_a)
+    expect pile.text_at("status") == "rejected"
+    expect findings_in(pile) == "no_rise 13000-16000" and doubts_in(pile) == ""
+    expect crew.tester.get("{pile_a}/trucks").int_at("trucks.size") == 2
+    expect crew.tester.get("{pile_a}/width?depth_mm=15000").int_at("width_mm") == 1_044
+    expect refusal(crew.log(pile_a, 3, truck_b)) == "409 pile_rejected"
+    expect refusal(crew.engineer.post("{pile_a}/finish", `{}`)) == "409 pile_rejected"
+
+    pier = crew.tester.get("/piers/P1")
+    expect pier.json_at("piles")
+      == `[{"name":"A","status":"rejected"},{"name":"A1","status":"awaiting_drilling"}]`
+    expect pier.json_at("waiting_for") == `["A1"]`
+  })
+}
+
+test "a hole that's drilled deeper passes each stop again, and is read from its new bottom"
+    with scenarios {
+  with_pier(crew => {
+    crew.prepare(pile_a)
+    deeper = `{"stop":"drilling","passed":true,"depth_mm":20600}`
+    expect crew.inspector.post("{pile_a}/inspections", deeper).text_at("status")
+      == "awaiting_cleaning"
+    expect crew.pass(pile_a, "cleaning").text_at("status") == "awaiting_cage"
+    _ = crew.pass(pile_a, "cage")
+    _ = crew.authorize(pile_a)
+    expect findings_in(crew.log(pile_a, 1, truck_a)) == "unburied_pipe 13000-20600"
+    expect crew.tester.get("{pile_a}/width?depth_mm=20600").int_at("width_mm") == 1_002
+  })
+}
+
+test "a pier's name may have 40 letters" with scenarios {
+  with_pier(crew => {
+    expect crew.add_pier("p".repeat(40), ["A"]).status() == 201
+    expect crew.add_pier("p".repeat(41), ["A"]).status() == 400
+  })
+}
+
+test "a note may have 4,000 bytes, and is kept as it was written" with scenarios {
+  longest = "ক".repeat(1_333) + "."
+  expect longest.size == 4_000
+  with_pier(crew => {
+    cases: List<(Text, Int)> = [(longest, 201), (longest + ".", 400)]
+    for (note, status) in cases {
+      body = json.object().put("stop", "cage").put("passed", false).put("note", note)
+      expect crew.inspector.post("{pile_a}/inspections", body.finish()).status() == status
+    }
+
+    history = crew.tester.get("{pile_a}/history")
+    expect history.int_at("items.size") == 2 and history.text_at("items.1.note") == longest
+  })
+}
+
 // The crew shares everything, so the two "customers" differ only in their people and their pier.
 // This passes through every route, for the next two tests to copy.
 fn set_up_customer(name: Str) -> Customer {
