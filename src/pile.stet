@@ -9,9 +9,9 @@ import ./refusals { Refusal }
 import ./review { Doubt, Repair, Review, Test, is_clear, is_shown_sound }
 import ./runs { Fault, has_fault, holds_a_smallest, is_smallest }
 import ./signs {
-  Finding, adds_only_pipe_out, level_holds, fills_clearly, is_range_of_run, is_disturbed, is_good,
-  is_range_to_pipe, is_shown_in, is_suspect, spans_shortfall, spans_suspect, spans_to_pipe,
-  stops_short,
+  Finding, adds_only_pipe_out, level_holds, fills_clearly, is_range_of_run, has_added_fault,
+  is_good, is_range_to_pipe, is_shown_in, has_original_fault, spans_shortfall, spans_original_fault,
+  spans_to_pipe, stops_short,
 }
 
 pub type Stage = preparing(Hole) | pouring(Pour) | poured(Pour, Review)
@@ -25,8 +25,8 @@ pub type Pile {
   // Nothing that the log shows is left off the list for testing.
   claim if @stage is :poured(pour, review) {
     every i in 0..pour.trucks.size {
-      if is_suspect(pour, @design, i) {
-        any span in review.suspects { spans_suspect(span, pour, @design, i) }
+      if has_original_fault(pour, @design, i) {
+        any span in review.suspects { spans_original_fault(span, pour, @design, i) }
       }
     }
   }
@@ -47,9 +47,9 @@ pub Pile is store.Row
 pub proof fn accepted_piles_were_tested(pile: Pile, i: Int) {
   require pile.verdict is :accepted
   claim pile.stage is :poured(pour, review)
-    and if is_suspect(pour, pile.design, i) {
+    and if has_original_fault(pour, pile.design, i) {
       any test in review.tests {
-        test.outcome is :sound and spans_suspect(test.span, pour, pile.design, i)
+        test.outcome is :sound and spans_original_fault(test.span, pour, pile.design, i)
       }
     }
 }
@@ -140,7 +140,7 @@ pub proof fn a_toe_that_the_pipe_missed_is_tested(pile: Pile, now: Moment) {
       and pour.trucks.size > 0
       and not pour.trucks[0].reading.pipe_out
       and not pipe_reaches(pour.trucks[0].reading, pour.bottom_mm - 500) {
-    prove is_disturbed(pour, pile.design, 0) or is_suspect(pour, pile.design, 0)
+    prove has_added_fault(pour, pile.design, 0) or has_original_fault(pour, pile.design, 0)
   }
 }
 
@@ -201,7 +201,7 @@ spec fn lists_disturbed(pile: Pile) -> Bool {
   pile.stage is :poured(pour, review)
     and spans_falls(review.suspects, pour, pile.design)
     and every i in 0..pour.trucks.size {
-      if is_disturbed(pour, pile.design, i) {
+      if has_added_fault(pour, pile.design, i) {
         any span in review.suspects { spans_to_pipe(span, pour, i) }
       }
     }
@@ -239,7 +239,7 @@ spec fn needs_test(pile: Pile, span: Span) -> Bool {
   pile.stage is :poured(pour, review)
     and (review.suspects.has(span)
       or (any i in 0..pour.trucks.size {
-        is_disturbed(pour, pile.design, i) and is_range_to_pipe(span, pour, i)
+        has_added_fault(pour, pile.design, i) and is_range_to_pipe(span, pour, i)
       })
       or any first: Int, end: Int {
         is_smallest(pour, pile.design, :falling, first, end)
@@ -404,7 +404,7 @@ pub fn Pile.apply(edit self, event: Event, now: Moment) {
   // Whatever is on its list, no pile is accepted with a disturbed range that wasn't found sound.
   claim if succeeds and event is :accepted {
     @stage is :poured(pour, review) and every i in 0..pour.trucks.size {
-      if is_disturbed(pour, @design, i) {
+      if has_added_fault(pour, @design, i) {
         any test in review.tests { test.outcome is :sound and spans_to_pipe(test.span, pour, i) }
       }
     }
@@ -593,7 +593,7 @@ pub fn Pile.doubts(self) -> List<Doubt> {
 // only the top of a fall's.
 fn unlisted_ranges(pour: Pour, design: Design, suspects: [Span]) -> List<Span> {
   claim every i in 0..pour.trucks.size {
-    if is_disturbed(pour, design, i) {
+    if has_added_fault(pour, design, i) {
       (any span in suspects { spans_to_pipe(span, pour, i) })
         or any span in result { spans_to_pipe(span, pour, i) }
     }
@@ -603,11 +603,11 @@ fn unlisted_ranges(pour: Pour, design: Design, suspects: [Span]) -> List<Span> {
 
   // A list that lacks nothing gains nothing.
   claim if spans_falls(suspects, pour, design) and every i in 0..pour.trucks.size {
-    (if is_disturbed(pour, design, i) {
+    (if has_added_fault(pour, design, i) {
       any span in suspects { spans_to_pipe(span, pour, i) }
     })
-      and if is_suspect(pour, design, i) {
-        any span in suspects { spans_suspect(span, pour, design, i) }
+      and if has_original_fault(pour, design, i) {
+        any span in suspects { spans_original_fault(span, pour, design, i) }
       }
   } {
     result.is_empty()

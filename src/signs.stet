@@ -23,7 +23,10 @@ pub data Finding is Json { sign: Sign, span: Span }
 // The claims use the next few definitions, which share nothing with the code below them.
 
 // Truck `i` held less than a cylinder of the designed diameter needs for the height that it filled,
-// less the tolerance.
+// less the tolerance. This has pi itself, rounded up in the eighth place, where `has_fault` has the
+// code's 355/113. That's a little larger, so whatever is starved is also short. They're kept apart
+// so that the claim on Pile, which every stored pile has to meet, doesn't hang on the code's
+// rounding.
 spec fn is_starved(pour: Pour, design: Design, i: Int) -> Bool {
   0 <= i < pour.trucks.size and {
     rise = surface_before(pour, i) - surface_before(pour, i + 1) - design.level_tolerance_mm
@@ -47,14 +50,15 @@ spec fn has_fallen(pour: Pour, design: Design, i: Int) -> Bool {
     and surface_before(pour, i + 1) - surface_before(pour, i) > design.level_tolerance_mm
 }
 
-// The faults that every release has put on a finished pile's list for testing. A stored pile is
-// checked against this as it's read, so a fault that's added later belongs in `is_disturbed`.
-pub spec fn is_suspect(pour: Pour, design: Design, i: Int) -> Bool {
+// Reading `i` has a fault that every version of this program has put on a finished pile's list for
+// testing. A stored pile is checked against this as it's read, so it can never grow. A new fault
+// belongs in `has_added_fault`.
+pub spec fn has_original_fault(pour: Pour, design: Design, i: Int) -> Bool {
   is_starved(pour, design, i) or is_unburied(pour, design, i) or has_fallen(pour, design, i)
 }
 
 // The span takes in every depth that the surface passed through during truck `i`.
-pub spec fn spans_truck(span: Span, pour: Pour, i: Int) -> Bool {
+pub spec fn spans_reading(span: Span, pour: Pour, i: Int) -> Bool {
   span.from_mm <= surface_before(pour, i) <= span.to_mm
     and span.from_mm <= surface_before(pour, i + 1) <= span.to_mm
 }
@@ -109,9 +113,9 @@ spec fn starts_high(pour: Pour, i: Int) -> Bool {
     and pour.bottom_mm - tip > 500
 }
 
-// Reading `i` puts all down to the pipe's tip in doubt, for a fault that an earlier release may
-// have left off its list.
-pub spec fn is_disturbed(pour: Pour, design: Design, i: Int) -> Bool {
+// Reading `i` has a fault that was added to the rules later, so an earlier version may have left it
+// off a pile's list. Each puts the reading's disturbed range in doubt.
+pub spec fn has_added_fault(pour: Pour, design: Design, i: Int) -> Bool {
   ends_long_pause(pour, design, i)
     or follows_pulled_pipe(pour, design, i)
     or has_vanished(pour, design, i)
@@ -121,14 +125,15 @@ pub spec fn is_disturbed(pour: Pour, design: Design, i: Int) -> Bool {
 // The span takes in truck `i`, and reaches down to the pipe's tip.
 pub spec fn spans_to_pipe(span: Span, pour: Pour, i: Int) -> Bool {
   0 <= i < pour.trucks.size
-    and spans_truck(span, pour, i)
+    and spans_reading(span, pour, i)
     and pour.trucks[i].reading.pipe_mm is some(tip)
     and tip <= span.to_mm
 }
 
-// The span takes in all that a suspect truck puts in doubt.
-pub spec fn spans_suspect(span: Span, pour: Pour, design: Design, i: Int) -> Bool {
-  spans_truck(span, pour, i) and if is_unburied(pour, design, i) { spans_to_pipe(span, pour, i) }
+// The span takes in all that the first version put in doubt for reading `i`. For a fall that's only
+// the depths between its two levels, and the rest is an added range.
+pub spec fn spans_original_fault(span: Span, pour: Pour, design: Design, i: Int) -> Bool {
+  spans_reading(span, pour, i) and if is_unburied(pour, design, i) { spans_to_pipe(span, pour, i) }
 }
 
 // The last reading leaves the surface below the top of the pile.
@@ -206,7 +211,7 @@ pub spec fn level_holds(pour: Pour, design: Design) -> Bool {
 // A pour that nobody could fault.
 pub spec fn is_good(pour: Pour, design: Design) -> Bool {
   level_holds(pour, design) and every i in 0..pour.trucks.size {
-    not is_unburied(pour, design, i) and not is_disturbed(pour, design, i)
+    not is_unburied(pour, design, i) and not has_added_fault(pour, design, i)
   }
 }
 
@@ -243,8 +248,8 @@ pub spec fn reports(
 // The signs in the trucks so far, in the order of the log.
 pub fn in_log(pour: Pour, design: Design) -> List<Finding> {
   claim every i in 0..pour.trucks.size {
-    if is_suspect(pour, design, i) {
-      any found in result { spans_suspect(found.span, pour, design, i) }
+    if has_original_fault(pour, design, i) {
+      any found in result { spans_original_fault(found.span, pour, design, i) }
     }
   }
 
@@ -305,7 +310,7 @@ pub fn in_finished_log(pour: Pour, design: Design) -> List<Finding> {
   }
 
   claim every i in 0..pour.trucks.size {
-    if is_disturbed(pour, design, i) {
+    if has_added_fault(pour, design, i) {
       any found in result { spans_to_pipe(found.span, pour, i) }
     }
   }
@@ -315,8 +320,8 @@ pub fn in_finished_log(pour: Pour, design: Design) -> List<Finding> {
   }
 
   claim every i in 0..pour.trucks.size {
-    if is_suspect(pour, design, i) {
-      any found in result { spans_suspect(found.span, pour, design, i) }
+    if has_original_fault(pour, design, i) {
+      any found in result { spans_original_fault(found.span, pour, design, i) }
     }
   }
 
@@ -366,8 +371,8 @@ pub proof fn pipe_out_adds_no_fault(pour: Pour, earlier: Pour, design: Design) {
   claim is_good(pour, design) == level_holds(pour, design)
 
   prove every i in 0..pour.trucks.size { not is_unburied(pour, design, i) }
-  prove every i in 0..earlier.trucks.size { not is_disturbed(pour, design, i) } by {
-    prove not is_disturbed(earlier, design, i)
+  prove every i in 0..earlier.trucks.size { not has_added_fault(pour, design, i) } by {
+    prove not has_added_fault(earlier, design, i)
     prove not follows_pulled_pipe(pour, design, i)
   }
 }
@@ -375,8 +380,8 @@ pub proof fn pipe_out_adds_no_fault(pour: Pour, earlier: Pour, design: Design) {
 fn in_truck(pour: Pour, design: Design, index: Int, has_slurry: Bool) -> List<Finding> {
   require 0 <= index < pour.trucks.size
   proved require has_slurry == is_doubt_carried(pour, design, index)
-  claim if is_suspect(pour, design, index) {
-    any found in result { spans_suspect(found.span, pour, design, index) }
+  claim if has_original_fault(pour, design, index) {
+    any found in result { spans_original_fault(found.span, pour, design, index) }
   }
 
   claim every fault: Fault, first: Int { reports(result, pour, design, fault, first, index + 1) }
