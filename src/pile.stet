@@ -9,7 +9,7 @@ import ./refusals { Refusal }
 import ./review { Doubt, Repair, Review, Test, is_clear, is_shown_sound }
 import ./runs { Fault, has_fault, holds_a_smallest, is_smallest }
 import ./signs {
-  Finding, adds_only_pipe_out, level_holds, fills_clearly, is_range_of_run, has_added_fault,
+  Finding, Sign, adds_only_pipe_out, level_holds, fills_clearly, is_range_of_run, has_added_fault,
   is_good, is_range_to_pipe, is_shown_in, has_original_fault, spans_shortfall, spans_original_fault,
   spans_to_pipe, stops_short,
 }
@@ -99,6 +99,7 @@ pub proof fn concrete_under_a_fall_is_tested(pile: Pile, now: Moment, first: Int
   }
 
   if pile.stage is :poured(pour, _) and has_fault(pour, pile.design, :falling, first, end) {
+    added_ranges_were_tested(pile)
     runs.a_smallest_fall_starts_high(pour, pile.design, first, end)
   }
 }
@@ -122,6 +123,8 @@ pub proof fn concrete_after_a_pulled_pipe_is_tested(pile: Pile, now: Moment, out
       test.outcome is :sound and spans_to_pipe(test.span, pour, next)
     }
   }
+
+  added_ranges_were_tested(pile)
 }
 
 // Nor without a test of its very bottom, if the pipe never came near that. No log opens with the
@@ -134,6 +137,8 @@ pub proof fn a_toe_that_the_pipe_missed_is_tested(pile: Pile, now: Moment) {
       and pour.trucks.all(truck => not pipe_reaches(truck.reading, pour.bottom_mm - 500)) {
     any test in review.tests { test.outcome is :sound and test.span.has(pour.bottom_mm) }
   }
+
+  added_ranges_were_tested(pile)
 
   // The first reading starts from the bottom. It's a truck that was dropped, or a stored sounding.
   if pile.stage is :poured(pour, _)
@@ -183,28 +188,32 @@ spec fn holds_concrete(pile: Pile) -> Bool {
   any truck in trucks_of(pile) { truck.reading.volume_litres > 0 }
 }
 
-// One of these spans takes in each smallest fall, from where it began down to the drilled bottom.
-spec fn spans_falls(spans: [Span], pour: Pour, design: Design) -> Bool {
-  every first: Int, end: Int {
-    if is_smallest(pour, design, :falling, first, end) {
-      any span in spans {
-        span.from_mm <= surface_before(pour, first) and span.to_mm >= pour.bottom_mm
-      }
+// An added range is one that an earlier version may have left off a pile's list for testing, or
+// listed only in part. It's the disturbed range of a reading with an added fault, or that of a
+// smallest fall, from where it began down to the drilled bottom.
+spec fn is_added_range(span: Span, pour: Pour, design: Design) -> Bool {
+  (any i in 0..pour.trucks.size {
+    has_added_fault(pour, design, i) and is_range_to_pipe(span, pour, i)
+  })
+    or any first: Int, end: Int {
+      is_smallest(pour, design, :falling, first, end)
+        and is_range_of_run(span, pour, :falling, first, end)
+    }
+}
+
+// Each added range lies within one of these spans.
+spec fn spans_added_ranges(spans: [Span], pour: Pour, design: Design) -> Bool {
+  every range: Span {
+    if is_added_range(range, pour, design) {
+      any span in spans { span.covers(range) }
     }
   }
 }
 
-// Each disturbed range is on the list for testing, and so is all that's under a fall. This can't be
-// a claim on Pile, which would then refuse to read a pile whose pour was finished by an earlier
-// release.
-spec fn lists_disturbed(pile: Pile) -> Bool {
-  pile.stage is :poured(pour, review)
-    and spans_falls(review.suspects, pour, pile.design)
-    and every i in 0..pour.trucks.size {
-      if has_added_fault(pour, pile.design, i) {
-        any span in review.suspects { spans_to_pipe(span, pour, i) }
-      }
-    }
+// Each added range is on the list for testing. This can't be a claim on Pile, which would then
+// refuse to read a pile whose pour was finished by an earlier version.
+spec fn lists_added_ranges(pile: Pile) -> Bool {
+  pile.stage is :poured(pour, review) and spans_added_ranges(review.suspects, pour, pile.design)
 }
 
 // The span takes in both of a run's levels.
@@ -234,17 +243,10 @@ spec fn lists_only_signs(pile: Pile) -> Bool {
   }
 }
 
-// This range is on the list for testing, or is a disturbed one or a fall's, listed or not.
+// This range is on the list for testing, or is an added one, listed or not.
 spec fn needs_test(pile: Pile, span: Span) -> Bool {
   pile.stage is :poured(pour, review)
-    and (review.suspects.has(span)
-      or (any i in 0..pour.trucks.size {
-        has_added_fault(pour, pile.design, i) and is_range_to_pipe(span, pour, i)
-      })
-      or any first: Int, end: Int {
-        is_smallest(pour, pile.design, :falling, first, end)
-          and is_range_of_run(span, pour, :falling, first, end)
-      })
+    and (review.suspects.has(span) or is_added_range(span, pour, pile.design))
 }
 
 // Every such range that touches `stretch` lies within it.
@@ -270,15 +272,50 @@ spec fn is_tested_whole(pile: Pile) -> Bool {
   }
 }
 
-// Each smallest fall was found sound by one test, from where it began down to the drilled bottom.
-spec fn has_tested_falls(pile: Pile) -> Bool {
-  pile.stage is :poured(pour, review) and every first: Int, end: Int {
+// `is_tested_whole` speaks of ranges, and this says what that means for the readings and the runs
+// in the log. Each one that has an added range was found sound by one test.
+proof fn added_ranges_were_tested(pile: Pile) {
+  require is_tested_whole(pile)
+  claim pile.stage is :poured(pour, review) and every i in 0..pour.trucks.size {
+    if has_added_fault(pour, pile.design, i) {
+      any test in review.tests { test.outcome is :sound and spans_to_pipe(test.span, pour, i) }
+    }
+  }
+
+  claim pile.stage is :poured(pour, review) and every first: Int, end: Int {
     if is_smallest(pour, pile.design, :falling, first, end) {
       any test in review.tests {
         test.outcome is :sound
           and test.span.from_mm <= surface_before(pour, first)
           and test.span.to_mm >= pour.bottom_mm
       }
+    }
+  }
+
+  if pile.stage is :poured(pour, _) {
+    prove every i in 0..pour.trucks.size {
+      if has_added_fault(pour, pile.design, i) {
+        any range: Span { is_range_to_pipe(range, pour, i) and needs_test(pile, range) }
+      }
+    } by {
+      spec (before, after) = (pour.level_after(i), pour.trucks[i].reading)
+      spec range = Span {
+        from_mm: min(before, after.level_mm),
+        to_mm: max(before, after.deepest()),
+      }
+
+      prove is_range_to_pipe(range, pour, i) and needs_test(pile, range)
+    }
+
+    prove every first: Int, end: Int {
+      if is_smallest(pour, pile.design, :falling, first, end) {
+        any range: Span {
+          is_range_of_run(range, pour, :falling, first, end) and needs_test(pile, range)
+        }
+      }
+    } by {
+      spec range = Span { from_mm: pour.level_after(first), to_mm: pour.bottom_mm }
+      prove is_range_of_run(range, pour, :falling, first, end) and needs_test(pile, range)
     }
   }
 }
@@ -371,9 +408,9 @@ pub fn Pile.apply(edit self, event: Event, now: Moment) {
     }
   }
 
-  // Finishing a pour lists its disturbed ranges, and nothing takes one off the list.
-  claim if succeeds and (event is :pour_finished or lists_disturbed(old self)) {
-    lists_disturbed(self)
+  // Finishing a pour lists its added ranges, and nothing takes one off the list.
+  claim if succeeds and (event is :pour_finished or lists_added_ranges(old self)) {
+    lists_added_ranges(self)
   }
 
   // The same goes for its short and falling runs.
@@ -391,7 +428,7 @@ pub fn Pile.apply(edit self, event: Event, now: Moment) {
       and old @verdict is :undecided
       and old @stage is :poured(_, review)
       and is_clear(review)
-      and lists_disturbed(old self) {
+      and lists_added_ranges(old self) {
     succeeds and @verdict is :accepted
   }
 
@@ -401,19 +438,8 @@ pub fn Pile.apply(edit self, event: Event, now: Moment) {
       or (event is :tested(test) and test.outcome is :defect)
   }
 
-  // Whatever is on its list, no pile is accepted with a disturbed range that wasn't found sound.
-  claim if succeeds and event is :accepted {
-    @stage is :poured(pour, review) and every i in 0..pour.trucks.size {
-      if has_added_fault(pour, @design, i) {
-        any test in review.tests { test.outcome is :sound and spans_to_pipe(test.span, pour, i) }
-      }
-    }
-  }
-
-  // Nor with a fall that wasn't found sound down to the bottom.
-  claim if succeeds and event is :accepted { has_tested_falls(self) }
-
-  // Nor with one stretch of doubtful concrete that was tested in pieces.
+  // Whatever is on its list, no pile is accepted with an added range that wasn't found sound, nor
+  // with one stretch of doubtful concrete that was tested in pieces.
   claim if succeeds and event is :accepted { is_tested_whole(self) }
 
   // A pile can be rejected at any stage, and that's final.
@@ -516,7 +542,7 @@ fn Pile.log_truck(edit self, reading: Reading, now: Moment) {
 }
 
 fn Pile.finish_pour(edit self) {
-  claim if succeeds { lists_disturbed(self) }
+  claim if succeeds { lists_added_ranges(self) }
   claim if succeeds { lists_runs(self) }
   claim if succeeds { lists_only_signs(self) }
 
@@ -571,54 +597,73 @@ fn Pile.accept(edit self) {
 // All that stands in the way of accepting a finished pour.
 pub fn Pile.doubts(self) -> List<Doubt> {
   claim if @stage is :poured(_, review) and result.is_empty() {
-    is_clear(review) and is_tested_whole(self) and has_tested_falls(self)
+    is_clear(review) and is_tested_whole(self)
   }
 
-  claim if @stage is :poured(_, review) and is_clear(review) and lists_disturbed(self) {
+  claim if @stage is :poured(_, review) and is_clear(review) and lists_added_ranges(self) {
     result.is_empty()
   }
 
-  // Reading the log again adds no doubt, unless a disturbed range is missing from the list.
-  claim if @stage is :poured(_, review) and lists_disturbed(self) { result == review.doubts() }
+  // Reading the log again adds no doubt, unless an added range is missing from the list.
+  claim if @stage is :poured(_, review) and lists_added_ranges(self) { result == review.doubts() }
 
   :poured(pour, review) = @stage else return []
   unlisted = unlisted_ranges(pour, @design, review.suspects)
   in_full = if unlisted.is_empty() { review } else { review.with_suspects(unlisted) }
-  prove spans_falls(in_full.suspects, pour, @design)
+  prove spans_added_ranges(in_full.suspects, pour, @design)
   proof separate_ranges_are_whole(self, in_full.suspects)
   in_full.doubts()
 }
 
-// A pour that an earlier release finished may have disturbed ranges that aren't on its list, or
-// only the top of a fall's.
+// The added ranges that aren't on this list, as when an earlier version finished the pour.
 fn unlisted_ranges(pour: Pour, design: Design, suspects: [Span]) -> List<Span> {
-  claim every i in 0..pour.trucks.size {
-    if has_added_fault(pour, design, i) {
-      (any span in suspects { spans_to_pipe(span, pour, i) })
-        or any span in result { spans_to_pipe(span, pour, i) }
-    }
-  }
-
-  claim spans_falls(suspects + result, pour, design)
+  claim spans_added_ranges(suspects + result, pour, design)
 
   // A list that lacks nothing gains nothing.
-  claim if spans_falls(suspects, pour, design) and every i in 0..pour.trucks.size {
-    (if has_added_fault(pour, design, i) {
-      any span in suspects { spans_to_pipe(span, pour, i) }
-    })
-      and if has_original_fault(pour, design, i) {
-        any span in suspects { spans_original_fault(span, pour, design, i) }
-      }
+  claim if spans_added_ranges(suspects, pour, design) and every i in 0..pour.trucks.size {
+    if has_original_fault(pour, design, i) {
+      any span in suspects { spans_original_fault(span, pour, design, i) }
+    }
   } {
     result.is_empty()
   }
 
-  signs.in_log(pour, design)
+  findings = signs.in_log(pour, design)
+  prove every range: Span {
+    if is_added_range(range, pour, design) {
+      any found in findings { may_be_unlisted(found.sign) and found.span.covers(range) }
+    }
+  }
+
+  prove every found in findings {
+    if may_be_unlisted(found.sign) {
+      is_added_range(found.span, pour, design) or any i in 0..pour.trucks.size {
+        has_original_fault(pour, design, i) and every span: Span {
+          if spans_original_fault(span, pour, design, i) { span.covers(found.span) }
+        }
+      }
+    }
+  }
+
+  unlisted = findings
     .filter(found => {
-      found.sign is :long_pause | :unburied_pipe | :no_rise | :level_fell
-        and not suspects.any(span => span.covers(found.span))
+      may_be_unlisted(found.sign) and not suspects.any(span => span.covers(found.span))
     })
     .map(found => found.span)
+  prove every found in findings {
+    if may_be_unlisted(found.sign) {
+      any span in suspects + unlisted { span.covers(found.span) }
+    }
+  }
+
+  unlisted
+}
+
+// Whether a finding with this sign can have an added range. Every version listed each short run in
+// full, and a pour that stopped short, so a stored list never lacks those two.
+table may_be_unlisted(sign: Sign) -> Bool {
+  :unburied_pipe or :long_pause or :level_fell or :no_rise => true
+  :too_little_concrete or :below_cutoff                    => false
 }
 
 proof fn separate_ranges_are_whole(pile: Pile, ranges: [Span]) {
