@@ -1,4 +1,5 @@
-// One pile, from its design to the designer's decision.
+// One pile, from its design to the designer's decision. The spec functions that its claims name,
+// and the theorems that follow from them, are in pile/. Start with pile/acceptance.stet.
 import server/store
 import ./depths { Span }
 import ./design { Design, Name, Tolerance }
@@ -9,10 +10,12 @@ import ./refusals { Refusal }
 import ./review { Doubt, Repair, Review, Test, is_clear, is_shown_sound }
 import ./runs { Fault, has_fault, holds_a_smallest, is_smallest }
 import ./signs {
-  Finding, Sign, adds_only_pipe_out, level_holds, fills_clearly, is_range_of_run, has_added_fault,
-  is_good, is_range_to_pipe, is_shown_in, has_original_fault, spans_shortfall, spans_original_fault,
-  spans_to_pipe, stops_short,
+  Finding, Sign, adds_only_pipe_out, fills_clearly, has_added_fault, has_original_fault, is_good,
+  is_range_of_run, is_range_to_pipe, is_shown_in, level_holds, spans_original_fault,
+  spans_shortfall, spans_to_pipe, stops_short,
 }
+
+part pile/acceptance, pile/events, pile/theorems
 
 pub type Stage = preparing(Hole) | pouring(Pour) | poured(Pour, Review)
 pub type Verdict = undecided | accepted | rejected(replaced_by: List<Name>)
@@ -41,292 +44,6 @@ pub type Pile {
   claim if @verdict is :rejected(replaced_by) { replaced_by.size >= 1 }
 
 pub Pile is store.Row
-
-// The harm that all this prevents: a bridge standing on concrete that looked bad and was never
-// found sound.
-pub proof fn accepted_piles_were_tested(pile: Pile, i: Int) {
-  require pile.verdict is :accepted
-  claim pile.stage is :poured(pour, review)
-    and if has_original_fault(pour, pile.design, i) {
-      any test in review.tests {
-        test.outcome is :sound and spans_original_fault(test.span, pour, pile.design, i)
-      }
-    }
-}
-
-// Nor on small errors that added up. Each short or falling run is or contains a smallest one, and
-// a single test found all of that sound.
-pub proof fn accepted_runs_were_tested(pile: Pile, fault: Fault, first: Int, end: Int) {
-  require pile.verdict is :accepted and lists_runs(pile)
-  claim pile.stage is :poured(pour, review)
-    and if has_fault(pour, pile.design, fault, first, end) {
-      any from in first..end {
-        any to in from + 1..=end {
-          is_smallest(pour, pile.design, fault, from, to) and any test in review.tests {
-            test.outcome is :sound and spans_run(test.span, pour, from, to)
-          }
-        }
-      }
-    }
-
-  if pile.stage is :poured(pour, _) and has_fault(pour, pile.design, fault, first, end) {
-    holds_a_smallest(pour, pile.design, fault, first, end)
-  }
-}
-
-// Nor does it stand on a length of pile that the log never saw filled.
-pub proof fn accepted_piles_reach_the_cutoff(pile: Pile) {
-  require pile.verdict is :accepted
-  claim pile.stage is :poured(pour, review)
-    and if stops_short(pour, pile.design) {
-      any test in review.tests {
-        test.outcome is :sound and spans_shortfall(test.span, pour, pile.design)
-      }
-    }
-}
-
-// Concrete that sank went somewhere below, and the log can't say where. So no pile is accepted,
-// whenever it was poured, without one test of all that was under the fallen surface.
-pub proof fn concrete_under_a_fall_is_tested(pile: Pile, now: Moment, first: Int, end: Int) {
-  require pile.after(:accepted, now) is not none
-  claim if pile.stage is :poured(pour, review)
-      and has_fault(pour, pile.design, :falling, first, end) {
-    any test in review.tests {
-      test.outcome is :sound
-        and test.span.from_mm <= surface_before(pour, end)
-        and test.span.to_mm >= pour.bottom_mm
-    }
-  }
-
-  if pile.stage is :poured(pour, _) and has_fault(pour, pile.design, :falling, first, end) {
-    added_ranges_were_tested(pile)
-    runs.a_smallest_fall_starts_high(pour, pile.design, first, end)
-  }
-}
-
-// The pipe was in the hole, with its tip at least this deep.
-spec fn pipe_reaches(reading: Reading, depth: Int) -> Bool {
-  reading.pipe_mm is some(tip) and tip >= depth
-}
-
-// Nor is a pile accepted, whenever it was poured, without a test of what may be the first concrete
-// to go in once the pipe had come out. It doesn't matter which reading logged that, or what the
-// level did at either.
-pub proof fn concrete_after_a_pulled_pipe_is_tested(pile: Pile, now: Moment, out: Int, next: Int) {
-  require pile.after(:accepted, now) is not none
-  claim if pile.stage is :poured(pour, review)
-      and 0 <= out <= next < pour.trucks.size
-      and pour.trucks[next].reading.volume_litres > 0
-      and (every i in out + 1..next { not fills_clearly(pour, pile.design, i) })
-      and not pipe_reaches(pour.trucks[out].reading, pour.trucks[out].reading.level_mm + 1) {
-    any test in review.tests {
-      test.outcome is :sound and spans_to_pipe(test.span, pour, next)
-    }
-  }
-
-  added_ranges_were_tested(pile)
-}
-
-// Nor without a test of its very bottom, if the pipe never came near that. No log opens with the
-// pipe out, since `apply` starts a pour only with concrete.
-pub proof fn a_toe_that_the_pipe_missed_is_tested(pile: Pile, now: Moment) {
-  require pile.after(:accepted, now) is not none
-  claim if pile.stage is :poured(pour, review)
-      and pour.trucks.size > 0
-      and not pour.trucks[0].reading.pipe_out
-      and pour.trucks.all(truck => not pipe_reaches(truck.reading, pour.bottom_mm - 500)) {
-    any test in review.tests { test.outcome is :sound and test.span.has(pour.bottom_mm) }
-  }
-
-  added_ranges_were_tested(pile)
-
-  // The first reading starts from the bottom. It's a truck that was dropped, or a stored sounding.
-  if pile.stage is :poured(pour, _)
-      and pour.trucks.size > 0
-      and not pour.trucks[0].reading.pipe_out
-      and not pipe_reaches(pour.trucks[0].reading, pour.bottom_mm - 500) {
-    prove has_added_fault(pour, pile.design, 0) or has_original_fault(pour, pile.design, 0)
-  }
-}
-
-// The opposite harm: a good pile that's held up for tests which it doesn't need.
-pub proof fn good_piles_need_no_test(pile: Pile, finished_at: Moment, decided_at: Moment) {
-  require pile.verdict is :undecided
-  require pile.stage is :pouring(pour) and is_good(pour, pile.design)
-  claim pile.after(:pour_finished, finished_at)?.after(:accepted, decided_at)?.verdict == :accepted
-}
-
-// Nor does it need one for having its top sounded with the pipe out, so long as the level holds.
-pub proof fn sounded_tops_need_no_test(pile: Pile, unsounded: Pour, now: Moment) {
-  require pile.verdict is :undecided and is_good(unsounded, pile.design)
-  require pile.stage is :pouring(pour)
-    and adds_only_pipe_out(pour, unsounded)
-    and level_holds(pour, pile.design)
-  claim pile.after(:pour_finished, now)?.after(:accepted, now)?.verdict == :accepted
-
-  if pile.stage is :pouring(pour) { signs.pipe_out_adds_no_fault(pour, unsounded, pile.design) }
-}
-
-spec fn passes(event: Event, stop: Stop) -> Bool {
-  event is :inspected(inspection) and inspection.stop == stop and inspection.passed
-}
-
-spec fn is_first_load(reading: Reading, hole: Hole) -> Bool {
-  reading.number == 1
-    and reading.volume_litres > 0
-    and hole.drilled_mm is some(bottom)
-    and reading.level_mm <= bottom
-    and reading.pipe_mm is some(tip)
-    and tip <= bottom
-}
-
-spec fn trucks_of(pile: Pile) -> [Truck] {
-  if pile.stage is :pouring(pour) | :poured(pour, _) { pour.trucks } else { [] }
-}
-
-spec fn holds_concrete(pile: Pile) -> Bool {
-  any truck in trucks_of(pile) { truck.reading.volume_litres > 0 }
-}
-
-// An added range is one that an earlier version may have left off a pile's list for testing, or
-// listed only in part. It's the disturbed range of a reading with an added fault, or that of a
-// smallest fall, from where it began down to the drilled bottom.
-spec fn is_added_range(span: Span, pour: Pour, design: Design) -> Bool {
-  (any i in 0..pour.trucks.size {
-    has_added_fault(pour, design, i) and is_range_to_pipe(span, pour, i)
-  })
-    or any first: Int, end: Int {
-      is_smallest(pour, design, :falling, first, end)
-        and is_range_of_run(span, pour, :falling, first, end)
-    }
-}
-
-// Each added range lies within one of these spans.
-spec fn spans_added_ranges(spans: [Span], pour: Pour, design: Design) -> Bool {
-  every range: Span {
-    if is_added_range(range, pour, design) {
-      any span in spans { span.covers(range) }
-    }
-  }
-}
-
-// Each added range is on the list for testing. This can't be a claim on Pile, which would then
-// refuse to read a pile whose pour was finished by an earlier version.
-spec fn lists_added_ranges(pile: Pile) -> Bool {
-  pile.stage is :poured(pour, review) and spans_added_ranges(review.suspects, pour, pile.design)
-}
-
-// The span takes in both of a run's levels.
-spec fn spans_run(span: Span, pour: Pour, first: Int, end: Int) -> Bool {
-  span.from_mm <= surface_before(pour, first) <= span.to_mm
-    and span.from_mm <= surface_before(pour, end) <= span.to_mm
-}
-
-// Each smallest run that's short or falls is on the list for testing. As a claim on Pile, this
-// would try every run of every stored pile as it's read.
-spec fn lists_runs(pile: Pile) -> Bool {
-  pile.stage is :poured(pour, review) and every fault: Fault, first: Int, end: Int {
-    if is_smallest(pour, pile.design, fault, first, end) {
-      any span in review.suspects { spans_run(span, pour, first, end) }
-    }
-  }
-}
-
-// Each depth on the list for testing is in the range of a sign that the log really shows.
-spec fn lists_only_signs(pile: Pile) -> Bool {
-  pile.stage is :poured(pour, review) and every span in review.suspects {
-    every depth in span.from_mm..=span.to_mm {
-      any found: Finding {
-        is_shown_in(found, pour, pile.design) and found.span.from_mm <= depth <= found.span.to_mm
-      }
-    }
-  }
-}
-
-// This range is on the list for testing, or is an added one, listed or not.
-spec fn needs_test(pile: Pile, span: Span) -> Bool {
-  pile.stage is :poured(pour, review)
-    and (review.suspects.has(span) or is_added_range(span, pour, pile.design))
-}
-
-// Every such range that touches `stretch` lies within it.
-spec fn is_whole_stretch(pile: Pile, stretch: Span) -> Bool {
-  every span: Span {
-    if needs_test(pile, span) and span.from_mm <= stretch.to_mm and stretch.from_mm <= span.to_mm {
-      stretch.covers(span)
-    }
-  }
-}
-
-// Each such range was found sound by one test, along with all that it touches, and all that those
-// do.
-spec fn is_tested_whole(pile: Pile) -> Bool {
-  pile.stage is :poured(_, review) and every span: Span {
-    if needs_test(pile, span) {
-      any stretch: Span {
-        stretch.covers(span)
-          and is_whole_stretch(pile, stretch)
-          and is_shown_sound(review, stretch, 0)
-      }
-    }
-  }
-}
-
-// `is_tested_whole` speaks of ranges, and this says what that means for the readings and the runs
-// in the log. Each one that has an added range was found sound by one test.
-proof fn added_ranges_were_tested(pile: Pile) {
-  require is_tested_whole(pile)
-  claim pile.stage is :poured(pour, review) and every i in 0..pour.trucks.size {
-    if has_added_fault(pour, pile.design, i) {
-      any test in review.tests { test.outcome is :sound and spans_to_pipe(test.span, pour, i) }
-    }
-  }
-
-  claim pile.stage is :poured(pour, review) and every first: Int, end: Int {
-    if is_smallest(pour, pile.design, :falling, first, end) {
-      any test in review.tests {
-        test.outcome is :sound
-          and test.span.from_mm <= surface_before(pour, first)
-          and test.span.to_mm >= pour.bottom_mm
-      }
-    }
-  }
-
-  if pile.stage is :poured(pour, _) {
-    prove every i in 0..pour.trucks.size {
-      if has_added_fault(pour, pile.design, i) {
-        any range: Span { is_range_to_pipe(range, pour, i) and needs_test(pile, range) }
-      }
-    } by {
-      spec (before, after) = (pour.level_after(i), pour.trucks[i].reading)
-      spec range = Span {
-        from_mm: min(before, after.level_mm),
-        to_mm: max(before, after.deepest()),
-      }
-
-      prove is_range_to_pipe(range, pour, i) and needs_test(pile, range)
-    }
-
-    prove every first: Int, end: Int {
-      if is_smallest(pour, pile.design, :falling, first, end) {
-        any range: Span {
-          is_range_of_run(range, pour, :falling, first, end) and needs_test(pile, range)
-        }
-      }
-    } by {
-      spec range = Span { from_mm: pour.level_after(first), to_mm: pour.bottom_mm }
-      prove is_range_of_run(range, pour, :falling, first, end) and needs_test(pile, range)
-    }
-  }
-}
-
-spec fn tests_of(pile: Pile) -> [Test] {
-  if pile.stage is :poured(_, review) { review.tests } else { [] }
-}
-
-spec fn repairs_of(pile: Pile) -> [Repair] {
-  if pile.stage is :poured(_, review) { review.repairs } else { [] }
-}
 
 pub fn Pile.new(design: Design) -> Pile { Pile { design, stage: :preparing(Hole()) } }
 
@@ -664,17 +381,6 @@ fn unlisted_ranges(pour: Pour, design: Design, suspects: [Span]) -> List<Span> {
 table may_be_unlisted(sign: Sign) -> Bool {
   :unburied_pipe or :long_pause or :level_fell or :no_rise => true
   :too_little_concrete or :below_cutoff                    => false
-}
-
-proof fn separate_ranges_are_whole(pile: Pile, ranges: [Span]) {
-  require every i in 1..ranges.size { ranges[i - 1].to_mm < ranges[i].from_mm }
-  require every span: Span {
-    if needs_test(pile, span) {
-      any range in ranges { range.covers(span) }
-    }
-  }
-
-  claim every range in ranges { is_whole_stretch(pile, range) }
 }
 
 // A rejected pile doesn't, since its replacements do that in its place.
