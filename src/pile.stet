@@ -4,7 +4,7 @@ import server/store
 import ./depths { Span }
 import ./design { Design, Name, Tolerance }
 import ./history { Event }
-import ./hole { Hole, Stop, is_fit_to_pour }
+import ./hole { Hole, Inspection, Stop, is_fit_to_pour }
 import ./pour { Pour, Reading, Truck, surface_before }
 import ./refusals { Refusal }
 import ./review { Doubt, Repair, Review, Test, is_clear, is_shown_sound }
@@ -49,160 +49,36 @@ pub fn Pile.new(design: Design) -> Pile { Pile { design, stage: :preparing(Hole(
 
 // The only way that a pile changes. Fails with a Refusal if the event can't happen now.
 pub fn Pile.apply(edit self, event: Event, now: Moment) {
-  // Authorizing a pour and starting it both need every signature, and a cleaning that's in date.
-  claim if succeeds and event is :authorized {
-    old @stage is :preparing(hole) and is_fit_to_pour(hole, @design, now)
-  }
+  // The stops and the authorization.
+  claim if succeeds { pours_only_when_fit(old self, self, event, now) }
+  claim if succeeds { signs_only_passed_stops(old self, self, event, now) }
+  claim if succeeds { is_authorized_only_as_signed(old self, self, event) }
+  claim if succeeds and event is :inspected(inspection) { shows_inspection(self, inspection) }
 
-  claim if succeeds and old @stage is :preparing(hole) and @stage is not :preparing(_) {
-    hole.is_authorized and is_fit_to_pour(hole, @design, now)
-  }
-
-  // With those, an authorization isn't refused, and nor is a first truck that could be true.
-  claim if old @verdict is :undecided
-      and old @stage is :preparing(hole)
-      and is_fit_to_pour(hole, @design, now) {
-    match event {
-      :authorized => succeeds and @stage is :preparing(after) and after.is_authorized
-      :poured(reading) => if hole.is_authorized and is_first_load(reading, hole) { succeeds }
-      else => true
-    }
-  }
-
-  // The pour starts when concrete goes in, and no sooner. So whatever was sent before, it's the
-  // first concrete that needs those signatures.
-  claim if succeeds and old @stage is :preparing(_) {
-    (@stage is not :preparing(_)) == holds_concrete(self)
-  }
-
-  // Only a passed inspection of a stop signs for it, or renews the cleaning.
-  claim if succeeds and @stage is :preparing(hole) {
-    old @stage is :preparing(was)
-      and (hole.drilled_mm is none or hole.drilled_mm == was.drilled_mm or passes(event, :drilling))
-      and (hole.cleaned_at is none
-        or hole.cleaned_at == was.cleaned_at
-        or (passes(event, :cleaning) and hole.cleaned_at == now))
-      and (not hole.has_cage or was.has_cage or passes(event, :cage))
-  }
-
-  // Only an authorization authorizes. Any inspection withdraws it, and one that fails stops the
-  // pour.
-  claim if succeeds and @stage is :preparing(hole) and hole.is_authorized {
-    event is :authorized or (event is :rejected(_) | :tolerance_set(_) and @stage == old @stage)
-  }
-
-  claim if succeeds and event is :inspected(inspection) and not inspection.passed {
-    @stage is :preparing(hole) and match inspection.stop {
-      :drilling => hole.drilled_mm is none
-      :cleaning => hole.cleaned_at is none
-      :cage => not hole.has_cage
-    }
-  }
-
-  claim if succeeds and event is :inspected(inspection) and passes(event, :drilling) {
-    @stage is :preparing(hole) and hole.drilled_mm == inspection.depth_mm
-  }
-
-  // The tolerance can be set until the log has a reading, and that changes nothing else. No other
-  // event touches the design.
+  // The tolerance can be set until the log has a reading. No other event touches the design.
   claim if event is :tolerance_set(_) {
     succeeds == (old @verdict is :undecided and old @stage is :preparing(_))
   }
 
   claim if succeeds and event is :tolerance_set(new) {
-    @design == Design { ..old @design, level_tolerance_mm: new.level_tolerance_mm }
-      and @stage == old @stage
-      and @verdict == old @verdict
+    changes_only_tolerance(old self, self, new.level_tolerance_mm)
   } else {
     @design == old @design
   }
 
-  // The log is read from the depth that the inspector measured.
-  claim if succeeds and @stage is :pouring(pour) | :poured(pour, _) {
-    match old @stage {
-      :preparing(hole) => hole.drilled_mm == pour.bottom_mm
-      :pouring(was) | :poured(was, _) => was.bottom_mm == pour.bottom_mm
-    }
-  }
+  // The log, and the review of it.
+  claim if succeeds { keeps_drilled_bottom(old self, self) }
+  claim if succeeds { holds_what_was_reported(old self, self, event, now) }
+  claim if succeeds { keeps_repairs(old self, self, event) }
+  claim if succeeds { lists_just_the_signs(old self, self, event) }
 
-  // Finishing a pour lists its added ranges, and nothing takes one off the list.
-  claim if succeeds and (event is :pour_finished or lists_added_ranges(old self)) {
-    lists_added_ranges(self)
-  }
-
-  // The same goes for its short and falling runs.
-  claim if succeeds and (event is :pour_finished or lists_runs(old self)) { lists_runs(self) }
-
-  // Good concrete is never put on that list, at the finish or after it.
-  claim if succeeds and event is :pour_finished { lists_only_signs(self) }
-  claim if succeeds and old @stage is :poured(_, was) {
-    @stage is :poured(_, review) and review.suspects == was.suspects
-  }
-
-  // A pile is accepted only by that decision, which is never refused once nothing is in doubt.
-  claim if @verdict is :accepted and old @verdict is not :accepted { event is :accepted }
-  claim if event is :accepted
-      and old @verdict is :undecided
-      and old @stage is :poured(_, review)
-      and is_clear(review)
-      and lists_added_ranges(old self) {
-    succeeds and @verdict is :accepted
-  }
-
-  // Whatever doubts its log shows now, only a defect or the designer's own word undoes that.
-  claim if old @verdict is :accepted and @verdict is not :accepted {
-    event is :repair_ordered(_) | :rejected(_)
-      or (event is :tested(test) and test.outcome is :defect)
-  }
-
-  // Whatever is on its list, no pile is accepted with an added range that wasn't found sound, nor
-  // with one stretch of doubtful concrete that was tested in pieces.
+  // An acceptance needs every range tested whole, even one that isn't on the pile's list. A
+  // rejection is final.
   claim if succeeds and event is :accepted { is_tested_whole(self) }
-
-  // A pile can be rejected at any stage, and that's final.
-  claim if event is :rejected(rejection) and old @verdict is not :rejected(_) {
-    succeeds
-      and @verdict is :rejected(names)
-      and names == rejection.replacements.map(plan => plan.name)
-  }
-
+  claim is_accepted_only_as_signed(old self, self, event)
   claim if old @verdict is :rejected(_) { fails and self == old self }
 
-  // The log and the tests are exactly what was reported, with nothing dropped or made up.
-  claim if succeeds {
-    if event is :poured(reading) {
-      trucks_of(self) == trucks_of(old self) + [Truck { reading, at: now }]
-    } else {
-      trucks_of(self) == trucks_of(old self)
-    }
-  }
-
-  claim if succeeds {
-    if event is :tested(test) {
-      tests_of(self) == tests_of(old self) + [test]
-    } else {
-      tests_of(self) == tests_of(old self)
-    }
-  }
-
-  // An order to repair is kept, and only word that it's done can change it.
-  claim if succeeds {
-    match event {
-      :repair_ordered(order) =>
-        repairs_of(self) == repairs_of(old self) + [Repair { span: order.span }]
-      :repaired(done) => repairs_of(self).size == repairs_of(old self).size
-        and every i in 0..repairs_of(self).size {
-          was = repairs_of(old self)[i]
-          repairs_of(self)[i].span == was.span
-            and if i + 1 == done.repair {
-              repairs_of(self)[i].tests_before == tests_of(self).size
-            } else {
-              repairs_of(self)[i] == was
-            }
-        }
-      else => repairs_of(self) == repairs_of(old self)
-    }
-  }
+  claim if is_ready_for(old self, event, now) { succeeds and shows_step(self, event) }
 
   if @verdict is :rejected(_) { fail Refusal.pile_rejected }
 
