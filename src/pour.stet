@@ -67,10 +67,10 @@ pub fn Pour.level(self) -> Depth { @level_after(@trucks.size) }
 
 pub fn Pour.has_concrete(self) -> Bool { @trucks.any(truck => not truck.reading.is_sounding()) }
 
-// Whether the reading at this index has concrete, and raised the level by more than this.
-pub fn Pour.is_raised_by(self, index: Int, more_than: Tolerance) -> Bool {
-  reading = @trucks[index].reading
-  not reading.is_sounding() and @level_after(index) - reading.level_mm > more_than
+// Whether the reading at this index raised the level by more than the tolerance. A sounding can, if
+// the last level was wrong or the hole has caved in.
+pub fn Pour.has_clear_rise(self, index: Int, tolerance: Tolerance) -> Bool {
+  @level_after(index) - @trucks[index].reading.level_mm > tolerance
 }
 
 // How long the concrete at this index came after the last. A sounding and the first truck end no
@@ -90,12 +90,13 @@ pub fn Pour.check_within(self, span: Span) {
 // The depths that one truck filled, and the pile's average width over them.
 pub data Band { span: Span, width_mm: Int }
 
-// Returns none if the reading at this index didn't raise the level by more than the tolerance.
+// Returns none if the reading at this index has no clear rise. A sounding that has one gets a width
+// of 0, since the log shows no concrete going into those depths.
 pub fn Pour.band(self, index: Int, tolerance: Tolerance) -> Band? {
+  if not @has_clear_rise(index, tolerance) { return none }
+
   reading = @trucks[index].reading
   before = @level_after(index)
-  if before - reading.level_mm <= tolerance { return none }
-
   Band {
     span: Span { from_mm: reading.level_mm, to_mm: before },
     width_mm: cylinder_width(reading.volume_litres, before - reading.level_mm),

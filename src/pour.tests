@@ -49,6 +49,12 @@ test "a rise within the tolerance gives no width, and a clear one is taken as me
   expect pour.width_at(15_800, 200) == 795
 }
 
+test "a sounding with a clear rise has a width of 0" {
+  pour = pour_of([(4_000, 16_000), (0, 15_799)])
+  expect pour.width_at(15_900, 200) == 0
+  expect pour.width_at(15_900, 201) is none
+}
+
 type InHole = Int where 0 <= it <= 20_000
 
 test "every depth under the concrete has a width" (trucks: List<(Litres, InHole)>, depth: InHole) {

@@ -73,15 +73,15 @@ pub spec fn ends_long_pause(pour: Pour, design: Design, i: Int) -> Bool {
   }
 }
 
-// Reading `i` has concrete, and raised the surface by more than the tolerance.
+// Reading `i` is a truck with a clear rise. A sounding may have one too, but fills nothing.
 pub spec fn fills_clearly(pour: Pour, design: Design, i: Int) -> Bool {
   0 <= i < pour.trucks.size
     and pour.trucks[i].reading.volume_litres > 0
     and surface_before(pour, i) - surface_before(pour, i + 1) > design.level_tolerance_mm
 }
 
-// Before reading `i`, nothing has filled the pile clearly since a reading whose own pipe was
-// unburied or out. That reading's rise doesn't count.
+// A pulled pipe's doubt reaches reading `i`: nothing has filled the pile clearly since a reading
+// whose own pipe was unburied or out. That reading's rise doesn't count.
 spec fn is_doubt_carried(pour: Pour, design: Design, i: Int) -> Bool {
   i <= pour.trucks.size and any pulled in 0..i {
     (is_unburied(pour, design, pulled) or pour.trucks[pulled].reading.pipe_out)
@@ -290,14 +290,16 @@ pub fn in_log(pour: Pour, design: Design) -> List<Finding> {
     any i in 0..pour.trucks.size { is_shown_by(found, pour, design, i) }
   }
 
-  var findings = List<Finding>(), has_slurry = false
+  // Whether a pulled pipe's doubt carries is passed along for speed. Looking back for it from every
+  // truck took over ten times as long, on a log of 1,000 trucks that overflow.
+  var findings = List<Finding>(), carries_doubt = false
   for index in 0..pour.trucks.size {
     invariant every fault: Fault, first: Int, end: Int {
       if end <= index { reports(findings, pour, design, fault, first, end) }
     }
 
-    findings.extend(in_truck(pour, design, index, has_slurry))
-    has_slurry = leaves_slurry(pour, design, index, has_slurry)
+    findings.extend(in_truck(pour, design, index, carries_doubt))
+    carries_doubt = carries_doubt_after(pour, design, index, carries_doubt)
   }
 
   findings
@@ -377,9 +379,10 @@ pub proof fn pipe_out_adds_no_fault(pour: Pour, earlier: Pour, design: Design) {
   }
 }
 
-fn in_truck(pour: Pour, design: Design, index: Int, has_slurry: Bool) -> List<Finding> {
+// The signs that one reading shows. `carries_doubt` is whether a pulled pipe's doubt reaches it.
+fn in_truck(pour: Pour, design: Design, index: Int, carries_doubt: Bool) -> List<Finding> {
   require 0 <= index < pour.trucks.size
-  proved require has_slurry == is_doubt_carried(pour, design, index)
+  proved require carries_doubt == is_doubt_carried(pour, design, index)
   claim if has_original_fault(pour, design, index) {
     any found in result { spans_original_fault(found.span, pour, design, index) }
   }
@@ -414,7 +417,7 @@ fn in_truck(pour: Pour, design: Design, index: Int, has_slurry: Bool) -> List<Fi
   }
 
   if lacks_burial(pour, design, index)
-      or (has_slurry and not truck.reading.is_sounding())
+      or (carries_doubt and not truck.reading.is_sounding())
       or was_dropped(pour, index) {
     findings.push(Finding { sign: :unburied_pipe, span: disturbed })
   }
@@ -429,7 +432,7 @@ fn in_truck(pour: Pour, design: Design, index: Int, has_slurry: Bool) -> List<Fi
 
   // Crews overflow the top on purpose.
   if not truck.reading.is_sounding()
-      and before - after <= design.level_tolerance_mm
+      and not pour.has_clear_rise(index, design.level_tolerance_mm)
       and after > design.cutoff_mm {
     findings.push(Finding { sign: :no_rise, span: disturbed })
   }
@@ -483,15 +486,18 @@ fn is_lifted(pour: Pour, index: Int) -> Bool {
 }
 
 // A pipe that's pushed back in is full of slurry, which any concrete after it may trap, until a
-// later truck has a clear rise. Returns whether that's so after the reading at this index.
-fn leaves_slurry(pour: Pour, design: Design, index: Int, had_slurry: Bool) -> Bool {
+// later truck has a clear rise. A sounding's rise doesn't end that doubt, since only concrete can
+// flush the pipe. Returns whether it carries past the reading at this index.
+fn carries_doubt_after(pour: Pour, design: Design, index: Int, carries_doubt: Bool) -> Bool {
   require 0 <= index < pour.trucks.size
-  proved require had_slurry == is_doubt_carried(pour, design, index)
+  proved require carries_doubt == is_doubt_carried(pour, design, index)
   claim result == is_doubt_carried(pour, design, index + 1)
 
-  pour.trucks[index].reading.pipe_out
-    or lacks_burial(pour, design, index)
-    or (had_slurry and not pour.is_raised_by(index, more_than: design.level_tolerance_mm))
+  reading = pour.trucks[index].reading
+  if reading.pipe_out or lacks_burial(pour, design, index) { return true }
+
+  carries_doubt
+    and (reading.is_sounding() or not pour.has_clear_rise(index, design.level_tolerance_mm))
 }
 
 // The first concrete falls through the slurry if the pipe has been lifted already.
