@@ -1,4 +1,4 @@
-// What a pile's history says about its first concrete. A pour that an earlier release stored may
+// What a pile's history says about its first concrete. A pour that an earlier version stored may
 // have been started by a sounding, and the hole's signatures are then only in the history.
 import ./design { Design }
 import ./history { Entry }

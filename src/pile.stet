@@ -95,7 +95,7 @@ pub fn Pile.apply(edit self, event: Event, now: Moment) {
       hole.authorize(@design, now)
       @stage = :preparing(hole)
     }
-    :poured(reading) => @log_truck(reading, now)
+    :poured(reading) => @log_reading(reading, now)
     :pour_finished => @finish_pour()
     :tested(_) | :repair_ordered(_) | :repaired(_) => @follow_up(event)
     :accepted => @accept()
@@ -122,7 +122,7 @@ fn Pile.set_tolerance(edit self, tolerance: Tolerance) {
   @design.level_tolerance_mm = tolerance
 }
 
-fn Pile.log_truck(edit self, reading: Reading, now: Moment) {
+fn Pile.log_reading(edit self, reading: Reading, now: Moment) {
   var pour = match @stage {
     :preparing(hole) => Pour(hole.start_pour(@design, now))
     :pouring(so_far) => so_far

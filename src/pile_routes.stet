@@ -21,7 +21,7 @@ pub fn add_routes(edit router: http.Router<Text>) {
   router.write("POST /piers/:pier/piles/:pile/tolerance", set_tolerance)
   router.write("POST /piers/:pier/piles/:pile/inspections", inspect)
   router.write("POST /piers/:pier/piles/:pile/authorization", authorize)
-  router.write("POST /piers/:pier/piles/:pile/trucks", log_truck)
+  router.write("POST /piers/:pier/piles/:pile/trucks", log_reading)
   router.write("POST /piers/:pier/piles/:pile/finish", finish_pour)
   router.write("POST /piers/:pier/piles/:pile/tests", report_test)
   router.write("POST /piers/:pier/piles/:pile/repair-orders", order_repair)
@@ -115,7 +115,7 @@ fn authorize(
   record(caller, request, sent, pier, pile, :authorized, body.note)
 }
 
-fn log_truck(
+fn log_reading(
   caller: SignedIn<Text>,
   request: Request,
   sent: Body,

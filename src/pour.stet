@@ -1,4 +1,6 @@
-// A pile's pouring log, and the widths that it implies.
+// A pile's pouring log, and the widths that it implies. A reading is a truck if it has concrete,
+// and otherwise a sounding. `Truck` and `trucks` hold both, since they're stored and shown under
+// those names.
 import json { Json }
 import server/store
 import ./depths { Depth, Span }
@@ -6,13 +8,13 @@ import ./design { Tolerance }
 import ./refusals { Refusal }
 
 // A pile that's 3 m wide and 130 m deep takes about 150.
-pub const max_trucks = 1_000
+pub const max_readings = 1_000
 
 // The top is more than any mixer carries, so that a stray digit is likely to be refused. Zero is a
 // sounding with no truck, as after the casing is pulled.
 pub type Litres = Int where 0 <= it <= 20_000
 
-// What's measured once a truck has been emptied.
+// What's measured once a truck has been emptied, or at a sounding.
 pub data Reading {
   number: Int,  // from 1, so that a reading can't be logged twice or out of order
   volume_litres: Litres,
@@ -32,11 +34,11 @@ pub fn Reading.deepest(self) -> Depth {
   if @pipe_mm is some(tip) { max(@level_mm, tip) } else { @level_mm }
 }
 
-// An entry in the log, which may be a sounding.
+// A reading as it's logged, whether it's a truck or a sounding.
 pub data Truck { reading: Reading, at: Moment }
 
 pub type Pour { pub readonly bottom_mm: Depth, pub readonly trucks: List<Truck> }
-  claim every truck in @trucks { truck.reading.level_mm <= @bottom_mm }
+  claim every logged in @trucks { logged.reading.level_mm <= @bottom_mm }
 
 pub Pour is store.Row
 
@@ -48,24 +50,24 @@ pub fn Pour.add(edit self, reading: Reading, now: Moment) {
 
   if reading.number != @trucks.size + 1 { fail Refusal.out_of_sequence }
   if reading.deepest() > @bottom_mm { fail Refusal.below_bottom }
-  if @trucks.size >= max_trucks { fail Refusal.too_many_trucks }
+  if @trucks.size >= max_readings { fail Refusal.too_many_trucks }
 
   @trucks.push(Truck { reading, at: now })
 }
 
-// The concrete's surface before truck `i`, counting from 0. Only the claims use this.
+// The concrete's surface before reading `i`, counting from 0. Only the claims use this.
 pub spec fn surface_before(pour: Pour, i: Int) -> Int {
   if 0 < i <= pour.trucks.size { pour.trucks[i - 1].reading.level_mm } else { pour.bottom_mm }
 }
 
-// The depth of the concrete's surface after the first `count` trucks.
+// The depth of the concrete's surface after the first `count` readings.
 pub fn Pour.level_after(self, count: Int) -> Depth {
   if count == 0 { @bottom_mm } else { @trucks[count - 1].reading.level_mm }
 }
 
 pub fn Pour.level(self) -> Depth { @level_after(@trucks.size) }
 
-pub fn Pour.has_concrete(self) -> Bool { @trucks.any(truck => not truck.reading.is_sounding()) }
+pub fn Pour.has_concrete(self) -> Bool { @trucks.any(logged => not logged.reading.is_sounding()) }
 
 // Whether the reading at this index raised the level by more than the tolerance. A sounding can, if
 // the last level was wrong or the hole has caved in.
@@ -76,18 +78,18 @@ pub fn Pour.has_clear_rise(self, index: Int, tolerance: Tolerance) -> Bool {
 // How long the concrete at this index came after the last. A sounding and the first truck end no
 // pause.
 pub fn Pour.pause_before(self, index: Int) -> Duration? {
-  truck = @trucks[index]
-  if truck.reading.is_sounding() { return none }
+  logged = @trucks[index]
+  if logged.reading.is_sounding() { return none }
 
   previous = try @trucks[..index].find_last_where(earlier => not earlier.reading.is_sounding())
-  truck.at - @trucks[previous].at
+  logged.at - @trucks[previous].at
 }
 
 pub fn Pour.check_within(self, span: Span) {
   if span.to_mm > @bottom_mm { fail Refusal.below_bottom }
 }
 
-// The depths that one truck filled, and the pile's average width over them.
+// The depths that one reading filled, and the pile's average width over them.
 pub data Band { span: Span, width_mm: Int }
 
 // Returns none if the reading at this index has no clear rise. A sounding that has one gets a width
@@ -113,7 +115,7 @@ fn cylinder_width(volume: Litres, height_mm: Depth) -> Int {
   (4 * cubic_mm * 113 / (355 * height_mm)).isqrt()
 }
 
-// Returns none at a depth that's in no band. If the level fell and several trucks filled this
+// Returns none at a depth that's in no band. If the level fell and several readings filled this
 // depth, it's the narrowest of their widths.
 pub fn Pour.width_at(self, depth: Depth, tolerance: Tolerance) -> Int? {
   var narrowest: Int? = none

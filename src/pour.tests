@@ -58,7 +58,7 @@ test "a sounding with a clear rise has a width of 0" {
 type InHole = Int where 0 <= it <= 20_000
 
 test "every depth under the concrete has a width" (trucks: List<(Litres, InHole)>, depth: InHole) {
-  pour = pour_of(trucks.first_items(max_trucks).map(((volume, level)) => (volume, Depth(level))))
+  pour = pour_of(trucks.first_items(max_readings).map(((volume, level)) => (volume, Depth(level))))
   if pour.level() < 20_000 and depth >= pour.level() { expect pour.width_at(depth, 0) is not none }
 }
 

@@ -94,7 +94,7 @@ pub proof fn short_goes_by_pi(pour: Pour, design: Design, first: Int, end: Int) 
 
   spec rise = surface_before(pour, first) - surface_before(pour, end) - design.level_tolerance_mm
   spec square_mm = design.diameter_mm * design.diameter_mm
-  spec cubic_mm = pour.trucks[first..end].sum(truck => truck.reading.volume_litres) * 1_000_000
+  spec cubic_mm = pour.trucks[first..end].sum(logged => logged.reading.volume_litres) * 1_000_000
   claim if 4 * cubic_mm * 100_000_000 < 314_159_266 * square_mm * rise {
     has_fault(pour, design, :short, first, end)
   }
@@ -198,5 +198,5 @@ proof fn faults_are_losses(pour: Pour, design: Design, fault: Fault) {
 proof fn litres_of_run(pour: Pour, first: Int, end: Int) {
   require 0 <= first <= end <= pour.trucks.size
   claim litres_before(pour, end) - litres_before(pour, first)
-    == pour.trucks[first..end].sum(truck => truck.reading.volume_litres)
+    == pour.trucks[first..end].sum(logged => logged.reading.volume_litres)
 }

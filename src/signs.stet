@@ -22,8 +22,8 @@ pub data Finding is Json { sign: Sign, span: Span }
 
 // The claims use the next few definitions, which share nothing with the code below them.
 
-// Truck `i` held less than a cylinder of the designed diameter needs for the height that it filled,
-// less the tolerance. This has pi itself, rounded up in the eighth place, where `has_fault` has the
+// Reading `i` had less concrete than a cylinder of the designed diameter needs for its rise, less
+// the tolerance. This has pi itself, rounded up in the eighth place, where `has_fault` has the
 // code's 355/113. That's a little larger, so whatever is starved is also short. They're kept apart
 // so that the claim on Pile, which every stored pile has to meet, doesn't hang on the code's
 // rounding.
@@ -35,8 +35,8 @@ spec fn is_starved(pour: Pour, design: Design, i: Int) -> Bool {
   }
 }
 
-// During truck `i` the pipe's tip was out of the concrete, or had been lifted to less than the
-// least burial. A sounding with the pipe out has no tip to judge.
+// At reading `i` the pipe's tip was out of the concrete, or had been lifted to less than the least
+// burial. A sounding with the pipe out has no tip to judge.
 spec fn is_unburied(pour: Pour, design: Design, i: Int) -> Bool {
   0 <= i < pour.trucks.size and pour.trucks[i].reading.pipe_mm is some(tip) and {
     least = if pour.bottom_mm - tip > 500 { design.min_burial_mm } else { 1 }
@@ -57,7 +57,7 @@ pub spec fn has_original_fault(pour: Pour, design: Design, i: Int) -> Bool {
   is_starved(pour, design, i) or is_unburied(pour, design, i) or has_fallen(pour, design, i)
 }
 
-// The span takes in every depth that the surface passed through during truck `i`.
+// The span takes in every depth that the surface passed through on the way to reading `i`.
 pub spec fn spans_reading(span: Span, pour: Pour, i: Int) -> Bool {
   span.from_mm <= surface_before(pour, i) <= span.to_mm
     and span.from_mm <= surface_before(pour, i + 1) <= span.to_mm
@@ -122,7 +122,8 @@ pub spec fn has_added_fault(pour: Pour, design: Design, i: Int) -> Bool {
     or starts_high(pour, i)
 }
 
-// The span takes in truck `i`, and reaches down to the pipe's tip.
+// The span takes in the disturbed range of reading `i`: both its levels, and down to the pipe's
+// tip.
 pub spec fn spans_to_pipe(span: Span, pour: Pour, i: Int) -> Bool {
   0 <= i < pour.trucks.size
     and spans_reading(span, pour, i)
@@ -146,7 +147,7 @@ pub spec fn spans_shortfall(span: Span, pour: Pour, design: Design) -> Bool {
   span.from_mm <= design.cutoff_mm and surface_before(pour, pour.trucks.size) <= span.to_mm
 }
 
-// The span takes in truck `i`, reaches down to the pipe's tip, and does no more.
+// The span is just the disturbed range of reading `i`.
 pub spec fn is_range_to_pipe(span: Span, pour: Pour, i: Int) -> Bool {
   spans_to_pipe(span, pour, i) and pour.trucks[i].reading.pipe_mm is some(tip) and {
     (before, after) = (surface_before(pour, i), surface_before(pour, i + 1))
@@ -245,7 +246,7 @@ pub spec fn reports(
   }
 }
 
-// The signs in the trucks so far, in the order of the log.
+// The signs in the readings so far, in the order of the log.
 pub fn in_log(pour: Pour, design: Design) -> List<Finding> {
   claim every i in 0..pour.trucks.size {
     if has_original_fault(pour, design, i) {
@@ -298,7 +299,7 @@ pub fn in_log(pour: Pour, design: Design) -> List<Finding> {
       if end <= index { reports(findings, pour, design, fault, first, end) }
     }
 
-    findings.extend(in_truck(pour, design, index, carries_doubt))
+    findings.extend(in_reading(pour, design, index, carries_doubt))
     carries_doubt = carries_doubt_after(pour, design, index, carries_doubt)
   }
 
@@ -380,7 +381,7 @@ pub proof fn pipe_out_adds_no_fault(pour: Pour, earlier: Pour, design: Design) {
 }
 
 // The signs that one reading shows. `carries_doubt` is whether a pulled pipe's doubt reaches it.
-fn in_truck(pour: Pour, design: Design, index: Int, carries_doubt: Bool) -> List<Finding> {
+fn in_reading(pour: Pour, design: Design, index: Int, carries_doubt: Bool) -> List<Finding> {
   require 0 <= index < pour.trucks.size
   proved require carries_doubt == is_doubt_carried(pour, design, index)
   claim if has_original_fault(pour, design, index) {
@@ -404,12 +405,12 @@ fn in_truck(pour: Pour, design: Design, index: Int, carries_doubt: Bool) -> List
     every earlier in 0..later { result[earlier].sign != result[later].sign }
   }
 
-  truck = pour.trucks[index]
+  reading = pour.trucks[index].reading
   before = pour.level_after(index)
-  after = truck.reading.level_mm
+  after = reading.level_mm
 
   // Slurry or stiff concrete can be trapped anywhere from the pipe's tip up to the surface.
-  disturbed = Span { from_mm: min(before, after), to_mm: max(before, truck.reading.deepest()) }
+  disturbed = Span { from_mm: min(before, after), to_mm: max(before, reading.deepest()) }
 
   var findings = List<Finding>()
   if faulty_range(pour, design, :short, index) is some(span) {
@@ -417,7 +418,7 @@ fn in_truck(pour: Pour, design: Design, index: Int, carries_doubt: Bool) -> List
   }
 
   if lacks_burial(pour, design, index)
-      or (carries_doubt and not truck.reading.is_sounding())
+      or (carries_doubt and not reading.is_sounding())
       or was_dropped(pour, index) {
     findings.push(Finding { sign: :unburied_pipe, span: disturbed })
   }
@@ -431,7 +432,7 @@ fn in_truck(pour: Pour, design: Design, index: Int, carries_doubt: Bool) -> List
   }
 
   // Crews overflow the top on purpose.
-  if not truck.reading.is_sounding()
+  if not reading.is_sounding()
       and not pour.has_clear_rise(index, design.level_tolerance_mm)
       and after > design.cutoff_mm {
     findings.push(Finding { sign: :no_rise, span: disturbed })
@@ -466,7 +467,7 @@ fn lacks_burial(pour: Pour, design: Design, index: Int) -> Bool {
   reading = pour.trucks[index].reading
   tip = reading.pipe_mm else return false
 
-  // The pipe is lifted between trucks, so it's judged against the surface at its lowest. Fresh
+  // The pipe is lifted between readings, so it's judged against the surface at its lowest. Fresh
   // concrete could otherwise hide that it had been pulled out. Before the first there is no
   // surface.
   surface = if index == 0 {
@@ -506,5 +507,5 @@ fn was_dropped(pour: Pour, index: Int) -> Bool {
   claim result == starts_high(pour, index)
 
   is_lifted(pour, index)
-    and pour.trucks.find_where(truck => not truck.reading.is_sounding()) == index
+    and pour.trucks.find_where(logged => not logged.reading.is_sounding()) == index
 }

@@ -147,21 +147,21 @@ fn pour_view(pour: Pour) -> PourView {
     bottom_mm: pour.bottom_mm,
     level_mm: pour.level(),
     trucks: pour.trucks.size,
-    volume_litres: pour.trucks.sum(truck => truck.reading.volume_litres),
+    volume_litres: pour.trucks.sum(logged => logged.reading.volume_litres),
   }
 }
 
-data TruckView is Json { reading: Flat<Reading>, at: Moment, filled: Span?, width_mm: Int? }
-pub data LogView is Json { trucks: List<TruckView> }
+data ReadingView is Json { reading: Flat<Reading>, at: Moment, filled: Span?, width_mm: Int? }
+pub data LogView is Json { trucks: List<ReadingView> }
 
 pub fn log_view(pile: Pile) -> LogView {
   pour = pile.pour() else return LogView { trucks: [] }
-  var trucks = List<TruckView>()
-  for index, truck in pour.trucks {
+  var trucks = List<ReadingView>()
+  for index, logged in pour.trucks {
     band = pour.band(index, pile.design.level_tolerance_mm)
-    trucks.push(TruckView {
-      reading: Flat(truck.reading),
-      at: truck.at,
+    trucks.push(ReadingView {
+      reading: Flat(logged.reading),
+      at: logged.at,
       filled: band?.span,
       width_mm: band?.width_mm,
     })

@@ -8,7 +8,7 @@ import unix
 import web
 
 const max_piles = 1_000
-const max_trucks = 1_000
+const max_readings = 1_000
 const max_tests = 1_000
 const max_repairs = 100
 const many_keys = 100_001  // one more than the store allows a caller by default
@@ -59,7 +59,7 @@ fn hire(url: Url, admin: web.Client, role: Str) -> web.Client {
 data Design is json.Json { diameter_mm: Int = 10_000, cutoff_mm: Int = 0, toe_mm: Int = bottom }
 data Plan is json.Json { name: Text, design: Design = Design {} }
 
-// Each truck has too little concrete, and its pipe is out.
+// Each truck has too little concrete, and its pipe's tip is only at the surface.
 fn truck(number: Int) -> json.Writer {
   level = max(bottom - 300 * number, 0)
   reading = json.object().put("number", number).put("volume_litres", 20_000)
@@ -131,8 +131,8 @@ fn main() {
   )
 
   authorize(inspector, engineer, 0)
-  for number in 1..=max_trucks { _ = post(engineer, "/piers/P/piles/0/trucks", truck(number)) }
-  expect_refusal(engineer, "/piers/P/piles/0/trucks", truck(max_trucks + 1))
+  for number in 1..=max_readings { _ = post(engineer, "/piers/P/piles/0/trucks", truck(number)) }
+  expect_refusal(engineer, "/piers/P/piles/0/trucks", truck(max_readings + 1))
   _ = post(engineer, "/piers/P/piles/0/finish")
 
   for number in 1..=max_repairs {
@@ -151,18 +151,18 @@ fn main() {
 
   authorize(inspector, engineer, 1)
   _ = post(designer, "/piers/P/piles/1/tolerance", json.object().put("level_tolerance_mm", 500))
-  for number in 1..=max_trucks {
+  for number in 1..=max_readings {
     _ = post(engineer, "/piers/P/piles/1/trucks", small_truck(number))
   }
 
   _ = post(engineer, "/piers/P/piles/1/finish")
 
   authorize(inspector, engineer, 2)
-  for number in 1..=max_trucks {
+  for number in 1..=max_readings {
     _ = post(engineer, "/piers/P/piles/2/trucks", sinking_top(number))
   }
 
-  expect_refusal(engineer, "/piers/P/piles/2/trucks", sinking_top(max_trucks + 1))
+  expect_refusal(engineer, "/piers/P/piles/2/trucks", sinking_top(max_readings + 1))
 
   authorize(inspector, engineer, 3)
   _ = tasks.map_index(many_keys, max_tasks: 32, key => fail_cage(inspector, key))
@@ -175,7 +175,7 @@ fn main() {
   }
 
   if admin.get_json<json.Tree>("/piers/P/piles/0/trucks").at("trucks").items().count()
-      != max_trucks {
+      != max_readings {
     panic("a truck is lost")
   }
 
@@ -185,7 +185,7 @@ fn main() {
 
   // Every truck has `no_rise`, the pour stops below the cutoff, and there's the one short run.
   if admin.get_json<json.Tree>("/piers/P/piles/1").at("findings").items().count()
-      != max_trucks + 2 {
+      != max_readings + 2 {
     panic("the findings of the longest run are wrong")
   }
 

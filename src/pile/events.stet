@@ -173,7 +173,7 @@ spec fn log_of(pile: Pile) -> [Truck] {
 }
 
 spec fn holds_concrete(pile: Pile) -> Bool {
-  any truck in log_of(pile) { truck.reading.volume_litres > 0 }
+  any logged in log_of(pile) { logged.reading.volume_litres > 0 }
 }
 
 spec fn tests_of(pile: Pile) -> [Test] {

@@ -93,7 +93,7 @@ pub proof fn a_toe_that_the_pipe_missed_is_tested(pile: Pile, now: Moment) {
   claim if pile.stage is :poured(pour, review)
       and pour.trucks.size > 0
       and not pour.trucks[0].reading.pipe_out
-      and pour.trucks.all(truck => not pipe_reaches(truck.reading, pour.bottom_mm - 500)) {
+      and pour.trucks.all(logged => not pipe_reaches(logged.reading, pour.bottom_mm - 500)) {
     any test in review.tests { test.outcome is :sound and test.span.has(pour.bottom_mm) }
   }
 
