@@ -1210,6 +1210,26 @@ test "each step is refused to everyone but the role whose job it is" with scenar
   })
 }
 
+test "the wrong role is refused first, and a step that's refused leaves no entry" with scenarios {
+  with_pier(crew => {
+    history = stored_rows("history")
+    steps: List<(Text, Text, Text, Text)> = [
+      ("designer", "/piers/P2/piles", plan("C"), "404 not_found"),
+      ("designer", "/piers/P1/piles", plan("A"), "409 name_taken"),
+      ("engineer", "/piers/P1/piles/Z/finish", `{}`, "404 not_found"),
+      ("engineer", "{pile_a}/finish", `{}`, "409 wrong_stage"),
+      ("engineer", "/piers/P2/release", `{}`, "404 not_found"),
+      ("engineer", "/piers/P1/release", `{}`, "409 piles_not_accepted"),
+    ]
+    for (job, path, body, reason) in steps {
+      expect refusal(crew.tester.post(path, body)) == "403 wrong_role"
+      expect refusal(crew.in_role(job).post(path, body)) == reason
+    }
+
+    expect stored_rows("history") == history
+  })
+}
+
 // The same people, with this `idempotency-key` on all that they send.
 fn Crew.with_key(self, key: Str) -> Crew {
   Crew {

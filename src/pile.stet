@@ -269,6 +269,9 @@ pub fn Pile.pour(self) -> read Pour? {
   }
 }
 
+// Only an earlier version could store such a pile, since a pour now has to start with concrete.
+pub fn Pile.has_only_soundings(self) -> Bool { @pour() is some(pour) and not pour.has_concrete() }
+
 pub fn Pile.has_concrete(self) -> Bool {
   claim result == holds_concrete(self)
 

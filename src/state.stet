@@ -119,6 +119,7 @@ fn State.add_piles(edit self, tx: Tx, pier: Str, plans: [Plan]) {
 }
 
 pub fn State.add_pile(edit self, tx: Tx, pier: Str, plan: Plan) {
+  // Signing comes first so that the wrong role gets 403, and a failure below undoes it.
   _ = @sign(tx, pier, plan.name, :designed(plan.design), none)
   if not @piers.has(pier) { fail error.not_found() }
   if @piles.has((pier, plan.name)) { fail Refusal.name_taken.to_error() }
@@ -128,6 +129,7 @@ pub fn State.add_pile(edit self, tx: Tx, pier: Str, plan: Plan) {
   @withdraw_release(pier)
 }
 
+// Takes any event of a pile that's already designed, with all that follows from it for the pier.
 pub fn State.record(edit self, tx: Tx, pier: Str, name: Str, event: Event, note: Note?) {
   // What the pile allows isn't refused to the person whose job it is. A rejection also needs names
   // that are free, and a stored pour that has only soundings needs its signatures.
@@ -135,7 +137,7 @@ pub fn State.record(edit self, tx: Tx, pier: Str, name: Str, event: Event, note:
       and (old @piles).row((pier, name)) is some(was)
       and was.after(event, tx.now) is not none
       and event is not :rejected(_)
-      and not (event is :poured(_) and was.pour()?.has_concrete() == false) {
+      and not (event is :poured(_) and was.has_only_soundings()) {
     succeeds
   }
 
@@ -172,20 +174,33 @@ pub fn State.record(edit self, tx: Tx, pier: Str, name: Str, event: Event, note:
     }
   }
 
+  // Signing comes first so that the wrong role gets 403, and a failure below undoes it.
   _ = @sign(tx, pier, name, event, note)
-  var pile = @pile(pier, name)
-  has_only_soundings = pile.pour()?.has_concrete() == false
-  pile.apply(event, tx.now) catch refusal { fail refusal.to_error() }
-  if has_only_soundings and event is :poured(_) {
-    permit.check(entries_of(@history, pier, name), pile.design, tx.now) catch refusal {
-      fail refusal.to_error()
-    }
-  }
-
+  pile = @pile_after(pier, name, event, tx.now)
   if pile.holds_up_pier() { @withdraw_release(pier) }
   @piles.put((pier, name), pile)
 
   if event is :rejected(rejection) { @add_piles(tx, pier, rejection.replacements) }
+}
+
+// The pile as this event would leave it. Fails with the reply for a pile that's missing, or an
+// event that's refused.
+fn State.pile_after(self, pier: Str, name: Str, event: Event, now: Moment) -> Pile {
+  var pile = @pile(pier, name)
+
+  // A pile drops its hole's signatures when its log starts. If an earlier version started that with
+  // a sounding, only the history can say whether the first concrete may go in.
+  needs_permit = event is :poured(_) and pile.has_only_soundings()
+  {
+    pile.apply(event, now)
+    if needs_permit {
+      permit.check(entries_of(@history, pier, name), pile.design, now)
+    }
+  } catch refusal {
+    fail refusal.to_error()
+  }
+
+  pile
 }
 
 // One pile's history, from the start.
@@ -203,6 +218,7 @@ pub fn State.release(edit self, tx: Tx, pier: Str, note: Note?) {
 
   claim if succeeds { @piers.row(pier)?.release?.id == tx.user_id }
 
+  // Signing comes first so that the wrong role gets 403, and a failure below undoes it.
   signed = @sign(tx, pier, whole_pier, :released, note)
   if error.found(@piers.get(pier)).release is not none { fail Refusal.already_released.to_error() }
   if not @is_ready(pier) { fail Refusal.piles_not_accepted.to_error() }
@@ -229,6 +245,10 @@ fn State.withdraw_release(edit self, pier: Str) {
 }
 
 // Adds an event to the history, or fails with 403 if it isn't the caller's to sign for.
+//
+// A step signs before it checks anything else, so that someone in the wrong role is told that, and
+// not what else is wrong. That's safe because the store discards all of a change that fails, this
+// entry included. So never catch a step's failure and go on with the same change.
 fn State.sign(edit self, tx: Tx, pier: Str, pile: Str, event: Event, note: Note?) -> Signature {
   role = signer_of(event)
   if @people.get(tx.user_id) is some(person) and person.role == role {
