@@ -1631,7 +1631,7 @@ test "a stranger can use no route, and only an admin manages people" with scenar
   access_test.run(with_server, set_up_customer, [:shared("/*")])
 }
 
-// This sends thousands of generated requests, and fails if one breaks a rule in state.stet, causes
+// This sends thousands of generated requests, and fails if one breaks a rule of the store, causes
 // a panic or gets a 500.
 test "no sequence of requests breaks a rule" (seed: request_search.Seed) with scenarios {
   set_time_limit(5m)

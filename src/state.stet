@@ -1,4 +1,5 @@
-// The stored data, the ways to change it, and the rules that every change has to pass.
+// The stored data, and the ways to change it. The rules that every change has to pass are in
+// state/rules.stet.
 import error
 import server/saved_state { Tx }
 import server/store
@@ -8,6 +9,8 @@ import ./history { Entry, Event, Note, signer_of }
 import ./permit
 import ./pile { Pile }
 import ./refusals { Refusal }
+
+part state/rules
 
 // The library's role for whoever manages the accounts.
 pub const admin_role = 1
@@ -159,6 +162,14 @@ pub fn State.record(edit self, tx: Tx, pier: Str, name: Str, event: Event, note:
     }
   }
 
+  claim if succeeds {
+    every key: (Text, Text) {
+      if @piles.row(key) != (old @piles).row(key) {
+        @history.count_in(:under(key)) > (old @history).count_in(:under(key))
+      }
+    }
+  }
+
   // Each new entry comes next in the history of a pile, which has changed unless the entry leaves
   // it as it was.
   claim if succeeds {
@@ -258,194 +269,4 @@ fn State.sign(edit self, tx: Tx, pier: Str, pile: Str, event: Event, note: Note?
   }
 
   fail error.forbidden("this is the {role}'s job", code: "wrong_role")
-}
-
-// The entry that a change added first under this pier and pile, if it added any.
-fn first_new_entry(before: State, after: State, pier: Str, pile: Str) -> Entry? {
-  key = (pier, pile, before.history.count_under((pier, pile)))
-  if before.history.has(key) { none } else { after.history.get(key) }
-}
-
-// The tolerance that this event signs for, if it has one.
-fn tolerance_in(event: Event) -> Int? {
-  match event {
-    :designed(design) => design.level_tolerance_mm
-    :tolerance_set(new) => new.level_tolerance_mm
-    else => none
-  }
-}
-
-// The pile as this entry leaves it, or none if the entry isn't possible.
-fn replayed(was: Pile?, entry: Entry) -> Pile? {
-  if was is none and entry.event is :designed(design) { return Pile(design) }
-
-  was?.after(entry.event, entry.signed.at)
-}
-
-// Under a pier that may proceed, every pile has been accepted, or else rejected.
-spec fn State.stands_on_accepted_piles(self) -> Bool {
-  every pier: Text, name: Text {
-    if @piers.row(pier)?.release is not none and @piles.row((pier, name)) is some(pile) {
-      pile.verdict is :accepted | :rejected(_)
-    }
-  }
-}
-
-pub proof fn new_state_is_sound() { claim State {}.stands_on_accepted_piles() }
-
-pub State is saved_state.Stored {
-  keeps_members = true
-
-  fn rules(before: State, after: State, edit tx: Tx) {
-    // A new table won't compile until it's listed here, so that it gets a rule.
-    State { people, piers, piles, history, used_keys } = after
-
-    by_admin = people.all_changes(before.people, (_, _, _) => tx.role >= admin_role)
-    kept_by_admin = tx.keeps_rule("only an admin gives out roles", by_admin)
-    proved require kept_by_admin
-
-    is_fixed = history.all_old_rows(before.history, _ => false)
-    kept_fixed = tx.keeps_rule("the history is never changed", is_fixed)
-    proved require kept_fixed
-
-    keeps_keys = used_keys.all_old_rows(before.used_keys, _ => false)
-    kept_keys = tx.keeps_rule("a used key is never forgotten", keeps_keys)
-    proved require kept_keys
-
-    is_signed = history.all_changes(before.history, (_, _, added) => {
-      entry = added else return true
-      caller = before.people.get(tx.user_id) else return false
-      entry.signed == Signature { id: tx.user_id, name: caller.name, role: caller.role, at: tx.now }
-        and caller.role == signer_of(entry.event)
-    })
-
-    kept_signed = tx.keeps_rule("an event is signed by the caller, whose job it is", is_signed)
-    proved require kept_signed
-
-    is_recorded = piles.all_changes(before.piles, (key, _, _) => {
-      history.count_under(key) > before.history.count_under(key)
-    })
-
-    kept_recorded = tx.keeps_rule("each change to a pile is in its history", is_recorded)
-    proved require kept_recorded
-
-    // Its tolerance has a rule of its own, below.
-    keeps_design = piles.all_changes(before.piles, (_, was, now) => {
-      design = was?.design else return true
-      level_tolerance_mm = now?.design.level_tolerance_mm else return false
-      now?.design == Design { ..design, level_tolerance_mm }
-    })
-
-    kept_design = tx.keeps_rule("a pile is never removed or redesigned", keeps_design)
-    proved require kept_design
-
-    is_replaced = piles.all_changes(before.piles, ((pier, _), _, now) => {
-      some(:rejected(replaced_by)) = now?.verdict else return true
-      replaced_by.all(name => piles.has((pier, name)) and not before.piles.has((pier, name)))
-    })
-
-    kept_replaced = tx.keeps_rule("a rejected pile is replaced by new ones", is_replaced)
-    proved require kept_replaced
-
-    is_permitted = piles.all_changes(before.piles, ((pier, name), was, now) => {
-      if now?.has_concrete() != true or was?.has_concrete() == true { return true }
-      empty = was else return false
-      match empty.stage {
-        :preparing(hole) => hole.is_authorized and hole.obstacle(empty.design, tx.now) is none
-        else => permit.is_given(entries_of(history, pier, name), empty.design, tx.now)
-      }
-    })
-
-    kept_permitted = tx.keeps_rule(
-      "the first concrete needs an authorization and a cleaning in date",
-      is_permitted,
-    )
-    proved require kept_permitted
-
-    is_set_in_time = piles.all_changes(before.piles, ((pier, name), was, now) => {
-      pile = now else return true
-      tolerance = pile.design.level_tolerance_mm
-      if was?.design.level_tolerance_mm == tolerance { return true }
-      entry = first_new_entry(before, after, pier, name) else return false
-      was?.pour() is none
-        and pile.pour() is none
-        and entry.signed.role is :designer
-        and tolerance_in(entry.event) == tolerance
-    })
-
-    kept_in_time =
-      tx.keeps_rule("a designer signs for the tolerance before the first reading", is_set_in_time)
-    proved require kept_in_time
-
-    // This ties the signer's role to what was really done.
-    is_as_signed = piles.all_changes(before.piles, ((pier, name), was, now) => {
-      entry = first_new_entry(before, after, pier, name) else return false
-      now == replayed(was, entry)
-    })
-
-    kept_as_signed = tx.keeps_rule("a pile changes just as was signed for", is_as_signed)
-    proved require kept_as_signed
-
-    keeps_piers = piers.all_changes(before.piers, (_, _, now) => now is not none)
-    kept_piers = tx.keeps_rule("a pier is never removed", keeps_piers)
-    proved require kept_piers
-
-    // One with no piles would have nothing to wait for.
-    has_piles = piers.all_changes(before.piers, (name, was, _) => {
-      was is not none or piles.count_under(name) > 0
-    })
-
-    kept_piles = tx.keeps_rule("a new pier has piles", has_piles)
-    proved require kept_piles
-
-    // An old entry won't do, or a release that was withdrawn could be put back.
-    is_release_signed = piers.all_changes(before.piers, (name, was, now) => {
-      release = now?.release else return true
-      if was?.release == release { return true }
-      entry = first_new_entry(before, after, name, whole_pier) else return false
-      entry.event is :released and entry.signed == release and release.role is :engineer
-    })
-
-    kept_release_signed =
-      tx.keeps_rule("a release is an engineer's entry in its pier's history", is_release_signed)
-    proved require kept_release_signed
-
-    // A release can go wrong from either side: the pier's row, or one of its piles'.
-    released_when_ready = piers.all_changes(
-      before.piers,
-      (name, _, now) => now?.release is none or after.is_ready(name),
-    )
-    still_ready = piles.all_changes(before.piles, ((pier, _), _, now) => {
-      pile = now else return true
-      not pile.holds_up_pier() or piers.get(pier)?.release is none
-    })
-
-    kept_ready = tx.keeps_rule(
-      "a pier is released only while its piles are accepted",
-      released_when_ready and still_ready,
-    )
-    proved require kept_ready
-
-    // A defect that's signed for and then dropped would leave its pile accepted. If the pile did
-    // change, a rule above has replayed the entry already.
-    takes_effect = history.all_changes(before.history, ((pier, name, position), _, added) => {
-      entry = added else return true
-      if position != before.history.count_under((pier, name)) { return false }
-      if entry.event is :released {
-        return name == whole_pier and piers.get(pier)?.release == entry.signed
-      }
-
-      now = piles.get((pier, name)) else return false
-      was = before.piles.get((pier, name))
-      was != now or replayed(was, entry) == now
-    })
-
-    kept_effect =
-      tx.keeps_rule("each entry comes next in its history, and takes effect", takes_effect)
-    proved require kept_effect
-
-    if not tx.skips_proof {
-      proved require if before.stands_on_accepted_piles() { after.stands_on_accepted_piles() }
-    }
-  }
 }
