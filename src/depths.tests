@@ -1,4 +1,4 @@
-fn span(from_mm: Depth, to_mm: Depth) -> Span { Span { from_mm, to_mm } }
+import ./samples { span }
 
 expect merge([]).is_empty()
 expect merge([span(5, 9), span(20, 20), span(1, 5), span(2, 3)]) == [span(1, 9), span(20, 20)]

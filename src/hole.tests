@@ -1,12 +1,9 @@
-const sample = Design { diameter_mm: 1_000, cutoff_mm: 2_000, toe_mm: 20_000 }
+import ./samples { inspection_of, sample }
+
 const dawn = Moment.epoch()
 
 fn Hole.mark(edit self, stop: Stop, passed: Bool = true, now: Moment = dawn) {
-  @inspect(
-    sample,
-    Inspection { stop, passed, depth_mm: if stop is :drilling { 20_000 } else { none } },
-    now,
-  )
+  @inspect(sample, inspection_of(stop, passed), now)
 }
 
 fn signed_hole() -> Hole {

@@ -1,26 +1,17 @@
 import ./crew { Signature }
 import ./history { Event, signer_of }
-import ./hole { Inspection }
 import ./pile { Pile }
-import ./pour { Reading }
+import ./samples { inspection_of, reading_of, sample, truck_a }
 
-const sample = Design { diameter_mm: 1_000, cutoff_mm: 2_000, toe_mm: 20_000 }
-const truck = Reading { number: 1, volume_litres: 6_000, level_mm: 13_000, pipe_mm: 19_700 }
-
-fn inspection(stop: Stop, passed: Bool) -> Event {
-  depth_mm = if stop is :drilling { some(sample.toe_mm) } else { none }
-  :inspected(Inspection { stop, passed, depth_mm })
-}
-
-const steps: List<Event> = Stop.all.map(stop => inspection(stop, true))
+const steps: List<Event> = Stop.all.map(stop => Event.inspected(inspection_of(stop)))
   + [Event.authorized]
-  + Stop.all.map(stop => inspection(stop, false))
+  + Stop.all.map(stop => Event.inspected(inspection_of(stop, passed: false)))
 
 // Tries this pile, and every one that up to `left` more steps can lead to, an hour apart.
 fn try_all(pile: Pile, entries: List<Entry>, left: Int) {
   now = Moment.epoch() + 1h * entries.size
   for time in [now - 90m, now, now + 2h - 1ms, now + 2h] {
-    is_taken = pile.after(:poured(truck), time) is not none
+    is_taken = pile.after(:poured(reading_of(1, truck_a)), time) is not none
     expect is_given(entries, sample, time) == is_taken
     if is_taken {
       expect check(entries, sample, time) succeeds

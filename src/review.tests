@@ -1,9 +1,8 @@
 import ./depths { Depth }
-
-fn span(from_mm: Depth, to_mm: Depth) -> Span { Span { from_mm, to_mm } }
+import ./samples { span, test_of }
 
 fn Review.report(edit self, outcome: Outcome, from_mm: Depth, to_mm: Depth) {
-  @add_test(Test { method: "sonic logging", span: span(from_mm, to_mm), outcome })
+  @add_test(test_of(outcome, span(from_mm, to_mm)))
 }
 
 fn Review.needs(self) -> List<Need> { @doubts().map(doubt => doubt.need) }

@@ -1,30 +1,12 @@
 import ./pour { Litres, Reading }
-
-const sample = Design { diameter_mm: 1_000, cutoff_mm: 2_000, toe_mm: 20_000 }
-
-// A reading's volume, level and pipe.
-type Measured = (Litres, Depth, Depth?)
-
-const pipe_out: Depth? = none
-
-fn pour_of(trucks: [Measured], pause: Duration = 10m, bottom_mm: Depth = 20_000) -> Pour {
-  var pour = Pour(bottom_mm)
-  for index, (volume_litres, level_mm, pipe_mm) in trucks {
-    pour.add(
-      Reading { number: index + 1, volume_litres, level_mm, pipe_mm, pipe_out: pipe_mm is none },
-      Moment.epoch() + pause * index,
-    )
-  }
-
-  pour
-}
+import ./samples { Measured, pipe_out, pour_of, sample, tolerant, truck_a, truck_z }
 
 fn summary(findings: [Finding]) -> Text {
   findings.map(found => "{found.sign.name} {found.span.from_mm}-{found.span.to_mm}").join(", ")
 }
 
-fn signs_in(trucks: [Measured], pause: Duration = 10m) -> Text {
-  summary(in_log(pour_of(trucks, pause), sample))
+fn signs_in(readings: [Measured], pause: Duration = 10m) -> Text {
+  summary(in_log(pour_of(readings, pause), sample))
 }
 
 test "4 m of this pile needs 3,141.6 litres" {
@@ -47,21 +29,13 @@ test "a pipe that was pulled out is caught though the truck buried it again" {
 }
 
 test "a sounding that finds the level higher doesn't use up a pulled pipe's doubt" {
-  expect signs_in([
-    (6_000, 13_000, 19_700),
-    (0, 13_000, 12_000),
-    (0, 12_900, 16_000),
-    (10_000, 1_000, 16_000),
-  ]) == "unburied_pipe 13000-13000, too_little_concrete 12900-13000, unburied_pipe 1000-16000"
+  expect signs_in([truck_a, (0, 13_000, 12_000), (0, 12_900, 16_000), truck_z])
+    == "unburied_pipe 13000-13000, too_little_concrete 12900-13000, unburied_pipe 1000-16000"
 }
 
 test "a truck gets one unburied pipe, however many reasons it has" {
-  expect signs_in([
-    (6_000, 13_000, 19_700),
-    (0, 13_000, 12_000),
-    (0, 13_000, 12_000),
-    (10_000, 1_000, 14_000),
-  ]) == "unburied_pipe 13000-13000, unburied_pipe 13000-13000, unburied_pipe 1000-14000"
+  expect signs_in([truck_a, (0, 13_000, 12_000), (0, 13_000, 12_000), (10_000, 1_000, 14_000)])
+    == "unburied_pipe 13000-13000, unburied_pipe 13000-13000, unburied_pipe 1000-14000"
 }
 
 test "a pipe that's pulled while the top overflows puts the next rise in doubt" {
@@ -83,7 +57,7 @@ test "the first truck's pipe has to be within 500 mm of the drilled bottom" {
     (20_600, 19_700, "unburied_pipe 13000-20600"),
   ]
   (bottom_mm, pipe, findings) = each(cases)
-  pour = pour_of([(6_000, 13_000, pipe), (10_000, 1_000, 16_000)], bottom_mm: bottom_mm)
+  pour = pour_of([(6_000, 13_000, pipe), truck_z], bottom_mm: bottom_mm)
   expect summary(in_finished_log(pour, sample)) == findings
 }
 
@@ -104,18 +78,13 @@ test "trucks may be an hour apart" {
 }
 
 test "trucks may be an hour apart with soundings between them" {
-  trucks: List<Measured> = [
-    (6_000, 13_000, 19_700),
-    (0, 13_000, 16_000),
-    (0, 13_000, 16_000),
-    (10_000, 1_000, 16_000),
-  ]
-  expect signs_in(trucks, 20m) == ""
-  expect signs_in(trucks, 20m + 1ms) == "long_pause 1000-16000"
+  readings: List<Measured> = [truck_a, (0, 13_000, 16_000), (0, 13_000, 16_000), truck_z]
+  expect signs_in(readings, 20m) == ""
+  expect signs_in(readings, 20m + 1ms) == "long_pause 1000-16000"
 }
 
 test "a stored log that opens with a sounding has no pause before its first truck" {
-  expect signs_in([(0, 20_000, 19_700), (6_000, 13_000, 19_700)], 2h)
+  expect signs_in([(0, 20_000, 19_700), truck_a], 2h)
     == "unburied_pipe 20000-20000, unburied_pipe 13000-20000"
 }
 
@@ -125,9 +94,9 @@ test "a level that falls is suspect, and one that overflows isn't" {
 }
 
 test "any rise at all escapes no_rise, and a sounding never gets it" {
-  expect signs_in([(6_000, 13_000, 19_700), (1, 13_000, 16_000)]) == "no_rise 13000-16000"
-  expect signs_in([(6_000, 13_000, 19_700), (20_000, 12_999, 16_000)]) == ""
-  expect signs_in([(6_000, 13_000, 19_700), (0, 13_000, 16_000)]) == ""
+  expect signs_in([truck_a, (1, 13_000, 16_000)]) == "no_rise 13000-16000"
+  expect signs_in([truck_a, (20_000, 12_999, 16_000)]) == ""
+  expect signs_in([truck_a, (0, 13_000, 16_000)]) == ""
 }
 
 test "no_rise goes by the truck's own level, and is the last of its findings" {
@@ -193,10 +162,6 @@ test "concrete that's poured between two readings at one level puts that depth i
     }
   }
 }
-
-const tolerant = Design { ..sample, level_tolerance_mm: 200 }
-const truck_a: Measured = (6_000, 13_000, 19_700)
-const truck_z: Measured = (10_000, 1_000, 16_000)
 
 // The findings of a finished pour that has these readings after `truck_a`.
 fn signs_after_a(rest: List<Measured>, design: Design = tolerant) -> Text {
@@ -327,7 +292,7 @@ test "a pipe that's a millimetre too shallow in a clear rise puts the next truck
   expect signs_after_a([(5_000, 7_000, 15_000), (5_000, 1_000, 10_000)], sample) == ""
 }
 
-test "a first truck that's high off the bottom starts that doubt only if its pipe is shallow too" {
+test "a first truck that's high off the bottom puts the next in doubt only if its pipe is shallow" {
   expect signs_in([(6_000, 13_000, 15_000), truck_z]) == "unburied_pipe 13000-20000"
   expect signs_in([(6_000, 13_000, 14_999), truck_z])
     == "unburied_pipe 13000-20000, unburied_pipe 1000-16000"

@@ -3,11 +3,13 @@
 import ./crew { Role }
 import ./design { Tolerance }
 import ./history { NewTolerance, Rejection }
-import ./hole { Inspection, Stop }
+import ./hole { Stop }
 import ./pile { pouring_pile }
-import ./pour { Pour, Reading }
-import ./depths { Span }
-import ./review { Test }
+import ./pour { Pour }
+import ./samples {
+  inspection_of, opening_sounding, pour_of, reading_of, sample, span, test_of, timed_pour, tolerant,
+  truck_a,
+}
 
 // Returns the name of the rule that stops `user_id` from making this edit, if one does.
 fn broken_rule(
@@ -28,8 +30,6 @@ test "nobody gives themselves a role" {
     == "only an admin gives out roles"
 }
 
-const sample = Design { diameter_mm: 1_000, cutoff_mm: 2_000, toe_mm: 20_000 }
-
 // Each role has one person, whose id is the role's name.
 pub fn tx_for(role: Role, after: Duration = 0s) -> Tx {
   saved_state.fake_tx(role.name, Moment.epoch() + after)
@@ -46,7 +46,7 @@ fn site() -> State {
   state
 }
 
-// The same, with A as an earlier release stored it.
+// The same, with A as an earlier version stored it.
 pub fn site_with(take stored: Pile) -> State {
   var state = site()
   state.piles.put(("P1", "A"), stored)
@@ -141,7 +141,7 @@ test "a pier isn't released, or left released, over a pile that isn't accepted" 
 }
 
 test "an engineer's signature can't carry an inspection" {
-  drilled = Event.inspected(Inspection { stop: :drilling, passed: true, depth_mm: 20_000 })
+  drilled = Event.inspected(inspection_of(:drilling))
   broken = broken_rule(site(), "engineer", state => {
     _ = state.sign(tx_for(:engineer), "P1", "A", :authorized, none)
     _ = state.piles.update(("P1", "A"), pile => pile.apply(drilled, Moment.epoch()))
@@ -150,9 +150,6 @@ test "an engineer's signature can't carry an inspection" {
   expect broken == "a pile changes just as was signed for"
 }
 
-const sounding = Reading { number: 1, volume_litres: 0, level_mm: 20_000, pipe_mm: 19_700 }
-const first_truck = Reading { number: 2, volume_litres: 6_000, level_mm: 13_000, pipe_mm: 19_700 }
-
 fn State.record_after(edit self, time: Duration, event: Event) {
   @record(tx_for(signer_of(event), time), "P1", "A", event, none)
 }
@@ -160,37 +157,33 @@ fn State.record_after(edit self, time: Duration, event: Event) {
 // Pile A, signed at every stop and authorized at the epoch.
 fn authorized_site() -> State {
   var state = site()
-  for stop in Stop.all {
-    depth_mm = if stop is :drilling { some(sample.toe_mm) } else { none }
-    state.record_after(0s, :inspected(Inspection { stop, passed: true, depth_mm }))
-  }
+  for stop in Stop.all { state.record_after(0s, :inspected(inspection_of(stop))) }
 
   state.record_after(0s, :authorized)
   state
 }
 
-// Pile A as an earlier release stored it: cleaned at the epoch, and sounded 10 minutes later.
+// Pile A as an earlier version stored it: cleaned at the epoch, and sounded 10 minutes later.
 fn site_opened_by_sounding() -> State {
   var state = authorized_site()
-  var pour = Pour(sample.toe_mm)
-  pour.add(sounding, Moment.epoch() + 10m)
-  _ = state.sign(tx_for(:engineer, 10m), "P1", "A", :poured(sounding), none)
+  pour = timed_pour([(10m, opening_sounding)])
+  _ = state.sign(tx_for(:engineer, 10m), "P1", "A", :poured(reading_of(1, opening_sounding)), none)
   state.piles.put(("P1", "A"), pouring_pile(sample, pour))
   state
 }
 
 test "a stored pour that has only a sounding takes no concrete on an expired cleaning" {
   var state = site_opened_by_sounding()
-  expect state.record_after(each(4h, 24h * 36_500), :poured(first_truck)) fails error.Error {
-    code: "cleaning_expired",
-    ..,
-  }
+  expect state.record_after(
+    each(4h, 24h * 36_500),
+    :poured(reading_of(2, truck_a)),
+  ) fails error.Error { code: "cleaning_expired", .. }
 }
 
 test "a stored pour that has only a sounding goes on while its cleaning is in date" {
   var state = site_opened_by_sounding()
-  state.record_after(4h - 1ms, :poured(first_truck))
-  state.record_after(5h, :poured(Reading { ..first_truck, number: 3 }))
+  state.record_after(4h - 1ms, :poured(reading_of(2, truck_a)))
+  state.record_after(5h, :poured(reading_of(3, truck_a)))
   expect state.pile("P1", "A").pour()?.trucks.size == 3
 }
 
@@ -198,7 +191,7 @@ test "a stored pour that has only a sounding takes no second one" {
   var state = site_opened_by_sounding()
   expect state.record_after(
     each(20m, 5h),
-    :poured(Reading { ..sounding, number: 2 }),
+    :poured(reading_of(2, opening_sounding)),
   ) fails error.Error { code: "no_concrete_yet", .. }
 }
 
@@ -206,7 +199,7 @@ test "a stored pour that has only a sounding takes no second one" {
 fn rule_against_pouring(before: State, time: Duration) -> Text? {
   broken_rule(before, "engineer", time, state => {
     var pour = copy state.pile("P1", "A").pour() else Pour(sample.toe_mm)
-    reading = Reading { ..first_truck, number: pour.trucks.size + 1 }
+    reading = reading_of(pour.trucks.size + 1, truck_a)
     pour.add(reading, Moment.epoch() + time)
     _ = state.sign(tx_for(:engineer, time), "P1", "A", :poured(reading), none)
     state.piles.put(("P1", "A"), pouring_pile(sample, pour))
@@ -223,13 +216,12 @@ test "no first concrete is saved on an expired cleaning, even after a stored sou
 
 test "no first concrete is saved without an authorization" {
   var before = authorized_site()
-  before.record_after(0s, :inspected(Inspection { stop: :cleaning, passed: true }))
+  before.record_after(0s, :inspected(inspection_of(:cleaning)))
   expect rule_against_pouring(before, 0s) == unpermitted
 }
 
 test "no pile is added with its concrete already in" {
-  var pour = Pour(sample.toe_mm)
-  pour.add(Reading { ..first_truck, number: 1 }, Moment.epoch())
+  pour = pour_of([truck_a])
   broken = broken_rule(site(), "designer", state => {
     _ = state.sign(tx_for(:designer), "P1", "B", :designed(sample), none)
     state.piles.insert(("P1", "B"), pouring_pile(sample, pour))
@@ -238,7 +230,6 @@ test "no pile is added with its concrete already in" {
   expect broken == unpermitted
 }
 
-const tolerant = Design { ..sample, level_tolerance_mm: 200 }
 const untimely = "a designer signs for the tolerance before the first reading"
 
 fn allowing(level_tolerance_mm: Tolerance) -> Event {
@@ -247,7 +238,7 @@ fn allowing(level_tolerance_mm: Tolerance) -> Event {
 
 test "a tolerance isn't changed once the log has a reading, or by wiping the log" {
   var poured = authorized_site()
-  poured.record_after(0s, :poured(Reading { ..first_truck, number: 1 }))
+  poured.record_after(0s, :poured(reading_of(1, truck_a)))
   before = each(poured, site_opened_by_sounding())
   pour = copy before.pile("P1", "A").pour() else panic("the pour has started")
   excused = each(pouring_pile(tolerant, pour), Pile(tolerant))
@@ -287,13 +278,7 @@ test "a stored pour that has only a sounding can't be given a tolerance" {
 // Pier P1 with its one pile accepted, and no release yet.
 fn ready_site() -> State {
   var state = authorized_site()
-  state.record_after(0s, :poured(Reading {
-    number: 1,
-    volume_litres: 17_000,
-    level_mm: 0,
-    pipe_mm: 19_700,
-  }))
-
+  state.record_after(0s, :poured(reading_of(1, (17_000, 0, 19_700))))
   state.record_after(0s, :pour_finished)
   state.record_after(0s, :accepted)
   state
@@ -380,11 +365,7 @@ test "a pile isn't wiped clean by designing it again" {
 
 const ignored = "each entry comes next in its history, and takes effect"
 
-const defect = Event.tested(Test {
-  method: "core",
-  span: Span { from_mm: 5_000, to_mm: 6_000 },
-  outcome: :defect,
-})
+const defect = Event.tested(test_of(:defect, span(5_000, 6_000)))
 
 test "what's signed for isn't left undone" {
   entries: List<(Text, Event)> = [
