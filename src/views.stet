@@ -21,7 +21,7 @@ pub data Page<T> { items: List<T>, next: Text? }
 pub Page<T: Json> is Json { writes_null = true }
 
 // What a pile is waiting for.
-type Status =
+pub type Status =
   | awaiting_drilling
   | awaiting_cleaning
   | awaiting_cage
@@ -62,7 +62,7 @@ fn status_of(pile: Pile, now: Moment) -> Status {
   }
 }
 
-data PileSummary is Json { name: Text, status: Status }
+pub data PileSummary is Json { name: Text, status: Status }
 
 pub data PierView is Json {
   name: Text,
