@@ -3,6 +3,9 @@ import json
 import tasks
 import server/access_test { Customer }
 import server/request_search
+import ./depths { Depth }
+import ./pour { Litres }
+import ./samples { Measured, opening_sounding, pipe_out, sounding, truck_a, truck_z }
 import server/scenarios {
   Reply, TestClient, anonymous, as_user, kill, move_clock, start, stored_rows, wait,
 }
@@ -185,40 +188,35 @@ test "only an inspector signs a stop, and a failed one is kept with its reason" 
   })
 }
 
-// Logs a truck that raises the level by 4 m, with the pipe well buried. 3,142 litres are enough.
-fn Crew.pour(self, pile: Str, number: Int, litres: Int = 3_500) -> Reply {
+// One of five trucks that each raise the level by 4 m, with the pipe well buried. 3,142 litres are
+// enough for that.
+fn steady_truck(number: Int, litres: Litres = 3_500) -> Measured {
   level = 20_000 - 4_000 * number
-  reading = json.object().put("number", number).put("volume_litres", litres).put("level_mm", level)
-  @engineer.post("{pile}/trucks", reading.put("pipe_mm", min(level + 7_000, 19_700)).finish())
+  (litres, level, min(level + 7_000, 19_700))
+}
+
+// All five of them. Those that `short` numbers have too little concrete.
+fn steady_trucks(short: [Int] = []) -> List<Measured> {
+  List.filled_by(5, i => steady_truck(i + 1, if short.has(i + 1) { 3_000 } else { 3_500 }))
 }
 
 test "the first truck needs an authorization that hasn't lapsed" with scenarios {
   with_pier(crew => {
-    expect refusal(crew.pour(pile_a, 1)) == "409 drilling_unsigned"
+    expect refusal(crew.log(pile_a, 1, truck_a)) == "409 drilling_unsigned"
     crew.prepare(pile_a)
     wait(4h)
-    expect refusal(crew.pour(pile_a, 1)) == "409 cleaning_expired"
+    expect refusal(crew.log(pile_a, 1, truck_a)) == "409 cleaning_expired"
     _ = crew.pass(pile_a, "cleaning")
-    expect refusal(crew.pour(pile_a, 1)) == "409 not_authorized"
+    expect refusal(crew.log(pile_a, 1, truck_a)) == "409 not_authorized"
     _ = crew.authorize(pile_a)
-    expect crew.pour(pile_a, 1).text_at("status") == "pouring"
+    expect crew.log(pile_a, 1, truck_a).text_at("status") == "pouring"
 
     // Once there's concrete on the bottom, the cleaning has done its job.
     wait(5h)
-    expect crew.pour(pile_a, 2).int_at("pour.level_mm") == 12_000
+    expect crew.log(pile_a, 2, truck_z).int_at("pour.level_mm") == 1_000
     expect refusal(crew.pass(pile_a, "cleaning")) == "409 wrong_stage"
   })
 }
-
-// A reading's volume, level and pipe.
-type Measured = (Int, Int, Int?)
-
-const pipe_out: Int? = none
-
-const truck_a: Measured = (6_000, 13_000, 19_700)
-const truck_b: Measured = (10_000, 1_000, 16_000)
-const sounding: Measured = (0, 13_000, 16_000)
-const opening_sounding: Measured = (0, 20_000, 19_700)
 
 fn Crew.log(self, pile: Str, number: Int, measured: Measured) -> Reply {
   (litres, level, pipe) = measured
@@ -235,7 +233,7 @@ test "a sounding before any concrete is refused, and changes nothing" with scena
     expect crew.tester.get(pile_a).text_at("status") == "authorized"
     expect crew.tester.get("{pile_a}/trucks").json_at("trucks") == "[]"
     expect crew.tester.get("{pile_a}/history").body == history
-    expect crew.log(pile_a, 1, truck_a).json_at("findings") == "[]"
+    expect findings_in(crew.log(pile_a, 1, truck_a)) == ""
   })
 }
 
@@ -254,7 +252,7 @@ test "a sounding doesn't let concrete in on an expired cleaning" with scenarios 
   })
 }
 
-test "an opening sounding that has another fault is refused for that" with scenarios {
+test "a sounding before any concrete is refused for any other fault that it has" with scenarios {
   with_pier(crew => {
     expect refusal(crew.log(pile_a, 1, opening_sounding)) == "409 drilling_unsigned"
     crew.prepare(pile_a)
@@ -272,8 +270,8 @@ test "an opening sounding that has another fault is refused for that" with scena
 test "the log gives the pile's width at each depth" with scenarios {
   with_pier(crew => {
     crew.prepare(pile_a)
-    _ = crew.pour(pile_a, 1)
-    expect crew.pour(pile_a, 2, 2_000).int_at("pour.volume_litres") == 5_500
+    _ = crew.log(pile_a, 1, steady_truck(1))
+    expect crew.log(pile_a, 2, steady_truck(2, 2_000)).int_at("pour.volume_litres") == 5_500
 
     log = crew.designer.get("{pile_a}/trucks")
     expect log.int_at("trucks.0.width_mm") == 1_055
@@ -286,7 +284,8 @@ test "the log gives the pile's width at each depth" with scenarios {
 test "a truck that's sent twice at once is logged once" with scenarios {
   with_pier(crew => {
     crew.prepare(pile_a)
-    statuses = simulate(only: [], () => tasks.map_index(2, _ => crew.pour(pile_a, 1).status()))
+    statuses =
+      simulate(only: [], () => tasks.map_index(2, _ => crew.log(pile_a, 1, truck_a).status()))
     expect statuses.sorted() == [201, 409]
     expect crew.tester.get(pile_a).int_at("pour.trucks") == 1
   })
@@ -299,7 +298,7 @@ test "a failed inspection that races with the first truck never lets both throug
       reply = if i == 0 {
         crew.inspector.post("{pile_a}/inspections", `{"stop":"cleaning","passed":false}`)
       } else {
-        crew.pour(pile_a, 1)
+        crew.log(pile_a, 1, truck_a)
       }
 
       if reply.status() == 201 { "taken" } else { refusal(reply) }
@@ -313,23 +312,13 @@ test "a failed inspection that races with the first truck never lets both throug
   })
 }
 
-// Takes a pile to the end of its pour. The trucks that `short` numbers have too little concrete.
-fn Crew.cast(self, pile: Str, short: [Int] = []) -> Reply {
-  @prepare(pile)
-  for number in 1..=5 {
-    expect @pour(pile, number, if short.has(number) { 3_000 } else { 3_500 }).status() == 201
-  }
-
-  @engineer.post("{pile}/finish", `{}`)
-}
-
-fn span(from_mm: Int, to_mm: Int) -> json.Writer {
+fn span_json(from_mm: Int, to_mm: Int) -> json.Writer {
   json.object().put("from_mm", from_mm).put("to_mm", to_mm)
 }
 
 fn Crew.report(self, pile: Str, outcome: Str, from_mm: Int, to_mm: Int) -> Reply {
   body = json.object().put("method", "sonic logging").put("outcome", outcome)
-  @tester.post("{pile}/tests", body.object("span", span(from_mm, to_mm)).finish())
+  @tester.post("{pile}/tests", body.object("span", span_json(from_mm, to_mm)).finish())
 }
 
 fn Crew.accept(self, pile: Str) -> Reply { @designer.post("{pile}/acceptance", `{}`) }
@@ -338,19 +327,30 @@ test "a pile with a clean log needs only the designer's word" with scenarios {
   with_pier(crew => {
     expect refusal(crew.accept(pile_a)) == "409 wrong_stage"
     expect refusal(crew.report(pile_a, "sound", 0, 20_000)) == "409 wrong_stage"
-    expect crew.cast(pile_a).text_at("status") == "awaiting_decision"
-    expect refusal(crew.pour(pile_a, 5)) == "409 wrong_stage"
+    expect crew.cast(pile_a, steady_trucks()).text_at("status") == "awaiting_decision"
+    expect refusal(crew.log(pile_a, 5, steady_truck(5))) == "409 wrong_stage"
     expect crew.accept(pile_a).text_at("status") == "accepted"
     expect refusal(crew.accept(pile_a)) == "409 already_accepted"
   })
 }
 
+// The other scenes read these two lists through `findings_in` and `doubts_in`.
+test "a finding has just its sign and its span, and a doubt its need and its span" with scenarios {
+  with_pier(crew => {
+    finished = crew.cast(pile_a, steady_trucks(short: [2]))
+    expect finished.json_at("findings")
+      == `[{"sign":"too_little_concrete","span":{"from_mm":12000,"to_mm":16000}}]`
+    expect finished.json_at("doubts")
+      == `[{"need":"test_of_suspect","span":{"from_mm":12000,"to_mm":16000}}]`
+  })
+}
+
 test "two short trucks in a row make one range, which one test has to cover" with scenarios {
   with_pier(crew => {
-    finished = crew.cast(pile_a, [2, 3])
-    expect finished.text_at("findings.1.sign") == "too_little_concrete"
-    expect finished.json_at("doubts")
-      == `[{"need":"test_of_suspect","span":{"from_mm":8000,"to_mm":16000}}]`
+    finished = crew.cast(pile_a, steady_trucks(short: [2, 3]))
+    expect findings_in(finished)
+      == "too_little_concrete 12000-16000, too_little_concrete 8000-12000"
+    expect doubts_in(finished) == "test_of_suspect 8000-16000"
 
     _ = crew.report(pile_a, "sound", 8_000, 12_000)
     expect crew.report(pile_a, "sound", 12_000, 16_000).text_at("status") == "in_doubt"
@@ -369,34 +369,39 @@ test "two short trucks in a row make one range, which one test has to cover" wit
 test "a pulled pipe is reported at once, and a pour that stops short is in doubt" with scenarios {
   with_pier(crew => {
     crew.prepare(pile_a)
-    _ = crew.pour(pile_a, 1)
-    pulled = `{"number":2,"volume_litres":3500,"level_mm":12000,"pipe_mm":15000}`
-    expect crew.engineer.post("{pile_a}/trucks", pulled).text_at("findings.0.sign")
-      == "unburied_pipe"
-    expect crew.engineer.post("{pile_a}/finish", `{}`).json_at("doubts.0.span")
-      == span(2_000, 16_000).finish()
+    _ = crew.log(pile_a, 1, steady_truck(1))
+    expect findings_in(crew.log(pile_a, 2, (3_500, 12_000, 15_000))) == "unburied_pipe 12000-16000"
+    expect doubts_in(crew.finish(pile_a)) == "test_of_suspect 2000-16000"
   })
 }
 
-// Logs each reading on a fresh pile A, after its wait, and returns the findings after each.
-fn Crew.findings_after(self, readings: [(Duration, Measured)]) -> List<Text> {
-  @prepare(pile_a)
+// Authorizes a fresh pile and logs each reading after its wait. Returns the findings after each.
+fn Crew.findings_after(self, pile: Str, readings: [(Duration, Measured)]) -> List<Text> {
+  @prepare(pile)
   var findings = List<Text>()
   for index, (delay, measured) in readings {
     wait(delay)
-    findings.push(@log(pile_a, index + 1, measured).json_at("findings"))
+    reply = @log(pile, index + 1, measured)
+    expect reply.status() == 201
+    findings.push(findings_in(reply))
   }
 
   findings
 }
 
-const paused = `[{"sign":"long_pause","span":{"from_mm":1000,"to_mm":16000}}]`
+fn Crew.finish(self, pile: Str) -> Reply { @engineer.post("{pile}/finish", `{}`) }
+
+// Takes a fresh pile to the end of its pour, with these readings five minutes apart.
+fn Crew.cast(self, pile: Str, readings: [Measured]) -> Reply {
+  _ = @findings_after(pile, readings.map(measured => (5m, measured)))
+  @finish(pile)
+}
 
 test "a sounding doesn't hide a long pause" with scenarios {
   with_pier(crew => {
-    expect crew.findings_after([(5m, truck_a), (50m, sounding), (50m, truck_b)])
-      == ["[]", "[]", paused]
-    expect crew.engineer.post("{pile_a}/finish", `{}`).text_at("status") == "in_doubt"
+    expect crew.findings_after(pile_a, [(5m, truck_a), (50m, sounding), (50m, truck_z)])
+      == ["", "", "long_pause 1000-16000"]
+    expect crew.finish(pile_a).text_at("status") == "in_doubt"
     expect refusal(crew.accept(pile_a)) == "409 doubts_remain"
     _ = crew.report(pile_a, "sound", 1_000, 15_999)
     expect refusal(crew.accept(pile_a)) == "409 doubts_remain"
@@ -407,9 +412,9 @@ test "a sounding doesn't hide a long pause" with scenarios {
 
 test "a sounding after the last truck doesn't make up a long pause" with scenarios {
   with_pier(crew => {
-    expect crew.findings_after([(5m, truck_a), (30m, truck_b), (85m, (0, 1_000, 16_000))])
-      == ["[]", "[]", "[]"]
-    _ = crew.engineer.post("{pile_a}/finish", `{}`)
+    expect crew.findings_after(pile_a, [(5m, truck_a), (30m, truck_z), (85m, (0, 1_000, 16_000))])
+      == ["", "", ""]
+    _ = crew.finish(pile_a)
     expect crew.accept(pile_a).status() == 201
   })
 }
@@ -417,17 +422,15 @@ test "a sounding after the last truck doesn't make up a long pause" with scenari
 test "a long pause is reported once, by the truck that ends it and not by a sounding"
     with scenarios {
   with_pier(crew => {
-    expect crew.findings_after([(5m, truck_a), (70m, sounding), (5m, truck_b)])
-      == ["[]", "[]", paused]
+    expect crew.findings_after(pile_a, [(5m, truck_a), (70m, sounding), (5m, truck_z)])
+      == ["", "", "long_pause 1000-16000"]
   })
 }
 
-test "a sounding is kept, and checked for the other signs" with scenarios {
+test "a sounding is kept, and checked for an unburied pipe and a fall" with scenarios {
   with_pier(crew => {
-    unburied = `{"sign":"unburied_pipe","span":{"from_mm":13000,"to_mm":14000}}`
-    fell = `{"sign":"level_fell","span":{"from_mm":13000,"to_mm":20000}}`
-    expect crew.findings_after([(5m, truck_a), (20m, (0, 13_400, 14_000))])
-      == ["[]", "[{unburied},{fell}]"]
+    expect crew.findings_after(pile_a, [(5m, truck_a), (20m, (0, 13_400, 14_000))])
+      == ["", "unburied_pipe 13000-14000, level_fell 13000-20000"]
     expect crew.tester.get(pile_a).int_at("pour.level_mm") == 13_400
     expect crew.tester.get("{pile_a}/trucks").int_at("trucks.1.number") == 2
     expect crew.tester.get("{pile_a}/history").int_at("items.6.event.volume_litres") == 0
@@ -438,27 +441,21 @@ test "a fall in the level, and a pipe's tip below the surface, are in the range 
     with scenarios {
   readings: List<(Measured, Measured, Int, Int)> = [
     // The level falls, with the pipe well buried.
-    ((0, 13_400, 19_700), truck_b, 13_000, 20_000),
+    ((0, 13_400, 19_700), truck_z, 13_000, 20_000),
     // The pipe is a millimetre too high, which puts the next truck in doubt too.
-    ((3_500, 9_000, 14_999), truck_b, 1_000, 16_000),
+    ((3_500, 9_000, 14_999), truck_z, 1_000, 16_000),
     ((3_500, 9_000, 14_999), (7_000, 1_000, 12_000), 1_000, 14_999),
   ]
   (measured, last, from_mm, to_mm) = each(readings)
   with_pier(crew => {
-    _ = crew.findings_after([(5m, truck_a), (5m, measured), (5m, last)])
-    expect crew.engineer.post("{pile_a}/finish", `{}`).int_at("doubts.size") == 1
+    _ = crew.findings_after(pile_a, [(5m, truck_a), (5m, measured), (5m, last)])
+    expect crew.finish(pile_a).int_at("doubts.size") == 1
     _ = crew.report(pile_a, "sound", from_mm + 1, 20_000)
     _ = crew.report(pile_a, "sound", 0, to_mm - 1)
     expect refusal(crew.accept(pile_a)) == "409 doubts_remain"
     _ = crew.report(pile_a, "sound", from_mm, to_mm)
     expect crew.accept(pile_a).status() == 201
   })
-}
-
-// Logs these readings on a fresh pile A, and finishes the pour.
-fn Crew.cast_from(self, readings: [Measured]) -> Reply {
-  _ = @findings_after(readings.map(measured => (5m, measured)))
-  @engineer.post("{pile_a}/finish", `{}`)
 }
 
 // A pile's findings or doubts, each as its `label` and its range.
@@ -475,7 +472,7 @@ fn doubts_in(pile: Reply) -> Text { ranges_in(pile, "doubts", "need").join(", ")
 
 test "a pulled pipe that a sounding logs puts the next truck in doubt" with scenarios {
   with_pier(crew => {
-    finished = crew.cast_from([truck_a, (0, 13_000, 12_000), truck_b])
+    finished = crew.cast(pile_a, [truck_a, (0, 13_000, 12_000), truck_z])
     expect findings_in(finished) == "unburied_pipe 13000-13000, unburied_pipe 1000-16000"
     expect doubts_in(finished) == "test_of_suspect 1000-16000"
     _ = crew.report(pile_a, "sound", 13_000, 13_000)
@@ -485,14 +482,14 @@ test "a pulled pipe that a sounding logs puts the next truck in doubt" with scen
   })
 }
 
-test "that doubt outlasts a good sounding, and goes no further than the next truck" with scenarios {
+test "a pulled pipe's doubt outlasts a good sounding, and ends with the next truck" with scenarios {
   cases: List<(Int, Text, Text)> = [
     (14_999, "unburied_pipe 13000-14999, unburied_pipe 7000-16000", "test_of_suspect 7000-16000"),
     (15_000, "", ""),
   ]
   (pipe, findings, doubts) = each(cases)
   with_pier(crew => {
-    finished = crew.cast_from([
+    finished = crew.cast(pile_a, [
       truck_a,
       (0, 13_000, pipe),
       sounding,
@@ -510,7 +507,7 @@ test "a truck that doesn't raise the level needs a test down to the pipe's tip" 
   ]
   (level, findings, to_mm) = each(cases)
   with_pier(crew => {
-    finished = crew.cast_from([truck_a, (6_000, level, 16_000), truck_b])
+    finished = crew.cast(pile_a, [truck_a, (6_000, level, 16_000), truck_z])
     expect findings_in(finished) == findings
     expect doubts_in(finished) == "test_of_suspect 13000-{to_mm}"
     _ = crew.report(pile_a, "sound", 13_000, to_mm - 1)
@@ -520,9 +517,9 @@ test "a truck that doesn't raise the level needs a test down to the pipe's tip" 
   })
 }
 
-test "such a truck with its pipe out puts the next one in doubt too" with scenarios {
+test "a truck with no rise and an unburied pipe puts the next truck in doubt too" with scenarios {
   with_pier(crew => {
-    finished = crew.cast_from([truck_a, (500, 13_000, 12_000), truck_b])
+    finished = crew.cast(pile_a, [truck_a, (500, 13_000, 12_000), truck_z])
     expect findings_in(finished)
       == "unburied_pipe 13000-13000, no_rise 13000-13000, unburied_pipe 1000-16000"
     expect doubts_in(finished) == "test_of_suspect 1000-16000"
@@ -531,15 +528,16 @@ test "such a truck with its pipe out puts the next one in doubt too" with scenar
 
 test "a truck may overflow the pile once the level has reached the cutoff" with scenarios {
   with_pier(crew => {
-    expect findings_in(crew.cast_from([truck_a, (10_000, 2_000, 16_000), (2_000, 2_000, 5_000)]))
+    expect findings_in(crew.cast(pile_a, [truck_a, (10_000, 2_000, 16_000), (2_000, 2_000, 5_000)]))
       == ""
     expect crew.accept(pile_a).status() == 201
   })
 }
 
-test "a millimetre below the cutoff, that truck has vanished" with scenarios {
+test "a truck that leaves the level a millimetre below the cutoff, with no rise, has vanished"
+    with scenarios {
   with_pier(crew => {
-    finished = crew.cast_from([truck_a, (10_000, 2_001, 16_000), (2_000, 2_001, 5_000)])
+    finished = crew.cast(pile_a, [truck_a, (10_000, 2_001, 16_000), (2_000, 2_001, 5_000)])
     expect findings_in(finished) == "no_rise 2001-5000, below_cutoff 2000-2001"
     expect doubts_in(finished) == "test_of_suspect 2000-5000"
   })
@@ -548,7 +546,7 @@ test "a millimetre below the cutoff, that truck has vanished" with scenarios {
 test "first concrete that's dropped through the slurry needs a test down to the bottom"
     with scenarios {
   with_pier(crew => {
-    expect findings_in(crew.cast_from([(15_000, 1_000, 3_000)])) == "unburied_pipe 1000-20000"
+    expect findings_in(crew.cast(pile_a, [(15_000, 1_000, 3_000)])) == "unburied_pipe 1000-20000"
     _ = crew.report(pile_a, "sound", 1_000, 19_999)
     expect refusal(crew.accept(pile_a)) == "409 doubts_remain"
     _ = crew.report(pile_a, "sound", 1_000, 20_000)
@@ -620,7 +618,7 @@ test "setting a tolerance doesn't renew the cleaning, and the same one is taken 
 
 test "a pile that's finished, rejected or missing takes no tolerance" with scenarios {
   with_pier(crew => {
-    _ = crew.cast(pile_a, [2])
+    _ = crew.cast(pile_a, steady_trucks(short: [2]))
     expect refusal(crew.set_tolerance(pile_a, 500)) == "409 wrong_stage"
     for (pile, replacement) in [(pile_a, "A1"), (pile_b, "B1")] {
       _ = crew.reject(pile, [replacement])
@@ -658,12 +656,12 @@ fn with_tolerance(scene: fn(Crew)) {
 test "a truck that's short by no more than the tolerance needs no test, even after a restart"
     with scenarios {
   with_tolerance(crew => {
-    _ = crew.findings_after([(5m, truck_a)])
+    _ = crew.findings_after(pile_a, [(5m, truck_a)])
     kill()
     start([])
     _ = crew.log(pile_a, 2, (2_985, 9_000, 16_000))
     _ = crew.log(pile_a, 3, (7_000, 1_000, 12_000))
-    expect findings_in(crew.engineer.post("{pile_a}/finish", `{}`)) == ""
+    expect findings_in(crew.finish(pile_a)) == ""
     expect crew.tester.get("{pile_a}/width?depth_mm=11000").body == `{"width_mm":974}`
     expect crew.accept(pile_a).status() == 201
   })
@@ -671,7 +669,7 @@ test "a truck that's short by no more than the tolerance needs no test, even aft
 
 test "short runs that overlap make one range, which one test has to cover" with scenarios {
   with_tolerance(crew => {
-    finished = crew.cast_from([
+    finished = crew.cast(pile_a, [
       truck_a,
       (3_000, 9_000, 16_000),
       (3_000, 5_000, 12_000),
@@ -688,38 +686,35 @@ test "short runs that overlap make one range, which one test has to cover" with 
 }
 
 test "a short run shows as soon as its last truck is logged" with scenarios {
-  short = `[{"sign":"too_little_concrete","span":{"from_mm":4000,"to_mm":13000}}]`
+  short = "too_little_concrete 4000-13000"
   with_tolerance(crew => {
-    expect crew.findings_after([
+    expect crew.findings_after(pile_a, [
       (5m, truck_a),
       (5m, (3_000, 9_000, 16_000)),
       (5m, (911, 8_000, 12_000)),
       (5m, (3_000, 4_000, 11_000)),
       (5m, (3_000, 1_000, 7_000)),
-    ]) == ["[]", "[]", "[]", short, short]
+    ]) == ["", "", "", short, short]
   })
 }
 
 test "a sounding that's higher by no more than the tolerance shows no width" with scenarios {
   with_tolerance(crew => {
-    expect findings_in(crew.cast_from([truck_a, (0, 12_800, 16_000), truck_b])) == ""
+    expect findings_in(crew.cast(pile_a, [truck_a, (0, 12_800, 16_000), truck_z])) == ""
     log = crew.tester.get("{pile_a}/trucks")
     expect not log.json_at("trucks.1").contains("filled")
     expect not log.json_at("trucks.1").contains("width_mm")
-    expect log.json_at("trucks.2.filled") == span(1_000, 12_800).finish()
+    expect log.json_at("trucks.2.filled") == span_json(1_000, 12_800).finish()
     expect crew.tester.get("{pile_a}/width?depth_mm=12900").body == `{"width_mm":null}`
   })
 }
 
 test "a rise within the tolerance doesn't use up a pulled pipe's doubt" with scenarios {
   with_tolerance(crew => {
-    finished = crew.cast_from([truck_a, (0, 13_000, 12_000), (1, 12_999, 16_000), truck_b])
-    expect ranges_in(finished, "findings", "sign") == [
-      "unburied_pipe 13000-13000",
-      "unburied_pipe 12999-16000",
-      "no_rise 12999-16000",
-      "unburied_pipe 1000-16000",
-    ]
+    finished = crew.cast(pile_a, [truck_a, (0, 13_000, 12_000), (1, 12_999, 16_000), truck_z])
+    expect findings_in(finished)
+      == "unburied_pipe 13000-13000, unburied_pipe 12999-16000, no_rise 12999-16000, "
+        + "unburied_pipe 1000-16000"
     expect doubts_in(finished) == "test_of_suspect 1000-16000"
   })
 }
@@ -727,7 +722,7 @@ test "a rise within the tolerance doesn't use up a pulled pipe's doubt" with sce
 test "a good pour that's sounded with the pipe out needs no test, and is shown as it was logged"
     with scenarios {
   with_tolerance(crew => {
-    _ = crew.cast_from([truck_a, truck_b, (0, 1_100, pipe_out)])
+    _ = crew.cast(pile_a, [truck_a, truck_z, (0, 1_100, pipe_out)])
     expect crew.accept(pile_a).status() == 201
     crew.cast_and_accept(pile_b)
     expect crew.release().status() == 201
@@ -755,21 +750,21 @@ test "a good pour that's sounded with the pipe out needs no test, and is shown a
   })
 }
 
-test "a stored pour takes a sounding with the pipe out, and one that gave 0 stays in doubt"
+test "after a restart, a pour takes pipe_out, and one that gave a pipe_mm of 0 stays in doubt"
     with scenarios {
   with_tolerance(crew => {
-    finished = crew.cast_from([truck_a, truck_b, (0, 1_100, 0)])
+    finished = crew.cast(pile_a, [truck_a, truck_z, (0, 1_100, 0)])
     expect doubts_in(finished) == "test_of_suspect 1000-1100"
     _ = crew.set_tolerance(pile_b, 200)
     crew.prepare(pile_b)
     _ = crew.log(pile_b, 1, truck_a)
-    _ = crew.log(pile_b, 2, truck_b)
+    _ = crew.log(pile_b, 2, truck_z)
     kill()
     start([])
 
     expect crew.tester.get(pile_a).body == finished.body
     expect crew.log(pile_b, 3, (0, 1_100, pipe_out)).text_at("status") == "pouring"
-    _ = crew.engineer.post("{pile_b}/finish", `{}`)
+    _ = crew.finish(pile_b)
     expect crew.accept(pile_b).status() == 201
   })
 }
@@ -781,7 +776,7 @@ test "a top that sank with the pipe out isn't accepted until that's tested" with
   ]
   (levels, findings, from_mm, to_mm) = each(cases)
   with_tolerance(crew => {
-    finished = crew.cast_from([truck_a, truck_b] + levels.map(level => (0, level, pipe_out)))
+    finished = crew.cast(pile_a, [truck_a, truck_z] + levels.map(level => (0, level, pipe_out)))
     expect findings_in(finished) == findings
     expect doubts_in(finished) == "test_of_suspect {from_mm}-{to_mm}"
     expect refusal(crew.accept(pile_a)) == "409 doubts_remain"
@@ -792,7 +787,7 @@ test "a top that sank with the pipe out isn't accepted until that's tested" with
 
 test "a top that sank isn't cleared by a test of the space that it left" with scenarios {
   with_pier(crew => {
-    finished = crew.cast_from([truck_a, truck_b, (0, 1_900, pipe_out)])
+    finished = crew.cast(pile_a, [truck_a, truck_z, (0, 1_900, pipe_out)])
     _ = crew.report(pile_a, "sound", 1_000, 1_900)
     expect refusal(crew.accept(pile_a)) == "409 doubts_remain"
     expect findings_in(finished) == "level_fell 1000-20000"
@@ -803,7 +798,7 @@ test "a top that sank isn't cleared by a test of the space that it left" with sc
 
 test "concrete that follows a sounding with the pipe out needs a test" with scenarios {
   with_tolerance(crew => {
-    finished = crew.cast_from([truck_a, (0, 13_000, pipe_out), truck_b])
+    finished = crew.cast(pile_a, [truck_a, (0, 13_000, pipe_out), truck_z])
     expect findings_in(finished) == "unburied_pipe 1000-16000"
     expect refusal(crew.accept(pile_a)) == "409 doubts_remain"
     _ = crew.report(pile_a, "sound", 1_000, 16_000)
@@ -812,13 +807,13 @@ test "concrete that follows a sounding with the pipe out needs a test" with scen
 }
 
 test "concrete that follows a pulled pipe needs a test, even if it only overflows" with scenarios {
-  cases: List<(Int?, Text)> = [
+  cases: List<(Depth?, Text)> = [
     (pipe_out, "unburied_pipe 1000-16000"),
     (0, "unburied_pipe 1000-1000, unburied_pipe 1000-16000"),
   ]
   (pipe, findings) = each(cases)
   with_pier(crew => {
-    finished = crew.cast_from([truck_a, truck_b, (0, 1_000, pipe), (5_000, 1_000, 16_000)])
+    finished = crew.cast(pile_a, [truck_a, truck_z, (0, 1_000, pipe), (5_000, 1_000, 16_000)])
     expect refusal(crew.accept(pile_a)) == "409 doubts_remain"
     expect findings_in(finished) == findings
     expect doubts_in(finished) == "test_of_suspect 1000-16000"
@@ -829,7 +824,7 @@ test "concrete that follows a pulled pipe needs a test, even if it only overflow
 
 test "a pipe that's pulled during a clear rise puts the next truck in doubt" with scenarios {
   with_pier(crew => {
-    finished = crew.cast_from([truck_a, (4_000, 9_000, 0), (7_000, 1_000, 16_000)])
+    finished = crew.cast(pile_a, [truck_a, (4_000, 9_000, 0), (7_000, 1_000, 16_000)])
     _ = crew.report(pile_a, "sound", 9_000, 13_000)
     expect refusal(crew.accept(pile_a)) == "409 doubts_remain"
     expect findings_in(finished) == "unburied_pipe 9000-13000, unburied_pipe 1000-16000"
@@ -839,10 +834,10 @@ test "a pipe that's pulled during a clear rise puts the next truck in doubt" wit
   })
 }
 
-test "a truck that only inherits that doubt doesn't start it again" with scenarios {
+test "a truck that only inherits a pulled pipe's doubt doesn't start it again" with scenarios {
   with_pier(crew => {
     finished =
-      crew.cast_from([truck_a, (4_000, 9_000, 0), (3_500, 5_000, 12_000), (3_500, 1_000, 8_000)])
+      crew.cast(pile_a, [truck_a, (4_000, 9_000, 0), (3_500, 5_000, 12_000), (3_500, 1_000, 8_000)])
     expect findings_in(finished) == "unburied_pipe 9000-13000, unburied_pipe 5000-12000"
     expect doubts_in(finished) == "test_of_suspect 5000-13000"
   })
@@ -854,7 +849,7 @@ test "pipe_out is taken only in place of pipe_mm, for a sounding that follows co
     crew.prepare(pile_a)
     expect refusal(crew.log(pile_a, 1, (0, 20_000, pipe_out))) == "409 no_concrete_yet"
     _ = crew.log(pile_a, 1, truck_a)
-    _ = crew.log(pile_a, 2, truck_b)
+    _ = crew.log(pile_a, 2, truck_z)
 
     history = crew.tester.get("{pile_a}/history").body
     expect crew.log(pile_a, 3, (500, 400, pipe_out)).status() == 400
@@ -884,7 +879,7 @@ test "pipe_out is taken only in place of pipe_mm, for a sounding that follows co
 
 test "a defect reopens an accepted pile, and a sound test doesn't" with scenarios {
   with_pier(crew => {
-    _ = crew.cast(pile_a)
+    _ = crew.cast(pile_a, steady_trucks())
     _ = crew.accept(pile_a)
     expect crew.report(pile_a, "sound", 0, 20_000).text_at("status") == "accepted"
     expect crew.report(pile_a, "defect", 5_000, 6_000).text_at("status") == "in_doubt"
@@ -895,13 +890,13 @@ test "a defect reopens an accepted pile, and a sound test doesn't" with scenario
 fn Crew.order_repair(self, pile: Str, from_mm: Int, to_mm: Int) -> Reply {
   @designer.post(
     "{pile}/repair-orders",
-    json.object().object("span", span(from_mm, to_mm)).finish(),
+    json.object().object("span", span_json(from_mm, to_mm)).finish(),
   )
 }
 
 test "a neck is found, repaired, tested again and accepted" with scenarios {
   with_pier(crew => {
-    _ = crew.cast(pile_a, [2])
+    _ = crew.cast(pile_a, steady_trucks(short: [2]))
     _ = crew.report(pile_a, "defect", 13_000, 14_000)
     expect refusal(crew.order_repair(pile_a, 12_500, 20_001)) == "409 below_bottom"
     expect crew.order_repair(pile_a, 12_500, 14_500).int_at("doubts.2.repair") == 1
@@ -917,6 +912,10 @@ test "a neck is found, repaired, tested again and accepted" with scenarios {
   })
 }
 
+fn Crew.finish_repair(self, pile: Str, number: Int) -> Reply {
+  @engineer.post("{pile}/repairs", json.object().put("repair", number).finish())
+}
+
 fn Crew.reject(self, pile: Str, replacements: [Str]) -> Reply {
   @designer.post(
     "{pile}/rejection",
@@ -926,7 +925,7 @@ fn Crew.reject(self, pile: Str, replacements: [Str]) -> Reply {
 
 test "a rejected pile is closed, and its replacements start from the beginning" with scenarios {
   with_pier(crew => {
-    _ = crew.cast(pile_a, [2])
+    _ = crew.cast(pile_a, steady_trucks(short: [2]))
     expect crew.reject(pile_a, ["A1", "A2"]).json_at("replaced_by") == `["A1","A2"]`
     expect crew.tester.get("/piers/P1/piles/A2").text_at("status") == "awaiting_drilling"
     expect refusal(crew.report(pile_a, "sound", 0, 20_000)) == "409 pile_rejected"
@@ -951,7 +950,7 @@ fn Crew.release(self) -> Reply { @engineer.post("/piers/P1/release", `{}`) }
 fn Crew.may_proceed(self) -> Bool { @engineer.get("/piers/P1").json_at("may_proceed") == "true" }
 
 fn Crew.cast_and_accept(self, pile: Str) {
-  _ = @cast(pile)
+  _ = @cast(pile, steady_trucks())
   expect @accept(pile).status() == 201
 }
 
@@ -1001,7 +1000,7 @@ test "a defect that races with the acceptance and the release always stops the p
     with scenarios {
   with_pier(crew => {
     crew.cast_and_accept(pile_a)
-    _ = crew.cast(pile_b)
+    _ = crew.cast(pile_b, steady_trucks())
     statuses = simulate(only: [], () => tasks.map_index(3, i => match i {
       0 => crew.report(pile_b, "defect", 5_000, 6_000).status()
       1 => crew.accept(pile_b).status()
@@ -1024,7 +1023,7 @@ test "someone who's dismissed is shut out, and their signatures stand" with scen
     expect anonymous().post("/login", `{"name":"nasrin","password":"nasrin password"}`).status()
       == 403
     expect crew.admin.get("/people").json_at("items.1.is_dismissed") == "true"
-    expect crew.pour(pile_a, 1).status() == 201
+    expect crew.log(pile_a, 1, truck_a).status() == 201
   })
 }
 
@@ -1049,9 +1048,9 @@ fn expect_shut_out(admin: TestClient) {
   expect refusal(anonymous().post("/login", login.finish())) == "403 shut_out"
 }
 
-// With RELEASE=earlier, the admin is added as an earlier release did it, with nobody shut out.
-fn either_release() -> u8 {
-  if Env.get("RELEASE") == "earlier" {
+// With VERSION=earlier, the admin is added as an earlier version did it, with nobody shut out.
+fn either_version() -> u8 {
+  if Env.get("VERSION") == "earlier" {
     add_admin_only() catch _ { return 1 }
   }
 
@@ -1065,9 +1064,9 @@ fn add_admin_only() {
   }
 }
 
-test "a new admin shuts out both of an earlier release's for good, and the crew stays"
+test "a new admin shuts out both of an earlier version's for good, and the crew stays"
     with scenarios {
-  scenarios.run(either_release, autostart: false, settings: ["RELEASE=earlier"], () => {
+  scenarios.run(either_version, autostart: false, settings: ["VERSION=earlier"], () => {
     start_with_admin("first")
     first = log_in("first")
     designer = hire(first, "farida", "designer")
@@ -1078,7 +1077,7 @@ test "a new admin shuts out both of an earlier release's for good, and the crew 
     second = log_in("second")
 
     // This start adds no admin.
-    start(["RELEASE=today"])
+    start(["VERSION=today"])
     for admin in [first, second] { expect admin.get("/people").status() == 200 }
 
     start_with_admin("third")
@@ -1257,7 +1256,7 @@ fn crew_after(time: Duration) -> Crew {
 
 test "a sound test that's resent after a day doesn't clear a later defect" with scenarios {
   with_pier(crew => {
-    _ = crew.cast_from([truck_a, truck_b])
+    _ = crew.cast(pile_a, [truck_a, truck_z])
     expect crew.with_key("report-1").report(pile_a, "sound", 2_000, 20_000).status() == 201
     _ = crew.report(pile_a, "defect", 9_000, 10_000)
     history = crew.tester.get("{pile_a}/history").body
@@ -1328,7 +1327,7 @@ test "a key is used up only by a request that's taken, and only for its sender" 
   with_pier(crew => {
     keyed = crew.with_key("k")
     expect refusal(keyed.report(pile_a, "sound", 0, 20_000)) == "409 wrong_stage"
-    for pile in [pile_a, pile_b] { _ = crew.cast(pile) }
+    for pile in [pile_a, pile_b] { _ = crew.cast(pile, steady_trucks()) }
     wait(delay)
     expect keyed.report(pile_a, "sound", 0, 20_000).status() == 201
 
@@ -1388,11 +1387,11 @@ test "whatever fails, an acknowledged truck is kept and a retry doesn't log it t
     with scenarios {
   with_pier(crew => {
     crew.prepare(pile_a)
-    reply = simulate(() => crew.pour(pile_a, 1))
+    reply = simulate(() => crew.log(pile_a, 1, truck_a))
 
     is_logged = crew.tester.get("{pile_a}/trucks").int_at("trucks.size") == 1
     if reply.end is :status(201) { expect is_logged }
-    expect crew.pour(pile_a, 1).status() == if is_logged { 409 } else { 201 }
+    expect crew.log(pile_a, 1, truck_a).status() == if is_logged { 409 } else { 201 }
     expect crew.tester.get("{pile_a}/history").int_at("items.size") == 6
   })
 }
@@ -1419,7 +1418,7 @@ test "piers are listed a page at a time, in the order of their names' bytes" wit
 
 test "a pile's history comes a page at a time, and its log all at once" with scenarios {
   with_pier(crew => {
-    _ = crew.cast_from([truck_a, truck_b])
+    _ = crew.cast(pile_a, [truck_a, truck_z])
     first = crew.tester.get("{pile_a}/history?limit=5")
     expect texts_in(first, "items", "event.type")
       == ["designed", "inspected", "inspected", "inspected", "authorized"]
@@ -1463,7 +1462,7 @@ test "the design says how deep the pipe has to be buried" with scenarios {
   with_pier(crew => {
     crew.prepare_pile_c(`"min_burial_mm":` + "{burial}")
     _ = crew.log(pile_c, 1, truck_a)
-    expect findings_in(crew.log(pile_c, 2, truck_b)) == findings
+    expect findings_in(crew.log(pile_c, 2, truck_z)) == findings
   })
 }
 
@@ -1490,7 +1489,7 @@ test "the design says how long a pause may be" with scenarios {
     crew.prepare_pile_c(short_times)
     _ = crew.log(pile_c, 1, truck_a)
     wait(pause)
-    expect findings_in(crew.log(pile_c, 2, truck_b)) == findings
+    expect findings_in(crew.log(pile_c, 2, truck_z)) == findings
   })
 }
 
@@ -1498,7 +1497,7 @@ test "a release that was withdrawn isn't put back by resending it" with scenario
   with_server(() => {
     crew = hire_crew()
     _ = crew.add_pier("P1", ["A"])
-    _ = crew.cast_from([truck_a, truck_b])
+    _ = crew.cast(pile_a, [truck_a, truck_z])
     _ = crew.accept(pile_a)
     first = crew.with_key("r1").release()
     expect first.status() == 201 and crew.may_proceed()
@@ -1520,16 +1519,15 @@ test "a release that was withdrawn isn't put back by resending it" with scenario
 
 test "repairs that touch are two doubts, and each needs a test once it's done" with scenarios {
   with_pier(crew => {
-    _ = crew.cast_from([truck_a, truck_b])
+    _ = crew.cast(pile_a, [truck_a, truck_z])
     _ = crew.order_repair(pile_a, 5_000, 6_000)
     ordered = crew.order_repair(pile_a, 6_000, 7_000)
     expect doubts_in(ordered) == "repair 5000-6000, repair 6000-7000"
     expect ordered.int_at("doubts.0.repair") == 1 and ordered.int_at("doubts.1.repair") == 2
 
-    _ = crew.engineer.post("{pile_a}/repairs", `{"repair":2}`)
+    _ = crew.finish_repair(pile_a, 2)
     expect doubts_in(crew.report(pile_a, "sound", 2_000, 20_000)) == "repair 5000-6000"
-    expect doubts_in(crew.engineer.post("{pile_a}/repairs", `{"repair":1}`))
-      == "retest_of_repair 5000-6000"
+    expect doubts_in(crew.finish_repair(pile_a, 1)) == "retest_of_repair 5000-6000"
     expect refusal(crew.accept(pile_a)) == "409 doubts_remain"
     _ = crew.report(pile_a, "sound", 5_000, 6_000)
     expect crew.accept(pile_a).status() == 201
@@ -1550,8 +1548,8 @@ test "a pile that's rejected during its pour keeps its log, and takes no more" w
     expect findings_in(pile) == "no_rise 13000-16000" and doubts_in(pile) == ""
     expect crew.tester.get("{pile_a}/trucks").int_at("trucks.size") == 2
     expect crew.tester.get("{pile_a}/width?depth_mm=15000").int_at("width_mm") == 1_044
-    expect refusal(crew.log(pile_a, 3, truck_b)) == "409 pile_rejected"
-    expect refusal(crew.engineer.post("{pile_a}/finish", `{}`)) == "409 pile_rejected"
+    expect refusal(crew.log(pile_a, 3, truck_z)) == "409 pile_rejected"
+    expect refusal(crew.finish(pile_a)) == "409 pile_rejected"
 
     pier = crew.tester.get("/piers/P1")
     expect pier.json_at("piles")
@@ -1605,9 +1603,9 @@ fn set_up_customer(name: Str) -> Customer {
   _ = crew.add_pier(name, ["A"])
   _ = crew.reject(first, ["A1"])
   _ = crew.set_tolerance(second, 100)
-  _ = crew.cast(second, [2])
+  _ = crew.cast(second, steady_trucks(short: [2]))
   _ = crew.order_repair(second, 13_000, 14_000)
-  _ = crew.engineer.post("{second}/repairs", `{"repair":1}`)
+  _ = crew.finish_repair(second, 1)
   _ = crew.report(second, "sound", 12_000, 16_000)
   _ = crew.accept(second)
   expect crew.engineer.post("{pier}/release", `{}`).status() == 201
