@@ -1,36 +1,67 @@
-// These tests run the real server on a simulated network, disk and clock.
+// How a scene starts the server, and two searches of all its routes. The scenes on each topic are
+// in scenes/.
 import json
 import tasks
 import server/access_test { Customer }
 import server/request_search
-import ./depths { Depth }
-import ./pour { Litres }
-import ./samples { Measured, opening_sounding, pipe_out, sounding, truck_a, truck_z }
 import server/scenarios {
   Reply, TestClient, anonymous, as_user, kill, move_clock, start, stored_rows, wait,
 }
+import ./depths { Depth }
+import ./samples { Measured, opening_sounding, pipe_out, sounding, truck_a, truck_z }
+import ./scenes/helpers {
+  Crew, doubts_in, every_step, findings_in, hire, hire_crew, invite, join, log_in, pile_a, pile_b,
+  pile_c, plan, refusal, short_times, span_json, steady_truck, steady_trucks, texts_in, with_pier,
+  with_tolerance,
+}
 
-fn with_server(scene: fn()) {
+pub fn with_server(scene: fn()) {
   scenarios.run(main, settings: ["ADMIN_NAME=admin", "ADMIN_PASSWORD=admin password"], scene)
 }
 
-fn log_in(name: Str) -> TestClient {
-  login = json.object().put("name", name).put("password", "{name} password").finish()
-  as_user(name).with_login(anonymous().post("/login", login))
+// With VERSION=earlier, the admin is added as an earlier version did it, with nobody shut out.
+pub fn either_version() -> u8 {
+  if Env.get("VERSION") == "earlier" {
+    add_admin_only() catch _ { return 1 }
+  }
+
+  main()
 }
 
-fn invite(by: TestClient, name: Str, role: Str) -> Reply {
-  by.post("/people", json.object().put("name", name).put("role", role).finish())
+fn add_admin_only() {
+  with saved_state.Store = database.open() {
+    members.add_admin_from_env("ADMIN_NAME", "ADMIN_PASSWORD", database, admin_role)
+    database.close()
+  }
 }
 
-fn join(name: Str, invitation: Reply) -> Reply {
-  body = json.object().put("code", invitation.text_at("code")).put("password", "{name} password")
-  anonymous().post("/join", body.finish())
-}
+// The crew shares everything, so the two "customers" differ only in their people and their pier.
+// This passes through every route, for the two searches below to copy.
+fn set_up_customer(name: Str) -> Customer {
+  crew = hire_crew("{name}_")
+  (pier, first, second) = ("/piers/{name}", "/piers/{name}/piles/A", "/piers/{name}/piles/A1")
+  _ = crew.add_pier(name, ["A"])
+  _ = crew.reject(first, ["A1"])
+  _ = crew.set_tolerance(second, 100)
+  _ = crew.cast(second, steady_trucks(short: [2]))
+  _ = crew.order_repair(second, 13_000, 14_000)
+  _ = crew.finish_repair(second, 1)
+  _ = crew.report(second, "sound", 12_000, 16_000)
+  _ = crew.accept(second)
+  expect crew.engineer.post("{pier}/release", `{}`).status() == 201
+  _ = crew.designer.post("{pier}/piles", plan("B"))
 
-fn hire(admin: TestClient, name: Str, role: Str) -> TestClient {
-  expect join(name, invite(admin, name, role)).status() == 204
-  log_in(name)
+  change = json.object()
+    .put("old_password", "{name}_spare password")
+    .put("new_password", "{name} changed it")
+  expect hire(crew.admin, "{name}_spare", "tester").post("/password", change.finish()).status()
+    == 200
+
+  Customer {
+    people: [crew.designer, crew.engineer, crew.inspector, crew.tester],
+    staff: [crew.admin],
+    staff_only: ["/people/*"],
+  }
 }
 
 test "only an admin invites, and an invitation works once" with scenarios {
@@ -64,50 +95,6 @@ test "an invitation that has expired can be made again" with scenarios {
   })
 }
 
-data Crew {
-  admin: TestClient,
-  engineer: TestClient,
-  inspector: TestClient,
-  tester: TestClient,
-  designer: TestClient,
-}
-
-fn hire_crew(prefix: Str = "") -> Crew {
-  admin = log_in("admin")
-  Crew {
-    admin,
-    engineer: hire(admin, "{prefix}rahim", "engineer"),
-    inspector: hire(admin, "{prefix}nasrin", "inspector"),
-    tester: hire(admin, "{prefix}karim", "tester"),
-    designer: hire(admin, "{prefix}farida", "designer"),
-  }
-}
-
-// A pile that's 1 m wide, so each metre of it needs 785.4 litres.
-fn plan(name: Str) -> Text {
-  `{"name":"` + name + `","design":{"diameter_mm":1000,"cutoff_mm":2000,"toe_mm":20000}}`
-}
-
-fn Crew.add_pier(self, name: Str, piles: [Str]) -> Reply {
-  @designer.post(
-    "/piers",
-    `{"name":"` + name + `","piles":[` + piles.map(pile => plan(pile)).join(",") + "]}",
-  )
-}
-
-// Runs a scene in which pier P1 has the piles A and B.
-fn with_pier(scene: fn(Crew)) {
-  with_server(() => {
-    crew = hire_crew()
-    expect crew.add_pier("P1", ["A", "B"]).status() == 201
-    scene(crew)
-  })
-}
-
-const pile_a = "/piers/P1/piles/A"
-
-fn refusal(reply: Reply) -> Text { "{reply.status()} {reply.text_at("error")}" }
-
 test "a designer lays out a pier, and it survives a crash" with scenarios {
   with_pier(crew => {
     expect crew.designer.post("/piers/P1/piles", plan("C")).status() == 201
@@ -135,21 +122,6 @@ test "a pier needs piles with names of their own and a sensible design" with sce
     expect refusal(crew.engineer.post("/piers/P1/piles", plan("C"))) == "403 wrong_role"
     expect refusal(crew.admin.post("/piers/P1/piles", plan("C"))) == "403 wrong_role"
   })
-}
-
-fn Crew.pass(self, pile: Str, stop: Str) -> Reply {
-  body = json.object().put("stop", stop).put("passed", true)
-  @inspector.post(
-    "{pile}/inspections",
-    (if stop == "drilling" { body.put("depth_mm", 20_000) } else { body }).finish(),
-  )
-}
-
-fn Crew.authorize(self, pile: Str) -> Reply { @engineer.post("{pile}/authorization", `{}`) }
-
-fn Crew.prepare(self, pile: Str) {
-  for stop in ["drilling", "cleaning", "cage"] { expect @pass(pile, stop).status() == 201 }
-  expect @authorize(pile).text_at("status") == "authorized"
 }
 
 test "pouring can't be authorized on an expired cleaning inspection" with scenarios {
@@ -188,18 +160,6 @@ test "only an inspector signs a stop, and a failed one is kept with its reason" 
   })
 }
 
-// One of five trucks that each raise the level by 4 m, with the pipe well buried. 3,142 litres are
-// enough for that.
-fn steady_truck(number: Int, litres: Litres = 3_500) -> Measured {
-  level = 20_000 - 4_000 * number
-  (litres, level, min(level + 7_000, 19_700))
-}
-
-// All five of them. Those that `short` numbers have too little concrete.
-fn steady_trucks(short: [Int] = []) -> List<Measured> {
-  List.filled_by(5, i => steady_truck(i + 1, if short.has(i + 1) { 3_000 } else { 3_500 }))
-}
-
 test "the first truck needs an authorization that hasn't lapsed" with scenarios {
   with_pier(crew => {
     expect refusal(crew.log(pile_a, 1, truck_a)) == "409 drilling_unsigned"
@@ -216,13 +176,6 @@ test "the first truck needs an authorization that hasn't lapsed" with scenarios 
     expect crew.log(pile_a, 2, truck_z).int_at("pour.level_mm") == 1_000
     expect refusal(crew.pass(pile_a, "cleaning")) == "409 wrong_stage"
   })
-}
-
-fn Crew.log(self, pile: Str, number: Int, measured: Measured) -> Reply {
-  (litres, level, pipe) = measured
-  reading = json.object().put("number", number).put("volume_litres", litres).put("level_mm", level)
-  body = if pipe is some(tip) { reading.put("pipe_mm", tip) } else { reading.put("pipe_out", true) }
-  @engineer.post("{pile}/trucks", body.finish())
 }
 
 test "a sounding before any concrete is refused, and changes nothing" with scenarios {
@@ -312,17 +265,6 @@ test "a failed inspection that races with the first truck never lets both throug
   })
 }
 
-fn span_json(from_mm: Int, to_mm: Int) -> json.Writer {
-  json.object().put("from_mm", from_mm).put("to_mm", to_mm)
-}
-
-fn Crew.report(self, pile: Str, outcome: Str, from_mm: Int, to_mm: Int) -> Reply {
-  body = json.object().put("method", "sonic logging").put("outcome", outcome)
-  @tester.post("{pile}/tests", body.object("span", span_json(from_mm, to_mm)).finish())
-}
-
-fn Crew.accept(self, pile: Str) -> Reply { @designer.post("{pile}/acceptance", `{}`) }
-
 test "a pile with a clean log needs only the designer's word" with scenarios {
   with_pier(crew => {
     expect refusal(crew.accept(pile_a)) == "409 wrong_stage"
@@ -373,28 +315,6 @@ test "a pulled pipe is reported at once, and a pour that stops short is in doubt
     expect findings_in(crew.log(pile_a, 2, (3_500, 12_000, 15_000))) == "unburied_pipe 12000-16000"
     expect doubts_in(crew.finish(pile_a)) == "test_of_suspect 2000-16000"
   })
-}
-
-// Authorizes a fresh pile and logs each reading after its wait. Returns the findings after each.
-fn Crew.findings_after(self, pile: Str, readings: [(Duration, Measured)]) -> List<Text> {
-  @prepare(pile)
-  var findings = List<Text>()
-  for index, (delay, measured) in readings {
-    wait(delay)
-    reply = @log(pile, index + 1, measured)
-    expect reply.status() == 201
-    findings.push(findings_in(reply))
-  }
-
-  findings
-}
-
-fn Crew.finish(self, pile: Str) -> Reply { @engineer.post("{pile}/finish", `{}`) }
-
-// Takes a fresh pile to the end of its pour, with these readings five minutes apart.
-fn Crew.cast(self, pile: Str, readings: [Measured]) -> Reply {
-  _ = @findings_after(pile, readings.map(measured => (5m, measured)))
-  @finish(pile)
 }
 
 test "a sounding doesn't hide a long pause" with scenarios {
@@ -457,18 +377,6 @@ test "a fall in the level, and a pipe's tip below the surface, are in the range 
     expect crew.accept(pile_a).status() == 201
   })
 }
-
-// A pile's findings or doubts, each as its `label` and its range.
-fn ranges_in(pile: Reply, list: Str, label: Str) -> List<Text> {
-  List.filled_by(pile.int_at("{list}.size"), i => {
-    (from_mm, to_mm) =
-      (pile.int_at("{list}.{i}.span.from_mm"), pile.int_at("{list}.{i}.span.to_mm"))
-    "{pile.text_at("{list}.{i}.{label}")} {from_mm}-{to_mm}"
-  })
-}
-
-fn findings_in(pile: Reply) -> Text { ranges_in(pile, "findings", "sign").join(", ") }
-fn doubts_in(pile: Reply) -> Text { ranges_in(pile, "doubts", "need").join(", ") }
 
 test "a pulled pipe that a sounding logs puts the next truck in doubt" with scenarios {
   with_pier(crew => {
@@ -552,10 +460,6 @@ test "first concrete that's dropped through the slurry needs a test down to the 
     _ = crew.report(pile_a, "sound", 1_000, 20_000)
     expect crew.accept(pile_a).status() == 201
   })
-}
-
-fn Crew.set_tolerance(self, pile: Str, mm: Int) -> Reply {
-  @designer.post("{pile}/tolerance", json.object().put("level_tolerance_mm", mm).finish())
 }
 
 fn tolerance_of(pile: Reply) -> Int { pile.int_at("design.level_tolerance_mm") }
@@ -642,14 +546,6 @@ test "a tolerance that races with the first truck is taken only if it came first
     } else {
       expect outcomes == ["409 wrong_stage", "0"]
     }
-  })
-}
-
-// Runs a scene in which pile A has a tolerance of 200 mm.
-fn with_tolerance(scene: fn(Crew)) {
-  with_pier(crew => {
-    expect crew.set_tolerance(pile_a, 200).status() == 201
-    scene(crew)
   })
 }
 
@@ -887,13 +783,6 @@ test "a defect reopens an accepted pile, and a sound test doesn't" with scenario
   })
 }
 
-fn Crew.order_repair(self, pile: Str, from_mm: Int, to_mm: Int) -> Reply {
-  @designer.post(
-    "{pile}/repair-orders",
-    json.object().object("span", span_json(from_mm, to_mm)).finish(),
-  )
-}
-
 test "a neck is found, repaired, tested again and accepted" with scenarios {
   with_pier(crew => {
     _ = crew.cast(pile_a, steady_trucks(short: [2]))
@@ -910,17 +799,6 @@ test "a neck is found, repaired, tested again and accepted" with scenarios {
     expect crew.accept(pile_a).text_at("status") == "accepted"
     expect crew.order_repair(pile_a, 2_000, 3_000).text_at("status") == "in_doubt"
   })
-}
-
-fn Crew.finish_repair(self, pile: Str, number: Int) -> Reply {
-  @engineer.post("{pile}/repairs", json.object().put("repair", number).finish())
-}
-
-fn Crew.reject(self, pile: Str, replacements: [Str]) -> Reply {
-  @designer.post(
-    "{pile}/rejection",
-    `{"replacements":[` + replacements.map(name => plan(name)).join(",") + "]}",
-  )
 }
 
 test "a rejected pile is closed, and its replacements start from the beginning" with scenarios {
@@ -942,16 +820,6 @@ test "a rejection without a new pile changes nothing" with scenarios {
     expect crew.tester.get("/piers/P1").int_at("piles.size") == 2
     expect crew.tester.get("{pile_a}/history").int_at("items.size") == 1
   })
-}
-
-const pile_b = "/piers/P1/piles/B"
-
-fn Crew.release(self) -> Reply { @engineer.post("/piers/P1/release", `{}`) }
-fn Crew.may_proceed(self) -> Bool { @engineer.get("/piers/P1").json_at("may_proceed") == "true" }
-
-fn Crew.cast_and_accept(self, pile: Str) {
-  _ = @cast(pile, steady_trucks())
-  expect @accept(pile).status() == 201
 }
 
 test "a pier waits for every pile, and for the replacement of one that's rejected" with scenarios {
@@ -1048,22 +916,6 @@ fn expect_shut_out(admin: TestClient) {
   expect refusal(anonymous().post("/login", login.finish())) == "403 shut_out"
 }
 
-// With VERSION=earlier, the admin is added as an earlier version did it, with nobody shut out.
-fn either_version() -> u8 {
-  if Env.get("VERSION") == "earlier" {
-    add_admin_only() catch _ { return 1 }
-  }
-
-  main()
-}
-
-fn add_admin_only() {
-  with saved_state.Store = database.open() {
-    members.add_admin_from_env("ADMIN_NAME", "ADMIN_PASSWORD", database, admin_role)
-    database.close()
-  }
-}
-
 test "a new admin shuts out both of an earlier version's for good, and the crew stays"
     with scenarios {
   scenarios.run(either_version, autostart: false, settings: ["VERSION=earlier"], () => {
@@ -1154,46 +1006,6 @@ test "a new password ends the old sessions" with scenarios {
   })
 }
 
-// Every POST under /piers, as whose job it is, its path and its body. They can be taken in this
-// order once pile B is accepted.
-fn every_step() -> List<(Text, Text, Text)> {
-  [
-    ("designer", "/piers", `{"name":"P2","piles":[` + plan("A") + "]}"),
-    ("designer", "{pile_a}/tolerance", `{"level_tolerance_mm":200}`),
-    ("inspector", "{pile_a}/inspections", `{"stop":"drilling","passed":true,"depth_mm":20000}`),
-    ("inspector", "{pile_a}/inspections", `{"stop":"cleaning","passed":true}`),
-    ("inspector", "{pile_a}/inspections", `{"stop":"cage","passed":true}`),
-    ("engineer", "{pile_a}/authorization", `{}`),
-    (
-      "engineer",
-      "{pile_a}/trucks",
-      `{"number":1,"volume_litres":17000,"level_mm":0,"pipe_mm":19700}`,
-    ),
-    ("engineer", "{pile_a}/finish", `{}`),
-    ("designer", "{pile_a}/repair-orders", `{"span":{"from_mm":0,"to_mm":9}}`),
-    ("engineer", "{pile_a}/repairs", `{"repair":1}`),
-    (
-      "tester",
-      "{pile_a}/tests",
-      `{"method":"core","outcome":"sound","span":{"from_mm":0,"to_mm":9}}`,
-    ),
-    ("designer", "{pile_a}/acceptance", `{}`),
-    ("engineer", "/piers/P1/release", `{}`),
-    ("designer", "/piers/P1/piles", plan("C")),
-    ("designer", "{pile_a}/rejection", `{"replacements":[` + plan("A1") + "]}"),
-  ]
-}
-
-fn Crew.in_role(self, role: Str) -> TestClient {
-  match role {
-    "engineer" => @engineer
-    "inspector" => @inspector
-    "tester" => @tester
-    "designer" => @designer
-    else => @admin
-  }
-}
-
 test "each step is refused to everyone but the role whose job it is" with scenarios {
   with_pier(crew => {
     crew.cast_and_accept(pile_b)
@@ -1227,17 +1039,6 @@ test "the wrong role is refused first, and a step that's refused leaves no entry
 
     expect stored_rows("history") == history
   })
-}
-
-// The same people, with this `idempotency-key` on all that they send.
-fn Crew.with_key(self, key: Str) -> Crew {
-  Crew {
-    admin: @admin.with_header("idempotency-key", key),
-    engineer: @engineer.with_header("idempotency-key", key),
-    inspector: @inspector.with_header("idempotency-key", key),
-    tester: @tester.with_header("idempotency-key", key),
-    designer: @designer.with_header("idempotency-key", key),
-  }
 }
 
 // Restarts the server after this long, and logs everyone in again.
@@ -1396,11 +1197,6 @@ test "whatever fails, an acknowledged truck is kept and a retry doesn't log it t
   })
 }
 
-// One field of each item in a reply's list.
-fn texts_in(reply: Reply, list: Str, field: Str) -> List<Text> {
-  List.filled_by(reply.int_at("{list}.size"), i => reply.text_at("{list}.{i}.{field}"))
-}
-
 test "piers are listed a page at a time, in the order of their names' bytes" with scenarios {
   with_server(() => {
     crew = hire_crew()
@@ -1448,14 +1244,6 @@ test "logging out ends just that session, and a wrong old password changes nothi
   })
 }
 
-const pile_c = "/piers/P1/piles/C"
-
-// Adds pile C, whose design also has these fields, and authorizes its pour.
-fn Crew.prepare_pile_c(self, fields: Str) {
-  expect @designer.post("/piers/P1/piles", plan("C").replace("}}", ",{fields}}}")).status() == 201
-  @prepare(pile_c)
-}
-
 test "the design says how deep the pipe has to be buried" with scenarios {
   cases: List<(Int, Text)> = [(3_000, ""), (3_001, "unburied_pipe 1000-16000")]
   (burial, findings) = each(cases)
@@ -1465,8 +1253,6 @@ test "the design says how deep the pipe has to be buried" with scenarios {
     expect findings_in(crew.log(pile_c, 2, truck_z)) == findings
   })
 }
-
-const short_times = `"cleaning_valid_minutes":30,"max_pause_minutes":10`
 
 test "the design says how long a cleaning lasts" with scenarios {
   is_late = each(false, true)
@@ -1593,35 +1379,6 @@ test "a note may have 4,000 bytes, and is kept as it was written" with scenarios
     history = crew.tester.get("{pile_a}/history")
     expect history.int_at("items.size") == 2 and history.text_at("items.1.note") == longest
   })
-}
-
-// The crew shares everything, so the two "customers" differ only in their people and their pier.
-// This passes through every route, for the next two tests to copy.
-fn set_up_customer(name: Str) -> Customer {
-  crew = hire_crew("{name}_")
-  (pier, first, second) = ("/piers/{name}", "/piers/{name}/piles/A", "/piers/{name}/piles/A1")
-  _ = crew.add_pier(name, ["A"])
-  _ = crew.reject(first, ["A1"])
-  _ = crew.set_tolerance(second, 100)
-  _ = crew.cast(second, steady_trucks(short: [2]))
-  _ = crew.order_repair(second, 13_000, 14_000)
-  _ = crew.finish_repair(second, 1)
-  _ = crew.report(second, "sound", 12_000, 16_000)
-  _ = crew.accept(second)
-  expect crew.engineer.post("{pier}/release", `{}`).status() == 201
-  _ = crew.designer.post("{pier}/piles", plan("B"))
-
-  change = json.object()
-    .put("old_password", "{name}_spare password")
-    .put("new_password", "{name} changed it")
-  expect hire(crew.admin, "{name}_spare", "tester").post("/password", change.finish()).status()
-    == 200
-
-  Customer {
-    people: [crew.designer, crew.engineer, crew.inspector, crew.tester],
-    staff: [crew.admin],
-    staff_only: ["/people/*"],
-  }
 }
 
 test "a stranger can use no route, and only an admin manages people" with scenarios {
