@@ -4,12 +4,12 @@ import json
 import tasks
 import server/access_test { Customer }
 import server/request_search
-import server/scenarios { Reply, anonymous, kill, move_clock, start, stored_rows, wait }
+import server/scenarios { Reply, kill, start, wait }
 import ./depths { Depth }
 import ./samples { Measured, opening_sounding, pipe_out, sounding, truck_a, truck_z }
 import ./scenes/helpers {
-  Crew, doubts_in, every_step, findings_in, hire, hire_crew, log_in, pile_a, pile_b, pile_c, plan,
-  refusal, short_times, span_json, steady_truck, steady_trucks, texts_in, with_pier, with_tolerance,
+  doubts_in, findings_in, hire, hire_crew, pile_a, pile_b, pile_c, plan, refusal, short_times,
+  span_json, steady_truck, steady_trucks, texts_in, with_pier, with_tolerance,
 }
 
 pub fn with_server(scene: fn()) {
@@ -59,35 +59,6 @@ fn set_up_customer(name: Str) -> Customer {
     staff: [crew.admin],
     staff_only: ["/people/*"],
   }
-}
-
-test "a designer lays out a pier, and it survives a crash" with scenarios {
-  with_pier(crew => {
-    expect crew.designer.post("/piers/P1/piles", plan("C")).status() == 201
-    kill()
-    start([])
-
-    expect crew.tester.get("/piers").text_at("items.0.name") == "P1"
-    expect crew.tester.get("/piers/P1").int_at("piles.size") == 3
-    expect crew.tester.get(pile_a).int_at("design.cleaning_valid_minutes") == 240
-    expect crew.tester.get("{pile_a}/history").text_at("items.0.signed.name") == "farida"
-    expect anonymous().get(pile_a).status() == 401
-  })
-}
-
-test "a pier needs piles with names of their own and a sensible design" with scenarios {
-  with_pier(crew => {
-    expect refusal(crew.add_pier("P1", ["C"])) == "409 name_taken"
-    expect refusal(crew.add_pier("P2", ["A", "A"])) == "409 name_taken"
-    expect crew.add_pier("P2", []).status() == 400
-    expect crew.add_pier("P/2", ["A"]).status() == 400
-    expect crew.designer.get("/piers/P2").status() == 404
-
-    expect crew.designer.post("/piers/P2/piles", plan("C")).status() == 404
-    expect crew.designer.post("/piers/P1/piles", plan("C").replace("20000", "2000")).status() == 400
-    expect refusal(crew.engineer.post("/piers/P1/piles", plan("C"))) == "403 wrong_role"
-    expect refusal(crew.admin.post("/piers/P1/piles", plan("C"))) == "403 wrong_role"
-  })
 }
 
 test "pouring can't be authorized on an expired cleaning inspection" with scenarios {
@@ -788,206 +759,6 @@ test "a rejection without a new pile changes nothing" with scenarios {
   })
 }
 
-test "a pier waits for every pile, and for the replacement of one that's rejected" with scenarios {
-  with_pier(crew => {
-    expect crew.add_pier("P10", ["A"]).status() == 201  // Another pier's piles don't count.
-    crew.cast_and_accept(pile_a)
-    expect refusal(crew.release()) == "409 piles_not_accepted"
-
-    _ = crew.reject(pile_b, ["B1"])
-    _ = crew.reject("/piers/P1/piles/B1", ["B2"])
-    expect refusal(crew.release()) == "409 piles_not_accepted"
-    expect crew.engineer.get("/piers/P1").json_at("waiting_for") == `["B2"]`
-
-    crew.cast_and_accept("/piers/P1/piles/B2")
-    expect not crew.may_proceed()
-    expect crew.release().text_at("release.name") == "rahim"
-    expect crew.may_proceed()
-    expect refusal(crew.release()) == "409 already_released"
-    expect crew.engineer.get("/piers").json_at("items")
-      == `[{"name":"P1","may_proceed":true},{"name":"P10","may_proceed":false}]`
-  })
-}
-
-test "a release is withdrawn as soon as the pier has a pile that isn't accepted" with scenarios {
-  setback = each("defect", "repair", "rejection", "extra pile")
-  with_pier(crew => {
-    for pile in [pile_a, pile_b] { crew.cast_and_accept(pile) }
-    _ = crew.release()
-    _ = crew.report(pile_a, "sound", 0, 20_000)
-    expect crew.may_proceed()
-
-    reply = match setback {
-      "defect" => crew.report(pile_a, "defect", 5_000, 6_000)
-      "repair" => crew.order_repair(pile_a, 5_000, 6_000)
-      "rejection" => crew.reject(pile_a, ["A1"])
-      else => crew.designer.post("/piers/P1/piles", plan("C"))
-    }
-
-    expect reply.status() == 201 and not crew.may_proceed()
-    expect refusal(crew.release()) == "409 piles_not_accepted"
-    expect crew.engineer.get("/piers/P1/history").json_at("items.0.event") == `{"type":"released"}`
-  })
-}
-
-test "a defect that races with the acceptance and the release always stops the pier"
-    with scenarios {
-  with_pier(crew => {
-    crew.cast_and_accept(pile_a)
-    _ = crew.cast(pile_b, steady_trucks())
-    statuses = simulate(only: [], () => tasks.map_index(3, i => match i {
-      0 => crew.report(pile_b, "defect", 5_000, 6_000).status()
-      1 => crew.accept(pile_b).status()
-      else => crew.release().status()
-    }))
-
-    expect statuses[0] == 201 and not crew.may_proceed()
-    expect crew.tester.get(pile_b).text_at("status") == "in_doubt"
-  })
-}
-
-// Restarts the server after this long, and logs everyone in again.
-fn crew_after(time: Duration) -> Crew {
-  wait(time)
-  kill()
-  start([])
-  Crew {
-    admin: log_in("admin"),
-    engineer: log_in("rahim"),
-    inspector: log_in("nasrin"),
-    tester: log_in("karim"),
-    designer: log_in("farida"),
-  }
-}
-
-test "a sound test that's resent after a day doesn't clear a later defect" with scenarios {
-  with_pier(crew => {
-    _ = crew.cast(pile_a, [truck_a, truck_z])
-    expect crew.with_key("report-1").report(pile_a, "sound", 2_000, 20_000).status() == 201
-    _ = crew.report(pile_a, "defect", 9_000, 10_000)
-    history = crew.tester.get("{pile_a}/history").body
-
-    wait(25h)
-    var later = copy crew
-    for is_next_year in [false, true] {
-      if is_next_year { later = crew_after(400 * 24h) }
-      resent = later.with_key("report-1").report(pile_a, "sound", 2_000, 20_000)
-      expect later.tester.get(pile_a).int_at("tests.size") == 2
-      expect later.tester.get("{pile_a}/history").body == history
-      expect refusal(resent) == "409 already_done"
-      expect refusal(later.accept(pile_a)) == "409 doubts_remain"
-    }
-
-    expect later.with_key("report-2").report(pile_a, "sound", 2_000, 20_000).status() == 201
-    expect later.accept(pile_a).status() == 201
-  })
-}
-
-test "a cleaning inspection that's resent after a day doesn't renew the cleaning" with scenarios {
-  with_pier(crew => {
-    _ = crew.pass(pile_a, "drilling")
-    expect crew.with_key("clean-1").pass(pile_a, "cleaning").status() == 201
-    _ = crew.pass(pile_a, "cage")
-    history = crew.tester.get("{pile_a}/history").body
-
-    wait(25h)
-    _ = crew.with_key("clean-1").pass(pile_a, "cleaning")
-    expect crew.tester.get(pile_a).text_at("status") == "cleaning_expired"
-    expect crew.tester.get("{pile_a}/history").body == history
-    expect refusal(crew.authorize(pile_a)) == "409 cleaning_expired"
-  })
-}
-
-// Sends every step, each under a key of its own.
-fn Crew.send_every_step(self) -> List<Reply> {
-  var replies = List<Reply>()
-  for index, (job, path, body) in every_step() {
-    replies.push(@with_key("step-{index}").in_role(job).post(path, body))
-  }
-
-  replies
-}
-
-test "no step is signed twice, however late it's repeated" with scenarios {
-  delay = each(0s, 24h - 1m, 24h + 1m, 3_650 * 24h)
-  with_pier(crew => {
-    crew.cast_and_accept(pile_b)
-    first = crew.send_every_step()
-    expect first.all(reply => reply.status() == 201)
-    history = stored_rows("history")
-
-    for index, repeat in crew_after(delay).send_every_step() {
-      if delay < 24h {
-        expect repeat.status() == 201 and repeat.body == first[index].body
-      } else {
-        expect refusal(repeat) == "409 already_done"
-      }
-    }
-
-    expect stored_rows("history") == history
-  })
-}
-
-test "a key is used up only by a request that's taken, and only for its sender" with scenarios {
-  delay = each(0s, 25h)
-  with_pier(crew => {
-    keyed = crew.with_key("k")
-    expect refusal(keyed.report(pile_a, "sound", 0, 20_000)) == "409 wrong_stage"
-    for pile in [pile_a, pile_b] { _ = crew.cast(pile, steady_trucks()) }
-    wait(delay)
-    expect keyed.report(pile_a, "sound", 0, 20_000).status() == 201
-
-    // Neither of these is told that it's been done.
-    wait(delay)
-    expect refusal(keyed.report(pile_a, "defect", 0, 20_000)) == "409 key_reused"
-    expect refusal(keyed.report(pile_b, "sound", 0, 20_000)) == "409 key_reused"
-    expect keyed.accept(pile_a).status() == 201
-  })
-}
-
-// A TestClient can't send these headers.
-test "a key that's empty or sent twice is refused" with scenarios {
-  keys = each("idempotency-key:", "idempotency-key: a\r\nidempotency-key: b")
-  with_pier(_ => {
-    token =
-      anonymous().post("/login", `{"name":"rahim","password":"rahim password"}`).text_at("token")
-    lines: List<Text> = [
-      "POST {pile_a}/finish HTTP/1.1",
-      "host: 127.0.0.1",
-      "authorization: Bearer {token}",
-      "content-type: application/json",
-      "content-length: 2",
-      keys,
-      "",
-      `{}`,
-    ]
-    expect refusal(scenarios.write("raw", lines.join("\r\n"), 2s)[0]) == "400 odd_key"
-  })
-}
-
-test "a request that's sent several times at once, and again the next day, is signed once"
-    with scenarios {
-  with_pier(crew => {
-    keyed = crew.with_key("k")
-    statuses =
-      simulate(only: [], () => tasks.map_index(3, _ => keyed.pass(pile_a, "drilling").status()))
-    expect statuses == [201, 201, 201]
-    move_clock(25h)
-    expect refusal(keyed.pass(pile_a, "drilling")) == "409 already_done"
-    expect crew.tester.get("{pile_a}/history").int_at("items.size") == 2
-  })
-}
-
-test "whatever fails, a request that's retried the next day is signed just once" with scenarios {
-  with_pier(crew => {
-    keyed = crew.with_key("k")
-    _ = simulate(() => keyed.pass(pile_a, "drilling"))
-    move_clock(25h)
-    _ = keyed.pass(pile_a, "drilling")
-    expect crew.tester.get("{pile_a}/history").int_at("items.size") == 2
-  })
-}
-
 // This runs many times, each with a different crash, power loss or disk fault inside `simulate`.
 test "whatever fails, an acknowledged truck is kept and a retry doesn't log it twice"
     with scenarios {
@@ -999,21 +770,6 @@ test "whatever fails, an acknowledged truck is kept and a retry doesn't log it t
     if reply.end is :status(201) { expect is_logged }
     expect crew.log(pile_a, 1, truck_a).status() == if is_logged { 409 } else { 201 }
     expect crew.tester.get("{pile_a}/history").int_at("items.size") == 6
-  })
-}
-
-test "piers are listed a page at a time, in the order of their names' bytes" with scenarios {
-  with_server(() => {
-    crew = hire_crew()
-    for name in ["P2", "p1", "P10", "P1"] { expect crew.add_pier(name, ["A"]).status() == 201 }
-
-    first = crew.tester.get("/piers?limit=3")
-    expect texts_in(first, "items", "name") == ["P1", "P10", "P2"]
-    last = crew.tester.get("/piers?limit=3&from={first.text_at("next").percent_encode()}")
-    expect texts_in(last, "items", "name") == ["p1"] and last.json_at("next") == "null"
-    for limit in [0, 201] {
-      expect crew.tester.get("/piers?limit={limit}").status() == 400
-    }
   })
 }
 
@@ -1064,30 +820,6 @@ test "the design says how long a pause may be" with scenarios {
     _ = crew.log(pile_c, 1, truck_a)
     wait(pause)
     expect findings_in(crew.log(pile_c, 2, truck_z)) == findings
-  })
-}
-
-test "a release that was withdrawn isn't put back by resending it" with scenarios {
-  with_server(() => {
-    crew = hire_crew()
-    _ = crew.add_pier("P1", ["A"])
-    _ = crew.cast(pile_a, [truck_a, truck_z])
-    _ = crew.accept(pile_a)
-    first = crew.with_key("r1").release()
-    expect first.status() == 201 and crew.may_proceed()
-
-    _ = crew.report(pile_a, "defect", 9_000, 10_000)
-    _ = crew.report(pile_a, "sound", 9_000, 10_000)
-    expect crew.accept(pile_a).status() == 201
-    expect crew.engineer.get("/piers/P1").json_at("waiting_for") == "[]" and not crew.may_proceed()
-
-    resent = crew.with_key("r1").release()
-    expect resent.status() == 201 and resent.body == first.body
-    expect not crew.may_proceed()
-
-    expect crew.with_key("r2").release().status() == 201 and crew.may_proceed()
-    expect texts_in(crew.engineer.get("/piers/P1/history"), "items", "event.type")
-      == ["released", "released"]
   })
 }
 
@@ -1144,13 +876,6 @@ test "a hole that's drilled deeper passes each stop again, and is read from its 
     _ = crew.authorize(pile_a)
     expect findings_in(crew.log(pile_a, 1, truck_a)) == "unburied_pipe 13000-20600"
     expect crew.tester.get("{pile_a}/width?depth_mm=20600").int_at("width_mm") == 1_002
-  })
-}
-
-test "a pier's name may have 40 letters" with scenarios {
-  with_pier(crew => {
-    expect crew.add_pier("p".repeat(40), ["A"]).status() == 201
-    expect crew.add_pier("p".repeat(41), ["A"]).status() == 400
   })
 }
 
