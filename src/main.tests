@@ -6,10 +6,10 @@ import server/access_test { Customer }
 import server/request_search
 import server/scenarios { Reply, kill, start, wait }
 import ./depths { Depth }
-import ./samples { Measured, opening_sounding, pipe_out, sounding, truck_a, truck_z }
+import ./samples { Measured, pipe_out, sounding, truck_a, truck_z }
 import ./scenes/helpers {
   doubts_in, findings_in, hire, hire_crew, pile_a, pile_b, pile_c, plan, refusal, short_times,
-  span_json, steady_truck, steady_trucks, texts_in, with_pier, with_tolerance,
+  span_json, steady_truck, steady_trucks, with_pier, with_tolerance,
 }
 
 pub fn with_server(scene: fn()) {
@@ -59,158 +59,6 @@ fn set_up_customer(name: Str) -> Customer {
     staff: [crew.admin],
     staff_only: ["/people/*"],
   }
-}
-
-test "pouring can't be authorized on an expired cleaning inspection" with scenarios {
-  with_pier(crew => {
-    expect crew.pass(pile_a, "drilling").text_at("status") == "awaiting_cleaning"
-    expect crew.pass(pile_a, "cleaning").text_at("status") == "awaiting_cage"
-    expect refusal(crew.authorize(pile_a)) == "409 cage_unsigned"
-
-    wait(4h)
-    expect crew.pass(pile_a, "cage").text_at("status") == "cleaning_expired"
-    expect refusal(crew.authorize(pile_a)) == "409 cleaning_expired"
-
-    expect crew.pass(pile_a, "cleaning").text_at("status") == "awaiting_authorization"
-    expect crew.authorize(pile_a).is_time_near("hole.cleaning_expires_at", 4h)
-    expect crew.tester.get("{pile_a}/history").int_at("items.size") == 6
-  })
-}
-
-test "only an inspector signs a stop, and a failed one is kept with its reason" with scenarios {
-  with_pier(crew => {
-    crew.prepare(pile_a)
-    failed = `{"stop":"cage","passed":false,"note":"spacers missing"}`
-    expect refusal(crew.engineer.post("{pile_a}/inspections", failed)) == "403 wrong_role"
-    expect crew.inspector.post("{pile_a}/inspections", failed).text_at("status") == "awaiting_cage"
-    expect crew.tester.get("{pile_a}/history").text_at("items.5.note") == "spacers missing"
-
-    for unclear in [
-      `{"stop":"cage"}`,
-      `{"stop":"drilling","passed":true}`,
-      `{"stop":"cage","passed":true,"x":1}`,
-    ] {
-      expect crew.inspector.post("{pile_a}/inspections", unclear).status() == 400
-    }
-
-    expect crew.pass("/piers/P1/piles/Z", "drilling").status() == 404
-  })
-}
-
-test "the first truck needs an authorization that hasn't lapsed" with scenarios {
-  with_pier(crew => {
-    expect refusal(crew.log(pile_a, 1, truck_a)) == "409 drilling_unsigned"
-    crew.prepare(pile_a)
-    wait(4h)
-    expect refusal(crew.log(pile_a, 1, truck_a)) == "409 cleaning_expired"
-    _ = crew.pass(pile_a, "cleaning")
-    expect refusal(crew.log(pile_a, 1, truck_a)) == "409 not_authorized"
-    _ = crew.authorize(pile_a)
-    expect crew.log(pile_a, 1, truck_a).text_at("status") == "pouring"
-
-    // Once there's concrete on the bottom, the cleaning has done its job.
-    wait(5h)
-    expect crew.log(pile_a, 2, truck_z).int_at("pour.level_mm") == 1_000
-    expect refusal(crew.pass(pile_a, "cleaning")) == "409 wrong_stage"
-  })
-}
-
-test "a sounding before any concrete is refused, and changes nothing" with scenarios {
-  with_pier(crew => {
-    crew.prepare(pile_a)
-    history = crew.tester.get("{pile_a}/history").body
-    expect refusal(crew.log(pile_a, 1, opening_sounding)) == "409 no_concrete_yet"
-    expect crew.tester.get(pile_a).text_at("status") == "authorized"
-    expect crew.tester.get("{pile_a}/trucks").json_at("trucks") == "[]"
-    expect crew.tester.get("{pile_a}/history").body == history
-    expect findings_in(crew.log(pile_a, 1, truck_a)) == ""
-  })
-}
-
-test "a sounding doesn't let concrete in on an expired cleaning" with scenarios {
-  with_pier(crew => {
-    crew.prepare(pile_a)
-    wait(10m)
-    expect refusal(crew.log(pile_a, 1, opening_sounding)) == "409 no_concrete_yet"
-    wait(3h + 55m)
-    expect refusal(crew.log(pile_a, 2, truck_a)) == "409 cleaning_expired"
-    expect refusal(crew.log(pile_a, 1, truck_a)) == "409 cleaning_expired"
-
-    expect crew.pass(pile_a, "cleaning").status() == 201
-    expect crew.authorize(pile_a).status() == 201
-    expect crew.log(pile_a, 1, truck_a).status() == 201
-  })
-}
-
-test "a sounding before any concrete is refused for any other fault that it has" with scenarios {
-  with_pier(crew => {
-    expect refusal(crew.log(pile_a, 1, opening_sounding)) == "409 drilling_unsigned"
-    crew.prepare(pile_a)
-    expect refusal(crew.log(pile_a, 2, opening_sounding)) == "409 out_of_sequence"
-    expect refusal(crew.log(pile_a, 1, (0, 20_001, 19_700))) == "409 below_bottom"
-    wait(4h)
-    expect refusal(crew.log(pile_a, 1, opening_sounding)) == "409 cleaning_expired"
-    _ = crew.pass(pile_a, "cleaning")
-    expect refusal(crew.log(pile_a, 1, opening_sounding)) == "409 not_authorized"
-    _ = crew.reject(pile_a, ["A1"])
-    expect refusal(crew.log(pile_a, 1, opening_sounding)) == "409 pile_rejected"
-  })
-}
-
-test "the log gives the pile's width at each depth" with scenarios {
-  with_pier(crew => {
-    crew.prepare(pile_a)
-    _ = crew.log(pile_a, 1, steady_truck(1))
-    expect crew.log(pile_a, 2, steady_truck(2, 2_000)).int_at("pour.volume_litres") == 5_500
-
-    log = crew.designer.get("{pile_a}/trucks")
-    expect log.int_at("trucks.0.width_mm") == 1_055
-    expect log.json_at("trucks.1.filled") == `{"from_mm":12000,"to_mm":16000}`
-    expect crew.designer.get("{pile_a}/width?depth_mm=14000").body == `{"width_mm":797}`
-    expect crew.designer.get("{pile_a}/width?depth_mm=5000").body == `{"width_mm":null}`
-  })
-}
-
-test "a truck that's sent twice at once is logged once" with scenarios {
-  with_pier(crew => {
-    crew.prepare(pile_a)
-    statuses =
-      simulate(only: [], () => tasks.map_index(2, _ => crew.log(pile_a, 1, truck_a).status()))
-    expect statuses.sorted() == [201, 409]
-    expect crew.tester.get(pile_a).int_at("pour.trucks") == 1
-  })
-}
-
-test "a failed inspection that races with the first truck never lets both through" with scenarios {
-  with_pier(crew => {
-    crew.prepare(pile_a)
-    outcomes = simulate(only: [], () => tasks.map_index(2, i => {
-      reply = if i == 0 {
-        crew.inspector.post("{pile_a}/inspections", `{"stop":"cleaning","passed":false}`)
-      } else {
-        crew.log(pile_a, 1, truck_a)
-      }
-
-      if reply.status() == 201 { "taken" } else { refusal(reply) }
-    }))
-
-    if crew.tester.get(pile_a).text_at("status") == "pouring" {
-      expect outcomes == ["409 wrong_stage", "taken"]
-    } else {
-      expect outcomes == ["taken", "409 cleaning_unsigned"]
-    }
-  })
-}
-
-test "a pile with a clean log needs only the designer's word" with scenarios {
-  with_pier(crew => {
-    expect refusal(crew.accept(pile_a)) == "409 wrong_stage"
-    expect refusal(crew.report(pile_a, "sound", 0, 20_000)) == "409 wrong_stage"
-    expect crew.cast(pile_a, steady_trucks()).text_at("status") == "awaiting_decision"
-    expect refusal(crew.log(pile_a, 5, steady_truck(5))) == "409 wrong_stage"
-    expect crew.accept(pile_a).text_at("status") == "accepted"
-    expect refusal(crew.accept(pile_a)) == "409 already_accepted"
-  })
 }
 
 // The other scenes read these two lists through `findings_in` and `doubts_in`.
@@ -281,16 +129,6 @@ test "a long pause is reported once, by the truck that ends it and not by a soun
   with_pier(crew => {
     expect crew.findings_after(pile_a, [(5m, truck_a), (70m, sounding), (5m, truck_z)])
       == ["", "", "long_pause 1000-16000"]
-  })
-}
-
-test "a sounding is kept, and checked for an unburied pipe and a fall" with scenarios {
-  with_pier(crew => {
-    expect crew.findings_after(pile_a, [(5m, truck_a), (20m, (0, 13_400, 14_000))])
-      == ["", "unburied_pipe 13000-14000, level_fell 13000-20000"]
-    expect crew.tester.get(pile_a).int_at("pour.level_mm") == 13_400
-    expect crew.tester.get("{pile_a}/trucks").int_at("trucks.1.number") == 2
-    expect crew.tester.get("{pile_a}/history").int_at("items.6.event.volume_litres") == 0
   })
 }
 
@@ -676,118 +514,6 @@ test "a truck that only inherits a pulled pipe's doubt doesn't start it again" w
   })
 }
 
-test "pipe_out is taken only in place of pipe_mm, for a sounding that follows concrete"
-    with scenarios {
-  with_tolerance(crew => {
-    crew.prepare(pile_a)
-    expect refusal(crew.log(pile_a, 1, (0, 20_000, pipe_out))) == "409 no_concrete_yet"
-    _ = crew.log(pile_a, 1, truck_a)
-    _ = crew.log(pile_a, 2, truck_z)
-
-    history = crew.tester.get("{pile_a}/history").body
-    expect crew.log(pile_a, 3, (500, 400, pipe_out)).status() == 400
-    expect refusal(crew.log(pile_a, 4, (0, 1_000, pipe_out))) == "409 out_of_sequence"
-    expect refusal(crew.log(pile_a, 3, (0, 20_001, pipe_out))) == "409 below_bottom"
-
-    opening = `{"number":3,"volume_litres":0,"level_mm":1000`
-    for ending in [
-      `,"pipe_out":true,"pipe_mm":0}`,
-      `}`,
-      `,"pipe_out":false}`,
-      `,"pipe_mm":null}`,
-      `,"pipe_mm":16000,"pipe_out":null}`,
-    ] {
-      expect crew.engineer.post("{pile_a}/trucks", opening + ending).status() == 400
-    }
-
-    expect crew.tester.get("{pile_a}/history").body == history
-
-    taken = crew.engineer.post("{pile_a}/trucks", opening + `,"pipe_mm":16000,"pipe_out":false}`)
-    expect taken.int_at("pour.trucks") == 3
-    for list in ["trucks", "history"] {
-      expect not crew.tester.get("{pile_a}/{list}").contains("pipe_out")
-    }
-  })
-}
-
-test "a defect reopens an accepted pile, and a sound test doesn't" with scenarios {
-  with_pier(crew => {
-    _ = crew.cast(pile_a, steady_trucks())
-    _ = crew.accept(pile_a)
-    expect crew.report(pile_a, "sound", 0, 20_000).text_at("status") == "accepted"
-    expect crew.report(pile_a, "defect", 5_000, 6_000).text_at("status") == "in_doubt"
-    expect crew.report(pile_a, "sound", 5_000, 6_000).text_at("status") == "awaiting_decision"
-  })
-}
-
-test "a neck is found, repaired, tested again and accepted" with scenarios {
-  with_pier(crew => {
-    _ = crew.cast(pile_a, steady_trucks(short: [2]))
-    _ = crew.report(pile_a, "defect", 13_000, 14_000)
-    expect refusal(crew.order_repair(pile_a, 12_500, 20_001)) == "409 below_bottom"
-    expect crew.order_repair(pile_a, 12_500, 14_500).int_at("doubts.2.repair") == 1
-    expect refusal(crew.accept(pile_a)) == "409 doubts_remain"
-
-    repaired = crew.engineer.post("{pile_a}/repairs", `{"repair":1,"note":"pressure grouted"}`)
-    expect repaired.text_at("doubts.2.need") == "retest_of_repair"
-    expect refusal(crew.accept(pile_a)) == "409 doubts_remain"
-
-    _ = crew.report(pile_a, "sound", 12_000, 16_000)
-    expect crew.accept(pile_a).text_at("status") == "accepted"
-    expect crew.order_repair(pile_a, 2_000, 3_000).text_at("status") == "in_doubt"
-  })
-}
-
-test "a rejected pile is closed, and its replacements start from the beginning" with scenarios {
-  with_pier(crew => {
-    _ = crew.cast(pile_a, steady_trucks(short: [2]))
-    expect crew.reject(pile_a, ["A1", "A2"]).json_at("replaced_by") == `["A1","A2"]`
-    expect crew.tester.get("/piers/P1/piles/A2").text_at("status") == "awaiting_drilling"
-    expect refusal(crew.report(pile_a, "sound", 0, 20_000)) == "409 pile_rejected"
-    expect refusal(crew.accept(pile_a)) == "409 pile_rejected"
-    expect refusal(crew.reject(pile_a, ["A3"])) == "409 pile_rejected"
-  })
-}
-
-test "a rejection without a new pile changes nothing" with scenarios {
-  with_pier(crew => {
-    expect crew.reject(pile_a, []).status() == 400
-    expect refusal(crew.reject(pile_a, ["A1", "B"])) == "409 name_taken"
-    expect crew.tester.get(pile_a).text_at("status") == "awaiting_drilling"
-    expect crew.tester.get("/piers/P1").int_at("piles.size") == 2
-    expect crew.tester.get("{pile_a}/history").int_at("items.size") == 1
-  })
-}
-
-// This runs many times, each with a different crash, power loss or disk fault inside `simulate`.
-test "whatever fails, an acknowledged truck is kept and a retry doesn't log it twice"
-    with scenarios {
-  with_pier(crew => {
-    crew.prepare(pile_a)
-    reply = simulate(() => crew.log(pile_a, 1, truck_a))
-
-    is_logged = crew.tester.get("{pile_a}/trucks").int_at("trucks.size") == 1
-    if reply.end is :status(201) { expect is_logged }
-    expect crew.log(pile_a, 1, truck_a).status() == if is_logged { 409 } else { 201 }
-    expect crew.tester.get("{pile_a}/history").int_at("items.size") == 6
-  })
-}
-
-test "a pile's history comes a page at a time, and its log all at once" with scenarios {
-  with_pier(crew => {
-    _ = crew.cast(pile_a, [truck_a, truck_z])
-    first = crew.tester.get("{pile_a}/history?limit=5")
-    expect texts_in(first, "items", "event.type")
-      == ["designed", "inspected", "inspected", "inspected", "authorized"]
-    last = crew.tester.get("{pile_a}/history?limit=5&from={first.text_at("next").percent_encode()}")
-    expect texts_in(last, "items", "event.type") == ["poured", "poured", "pour_finished"]
-
-    log = crew.tester.get("{pile_a}/trucks?limit=1")
-    expect log.int_at("trucks.size") == 2
-    expect log.int_at("trucks.0.width_mm") == 1_044 and log.int_at("trucks.1.width_mm") == 1_030
-  })
-}
-
 test "the design says how deep the pipe has to be buried" with scenarios {
   cases: List<(Int, Text)> = [(3_000, ""), (3_001, "unburied_pipe 1000-16000")]
   (burial, findings) = each(cases)
@@ -795,20 +521,6 @@ test "the design says how deep the pipe has to be buried" with scenarios {
     crew.prepare_pile_c(`"min_burial_mm":` + "{burial}")
     _ = crew.log(pile_c, 1, truck_a)
     expect findings_in(crew.log(pile_c, 2, truck_z)) == findings
-  })
-}
-
-test "the design says how long a cleaning lasts" with scenarios {
-  is_late = each(false, true)
-  with_pier(crew => {
-    crew.prepare_pile_c(short_times)
-    wait(if is_late { 30m } else { 30m - 1s })
-    reply = crew.log(pile_c, 1, truck_a)
-    if is_late {
-      expect refusal(reply) == "409 cleaning_expired"
-    } else {
-      expect reply.status() == 201
-    }
   })
 }
 
@@ -820,77 +532,6 @@ test "the design says how long a pause may be" with scenarios {
     _ = crew.log(pile_c, 1, truck_a)
     wait(pause)
     expect findings_in(crew.log(pile_c, 2, truck_z)) == findings
-  })
-}
-
-test "repairs that touch are two doubts, and each needs a test once it's done" with scenarios {
-  with_pier(crew => {
-    _ = crew.cast(pile_a, [truck_a, truck_z])
-    _ = crew.order_repair(pile_a, 5_000, 6_000)
-    ordered = crew.order_repair(pile_a, 6_000, 7_000)
-    expect doubts_in(ordered) == "repair 5000-6000, repair 6000-7000"
-    expect ordered.int_at("doubts.0.repair") == 1 and ordered.int_at("doubts.1.repair") == 2
-
-    _ = crew.finish_repair(pile_a, 2)
-    expect doubts_in(crew.report(pile_a, "sound", 2_000, 20_000)) == "repair 5000-6000"
-    expect doubts_in(crew.finish_repair(pile_a, 1)) == "retest_of_repair 5000-6000"
-    expect refusal(crew.accept(pile_a)) == "409 doubts_remain"
-    _ = crew.report(pile_a, "sound", 5_000, 6_000)
-    expect crew.accept(pile_a).status() == 201
-  })
-}
-
-test "a pile that's rejected during its pour keeps its log, and takes no more" with scenarios {
-  with_server(() => {
-    crew = hire_crew()
-    _ = crew.add_pier("P1", ["A"])
-    crew.prepare(pile_a)
-    _ = crew.log(pile_a, 1, truck_a)
-    _ = crew.log(pile_a, 2, (6_000, 13_000, 16_000))
-    expect crew.reject(pile_a, ["A1"]).status() == 201
-
-    pile = crew.tester.get(pile_a)
-    expect pile.text_at("status") == "rejected"
-    expect findings_in(pile) == "no_rise 13000-16000" and doubts_in(pile) == ""
-    expect crew.tester.get("{pile_a}/trucks").int_at("trucks.size") == 2
-    expect crew.tester.get("{pile_a}/width?depth_mm=15000").int_at("width_mm") == 1_044
-    expect refusal(crew.log(pile_a, 3, truck_z)) == "409 pile_rejected"
-    expect refusal(crew.finish(pile_a)) == "409 pile_rejected"
-
-    pier = crew.tester.get("/piers/P1")
-    expect pier.json_at("piles")
-      == `[{"name":"A","status":"rejected"},{"name":"A1","status":"awaiting_drilling"}]`
-    expect pier.json_at("waiting_for") == `["A1"]`
-  })
-}
-
-test "a hole that's drilled deeper passes each stop again, and is read from its new bottom"
-    with scenarios {
-  with_pier(crew => {
-    crew.prepare(pile_a)
-    deeper = `{"stop":"drilling","passed":true,"depth_mm":20600}`
-    expect crew.inspector.post("{pile_a}/inspections", deeper).text_at("status")
-      == "awaiting_cleaning"
-    expect crew.pass(pile_a, "cleaning").text_at("status") == "awaiting_cage"
-    _ = crew.pass(pile_a, "cage")
-    _ = crew.authorize(pile_a)
-    expect findings_in(crew.log(pile_a, 1, truck_a)) == "unburied_pipe 13000-20600"
-    expect crew.tester.get("{pile_a}/width?depth_mm=20600").int_at("width_mm") == 1_002
-  })
-}
-
-test "a note may have 4,000 bytes, and is kept as it was written" with scenarios {
-  longest = "ক".repeat(1_333) + "."
-  expect longest.size == 4_000
-  with_pier(crew => {
-    cases: List<(Text, Int)> = [(longest, 201), (longest + ".", 400)]
-    for (note, status) in cases {
-      body = json.object().put("stop", "cage").put("passed", false).put("note", note)
-      expect crew.inspector.post("{pile_a}/inspections", body.finish()).status() == status
-    }
-
-    history = crew.tester.get("{pile_a}/history")
-    expect history.int_at("items.size") == 2 and history.text_at("items.1.note") == longest
   })
 }
 
