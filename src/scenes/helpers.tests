@@ -76,7 +76,7 @@ pub fn texts_in(reply: Reply, list: Str, field: Str) -> List<Text> {
 }
 
 // A pile's findings or doubts, each as its `label` and its range.
-pub fn ranges_in(pile: Reply, list: Str, label: Str) -> List<Text> {
+fn ranges_in(pile: Reply, list: Str, label: Str) -> List<Text> {
   List.filled_by(pile.int_at("{list}.size"), i => {
     (from_mm, to_mm) =
       (pile.int_at("{list}.{i}.span.from_mm"), pile.int_at("{list}.{i}.span.to_mm"))
