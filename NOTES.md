@@ -29,7 +29,8 @@ These rules use a few terms:
    | `below_cutoff` | A finished pour that stopped short | From the cutoff down to its surface |
 
    So small errors can't add up unnoticed: however the concrete is divided into readings, every short or
-   falling run is or contains a run with that finding.
+   falling run is or contains a run with that finding. Rule 6 covers a pile that was already accepted
+   when a later version added one of these ranges.
 3. No pile is accepted with a defect or a repair that hasn't had a sound test of its whole range since.
    A test that finds a defect clears nothing, and one that's reported after acceptance reopens the pile.
 4. A pier proceeds only while all its required piles are accepted. Rejecting a pile never lets it
