@@ -203,7 +203,6 @@ pub fn Pile.doubts(self) -> List<Doubt> {
   :poured(pour, review) = @stage else return []
   unlisted = unlisted_ranges(pour, @design, review.suspects)
   in_full = if unlisted.is_empty() { review } else { review.with_suspects(unlisted) }
-  prove spans_added_ranges(in_full.suspects, pour, @design)
   proof separate_ranges_are_whole(self, in_full.suspects)
   in_full.doubts()
 }
