@@ -1,6 +1,6 @@
 // The steps that scenes share. A scene runs the real server on a simulated network, disk and clock.
 import json
-import server/scenarios { Reply, TestClient, anonymous, as_user, wait }
+import server/scenarios { Reply, TestClient, anonymous, as_user, move_clock }
 import ../main { with_server }
 import ../pour { Litres }
 import ../samples { Measured }
@@ -179,12 +179,12 @@ pub fn Crew.log(self, pile: Str, number: Int, measured: Measured) -> Reply {
   @engineer.post("{pile}/trucks", body.finish())
 }
 
-// Authorizes a fresh pile and logs each reading after its wait. Returns the findings after each.
+// Authorizes a fresh pile and logs each reading after its delay. Returns the findings after each.
 pub fn Crew.findings_after(self, pile: Str, readings: [(Duration, Measured)]) -> List<Text> {
   @prepare(pile)
   var findings = List<Text>()
   for index, (delay, measured) in readings {
-    wait(delay)
+    move_clock(delay)  // A `wait` is slower, and a race after it would be tried in fewer orders.
     reply = @log(pile, index + 1, measured)
     expect reply.status() == 201
     findings.push(findings_in(reply))
